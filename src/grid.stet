@@ -15,3 +15,36 @@ pub fn all_cells() -> List<Cell> {
 }
 
 expect all_cells().map(cell => cell.index()) == List.filled_by(columns * rows, index => index)
+
+// The way from one place to another.
+pub data Offset { x: Int, y: Int }
+
+pub fn Cell.offset_to(self, other: Cell) -> Offset { Offset { x: other.x - @x, y: other.y - @y } }
+
+// The square of the distance as the crow flies, which compares as the distance does and is exact.
+pub fn Cell.distance_squared(self, other: Cell) -> Int {
+  (other.x - @x) * (other.x - @x) + (other.y - @y) * (other.y - @y)
+}
+
+// A tie between steps goes to the one that's listed first, so animals tend downhill.
+pub table Direction | x: Int | y: Int | arrow: Str | word: Str {
+  south             | 0      | 1      | "↓"        | "south"
+  south_east        | 1      | 1      | "↘"        | "south-east"
+  south_west        | -1     | 1      | "↙"        | "south-west"
+  east              | 1      | 0      | "→"        | "east"
+  west              | -1     | 0      | "←"        | "west"
+  north_east        | 1      | -1     | "↗"        | "north-east"
+  north_west        | -1     | -1     | "↖"        | "north-west"
+  north             | 0      | -1     | "↑"        | "north"
+}
+
+// The cells that touch this one by a side or a corner.
+pub fn Cell.neighbors(self) -> List<Cell> {
+  Direction.all.filter_map(way => Cell { x: try Column.of(@x + way.x), y: try Row.of(@y + way.y) })
+}
+
+test "a cell has eight neighbors, or fewer at the edge" {
+  expect Cell { x: 5, y: 5 }.neighbors().size == 8
+  expect Cell { x: 0, y: 0 }.neighbors()
+    == [Cell { x: 0, y: 1 }, Cell { x: 1, y: 1 }, Cell { x: 1, y: 0 }]
+}
