@@ -26,6 +26,13 @@ pub fn Cell.distance_squared(self, other: Cell) -> Int {
   (other.x - @x) * (other.x - @x) + (other.y - @y) * (other.y - @y)
 }
 
+// How well the step from here to `next` follows `heading`, where more is better. A diagonal step is
+// about 7/5 as long as a straight one, and mustn't score more for that.
+pub fn Cell.alignment(self, next: Cell, heading: Offset) -> Int {
+  step = @offset_to(next)
+  (step.x * heading.x + step.y * heading.y) * if step.x != 0 and step.y != 0 { 5 } else { 7 }
+}
+
 // A tie between steps goes to the one that's listed first, so animals tend downhill.
 pub table Direction | x: Int | y: Int | arrow: Str | word: Str {
   south             | 0      | 1      | "↓"        | "south"

@@ -1,0 +1,65 @@
+// How the dog obeys. He keeps to one command until he hears the next.
+import ./grid { Cell }
+import ./hill { Hill }
+
+// Left and right are the dog's own as he faces the sheep, so left is clockwise on the screen.
+pub table Command | title: Str     | doing: Str {
+  circle_left     | "circle left"  | "circling left"
+  circle_right    | "circle right" | "circling right"
+  walk_up         | "walk up"      | "walking up"
+  lie_down        | "lie down"     | "lying down"
+}
+
+pub data Dog { at: Cell, command: Command = :lie_down }
+
+// He circles wide enough that a close flock isn't disturbed.
+const circle_radius = 5
+
+// The squares of the distances within which sheep fear him: about 3.6 cells, or 1.4 if he's down.
+const reach_standing = 13
+const reach_lying = 2
+
+pub fn Dog.frightens(self, cell: Cell) -> Bool {
+  @at.distance_squared(cell) <= if @command is :lie_down { reach_lying } else { reach_standing }
+}
+
+// Where he is after one beat of working a flock whose middle is `center`. He waits if he has no
+// step that obeys his command.
+pub fn Dog.next_cell(self, hill: Hill, center: Cell, sheep: [Cell]) -> Cell {
+  open = @at.neighbors().filter(cell => hill.at(cell).holds_dog and not sheep.has(cell))
+  step = match @command {
+    :circle_left => circle(@at, open, center, 1)
+    :circle_right => circle(@at, open, center, -1)
+    :walk_up => walk_up(@at, open, center)
+    :lie_down => none
+  }
+
+  step else @at
+}
+
+fn walk_up(from: Cell, open: [Cell], center: Cell) -> Cell? {
+  nearer = open.filter(cell => cell.distance_squared(center) < from.distance_squared(center))
+  nearer.max_by(cell => from.alignment(cell, from.offset_to(center)))
+}
+
+// Of the steps that go the right way around, he takes the one that keeps nearest to his circle, and
+// then the one that goes farthest around. `sense` is 1 for clockwise, and -1 for the other way.
+fn circle(from: Cell, open: [Cell], center: Cell, sense: Int) -> Cell? {
+  // From the very center, every step is as good a start as any other.
+  around = open.filter(cell => from == center or sense * clockwise_sweep(center, from, cell) > 0)
+  around.min_by(
+    cell => (cells_off_circle(center, cell), -sense * clockwise_sweep(center, from, cell))
+  )
+}
+
+// This is positive if the step goes clockwise around `center`, and grows with the area it sweeps.
+fn clockwise_sweep(center: Cell, from: Cell, to: Cell) -> Int {
+  before = center.offset_to(from)
+  after = center.offset_to(to)
+  before.x * after.y - before.y * after.x
+}
+
+fn cells_off_circle(center: Cell, cell: Cell) -> Int {
+  rounded_distance = ((4 * center.distance_squared(cell)).isqrt() + 1) / 2
+  (rounded_distance - circle_radius).abs()
+}
