@@ -1,0 +1,70 @@
+// Every animal at one beat of a gather, and how one beat leads to the next.
+import ./dog { Command, Dog }
+import ./grid { Cell }
+import ./hill { Hill }
+import ./sheep { Pair, Sheep, Surroundings }
+
+pub data Scene { dog: Dog, pairs: List<Pair> }
+
+// A map marks a ewe with one of these letters, and her lamb with the same letter in lower case.
+pub const ewe_letters = "ABC"
+
+// Finds the animals on a map, where @ is the dog. Maps are built in, so a bad one is a bug.
+pub fn Scene.new(map: Str) -> Scene {
+  pairs = ewe_letters.bytes.filter_map(letter => {
+    ewe = try find(map, letter)
+    lamb = find(map, letter.lower_ascii()) else panic("a ewe on the map has no lamb")
+    Pair { ewe: Sheep.new(ewe), lamb: Sheep.new(lamb) }
+  })
+
+  Scene { dog: Dog { at: find(map, '@') else panic("the map has no dog") }, pairs }
+}
+
+fn find(map: Str, symbol: u8) -> Cell? {
+  for y, line in map.lines() {
+    if line.find(symbol) is some(x) { return Cell { x, y } }
+  }
+
+  none
+}
+
+pub fn Scene.sheep_cells(self) -> List<Cell> {
+  @pairs.map(pair => pair.ewe.at) + @pairs.map(pair => pair.lamb.at)
+}
+
+// The middle of the sheep that are still loose, which is what the dog works. It's none if they're
+// all in the pen.
+pub fn Scene.center(self, hill: Hill) -> Cell? {
+  loose = @sheep_cells().filter(cell => hill.at(cell) != :pen)
+  if loose.is_empty() { return none }
+  Cell { x: rounded_mean(loose.map(cell => cell.x)), y: rounded_mean(loose.map(cell => cell.y)) }
+}
+
+fn rounded_mean(values: [Int]) -> Int { (2 * values.sum() + values.size) / (2 * values.size) }
+
+pub fn Scene.pairs_penned(self, hill: Hill) -> Int {
+  @pairs.count(pair => hill.at(pair.ewe.at) is :pen and hill.at(pair.lamb.at) is :pen)
+}
+
+pub fn Scene.is_won(self, hill: Hill) -> Bool { @pairs_penned(hill) == @pairs.size }
+
+// One beat. The dog hears any whistle and moves, and then each ewe moves, followed by her lamb.
+// Once every sheep is in, the gate is shut and nothing changes.
+pub fn Scene.next(self, hill: Hill, whistle: Command?) -> Scene {
+  center = @center(hill) else return self
+  var scene = self
+  if whistle is some(command) { scene.dog.command = command }
+  scene.dog.at = scene.dog.next_cell(hill, center, @sheep_cells())
+  for index in 0..@pairs.size {
+    around_ewe = scene.surroundings(center)
+    scene.pairs[index].move_ewe(hill, around_ewe)
+    around_lamb = scene.surroundings(center)
+    scene.pairs[index].move_lamb(hill, around_lamb)
+  }
+
+  scene
+}
+
+fn Scene.surroundings(self, center: Cell) -> Surroundings {
+  Surroundings { dog: @dog, center, sheep: @sheep_cells() }
+}

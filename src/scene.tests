@@ -1,0 +1,72 @@
+// The scenes at beats 0 to `beats`, when the dog is given one command at the start.
+fn gather(map: Str, command: Command, beats: Int) -> List<Scene> {
+  hill = Hill.new(map)
+  var scenes: List<Scene> = [Scene.new(map)]
+  for beat in 0..beats {
+    scenes.push(scenes[beat].next(hill, if beat == 0 { command } else { none }))
+  }
+
+  scenes
+}
+
+const open_ground = "\n\n\n\n\n@..aA"
+
+test "sheep graze until the dog is near" {
+  pair = gather(open_ground, :lie_down, 5)[5].pairs[0]
+  expect pair.ewe.at.x == 4 and pair.lamb.at.x == 3
+  expect pair.ewe.reason == :grazing and pair.lamb.reason == :grazing
+}
+
+test "sheep move away from the dog, and a lamb goes at half the pace" {
+  scenes = gather(open_ground, :walk_up, 4)
+  expect scenes.map(scene => scene.pairs[0].ewe.at.x) == [4, 5, 6, 7, 8]
+  expect scenes.map(scene => scene.pairs[0].lamb.at.x) == [3, 4, 4, 5, 5]
+}
+
+test "heather slows a lamb to a third of the pace" {
+  scenes = gather("@......................\n...a,,,A\n########", :lie_down, 4)
+  expect scenes.map(scene => scene.pairs[0].lamb.at.x) == [3, 4, 4, 4, 5]
+}
+
+test "a ewe who's driven too hard runs back past the dog to her lamb" {
+  scenes = gather(open_ground, :walk_up, 20)
+  turn = scenes.find_where(scene => scene.pairs[0].ewe.reason is :returning)
+    else panic("she never turned back")
+  before = scenes[turn - 1]
+  expect before.pairs[0].lamb.at.x < before.dog.at.x < before.pairs[0].ewe.at.x
+  expect scenes[turn].pairs[0].ewe.was_frightened
+  expect scenes[turn + 1].pairs[0].ewe.at.x < scenes[turn + 1].dog.at.x
+}
+
+test "a ewe stays put at four steps from her lamb, and turns back at five" {
+  expect gather("a...A.....@", :lie_down, 1)[1].pairs[0].ewe.reason == :grazing
+  expect gather("a....A....@", :lie_down, 1)[1].pairs[0].ewe.at.x == 3
+}
+
+test "a wall between them parts a ewe from her lamb" {
+  expect gather("a#A....@\n.#\n.#", :lie_down, 1)[1].pairs[0].ewe.reason == :returning
+}
+
+test "a returning ewe barges past a dog who blocks a lane" {
+  expect gather("a....@A\n#######", :lie_down, 1)[1].pairs[0].ewe.at == Cell { x: 4, y: 0 }
+}
+
+test "a cornered ewe stands still" {
+  ewe = gather("A@\n#a", :lie_down, 1)[1].pairs[0].ewe
+  expect ewe.reason == :fleeing and not ewe.has_moved()
+}
+
+test "a ewe leaves the pen again for a lamb that's far behind" {
+  hill_map = "a......@A___=\n########====="
+  var start = Scene.new(hill_map)
+  start.pairs[0].ewe = Sheep.new(Cell { x: 10, y: 0 })
+  expect start.next(Hill.new(hill_map), none).pairs[0].ewe.at == Cell { x: 8, y: 0 }
+}
+
+test "a ewe in the pen isn't a win until her lamb is in too" {
+  map = "@aA___=\n======="
+  scenes = gather(map, :walk_up, 4)
+  expect scenes.map(scene => scene.pairs[0].ewe.at.x) == [2, 3, 4, 5, 5]
+  expect scenes.map(scene => scene.is_won(Hill.new(map))) == [false, false, false, true, true]
+  expect scenes[4] == scenes[3]
+}
