@@ -1,0 +1,71 @@
+// The whistles that the player has placed, and the ways that she can change them.
+import ./dog { Command }
+
+// A gather runs from beat 0 until dusk. A whistle at one beat is obeyed on the way to the next, so
+// there's none at dusk itself.
+pub const dusk = 60
+pub type Beat = Int where 0 <= it <= dusk
+
+pub table Refusal | message: Str {
+  none_left       | "No whistles left. Shift one, or remove one."
+  after_dusk      | "It's too dark to whistle at dusk. Rewind first."
+  before_start    | "That whistle is already at the start."
+  no_whistle      | "There's no whistle here or earlier."
+  beat_taken      | "Another whistle is in the way."
+}
+
+// `whistles` has a slot for each beat.
+pub type Plan { pub readonly allowance: Size, pub readonly whistles: List<Command?> }
+  claim @whistles.size == dusk + 1
+  claim @whistles.count(whistle => whistle is not none) <= @allowance
+
+pub fn Plan.new(allowance: Size) -> Plan {
+  Plan { allowance, whistles: List.filled(dusk + 1, none) }
+}
+
+pub fn Plan.used(self) -> Int { @whistles.count(whistle => whistle is not none) }
+
+// The beat of the last whistle at or before this one, which is the one that the dog is obeying.
+pub fn Plan.in_force(self, beat: Beat) -> Beat? {
+  @whistles[..=beat].find_last_where(whistle => whistle is not none)
+}
+
+// Puts a whistle at this beat, in place of any that's there.
+pub fn Plan.place(edit self, beat: Beat, command: Command) {
+  claim fails == (beat == dusk or (old @whistles[beat] is none and old @used() == @allowance))
+  claim every other in 0..=dusk {
+    @whistles[other] == if succeeds and other == beat { command } else { (old @whistles)[other] }
+  }
+
+  if beat == dusk { fail Refusal.after_dusk }
+  if @whistles[beat] is none and @used() == @allowance { fail Refusal.none_left }
+  @whistles[beat] = command
+}
+
+pub fn Plan.remove(edit self, beat: Beat) {
+  claim every other in 0..=dusk {
+    @whistles[other] == if other == beat { none } else { (old @whistles)[other] }
+  }
+
+  @whistles[beat] = none
+}
+
+// Moves the whistle at `from` to a beat that has none.
+pub fn Plan.shift(edit self, from: Beat, to: Int) {
+  claim succeeds
+    == (0 <= to < dusk and old @whistles[from] is not none and (old @whistles)[to] is none)
+  claim if fails { @whistles == old @whistles }
+  claim if succeeds {
+    @whistles[to] == old @whistles[from] and @whistles[from] is none
+  }
+
+  claim every other in 0..=dusk {
+    if other != from and other != to { @whistles[other] == (old @whistles)[other] }
+  }
+
+  if @whistles[from] is none { fail Refusal.no_whistle }
+  if to < 0 { fail Refusal.before_start }
+  if to >= dusk { fail Refusal.after_dusk }
+  if @whistles[to] is not none { fail Refusal.beat_taken }
+  @whistles.swap(from, to)
+}

@@ -1,0 +1,45 @@
+// A plan together with the gather that it produces, so that any beat can be shown at once.
+import ./hill { Hill }
+import ./plan { Beat, Plan, dusk }
+import ./scene { Scene }
+
+// The hill is frozen because its table of walks is large, and the game's state is often copied.
+pub type Timeline {
+  pub readonly hill: Frozen<Hill>,
+  pub readonly plan: Plan,
+  pub readonly scenes: List<Scene>,
+}
+  // The scenes are never stale: each follows from the one before it and the whistle between them.
+  claim @scenes.size == dusk + 1
+  claim every beat in 0..dusk {
+    @scenes[beat + 1] == @scenes[beat].next(@hill, @plan.whistles[beat])
+  }
+
+pub fn Timeline.new(take hill: Frozen<Hill>, start: Scene, plan: Plan) -> Timeline {
+  claim result.scenes[0] == start and result.plan == plan and result.hill == hill
+
+  var scenes: List<Scene> = [start]
+  for beat in 0..dusk { scenes.push(scenes[beat].next(hill, plan.whistles[beat])) }
+  Timeline { hill, plan, scenes }
+}
+
+// The same hill and the same start, with other whistles.
+pub fn Timeline.with_plan(self, plan: Plan) -> Timeline { Timeline.new(@hill, @scenes[0], plan) }
+
+pub fn Timeline.is_won_at(self, beat: Beat) -> Bool { @scenes[beat].is_won(@hill) }
+
+// A gather ends when it's won, or else at dusk.
+pub fn Timeline.last_beat(self) -> Beat {
+  @scenes.find_where(scene => scene.is_won(@hill)) else dusk
+}
+
+// Two gathers on one hill are the same up to the first beat at which their whistles differ. So the
+// same whistles give the same gather, and changing a whistle can't change the past.
+pub proof fn same_whistles_same_gather(a: Timeline, b: Timeline, beat: Beat) {
+  require identical(a.hill, b.hill) and a.scenes[0] == b.scenes[0]
+  require every earlier in 0..beat { a.plan.whistles[earlier] == b.plan.whistles[earlier] }
+
+  claim a.scenes[beat] == b.scenes[beat]
+
+  if beat > 0 { same_whistles_same_gather(a, b, beat - 1) }
+}
