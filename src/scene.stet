@@ -32,10 +32,12 @@ pub fn Scene.sheep_cells(self) -> List<Cell> {
   @pairs.map(pair => pair.ewe.at) + @pairs.map(pair => pair.lamb.at)
 }
 
-// The middle of the sheep that are still loose, which is what the dog works. It's none if they're
-// all in the pen.
+// The point that the dog works: the middle of the loose ewes, or of the loose lambs once the ewes
+// are all in. It's none if every sheep is in the pen.
 pub fn Scene.center(self, hill: Hill) -> Cell? {
-  loose = @sheep_cells().filter(cell => hill.at(cell) != :pen)
+  ewes = @pairs.map(pair => pair.ewe.at).filter(cell => hill.at(cell) != :pen)
+  lambs = @pairs.map(pair => pair.lamb.at).filter(cell => hill.at(cell) != :pen)
+  loose = if ewes.is_empty() { lambs } else { ewes }
   if loose.is_empty() { return none }
   Cell { x: rounded_mean(loose.map(cell => cell.x)), y: rounded_mean(loose.map(cell => cell.y)) }
 }

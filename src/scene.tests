@@ -70,3 +70,16 @@ test "a ewe in the pen isn't a win until her lamb is in too" {
   expect scenes.map(scene => scene.is_won(Hill.new(map))) == [false, false, false, true, true]
   expect scenes[4] == scenes[3]
 }
+
+test "a driven lamb keeps to its mother's track" {
+  expect gather(open_ground, :walk_up, 6).all(scene => scene.pairs[0].lamb.at.y == 5)
+  expect gather("\n\n\n\n\n@...aA", :walk_up, 3)[3].pairs[0].lamb.at == Cell { x: 6, y: 5 }
+}
+
+test "the dog works the loose ewes, and then any loose lambs" {
+  map = "@a..A.b.B"
+  scene = Scene.new(map)
+  expect scene.center(Hill.new(map)) == Cell { x: 6, y: 0 }
+  expect scene.center(Hill.new("...._")) == Cell { x: 8, y: 0 }
+  expect scene.center(Hill.new("...._..._")) == Cell { x: 4, y: 0 }
+}

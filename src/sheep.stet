@@ -78,9 +78,7 @@ pub fn Pair.move_lamb(edit self, hill: Hill, around: Surroundings) {
   reason = lamb_reason(@rest > 0, hill.at(from) is :pen, was_frightened, gap > 1)
   step = match reason {
     :settling => deeper_into_pen(from, hill, around)
-    :fleeing => escapes(from, hill, around).min_by(cell => {
-      (hill.steps(cell, @ewe.at), -from.alignment(cell, flight(from, around)))
-    })
+    :fleeing => escapes(from, hill, around).min_by(cell => { closeness(cell, @ewe.at, hill) })
     :following => nearest_to(@ewe.at, from, free_steps(from, hill, around), hill)
     :returning | :resting | :grazing => none
   }
@@ -107,7 +105,12 @@ fn runs(from: Cell, hill: Hill, around: Surroundings) -> List<Cell> {
 // The choice that shortens the walk to `goal` most, or none if no choice shortens it.
 fn nearest_to(goal: Cell, from: Cell, choices: [Cell], hill: Hill) -> Cell? {
   nearer = choices.filter(cell => hill.steps(cell, goal) < hill.steps(from, goal))
-  nearer.min_by(cell => (hill.steps(cell, goal), cell.distance_squared(goal)))
+  nearer.min_by(cell => closeness(cell, goal, hill))
+}
+
+// Orders cells by their walk to `goal`, and then as the crow flies.
+fn closeness(cell: Cell, goal: Cell, hill: Hill) -> (Int, Int) {
+  (hill.steps(cell, goal), cell.distance_squared(goal))
 }
 
 // Penned sheep move to the back, which keeps the gate clear for the others.
@@ -123,8 +126,8 @@ fn escapes(from: Cell, hill: Hill, around: Surroundings) -> List<Cell> {
   })
 }
 
-// A sheep heads away from the dog, but leans the way that the whole flock is being pushed. Without
-// that, sheep who stand side by side would fan out.
+// A ewe heads away from the dog, but leans the way that the whole flock is being pushed. Without
+// that, ewes who stand side by side would fan out.
 fn flight(from: Cell, around: Surroundings) -> Offset {
   own = around.dog.at.offset_to(from)
   flock = around.dog.at.offset_to(around.center)
