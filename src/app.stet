@@ -1,23 +1,7 @@
 // The state of the game. This module knows nothing about the screen.
-import ./hill { Hill }
+import ./levels
+import ./timeline { Timeline }
 
-const map = """
-  ^^^..................^^^
-  ^......................^
-  ........................
-  ........................
-  ........................
-  ........................
-  ........................
-  ........................
-  ........................
-  ........................
-  #########=___=##########
-  .........=___=..........
-  .........=___=..........
-  .........=====..........
-  """
+pub type App { pub readonly timeline: Timeline }
 
-pub type App { pub readonly hill: Hill }
-
-pub fn App.new() -> App { App { hill: Hill.new(map) } }
+pub fn App.new() -> App { App { timeline: levels.all[0].open() } }

@@ -8,7 +8,7 @@ import ./grid
 pub fn show(edit app: App) {
   ui.label("Whistle Them Down the Hill")
   ui.canvas(width: :fixed(field_view.width), height: :fixed(grid.rows), (edit frame) => {
-    field_view.draw(edit frame, app.hill)
+    field_view.draw(edit frame, app.timeline.hill)
   })
 
   if ui.is_pressed(:char('q'), help: "quit") { ui.quit() }

@@ -1,0 +1,207 @@
+// The hills, in the order that teaches them best.
+import ./dog { Command }
+import ./hill { Hill }
+import ./plan { Beat, Plan }
+import ./scene { Scene }
+import ./timeline { Timeline }
+
+// `allowance` is how many whistles the player gets, and `solution` is how the old shepherd wins.
+// `Ground` and `Scene.new` say how a map is spelled.
+pub data Level {
+  name: Text,
+  brief: Text,
+  allowance: Size,
+  solution: List<(Beat, Command)>,
+  map: Text,
+}
+
+// The level as it starts, with no whistles.
+pub fn Level.open(self) -> Timeline {
+  Timeline.new(Frozen.of(Hill.new(@map)), Scene.new(@map), Plan.new(@allowance))
+}
+
+pub const all: List<Level> = [
+  Level {
+    name: "First Light",
+    brief: "Sheep move away from the dog. Press w to walk him up, then → to step through the "
+      + "gather. Bring ewe A and her lamb a into the pen.",
+    allowance: 2,
+    solution: [(0, :walk_up)],
+    map: """
+      ^^^^^.............^^^^^^
+      ^^.........@.........^^^
+      ^......................^
+      ........................
+      ........................
+      ...........a............
+      ...........A............
+      ........................
+      ........................
+      ........................
+      ##########=___=#########
+      ~~~~~~~~~~=___=~~~~~~~~~
+      ..........=___=.........
+      ..........=====.........
+      """,
+  },
+  Level {
+    name: "Away to Me",
+    brief: "He's on the wrong side. Circle him with l or r until the sheep are between him and "
+      + "the pen, and then walk him up.",
+    allowance: 3,
+    solution: [(0, :circle_right), (8, :walk_up)],
+    map: """
+      ^^^^...............^^^^^
+      ^^...................^^^
+      ^......................^
+      ........................
+      .........a..............
+      .........A.......@......
+      ........................
+      ........................
+      ........................
+      ........................
+      ########=___=###########
+      ........=___=...........
+      .^^.....=___=......^^^..
+      ^^^^....=====.....^^^^^^
+      """,
+  },
+  Level {
+    name: "The Long Field",
+    brief: "A lamb has half its mother's pace, and at five steps apart she turns back. Lie the "
+      + "dog down with d in time for the lamb to catch up.",
+    allowance: 3,
+    solution: [(0, :walk_up), (8, :lie_down), (14, :walk_up)],
+    map: """
+      ^^^^^^^^^^.......^^^^^^^
+      ^^^^^^...............^^^
+      ^^^....................^
+      ^.......................
+      ........................
+      ........................
+      ........................
+      .................====...
+      @...aA...........___=...
+      .................___=...
+      .................___=...
+      ,,...............====...
+      ,,,,....................
+      ^,,,,,............,,,,,^
+      """,
+  },
+  Level {
+    name: "The Ford",
+    brief: "Sheep won't swim, though the dog will. Aim them across the ford so that they come "
+      + "out facing the pen.",
+    allowance: 5,
+    solution: [(0, :circle_right), (11, :walk_up), (16, :lie_down), (22, :walk_up)],
+    map: """
+      ^^^..................^^^
+      ^...............@......^
+      ........................
+      .......aA...............
+      ........................
+      ........................
+      ~~~~~~~~~~.....~~~~~~~~~
+      ~~~~~~~~~~~.....~~~~~~~~
+      ........................
+      ...............====.....
+      ...............___=.....
+      ...............___=.....
+      ,,,............___=...^^
+      ,,,,,..........====.^^^^
+      """,
+  },
+  Level {
+    name: "The Dyke End",
+    brief: "Two pairs now, and the dog works the middle of the ewes. Take them around the end "
+      + "of the wall without leaving a lamb behind.",
+    allowance: 5,
+    solution: [(0, :circle_right), (4, :walk_up), (13, :lie_down), (19, :walk_up)],
+    map: """
+      ^^^.........#........^^^
+      ^...........#..........^
+      .....@......#...........
+      ............#...........
+      ............#...........
+      ......ab....#...........
+      ......AB....#...........
+      ........................
+      ........................
+      ................====....
+      ................___=....
+      ................___=....
+      ^^..............___=...^
+      ^^^^............====.^^^
+      """,
+  },
+  Level {
+    name: "Two Minds",
+    brief: "Walk up between them and they'll scatter. A circling dog nudges strays in toward "
+      + "the middle, so gather them before you drive.",
+    allowance: 5,
+    solution: [(0, :circle_right), (16, :walk_up), (19, :circle_left), (27, :walk_up)],
+    map: """
+      ^^^.......^^^.........^^
+      ^......................^
+      ........................
+      ........................
+      ......aA........Bb......
+      ........................
+      ........................
+      ........................
+      .....................@..
+      ........................
+      #########=___=##########
+      .........=___=..........
+      ^^.......=___=........^^
+      ^^^^.....=====......^^^^
+      """,
+  },
+  Level {
+    name: "Deep Heather",
+    brief: "Heather holds a lamb to a third of its mother's pace. Give the lambs more time, or "
+      + "find a way around.",
+    allowance: 5,
+    solution: [(0, :walk_up), (8, :circle_right), (13, :circle_left), (20, :walk_up)],
+    map: """
+      ^^^^^^..............^^^^
+      ^^....................^^
+      ........................
+      @...aA..,,,.............
+      ....bB.,,,,,,...........
+      .......,,,,,,,..........
+      ........,,,,,...........
+      ........................
+      ........................
+      ............=___=.......
+      ............=___=.......
+      ............=___=.....^^
+      ^^..........=====....^^^
+      ^^^^..............^^^^^^
+      """,
+  },
+  Level {
+    name: "The Whole Hill",
+    brief: "Three pairs, five whistles, and the light is going. Bring them all home.",
+    allowance: 5,
+    solution: [(0, :circle_left), (17, :circle_right), (23, :walk_up), (31, :lie_down)],
+    map: """
+      ^^^..........^^^......^^
+      ^......................^
+      ........................
+      .......aA......Bb.......
+      ...........Cc...........
+      .................,,,....
+      @..^^...........,,,,,...
+      ...^^............,,,....
+      ........................
+      ~~~~~~..........~~~~....
+      ........=____=.....~~~~~
+      ........=____=..........
+      ........=____=........^^
+      ^^......======......^^^^
+      """,
+  },
+]

@@ -1,0 +1,48 @@
+import ./grid
+import ./hill { Ground }
+import ./plan { dusk }
+
+// Fails if there are more whistles than the level allows.
+fn play(level: Level, whistles: [(Beat, Command)]) -> Timeline {
+  timeline = level.open()
+  var whistled = copy timeline.plan
+  for (beat, command) in whistles { whistled.place(beat, command) }
+  timeline.with_plan(whistled)
+}
+
+test "every map is whole, and spelled with known symbols" {
+  level = all[each(0..all.size)]
+  expect level.map.lines().size == grid.rows
+  for line in level.map.lines() {
+    expect line.size == grid.columns
+    expect line.bytes.all(
+      symbol => "@ABCabc".has(symbol) or Ground.all.any(kind => kind.symbol == symbol)
+    )
+  }
+}
+
+test "every pair starts together, and outside the pen" {
+  timeline = all[each(0..all.size)].open()
+  start = timeline.scenes[0]
+  expect not start.pairs.is_empty() and start.pairs.all(pair => pair.gap(timeline.hill) == 1)
+  expect start.pairs_penned(timeline.hill) == 0
+}
+
+test "the shepherd wins every hill, and needs each of his whistles" {
+  level = all[each(0..all.size)]
+  expect play(level, level.solution).is_won_at(dusk)
+  for left_out in level.solution {
+    expect not play(level, level.solution.filter(whistle => whistle != left_out)).is_won_at(dusk)
+  }
+}
+
+test "only the first hill gives in to a single whistle" {
+  index = each(0..all.size)
+  expect Command.all.any(command => play(all[index], [(0, command)]).is_won_at(dusk))
+    == (index == 0)
+}
+
+test "the long field is lost to a ewe who turns back, if the dog lies down too late" {
+  timeline = play(all[2], [(0, :walk_up), (11, :lie_down), (17, :walk_up)])
+  expect timeline.scenes[11].pairs[0].ewe.reason == :returning and not timeline.is_won_at(dusk)
+}
