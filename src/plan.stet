@@ -10,6 +10,7 @@ pub table Refusal | message: Str {
   none_left       | "No whistles left. Shift one, or remove one."
   after_dusk      | "It's too dark to whistle at dusk. Rewind first."
   before_start    | "That whistle is already at the start."
+  already_won     | "The gate is shut. Rewind to change a whistle."
   no_whistle      | "There's no whistle here or earlier."
   beat_taken      | "Another whistle is in the way."
 }

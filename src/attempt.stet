@@ -1,0 +1,72 @@
+// One level in play: its timeline, the playhead, and what the player can do to them.
+import ./dog { Command }
+import ./levels { Level }
+import ./plan { Beat, Plan, Refusal }
+import ./scene { Scene }
+import ./timeline { Timeline }
+
+pub type Attempt {
+  pub readonly timeline: Timeline,
+  pub readonly playhead: Beat = 0,
+  // The farthest that the playhead has been. The timeline gives away nothing after it.
+  pub readonly seen: Beat = 0,
+}
+
+pub fn Attempt.new(level: Level) -> Attempt { Attempt { timeline: level.open() } }
+
+pub fn Attempt.scene(self) -> read Scene { @timeline.scenes[@playhead] }
+
+pub fn Attempt.is_won(self) -> Bool { @timeline.is_won_at(@playhead) }
+
+pub fn Attempt.is_over(self) -> Bool { @playhead == @timeline.last_beat() }
+
+// Moves the playhead, which stops at either end of the gather.
+pub fn Attempt.go_to(edit self, beat: Int) {
+  @playhead = beat.clamp(0, @timeline.last_beat())
+  @seen = max(@seen, @playhead)
+}
+
+pub fn Attempt.go_to_previous_whistle(edit self) {
+  if @playhead > 0 { @go_to(@timeline.plan.in_force(@playhead - 1) else 0) }
+}
+
+pub fn Attempt.go_to_next_whistle(edit self) {
+  later = @timeline.plan.whistles[@playhead + 1..]
+  if later.find_where(whistle => whistle is not none) is some(wait) { @go_to(@playhead + 1 + wait) }
+}
+
+pub fn Attempt.whistle(edit self, command: Command) {
+  if @is_won() { fail Refusal.already_won }
+  var changed = copy @timeline.plan
+  changed.place(@playhead, command)
+  @adopt(changed)
+}
+
+// The whistle that a shift or a removal applies to.
+pub fn Attempt.chosen_whistle(self) -> Beat? { @timeline.plan.in_force(@playhead) }
+
+pub fn Attempt.remove_whistle(edit self) {
+  var changed = copy @timeline.plan
+  changed.remove(@chosen_whistle() else fail Refusal.no_whistle)
+  @adopt(changed)
+}
+
+pub table Shift | beats: Int {
+  earlier       | -1
+  later         | 1
+}
+
+// A playhead that's on the whistle goes with it. One that's past it stays, to show what changed.
+pub fn Attempt.shift_whistle(edit self, shift: Shift) {
+  from = @chosen_whistle() else fail Refusal.no_whistle
+  follows = @playhead == from
+  var changed = copy @timeline.plan
+  changed.shift(from, from + shift.beats)
+  @adopt(changed)
+  if follows { @go_to(from + shift.beats) }
+}
+
+fn Attempt.adopt(edit self, changed: Plan) {
+  @timeline = @timeline.with_plan(changed)
+  @go_to(@playhead)  // The gather may end sooner now.
+}
