@@ -1,7 +1,63 @@
-// The state of the game. This module knows nothing about the screen.
-import ./levels
-import ./timeline { Timeline }
+// The state of the game, and what each action does to it. This module knows nothing about keys or
+// the screen.
+import ./attempt { Attempt, Shift }
+import ./dog { Command }
+import ./levels { Level }
+import ./plan { Refusal, dusk }
 
-pub type App { pub readonly timeline: Timeline }
+pub type Action =
+  | step
+  | rewind
+  | go_to_start
+  | go_to_end
+  | previous_whistle
+  | next_whistle
+  | play_or_pause
+  | whistle(Command)
+  | shift(Shift)
+  | remove_whistle
 
-pub fn App.new() -> App { App { timeline: levels.all[0].open() } }
+pub type App {
+  pub readonly level_index: Size = 0,
+  pub readonly attempt: Attempt,
+  pub readonly is_playing: Bool = false,
+  // Why the last action did nothing, if it was refused.
+  pub readonly refusal: Refusal? = none,
+}
+
+pub fn App.new() -> App { App { attempt: Attempt.new(levels.all[0]) } }
+
+pub fn App.level(self) -> read Level { levels.all[@level_index] }
+
+// Any action pauses a gather that's playing.
+pub fn App.act(edit self, action: Action) {
+  was_playing = replace(edit @is_playing, false)
+  @refusal = none
+  {
+    match action {
+      :step => @attempt.go_to(@attempt.playhead + 1)
+      :rewind => @attempt.go_to(@attempt.playhead - 1)
+      :go_to_start => @attempt.go_to(0)
+      :go_to_end => @attempt.go_to(dusk)
+      :previous_whistle => @attempt.go_to_previous_whistle()
+      :next_whistle => @attempt.go_to_next_whistle()
+      :play_or_pause => if not was_playing { @play() }
+      :whistle(command) => @attempt.whistle(command)
+      :shift(shift) => @attempt.shift_whistle(shift)
+      :remove_whistle => @attempt.remove_whistle()
+    }
+  } catch refusal {
+    @refusal = refusal
+  }
+}
+
+fn App.play(edit self) {
+  if @attempt.is_over() { @attempt.go_to(0) }
+  @is_playing = true
+}
+
+// One beat of a gather that's playing.
+pub fn App.tick(edit self) {
+  @attempt.go_to(@attempt.playhead + 1)
+  @is_playing = not @attempt.is_over()
+}

@@ -3,11 +3,11 @@ import ./grid { Cell }
 import ./hill { Hill }
 
 // Left and right are the dog's own as he faces the sheep, so left is clockwise on the screen.
-pub table Command | title: Str     | doing: Str {
-  circle_left     | "circle left"  | "circling left"
-  circle_right    | "circle right" | "circling right"
-  walk_up         | "walk up"      | "walking up"
-  lie_down        | "lie down"     | "lying down"
+pub table Command | key: Char | title: Str     | doing: Str {
+  circle_left     | 'l'       | "circle left"  | "circling left"
+  circle_right    | 'r'       | "circle right" | "circling right"
+  walk_up         | 'w'       | "walk up"      | "walking up"
+  lie_down        | 'd'       | "lie down"     | "lying down"
 }
 
 pub data Dog { at: Cell, command: Command = :lie_down }

@@ -1,27 +1,68 @@
 // Draws the hill from above. A cell is two columns wide, which makes it about square.
-import extra/tui { Color, Frame, Style }
+import extra/tui { Frame, Style }
+import ./attempt { Attempt }
 import ./grid { Cell }
-import ./hill { Ground, Hill }
+import ./hill { Ground }
+import ./palette
+import ./plan { dusk }
+import ./scene
+import ./sheep { Sheep }
 
 pub const width = grid.columns * 2
 
-// Each kind of ground has its own glyphs too, so the hill can be read without color.
-data Look { glyphs: Str, color: u8, background: u8 }
+// How many beats ahead the dog's path is shown.
+const path_beats = 6
+
+// Each kind of ground has its own glyphs too, so the hill can be read without color. `lit` is its
+// background where sheep would fear the dog.
+data Look { glyphs: Str, color: u8, background: u8, lit: u8 }
 
 table look(ground: Ground) -> Look {
-  :grass   => Look { glyphs: "  ", color: 71, background: 22 }
-  :heather => Look { glyphs: "\"\"", color: 176, background: 53 }
-  :pen     => Look { glyphs: "..", color: 179, background: 94 }
-  :wall    => Look { glyphs: "▒▒", color: 250, background: 240 }
-  :water   => Look { glyphs: "~~", color: 117, background: 25 }
-  :crag    => Look { glyphs: "/\\", color: 248, background: 237 }
-  :fence   => Look { glyphs: "##", color: 222, background: 130 }
+  :grass   => Look { glyphs: "  ", color: 71, background: 22, lit: 28 }
+  :heather => Look { glyphs: "\"\"", color: 176, background: 53, lit: 90 }
+  :pen     => Look { glyphs: "..", color: 179, background: 58, lit: 58 }
+  :wall    => Look { glyphs: "▒▒", color: 250, background: 240, lit: 240 }
+  :water   => Look { glyphs: "~~", color: 117, background: 25, lit: 25 }
+  :crag    => Look { glyphs: "/\\", color: 248, background: 237, lit: 237 }
+  :fence   => Look { glyphs: "##", color: 222, background: 94, lit: 94 }
 }
 
-pub fn draw(edit frame: Frame, hill: Hill) {
+pub fn draw(edit frame: Frame, attempt: Attempt) {
+  now = attempt.scene()
   for cell in grid.all_cells() {
-    ground = look(hill.at(cell))
-    style = Style { color: :numbered(ground.color), background: :numbered(ground.background) }
-    frame.put(cell.x * 2, cell.y, ground.glyphs, style)
+    put(edit frame, cell, look(attempt.timeline.hill.at(cell)).glyphs, ground_style(attempt, cell))
   }
+
+  for ahead in attempt.timeline.scenes[
+    attempt.playhead..=min(attempt.playhead + path_beats, dusk)
+  ] {
+    style = Style { ..ground_style(attempt, ahead.dog.at), color: palette.path, bold: true }
+    put(edit frame, ahead.dog.at, "•", style)
+  }
+
+  put(edit frame, now.dog.at, "@{palette.whistle_letter(now.dog.command)}", palette.collie)
+  for index, pair in now.pairs {
+    draw_sheep(edit frame, pair.ewe, scene.ewe_letter(index), palette.ewe(index, pair.ewe))
+    draw_sheep(edit frame, pair.lamb, scene.lamb_letter(index), palette.lamb(index))
+  }
+}
+
+fn ground_style(attempt: Attempt, cell: Cell) -> Style {
+  ground = look(attempt.timeline.hill.at(cell))
+  background = if attempt.scene().dog.frightens(cell) { ground.lit } else { ground.background }
+  Style { color: :numbered(ground.color), background: :numbered(background) }
+}
+
+// A sheep is its letter, and an arrow for the way that it just moved.
+fn draw_sheep(edit frame: Frame, sheep: Sheep, letter: Str, style: Style) {
+  put(
+    edit frame,
+    sheep.at,
+    letter + (sheep.came_from.direction_to(sheep.at)?.arrow else " "),
+    style,
+  )
+}
+
+fn put(edit frame: Frame, cell: Cell, glyphs: Str, style: Style) {
+  frame.put(cell.x * 2, cell.y, glyphs, style)
 }

@@ -45,6 +45,14 @@ pub table Direction | x: Int | y: Int | arrow: Str | word: Str {
   north             | 0      | -1     | "↑"        | "north"
 }
 
+// Roughly which way another cell lies, or none for this cell itself.
+pub fn Cell.direction_to(self, other: Cell) -> Direction? {
+  way = @offset_to(other)
+  Direction.all.first_where(
+    direction => direction.x == way.x.sign() and direction.y == way.y.sign()
+  )
+}
+
 // The cells that touch this one by a side or a corner.
 pub fn Cell.neighbors(self) -> List<Cell> {
   Direction.all.filter_map(way => Cell { x: try Column.of(@x + way.x), y: try Row.of(@y + way.y) })

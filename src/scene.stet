@@ -7,7 +7,10 @@ import ./sheep { Pair, Sheep, Surroundings }
 pub data Scene { dog: Dog, pairs: List<Pair> }
 
 // A map marks a ewe with one of these letters, and her lamb with the same letter in lower case.
-pub const ewe_letters = "ABC"
+const ewe_letters = "ABC"
+
+pub fn ewe_letter(pair: Size) -> Text { "{Char(ewe_letters[pair])}" }
+pub fn lamb_letter(pair: Size) -> Text { ewe_letter(pair).lower_ascii() }
 
 // Finds the animals on a map, where @ is the dog. Maps are built in, so a bad one is a bug.
 pub fn Scene.new(map: Str) -> Scene {

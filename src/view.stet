@@ -1,16 +1,74 @@
 // What the screen shows, and what each key does.
 import extra/term_ui as ui
-import ./app { App }
+import extra/tui { Key, Style }
+import ./app { Action, App }
+import ./dog { Command }
 import ./field_view
 import ./grid
+import ./palette
+import ./timeline_view
+
+const beat_time = 220ms
+
+const bindings: List<(Key, Action)> = [
+  (:right, :step),
+  (:left, :rewind),
+  (:home, :go_to_start),
+  (:end, :go_to_end),
+  (:up, :previous_whistle),
+  (:down, :next_whistle),
+  (:char(' '), :play_or_pause),
+  (:char('['), :shift(:earlier)),
+  (:char(']'), :shift(:later)),
+  (:char('x'), :remove_whistle),
+  (:backspace, :remove_whistle),
+]
 
 // This runs again after every key or timer, so it changes the state only inside a handler.
 pub fn show(edit app: App) {
-  ui.label("Whistle Them Down the Hill")
+  header(app)
   ui.canvas(width: :fixed(field_view.width), height: :fixed(grid.rows), (edit frame) => {
-    field_view.draw(edit frame, app.timeline.hill)
+    field_view.draw(edit frame, app.attempt)
   })
 
-  if ui.is_pressed(:char('q'), help: "quit") { ui.quit() }
-  ui.key_help()
+  ui.canvas(height: :fixed(timeline_view.height), (edit frame) => {
+    timeline_view.draw(edit frame, app.attempt)
+  })
+
+  (message, style) = status(app)
+  ui.column(height: :fixed(2), () => ui.text(message, style: style))
+  handle_keys(edit app)
+}
+
+fn handle_keys(edit app: App) {
+  for (key, action) in bindings {
+    if ui.is_pressed(key) { app.act(action) }
+  }
+
+  for command in Command.all {
+    if ui.is_pressed(:char(command.key)) { app.act(:whistle(command)) }
+  }
+
+  if ui.is_pressed(:char('q')) { ui.quit() }
+  if app.is_playing and ui.every("beat", beat_time) { app.tick() }
+}
+
+fn header(app: App) {
+  whistles = app.attempt.timeline.plan
+  now = app.attempt.scene()
+  ui.row(gap: 3, () => {
+    ui.label("{app.level_index + 1}. {app.level().name}", style: palette.strong, width: :fill)
+    ui.label("whistles left {whistles.allowance - whistles.used()}/{whistles.allowance}")
+    ui.label("pairs in {now.pairs_penned(app.attempt.timeline.hill)}/{now.pairs.size}")
+  })
+}
+
+fn status(app: App) -> (Text, Style) {
+  if app.refusal is some(refusal) { return (refusal.message, palette.bad) }
+  if app.attempt.is_won() { return ("Every pair is in. That'll do!", palette.good) }
+  if app.attempt.is_over() {
+    return ("Dusk, and there are sheep still out. Rewind, and shift a whistle.", palette.bad)
+  }
+
+  (app.level().brief, Style {})
 }

@@ -1,14 +1,63 @@
 // A Session runs the view with no terminal.
 
-// Returns the text on the screen after these keys are typed.
-fn screen_after(keys: Str) -> Text {
-  var app = App.new(), session = ui.Session.new((80, 24))
-  session.send_keys(keys)
-  frame = session.render((edit provider) => with ui.View = edit provider { show(edit app) })
-  frame.text()
+const right = "\x1b[C"
+const left = "\x1b[D"
+const up = "\x1b[A"
+const end = "\x1b[F"
+
+fn render(edit session: ui.Session, edit game: App) -> Text {
+  session.render((edit provider) => with ui.View = edit provider { show(edit game) }).text()
 }
 
-test "the screen shows the pen and the keys" {
-  expect screen_after("").contains("▒▒##......##▒▒")
-  expect screen_after("").contains("quit")
+// Returns the text on the screen after these keys are typed.
+fn screen_after(keys: Str) -> Text {
+  var game = App.new(), session = ui.Session.new((80, 24))
+  session.send_keys(keys)
+  render(edit session, edit game)
+}
+
+test "the first screen has the hill, the animals and the brief" {
+  screen = screen_after("")
+  expect screen.contains("▒▒##......##▒▒") and screen.contains("@d") and screen.contains("Press w")
+}
+
+test "a whistle goes on the timeline, and stepping moves the animals" {
+  screen = screen_after("w" + right.repeat(3))
+  expect screen.contains("whistles  w───") and screen.contains("whistles left 1/2")
+  expect screen.contains("beat 3") and screen.contains("@w") and screen.contains("A↓")
+}
+
+test "rewinding shows the same field as before" {
+  before = screen_after("w" + right.repeat(2)).lines()
+  after = screen_after("w" + right.repeat(7) + left.repeat(5)).lines()
+  expect before[..=grid.rows] == after[..=grid.rows]
+}
+
+test "a whistle can be shifted and removed" {
+  expect screen_after("w]]]" + right + up + "[").contains("whistles    w───")
+  expect screen_after("wx").contains("whistles left 2/2")
+}
+
+test "a refusal is explained until the next key" {
+  keys = "w" + right + "d" + right + "l"
+  expect screen_after(keys).contains("No whistles left")
+  expect not screen_after(keys + left).contains("No whistles left")
+}
+
+test "the gather ends in a win or at dusk" {
+  expect screen_after("w" + end).contains("Every pair is in")
+    and screen_after("w" + end).contains("★")
+  expect not screen_after("w").contains("★")
+  expect screen_after(end).contains("sheep still out")
+}
+
+test "Space plays the gather until it's over" {
+  var game = App.new(), session = ui.Session.new((80, 24))
+  session.send_keys("w ")
+  for _ in 0..20 {
+    _ = render(edit session, edit game)
+    session.advance(beat_time)
+  }
+
+  expect game.attempt.is_won() and not game.is_playing
 }
