@@ -16,6 +16,7 @@ pub type Action =
   | whistle(Command)
   | shift(Shift)
   | remove_whistle
+  | next_sheep
 
 pub type App {
   pub readonly level_index: Size = 0,
@@ -45,6 +46,7 @@ pub fn App.act(edit self, action: Action) {
       :whistle(command) => @attempt.whistle(command)
       :shift(shift) => @attempt.shift_whistle(shift)
       :remove_whistle => @attempt.remove_whistle()
+      :next_sheep => @attempt.choose_next_sheep()
     }
   } catch refusal {
     @refusal = refusal

@@ -2,7 +2,7 @@
 import ./dog { Command }
 import ./levels { Level }
 import ./plan { Beat, Plan, Refusal }
-import ./scene { Scene }
+import ./scene { Scene, SheepId }
 import ./timeline { Timeline }
 
 pub type Attempt {
@@ -10,6 +10,7 @@ pub type Attempt {
   pub readonly playhead: Beat = 0,
   // The farthest that the playhead has been. The timeline gives away nothing after it.
   pub readonly seen: Beat = 0,
+  pub readonly chosen_sheep: SheepId = SheepId {},
 }
 
 pub fn Attempt.new(level: Level) -> Attempt { Attempt { timeline: level.open() } }
@@ -33,6 +34,12 @@ pub fn Attempt.go_to_previous_whistle(edit self) {
 pub fn Attempt.go_to_next_whistle(edit self) {
   later = @timeline.plan.whistles[@playhead + 1..]
   if later.find_where(whistle => whistle is not none) is some(wait) { @go_to(@playhead + 1 + wait) }
+}
+
+pub fn Attempt.choose_next_sheep(edit self) {
+  ids = @scene().sheep_ids()
+  at = ids.find(@chosen_sheep) else panic("the chosen sheep is on the hill")
+  @chosen_sheep = ids[(at + 1) % ids.size]
 }
 
 pub fn Attempt.whistle(edit self, command: Command) {

@@ -5,8 +5,7 @@ import ./grid { Cell }
 import ./hill { Ground }
 import ./palette
 import ./plan { dusk }
-import ./scene
-import ./sheep { Sheep }
+import ./scene { SheepId }
 
 pub const width = grid.columns * 2
 
@@ -41,10 +40,7 @@ pub fn draw(edit frame: Frame, attempt: Attempt) {
   }
 
   put(edit frame, now.dog.at, "@{palette.whistle_letter(now.dog.command)}", palette.collie)
-  for index, pair in now.pairs {
-    draw_sheep(edit frame, pair.ewe, scene.ewe_letter(index), palette.ewe(index, pair.ewe))
-    draw_sheep(edit frame, pair.lamb, scene.lamb_letter(index), palette.lamb(index))
-  }
+  for id in now.sheep_ids() { draw_sheep(edit frame, attempt, id) }
 }
 
 fn ground_style(attempt: Attempt, cell: Cell) -> Style {
@@ -54,13 +50,11 @@ fn ground_style(attempt: Attempt, cell: Cell) -> Style {
 }
 
 // A sheep is its letter, and an arrow for the way that it just moved.
-fn draw_sheep(edit frame: Frame, sheep: Sheep, letter: Str, style: Style) {
-  put(
-    edit frame,
-    sheep.at,
-    letter + (sheep.came_from.direction_to(sheep.at)?.arrow else " "),
-    style,
-  )
+fn draw_sheep(edit frame: Frame, attempt: Attempt, id: SheepId) {
+  sheep = attempt.scene().sheep(id)
+  arrow = sheep.came_from.direction_to(sheep.at)?.arrow else " "
+  style = Style { ..palette.fleece(id, sheep), underline: id == attempt.chosen_sheep }
+  put(edit frame, sheep.at, id.letter() + arrow, style)
 }
 
 fn put(edit frame: Frame, cell: Cell, glyphs: Str, style: Style) {

@@ -1,6 +1,7 @@
 // The looks that the field, the timeline and the panels have in common.
 import extra/tui { Color, Style }
 import ./dog { Command }
+import ./scene { SheepId }
 import ./sheep { Sheep }
 
 pub const path: Color = :numbered(229)
@@ -14,13 +15,10 @@ pub const bad = Style { color: :red, bold: true }
 // A ewe and her lamb have the same color of mark on their fleeces.
 const marks: [u8; 3] = [20, 125, 22]
 
-pub fn ewe(pair: Size, sheep: Sheep) -> Style {
+pub fn fleece(id: SheepId, sheep: Sheep) -> Style {
   if sheep.reason is :returning { return alarm }
-  Style { color: :numbered(marks[pair]), background: :numbered(231), bold: true }
-}
-
-pub fn lamb(pair: Size) -> Style {
-  Style { color: :numbered(marks[pair]), background: :numbered(223) }
+  background: Color = :numbered(if id.is_lamb { 223 } else { 231 })
+  Style { color: :numbered(marks[id.pair]), background, bold: not id.is_lamb }
 }
 
 pub table whistle_color(command: Command) -> Color {

@@ -9,8 +9,16 @@ pub data Scene { dog: Dog, pairs: List<Pair> }
 // A map marks a ewe with one of these letters, and her lamb with the same letter in lower case.
 const ewe_letters = "ABC"
 
-pub fn ewe_letter(pair: Size) -> Text { "{Char(ewe_letters[pair])}" }
-pub fn lamb_letter(pair: Size) -> Text { ewe_letter(pair).lower_ascii() }
+pub data SheepId { pair: Size = 0, is_lamb: Bool = false }
+
+pub fn SheepId.letter(self) -> Text {
+  letter = Char(ewe_letters[@pair])
+  "{if @is_lamb { letter.lower_ascii() } else { letter }}"
+}
+
+pub fn SheepId.title(self) -> Text {
+  (if @is_lamb { "Lamb " } else { "Ewe " }) + @letter()
+}
 
 // Finds the animals on a map, where @ is the dog. Maps are built in, so a bad one is a bug.
 pub fn Scene.new(map: Str) -> Scene {
@@ -29,6 +37,15 @@ fn find(map: Str, symbol: u8) -> Cell? {
   }
 
   none
+}
+
+// Each ewe, followed by her lamb.
+pub fn Scene.sheep_ids(self) -> List<SheepId> {
+  List.filled_by(@pairs.size * 2, index => SheepId { pair: index / 2, is_lamb: index % 2 == 1 })
+}
+
+pub fn Scene.sheep(self, id: SheepId) -> Sheep {
+  if id.is_lamb { @pairs[id.pair].lamb } else { @pairs[id.pair].ewe }
 }
 
 pub fn Scene.sheep_cells(self) -> List<Cell> {

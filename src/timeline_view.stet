@@ -4,7 +4,7 @@ import ./attempt { Attempt }
 import ./hill { Hill }
 import ./palette
 import ./plan { Beat, dusk }
-import ./scene
+import ./scene { SheepId }
 import ./sheep { Pair, max_gap }
 
 // There's room for three pairs.
@@ -23,7 +23,9 @@ pub fn draw(edit frame: Frame, attempt: Attempt) {
 
   for index in 0..attempt.scene().pairs.size {
     row = 2 + index
-    frame.put(0, row, "gap {scene.ewe_letter(index)}-{scene.lamb_letter(index)}", palette.faint)
+    ewe = SheepId { pair: index }
+    lamb = SheepId { pair: index, is_lamb: true }
+    frame.put(0, row, "gap {ewe.letter()}-{lamb.letter()}", palette.faint)
     for beat in 0..=min(attempt.seen, attempt.timeline.last_beat()) {
       (bar, style) = gap_mark(attempt.timeline.scenes[beat].pairs[index], attempt.timeline.hill)
       frame.put(label_width + beat, row, bar, style)

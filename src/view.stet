@@ -4,6 +4,7 @@ import extra/tui { Key, Style }
 import ./app { Action, App }
 import ./dog { Command }
 import ./field_view
+import ./flock_view
 import ./grid
 import ./palette
 import ./timeline_view
@@ -22,13 +23,18 @@ const bindings: List<(Key, Action)> = [
   (:char(']'), :shift(:later)),
   (:char('x'), :remove_whistle),
   (:backspace, :remove_whistle),
+  (:tab, :next_sheep),
 ]
 
 // This runs again after every key or timer, so it changes the state only inside a handler.
 pub fn show(edit app: App) {
   header(app)
-  ui.canvas(width: :fixed(field_view.width), height: :fixed(grid.rows), (edit frame) => {
-    field_view.draw(edit frame, app.attempt)
+  ui.row(height: :fixed(grid.rows), gap: 1, () => {
+    ui.canvas(
+      width: :fixed(field_view.width),
+      (edit frame) => field_view.draw(edit frame, app.attempt),
+    )
+    ui.column(width: :fill, () => flock_view.show(app.attempt))
   })
 
   ui.canvas(height: :fixed(timeline_view.height), (edit frame) => {

@@ -61,3 +61,11 @@ test "Space plays the gather until it's over" {
 
   expect game.attempt.is_won() and not game.is_playing
 }
+
+test "Tab goes through the sheep, and each gives its reason" {
+  keys = "w" + right.repeat(3)
+  expect screen_after(keys).contains("▸A  fleeing the dog")
+  expect screen_after(keys).contains("Ewe A, at beat 3, fled south")
+  expect screen_after(keys + "\t").contains("Lamb a, at beat 3, fled")
+  expect screen_after(keys + "\t\t") == screen_after(keys)
+}

@@ -1,0 +1,31 @@
+// The panel beside the field: what each animal is doing, and why the chosen sheep last moved.
+import extra/term_ui as ui
+import extra/tui { Run, Style }
+import ./attempt { Attempt }
+import ./palette
+import ./reasons
+
+pub fn show(attempt: Attempt) {
+  now = attempt.scene()
+  animal_line(false, "@", palette.collie, now.dog.command.doing)
+  for id in now.sheep_ids() {
+    sheep = now.sheep(id)
+    doing = reasons.doing(sheep.reason, sheep.has_moved())
+    animal_line(id == attempt.chosen_sheep, id.letter(), palette.fleece(id, sheep), doing)
+  }
+
+  ui.label("")
+  ui.label("Last move (Tab for another)", style: palette.faint)
+  ui.text(reasons.last_move(attempt.timeline.scenes, attempt.playhead, attempt.chosen_sheep))
+}
+
+fn animal_line(is_chosen: Bool, letter: Str, style: Style, doing: Str) {
+  ui.styled_text(
+    [
+      Run { text: if is_chosen { "▸" } else { " " } },
+      Run { text: "{letter} ", style },
+      Run { text: " {doing}", style: Style { bold: is_chosen } },
+    ],
+    wraps: false,
+  )
+}
