@@ -17,10 +17,14 @@ pub type Action =
   | shift(Shift)
   | remove_whistle
   | next_sheep
+  | next_level
+  | previous_level
 
 pub type App {
   pub readonly level_index: Size = 0,
   pub readonly attempt: Attempt,
+  // The other levels that have been opened, as the player left them.
+  set_aside: Map<Int, Attempt> = Map(),
   pub readonly is_playing: Bool = false,
   // Why the last action did nothing, if it was refused.
   pub readonly refusal: Refusal? = none,
@@ -29,6 +33,14 @@ pub type App {
 pub fn App.new() -> App { App { attempt: Attempt.new(levels.all[0]) } }
 
 pub fn App.level(self) -> read Level { levels.all[@level_index] }
+
+// For each level, whether the player has won it.
+pub fn App.hills_won(self) -> List<Bool> {
+  List.filled_by(levels.all.size, index => {
+    if index == @level_index { return @attempt.has_been_won }
+    @set_aside.get(index)?.has_been_won else false
+  })
+}
 
 // Any action pauses a gather that's playing.
 pub fn App.act(edit self, action: Action) {
@@ -47,10 +59,20 @@ pub fn App.act(edit self, action: Action) {
       :shift(shift) => @attempt.shift_whistle(shift)
       :remove_whistle => @attempt.remove_whistle()
       :next_sheep => @attempt.choose_next_sheep()
+      :next_level => @change_level(1)
+      :previous_level => @change_level(-1)
     }
   } catch refusal {
     @refusal = refusal
   }
+}
+
+// The last level is followed by the first.
+fn App.change_level(edit self, offset: Int) {
+  index = (@level_index + offset).floor_mod(levels.all.size)
+  opened = @set_aside.swap_remove(index) else Attempt.new(levels.all[index])
+  @set_aside[@level_index] = replace(edit @attempt, opened)
+  @level_index = index
 }
 
 fn App.play(edit self) {

@@ -11,6 +11,8 @@ pub type Attempt {
   // The farthest that the playhead has been. The timeline gives away nothing after it.
   pub readonly seen: Beat = 0,
   pub readonly chosen_sheep: SheepId = SheepId {},
+  // Whether the player has ever stepped to a win, with these whistles or others.
+  pub readonly has_been_won: Bool = false,
 }
 
 pub fn Attempt.new(level: Level) -> Attempt { Attempt { timeline: level.open() } }
@@ -25,6 +27,12 @@ pub fn Attempt.is_over(self) -> Bool { @playhead == @timeline.last_beat() }
 pub fn Attempt.go_to(edit self, beat: Int) {
   @playhead = beat.clamp(0, @timeline.last_beat())
   @seen = max(@seen, @playhead)
+  if @is_won() { @has_been_won = true }
+}
+
+// A whistle that's left on the timeline after the win doesn't count against it.
+pub fn Attempt.whistles_heard(self) -> Int {
+  @timeline.plan.whistles[..@playhead].count(whistle => whistle is not none)
 }
 
 pub fn Attempt.go_to_previous_whistle(edit self) {

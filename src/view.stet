@@ -24,6 +24,8 @@ const bindings: List<(Key, Action)> = [
   (:char('x'), :remove_whistle),
   (:backspace, :remove_whistle),
   (:tab, :next_sheep),
+  (:char('n'), :next_level),
+  (:char('p'), :previous_level),
 ]
 
 // This runs again after every key or timer, so it changes the state only inside a handler.
@@ -66,12 +68,38 @@ fn header(app: App) {
     ui.label("{app.level_index + 1}. {app.level().name}", style: palette.strong, width: :fill)
     ui.label("whistles left {whistles.allowance - whistles.used()}/{whistles.allowance}")
     ui.label("pairs in {now.pairs_penned(app.attempt.timeline.hill)}/{now.pairs.size}")
+    ui.label("hills {progress(app)}")
   })
+}
+
+// A mark for each hill, which is a star once it's won.
+fn progress(app: App) -> Text {
+  app.hills_won().map(is_won => if is_won { "★" } else { "·" }).join("")
+}
+
+fn victory(app: App) -> Text {
+  heard = app.attempt.whistles_heard()
+  needed = app.level().solution.size
+  verdict = if heard < needed {
+    "Even the old shepherd needs {needed}!"
+  } else if heard == needed {
+    "The old shepherd does no better."
+  } else {
+    "The old shepherd does it with {needed}."
+  }
+
+  onward = if app.hills_won().all(is_won => is_won) {
+    "That's every hill gathered. That'll do!"
+  } else {
+    "Press n for the next hill."
+  }
+
+  "Every pair is in, with {heard.with_noun("whistle", "whistles")}. {verdict}\n{onward}"
 }
 
 fn status(app: App) -> (Text, Style) {
   if app.refusal is some(refusal) { return (refusal.message, palette.bad) }
-  if app.attempt.is_won() { return ("Every pair is in. That'll do!", palette.good) }
+  if app.attempt.is_won() { return (victory(app), palette.good) }
   if app.attempt.is_over() {
     return ("Dusk, and there are sheep still out. Rewind, and shift a whistle.", palette.bad)
   }

@@ -1,4 +1,5 @@
 // A Session runs the view with no terminal.
+import ./levels
 
 const right = "\x1b[C"
 const left = "\x1b[D"
@@ -68,4 +69,43 @@ test "Tab goes through the sheep, and each gives its reason" {
   expect screen_after(keys).contains("Ewe A, at beat 3, fled south")
   expect screen_after(keys + "\t").contains("Lamb a, at beat 3, fled")
   expect screen_after(keys + "\t\t") == screen_after(keys)
+}
+
+// The keys that place these whistles, from the start of a gather.
+fn keys_for(whistles: [(Int, Command)]) -> Text {
+  var keys = "", playhead = 0
+  for (beat, command) in whistles {
+    keys.add(right.repeat(beat - playhead) + "{command.key}")
+    playhead = beat
+  }
+
+  keys
+}
+
+test "a hill is kept as it was left" {
+  keys = "w" + right.repeat(3)
+  expect screen_after(keys + "n").contains("2. Away to Me")
+  expect screen_after(keys + "np") == screen_after(keys)
+  expect screen_after("p").contains("8. The Whole Hill")
+}
+
+test "a hill earns its star only when the win is watched, and keeps it" {
+  expect screen_after("w").contains("hills ········")
+  expect screen_after("w" + end + "xn").contains("hills ★·······")
+}
+
+test "a win is compared with the old shepherd's" {
+  expect screen_after("w" + end).contains("with 1 whistle. The old shepherd does no better.")
+  expect screen_after("d" + right + "w" + end)
+    .contains("with 2 whistles. The old shepherd does it with 1.")
+  short_cut = keys_for([(0, :circle_left), (23, :circle_right), (25, :walk_up)])
+  expect screen_after("nnn" + short_cut + end).contains("Even the old shepherd needs 4!")
+}
+
+test "the whole game can be won from the keyboard" {
+  keys = levels.all.map(
+    level => keys_for(level.solution.map(((beat, command)) => (Int(beat), command))) + end
+  )
+  screen = screen_after(keys.join("n"))
+  expect screen.contains("hills ★★★★★★★★") and screen.contains("every hill")
 }
