@@ -16,6 +16,8 @@ pub type Action =
   | whistle(Command)
   | shift(Shift)
   | remove_whistle
+  | clear
+  | undo
   | next_sheep
   | next_level
   | previous_level
@@ -58,6 +60,8 @@ pub fn App.act(edit self, action: Action) {
       :whistle(command) => @attempt.whistle(command)
       :shift(shift) => @attempt.shift_whistle(shift)
       :remove_whistle => @attempt.remove_whistle()
+      :clear => @attempt.clear()
+      :undo => @attempt.undo()
       :next_sheep => @attempt.choose_next_sheep()
       :next_level => @change_level(1)
       :previous_level => @change_level(-1)

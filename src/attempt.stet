@@ -13,6 +13,8 @@ pub type Attempt {
   pub readonly chosen_sheep: SheepId = SheepId {},
   // Whether the player has ever stepped to a win, with these whistles or others.
   pub readonly has_been_won: Bool = false,
+  // The plan and the playhead before each change, oldest first.
+  history: List<(Plan, Beat)> = [],
 }
 
 pub fn Attempt.new(level: Level) -> Attempt { Attempt { timeline: level.open() } }
@@ -81,7 +83,21 @@ pub fn Attempt.shift_whistle(edit self, shift: Shift) {
   if follows { @go_to(from + shift.beats) }
 }
 
+pub fn Attempt.clear(edit self) {
+  @adopt(Plan.new(@timeline.plan.allowance))
+  @playhead = 0
+  @seen = 0
+}
+
+pub fn Attempt.undo(edit self) {
+  (earlier, playhead) = @history.pop() else fail Refusal.nothing_to_undo
+  @timeline = @timeline.with_plan(earlier)
+  @go_to(playhead)
+}
+
 fn Attempt.adopt(edit self, changed: Plan) {
+  if changed == @timeline.plan { return }
+  @history.push((@timeline.plan, @playhead))
   @timeline = @timeline.with_plan(changed)
   @go_to(@playhead)  // The gather may end sooner now.
 }

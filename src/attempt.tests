@@ -71,3 +71,20 @@ test "a removal takes the whistle that the dog is obeying" {
   expect whistled_beats(attempt) == [8]
   expect attempt.remove_whistle() fails :no_whistle
 }
+
+test "undo takes back one change at a time, even a clearing" {
+  var attempt = long_field([(2, :walk_up), (8, :lie_down)])
+  attempt.whistle(:lie_down)  // This changes nothing, so it isn't a step to undo.
+  attempt.shift_whistle(:later)
+  attempt.clear()
+  expect whistled_beats(attempt).is_empty() and attempt.playhead == 0
+
+  attempt.undo()
+  expect whistled_beats(attempt) == [2, 9] and attempt.playhead == 9
+  attempt.undo()
+  expect whistled_beats(attempt) == [2, 8] and attempt.playhead == 8
+  attempt.undo()
+  expect whistled_beats(attempt) == [2]
+  attempt.undo()
+  expect attempt.undo() fails :nothing_to_undo
+}

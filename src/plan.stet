@@ -11,6 +11,7 @@ pub table Refusal | message: Str {
   after_dusk      | "It's too dark to whistle at dusk. Rewind first."
   before_start    | "That whistle is already at the start."
   already_won     | "The gate is shut. Rewind to change a whistle."
+  nothing_to_undo | "There's nothing to undo."
   no_whistle      | "There's no whistle here or earlier."
   beat_taken      | "Another whistle is in the way."
 }

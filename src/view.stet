@@ -23,6 +23,8 @@ const bindings: List<(Key, Action)> = [
   (:char(']'), :shift(:later)),
   (:char('x'), :remove_whistle),
   (:backspace, :remove_whistle),
+  (:char('c'), :clear),
+  (:char('u'), :undo),
   (:tab, :next_sheep),
   (:char('n'), :next_level),
   (:char('p'), :previous_level),
