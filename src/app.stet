@@ -18,6 +18,7 @@ pub type Action =
   | remove_whistle
   | clear
   | undo
+  | hint
   | next_sheep
   | next_level
   | previous_level
@@ -62,6 +63,7 @@ pub fn App.act(edit self, action: Action) {
       :remove_whistle => @attempt.remove_whistle()
       :clear => @attempt.clear()
       :undo => @attempt.undo()
+      :hint => @attempt.reveal_hint(levels.all[@level_index])
       :next_sheep => @attempt.choose_next_sheep()
       :next_level => @change_level(1)
       :previous_level => @change_level(-1)

@@ -13,6 +13,8 @@ pub type Attempt {
   pub readonly chosen_sheep: SheepId = SheepId {},
   // Whether the player has ever stepped to a win, with these whistles or others.
   pub readonly has_been_won: Bool = false,
+  // How many of the solution's whistles the player has asked to see.
+  pub readonly hints: Size = 0,
   // The plan and the playhead before each change, oldest first.
   history: List<(Plan, Beat)> = [],
 }
@@ -50,6 +52,10 @@ pub fn Attempt.choose_next_sheep(edit self) {
   ids = @scene().sheep_ids()
   at = ids.find(@chosen_sheep) else panic("the chosen sheep is on the hill")
   @chosen_sheep = ids[(at + 1) % ids.size]
+}
+
+pub fn Attempt.reveal_hint(edit self, level: Level) {
+  @hints = min(@hints + 1, level.solution.size)
 }
 
 pub fn Attempt.whistle(edit self, command: Command) {

@@ -25,6 +25,7 @@ const bindings: List<(Key, Action)> = [
   (:backspace, :remove_whistle),
   (:char('c'), :clear),
   (:char('u'), :undo),
+  (:char('h'), :hint),
   (:tab, :next_sheep),
   (:char('n'), :next_level),
   (:char('p'), :previous_level),
@@ -102,9 +103,17 @@ fn victory(app: App) -> Text {
 fn status(app: App) -> (Text, Style) {
   if app.refusal is some(refusal) { return (refusal.message, palette.bad) }
   if app.attempt.is_won() { return (victory(app), palette.good) }
+  if app.attempt.hints > 0 { return (hint(app), Style {}) }
   if app.attempt.is_over() {
     return ("Dusk, and there are sheep still out. Rewind, and shift a whistle.", palette.bad)
   }
 
   (app.level().brief, Style {})
+}
+
+fn hint(app: App) -> Text {
+  solution = app.level().solution
+  known = solution[..app.attempt.hints].map(((beat, command)) => "{command.title} at beat {beat}")
+  ending = if known.size < solution.size { "… (h for more)" } else { "." }
+  "The old shepherd whistles {known.join(", then ")}{ending}"
 }

@@ -109,3 +109,10 @@ test "the whole game can be won from the keyboard" {
   screen = screen_after(keys.join("n"))
   expect screen.contains("hills ★★★★★★★★") and screen.contains("every hill")
 }
+
+test "hints give away the shepherd's whistles one at a time" {
+  expect screen_after("nh").contains("whistles circle right at beat 0… (h for more)")
+  expect screen_after("nhhh").contains("whistles circle right at beat 0, then walk up at beat 8.")
+  expect screen_after("n" + end + "h").contains("circle right at beat 0")
+  expect not screen_after("nhn").contains("The old shepherd")
+}
