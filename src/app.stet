@@ -22,6 +22,7 @@ pub type Action =
   | next_sheep
   | next_level
   | previous_level
+  | toggle_help
 
 pub type App {
   pub readonly level_index: Size = 0,
@@ -29,6 +30,7 @@ pub type App {
   // The other levels that have been opened, as the player left them.
   set_aside: Map<Int, Attempt> = Map(),
   pub readonly is_playing: Bool = false,
+  pub readonly shows_help: Bool = false,
   // Why the last action did nothing, if it was refused.
   pub readonly refusal: Refusal? = none,
 }
@@ -67,6 +69,7 @@ pub fn App.act(edit self, action: Action) {
       :next_sheep => @attempt.choose_next_sheep()
       :next_level => @change_level(1)
       :previous_level => @change_level(-1)
+      :toggle_help => @shows_help = not @shows_help
     }
   } catch refusal {
     @refusal = refusal

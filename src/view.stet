@@ -6,9 +6,12 @@ import ./dog { Command }
 import ./field_view
 import ./flock_view
 import ./grid
+import ./help_view
 import ./palette
 import ./timeline_view
 
+const width = 80
+const height = 24
 const beat_time = 220ms
 
 const bindings: List<(Key, Action)> = [
@@ -29,10 +32,27 @@ const bindings: List<(Key, Action)> = [
   (:tab, :next_sheep),
   (:char('n'), :next_level),
   (:char('p'), :previous_level),
+  (:char('?'), :toggle_help),
 ]
 
 // This runs again after every key or timer, so it changes the state only inside a handler.
 pub fn show(edit app: App) {
+  ui.with_size((columns, rows) => {
+    if columns < width or rows < height {
+      return ui.text("Make the terminal at least {width} by {height}, or press q to quit.")
+    }
+
+    ui.row(padding: ((columns - width) / 2, (rows - height) / 2), () => {
+      ui.column(width: :fixed(width), height: :fixed(height), () => {
+        if app.shows_help { help_view.page() } else { game(app) }
+      })
+    })
+  })
+
+  handle_keys(edit app)
+}
+
+fn game(app: App) {
   header(app)
   ui.row(height: :fixed(grid.rows), gap: 1, () => {
     ui.canvas(
@@ -48,10 +68,19 @@ pub fn show(edit app: App) {
 
   (message, style) = status(app)
   ui.column(height: :fixed(2), () => ui.text(message, style: style))
-  handle_keys(edit app)
+  help_view.footer()
 }
 
 fn handle_keys(edit app: App) {
+  if app.shows_help {
+    ui.intercept_keys(event => {
+      // Ctrl-C and Ctrl-Z still have to get through.
+      if event is not :key(_, :plain) { return false }
+      app.act(:toggle_help)
+      true
+    })
+  }
+
   for (key, action) in bindings {
     if ui.is_pressed(key) { app.act(action) }
   }

@@ -6,15 +6,15 @@ const left = "\x1b[D"
 const up = "\x1b[A"
 const end = "\x1b[F"
 
-fn render(edit session: ui.Session, edit game: App) -> Text {
-  session.render((edit provider) => with ui.View = edit provider { show(edit game) }).text()
+fn render(edit session: ui.Session, edit state: App) -> Text {
+  session.render((edit provider) => with ui.View = edit provider { show(edit state) }).text()
 }
 
 // Returns the text on the screen after these keys are typed.
-fn screen_after(keys: Str) -> Text {
-  var game = App.new(), session = ui.Session.new((80, 24))
+fn screen_after(keys: Str, size: (Int, Int) = (80, 24)) -> Text {
+  var state = App.new(), session = ui.Session.new(size)
   session.send_keys(keys)
-  render(edit session, edit game)
+  render(edit session, edit state)
 }
 
 test "the first screen has the hill, the animals and the brief" {
@@ -53,14 +53,14 @@ test "the gather ends in a win or at dusk" {
 }
 
 test "Space plays the gather until it's over" {
-  var game = App.new(), session = ui.Session.new((80, 24))
+  var state = App.new(), session = ui.Session.new((80, 24))
   session.send_keys("w ")
   for _ in 0..20 {
-    _ = render(edit session, edit game)
+    _ = render(edit session, edit state)
     session.advance(beat_time)
   }
 
-  expect game.attempt.is_won() and not game.is_playing
+  expect state.attempt.is_won() and not state.is_playing
 }
 
 test "Tab goes through the sheep, and each gives its reason" {
@@ -115,4 +115,20 @@ test "hints give away the shepherd's whistles one at a time" {
   expect screen_after("nhhh").contains("whistles circle right at beat 0, then walk up at beat 8.")
   expect screen_after("n" + end + "h").contains("circle right at beat 0")
   expect not screen_after("nhn").contains("The old shepherd")
+}
+
+test "the help fits, and the key that closes it does nothing else" {
+  expect screen_after("?").contains("Press any key to go back.")
+  expect screen_after("?w") == screen_after("")
+}
+
+test "nothing is cut short on any hill" {
+  keys = "n".repeat(each(0..levels.all.size))
+  screen = screen_after(keys + each("", "hhhh", "?"))
+  expect not screen.contains("…")
+}
+
+test "the game is centered in a large terminal, and asks for more of a small one" {
+  expect screen_after("", (100, 30)).lines()[3].starts_with(" ".repeat(10) + "1. First Light")
+  expect screen_after("", each((79, 24), (80, 23))).contains("at least 80 by 24")
 }

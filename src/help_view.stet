@@ -1,0 +1,76 @@
+// The keys at the foot of the screen, and the page of rules that ? opens.
+import extra/term_ui as ui
+import extra/tui { Run, Style }
+import ./dog { Command }
+import ./palette
+import ./sheep { max_gap }
+
+const paragraphs: List<Text> = [
+  "Bring every ewe (A) and her lamb (a) into the pen before dusk, with the few whistles "
+    + "that you have. The same whistles always give the same gather.",
+  "The dog (@) keeps to a command until the next. Dots show his path. He circles the ewes "
+    + "clockwise for left, and the other way for right. Sheep move away from him on the lighter "
+    + "ground, which shrinks when he lies down.",
+  "A lamb rests for a beat after each step, and for two in heather (\"\"). A ewe who's more "
+    + "than {max_gap} steps from her lamb runs back to it, dog or no dog. The gap bars under "
+    + "the timeline show that coming, and ! is where it happened.",
+  "Sheep can't cross walls (▒▒) or water (~~), but the dog can.",
+]
+
+const keys: List<(Text, Text)> = [
+  ("l r w d", "whistle at this beat: circle left, circle right, walk up, lie down"),
+  ("← →  Space", "rewind or step a beat, and play or pause"),
+  ("↑ ↓  Home End", "go to the previous or next whistle, or the start or end"),
+  ("[ ]  x", "shift the highlighted whistle earlier or later, or remove it"),
+  ("u c  h", "undo, clear all whistles, and get a hint"),
+  ("Tab  n p  q", "ask another sheep why, go to the next or previous hill, and quit"),
+]
+
+pub fn page() {
+  ui.column(gap: 1, () => {
+    ui.label("Whistle Them Down the Hill", style: palette.strong)
+    for paragraph in paragraphs { ui.text(paragraph) }
+    ui.column(() => {
+      for (names, meaning) in keys {
+        ui.styled_text([
+          Run { text: names + " ".repeat(14 - names.char_count()), style: palette.strong },
+          Run { text: meaning },
+        ])
+      }
+    })
+
+    ui.label("Press any key to go back.", style: palette.faint)
+  })
+}
+
+pub fn footer() {
+  whistles = Command.all.flat_map(command => {
+    key_runs("{command.key}", command.title, Style {
+      color: palette.whistle_color(command),
+      bold: true,
+    })
+  })
+
+  ui.styled_text(whistles + plain_keys([("[ ]", "shift"), ("x", "remove")]), wraps: false)
+  ui.styled_text(
+    plain_keys([
+      ("← →", "step"),
+      ("↑ ↓", "whistles"),
+      ("Space", "play"),
+      ("n p", "hill"),
+      ("u", "undo"),
+      ("h", "hint"),
+      ("?", "help"),
+      ("q", "quit"),
+    ]),
+    wraps: false,
+  )
+}
+
+fn plain_keys(pairs: [(Str, Str)]) -> List<Run> {
+  pairs.flat_map(((names, meaning)) => key_runs(names, meaning, palette.strong))
+}
+
+fn key_runs(names: Str, meaning: Str, style: Style) -> List<Run> {
+  [Run { text: names, style }, Run { text: " {meaning}  ", style: palette.faint }]
+}
