@@ -29,7 +29,9 @@ table look(ground: Ground) -> Look {
 pub fn draw(edit frame: Frame, attempt: Attempt) {
   now = attempt.scene()
   for cell in grid.all_cells() {
-    put(edit frame, cell, look(attempt.timeline.hill.at(cell)).glyphs, ground_style(attempt, cell))
+    ground = attempt.timeline.hill.at(cell)
+    glyphs = if ground is :grass and has_tuft(cell) { " ," } else { look(ground).glyphs }
+    put(edit frame, cell, glyphs, ground_style(attempt, cell))
   }
 
   for ahead in attempt.timeline.scenes[
@@ -41,6 +43,11 @@ pub fn draw(edit frame: Frame, attempt: Attempt) {
 
   put(edit frame, now.dog.at, "@{palette.whistle_letter(now.dog.command)}", palette.collie)
   for id in now.sheep_ids() { draw_sheep(edit frame, attempt, id) }
+}
+
+// Tufts are only for looks, and are scattered by a pattern that doesn't show as stripes.
+fn has_tuft(cell: Cell) -> Bool {
+  (cell.x * cell.x * 3 + cell.y * cell.y * 5 + cell.x * cell.y) % 11 == 4
 }
 
 fn ground_style(attempt: Attempt, cell: Cell) -> Style {

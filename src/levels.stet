@@ -71,7 +71,7 @@ pub const all: List<Level> = [
     name: "The Long Field",
     brief: "A lamb has half its mother's pace, and at five steps apart she turns back. Lie the "
       + "dog down with d in time for the lamb to catch up.",
-    allowance: 3,
+    allowance: 4,
     solution: [(0, :walk_up), (8, :lie_down), (14, :walk_up)],
     map: """
       ^^^^^^^^^^.......^^^^^^^

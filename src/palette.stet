@@ -25,7 +25,7 @@ pub table whistle_color(command: Command) -> Color {
   :circle_left  => :cyan
   :circle_right => :magenta
   :walk_up      => :yellow
-  :lie_down     => :blue
+  :lie_down     => :numbered(75)
 }
 
 // A whistle is shown as the key that places it.

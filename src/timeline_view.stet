@@ -36,7 +36,12 @@ pub fn draw(edit frame: Frame, attempt: Attempt) {
 fn draw_ruler(edit frame: Frame, attempt: Attempt) {
   frame.put(0, 0, "beat {attempt.playhead}", palette.strong)
   frame.put(label_width, 0, "·".repeat(dusk), palette.faint)
-  for beat in 0..dusk by 10 { frame.put(label_width + beat, 0, "{beat}", palette.faint) }
+  for beat in 0..dusk by 10 {
+    number = "{beat}"
+    is_under_playhead = beat <= attempt.playhead < beat + number.size
+    if not is_under_playhead { frame.put(label_width + beat, 0, number, palette.faint) }
+  }
+
   frame.put(label_width + dusk, 0, "| dusk", palette.faint)
   frame.put(label_width + attempt.playhead, 0, "▼", palette.strong)
 }
