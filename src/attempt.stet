@@ -18,12 +18,25 @@ pub type Attempt {
   // The plan and the playhead before each change, oldest first.
   history: List<(Plan, Beat)> = [],
 }
+  // No edit changes the hill, the animals' starting places or how many whistles are allowed.
+  claim every method {
+    identical(@timeline.hill, old @timeline.hill)
+      and @timeline.scenes[0] == old @timeline.scenes[0]
+      and @timeline.plan.allowance == old @timeline.plan.allowance
+  }
+  claim every change in @history { change.0.allowance == @timeline.plan.allowance }
 
 pub fn Attempt.new(level: Level) -> Attempt { Attempt { timeline: level.open() } }
 
 pub fn Attempt.scene(self) -> read Scene { @timeline.scenes[@playhead] }
 
-pub fn Attempt.is_won(self) -> Bool { @timeline.is_won_at(@playhead) }
+pub fn Attempt.is_won(self) -> Bool {
+  claim result == every pair in @timeline.scenes[@playhead].pairs {
+    @timeline.hill.at(pair.ewe.at) is :pen and @timeline.hill.at(pair.lamb.at) is :pen
+  }
+
+  @timeline.is_won_at(@playhead)
+}
 
 pub fn Attempt.is_over(self) -> Bool { @playhead == @timeline.last_beat() }
 
@@ -102,6 +115,8 @@ pub fn Attempt.undo(edit self) {
 }
 
 fn Attempt.adopt(edit self, changed: Plan) {
+  proved require changed.allowance == @timeline.plan.allowance
+
   if changed == @timeline.plan { return }
   @history.push((@timeline.plan, @playhead))
   @timeline = @timeline.with_plan(changed)

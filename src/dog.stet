@@ -26,6 +26,8 @@ pub fn Dog.frightens(self, cell: Cell) -> Bool {
 // Where he is after one beat of working a flock whose middle is `center`. He waits if he has no
 // step that obeys his command.
 pub fn Dog.next_cell(self, hill: Hill, center: Cell, sheep: [Cell]) -> Cell {
+  claim result == @at or (hill.at(result).holds_dog and not sheep.has(result))
+
   open = @at.neighbors().filter(cell => hill.at(cell).holds_dog and not sheep.has(cell))
   step = match @command {
     :circle_left => circle(@at, open, center, 1)

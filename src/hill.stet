@@ -23,7 +23,7 @@ pub type Hill {
   steps_to: List<List<Steps>>,
   // For each cell, the steps to it from outside the pen.
   depths: List<Steps>,
-}
+} where ground.size == grid.columns * grid.rows
 
 // Reads a map that has a line for each row. Any cell that isn't spelled as some other ground is
 // grass, so a map may mark animals on it, or stop short of the edges.

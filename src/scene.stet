@@ -55,6 +55,8 @@ pub fn Scene.sheep_cells(self) -> List<Cell> {
 // The point that the dog works: the middle of the loose ewes, or of the loose lambs once the ewes
 // are all in. It's none if every sheep is in the pen.
 pub fn Scene.center(self, hill: Hill) -> Cell? {
+  claim (result is none) == @is_won(hill)
+
   ewes = @pairs.map(pair => pair.ewe.at).filter(cell => hill.at(cell) != :pen)
   lambs = @pairs.map(pair => pair.lamb.at).filter(cell => hill.at(cell) != :pen)
   loose = if ewes.is_empty() { lambs } else { ewes }
@@ -68,16 +70,59 @@ pub fn Scene.pairs_penned(self, hill: Hill) -> Int {
   @pairs.count(pair => hill.at(pair.ewe.at) is :pen and hill.at(pair.lamb.at) is :pen)
 }
 
-pub fn Scene.is_won(self, hill: Hill) -> Bool { @pairs_penned(hill) == @pairs.size }
+pub fn Scene.is_won(self, hill: Hill) -> Bool {
+  claim result == every pair in @pairs {
+    hill.at(pair.ewe.at) is :pen and hill.at(pair.lamb.at) is :pen
+  }
+
+  @pairs_penned(hill) == @pairs.size
+}
+
+// Every sheep is on ground that holds it, and has its cell to itself.
+pub spec fn Scene.is_orderly(self, hill: Hill) -> Bool {
+  every i, pair in @pairs {
+    hill.at(pair.ewe.at).holds_sheep
+      and hill.at(pair.lamb.at).holds_sheep
+      and pair.ewe.at != @dog.at
+      and pair.lamb.at != @dog.at
+      and every j, other in @pairs {
+        pair.ewe.at != other.lamb.at
+          and (i == j or (pair.ewe.at != other.ewe.at and pair.lamb.at != other.lamb.at))
+      }
+  }
+}
+
+// What one beat does to a pair. The ewe moves first, so she goes by where her lamb was.
+spec fn keeps_rules(before: Pair, after: Pair, hill: Hill, dog: Dog) -> Bool {
+  after.ewe.came_from == before.ewe.at
+    and after.lamb.came_from == before.lamb.at
+    and (hill.steps(before.ewe.at, before.lamb.at) <= 4 or after.ewe.reason is :returning)
+    and sheep.reason_is_true(after.ewe, before.lamb.at, hill, dog)
+    and sheep.reason_is_true(after.lamb, after.ewe.at, hill, dog)
+    and (not after.lamb.has_moved() or (before.rest == 0 and after.rest > 0))
+}
 
 // One beat. The dog hears any whistle and moves, and then each ewe moves, followed by her lamb.
 // Once every sheep is in, the gate is shut and nothing changes.
 pub fn Scene.next(self, hill: Hill, whistle: Command?) -> Scene {
+  claim result.pairs.size == @pairs.size
+  claim if @is_orderly(hill) { result.is_orderly(hill) }
+  claim if @is_won(hill) {
+    result == self
+  } else {
+    every i, pair in @pairs { keeps_rules(pair, result.pairs[i], hill, result.dog) }
+  }
+
   center = @center(hill) else return self
   var scene = self
   if whistle is some(command) { scene.dog.command = command }
   scene.dog.at = scene.dog.next_cell(hill, center, @sheep_cells())
   for index in 0..@pairs.size {
+    invariant scene.pairs.size == @pairs.size
+    invariant if @is_orderly(hill) { scene.is_orderly(hill) }
+    invariant every i in 0..index { keeps_rules(@pairs[i], scene.pairs[i], hill, scene.dog) }
+    invariant every i in index..@pairs.size { scene.pairs[i] == @pairs[i] }
+
     around_ewe = scene.surroundings(center)
     scene.pairs[index].move_ewe(hill, around_ewe)
     around_lamb = scene.surroundings(center)

@@ -55,7 +55,54 @@ table lamb_reason(is_tired: Bool, is_penned: Bool, is_frightened: Bool, is_behin
   _    | _    | _    | _    => :grazing
 }
 
+// A sheep only ever moves onto ground that holds it and that nobody else is on.
+pub spec fn moved_safely(before: Sheep, after: Sheep, hill: Hill, around: Surroundings) -> Bool {
+  after.came_from == before.at
+    and (after.at == before.at
+      or (hill.at(after.at).holds_sheep
+        and after.at != around.dog.at
+        and not around.sheep.has(after.at)))
+}
+
+// What each reason says about the move that it's given for. `other` is the other sheep of the pair.
+pub spec fn reason_is_true(moved: Sheep, other: Cell, hill: Hill, dog: Dog) -> Bool {
+  from = moved.came_from
+  moved.was_frightened == dog.frightens(from)
+    and (moved.at == from or match moved.reason {
+      :returning | :following => hill.steps(moved.at, other) < hill.steps(from, other)
+      :fleeing =>
+        dog.frightens(from) and moved.at.distance_squared(dog.at) > from.distance_squared(dog.at)
+      :settling => hill.at(from) is :pen
+        and hill.at(moved.at) is :pen
+        and hill.depth(moved.at) > hill.depth(from)
+      :resting | :grazing => false
+    })
+}
+
 pub fn Pair.move_ewe(edit self, hill: Hill, around: Surroundings) {
+  claim @lamb == old @lamb and @rest == old @rest
+  claim moved_safely(old @ewe, @ewe, hill, around)
+  claim reason_is_true(@ewe, @lamb.at, hill, around.dog)
+  claim @ewe.gap == hill.steps(old @ewe.at, @lamb.at)
+
+  // Her lamb outranks everything else, and nothing else turns her back.
+  claim (@ewe.reason is :returning)
+    == (@ewe.gap > 4 or (old @ewe.reason is :returning and @ewe.gap > 1))
+
+  // Otherwise she flees a dog who's close, unless she's safe in the pen.
+  claim if @ewe.reason != :returning and hill.at(old @ewe.at) != :pen {
+    (@ewe.reason is :fleeing) == around.dog.frightens(old @ewe.at)
+  }
+
+  // She doesn't just want to go back: she goes, if there's any free step toward it.
+  claim every cell in (old @ewe.at).neighbors() {
+    if @ewe.reason is :returning
+        and around.is_free(hill, cell)
+        and hill.steps(cell, @lamb.at) < @ewe.gap {
+      @ewe.has_moved()
+    }
+  }
+
   from = @ewe.at
   gap = @gap(hill)
   was_frightened = around.dog.frightens(from)
@@ -72,6 +119,13 @@ pub fn Pair.move_ewe(edit self, hill: Hill, around: Surroundings) {
 }
 
 pub fn Pair.move_lamb(edit self, hill: Hill, around: Surroundings) {
+  claim @ewe == old @ewe
+  claim moved_safely(old @lamb, @lamb, hill, around)
+  claim reason_is_true(@lamb, @ewe.at, hill, around.dog)
+
+  // A lamb never steps on two beats running.
+  claim if @lamb.has_moved() { old @rest == 0 and @rest > 0 }
+
   from = @lamb.at
   gap = @gap(hill)
   was_frightened = around.dog.frightens(from)

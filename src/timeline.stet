@@ -14,9 +14,14 @@ pub type Timeline {
   claim every beat in 0..dusk {
     @scenes[beat + 1] == @scenes[beat].next(@hill, @plan.whistles[beat])
   }
+  // Whatever is whistled, no pair is lost, and a gather that starts in order stays so.
+  claim every later in @scenes { later.pairs.size == @scenes[0].pairs.size }
+  claim if @scenes[0].is_orderly(@hill) {
+    every later in @scenes { later.is_orderly(@hill) }
+  }
 
 pub fn Timeline.new(take hill: Frozen<Hill>, start: Scene, plan: Plan) -> Timeline {
-  claim result.scenes[0] == start and result.plan == plan and result.hill == hill
+  claim result.scenes[0] == start and result.plan == plan and identical(result.hill, hill)
 
   var scenes: List<Scene> = [start]
   for beat in 0..dusk { scenes.push(scenes[beat].next(hill, plan.whistles[beat])) }
