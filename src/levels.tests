@@ -1,3 +1,4 @@
+import random
 import ./grid
 import ./hill { Ground }
 import ./plan { dusk }
@@ -45,4 +46,29 @@ test "only the first hill gives in to a single whistle" {
 test "the long field is lost to a ewe who turns back, if the dog lies down too late" {
   timeline = play(all[2], [(0, :walk_up), (11, :lie_down), (17, :walk_up)])
   expect timeline.scenes[11].pairs[0].ewe.reason == :returning and not timeline.is_won_at(dusk)
+}
+
+// The proof that no animal shares a cell or stands in a wall starts from this.
+test "every animal starts on its own cell of grass" {
+  timeline = all[each(0..all.size)].open()
+  cells = timeline.scenes[0].sheep_cells() + [timeline.scenes[0].dog.at]
+  expect Set.of(cells).size == cells.size and cells.all(cell => timeline.hill.at(cell) is :grass)
+}
+
+// She runs two cells a beat, so even a long way around a wall takes only a few beats.
+test "whatever is whistled, a ewe who turns back reaches her lamb" (seed: u64) {
+  var rng = random.new(seed)
+  level = all[rng.below(all.size)]
+  whistles: List<(Beat, Command)> = List.filled_by(level.allowance, _ => {
+    (rng.below(30), Command.all[rng.below(Command.all.size)])
+  })
+
+  timeline = play(level, whistles)
+  for index in 0..timeline.scenes[0].pairs.size {
+    var beats_running = 0
+    for now in timeline.scenes[..=timeline.last_beat()] {
+      beats_running = if now.pairs[index].ewe.reason is :returning { beats_running + 1 } else { 0 }
+      expect beats_running <= 8
+    }
+  }
 }

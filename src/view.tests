@@ -1,4 +1,5 @@
 // A Session runs the view with no terminal.
+import random
 import ./levels
 
 const right = "\x1b[C"
@@ -131,4 +132,21 @@ test "nothing is cut short on any hill" {
 test "the game is centered in a large terminal, and asks for more of a small one" {
   expect screen_after("", (100, 30)).lines()[3].starts_with(" ".repeat(10) + "1. First Light")
   expect screen_after("", each((79, 24), (80, 23))).contains("at least 80 by 24")
+}
+
+test "any keys leave a whole screen, and the gather that the whistles give afresh" (seed: u64) {
+  var rng = random.new(seed), state = App.new(), session = ui.Session.new((80, 24))
+  session.send_keys("n".repeat(rng.below(levels.all.size)))
+  keys: List<Text> = [right, right.repeat(4), right.repeat(7), left, up, "\x1b[B", end, "\x1b[H"]
+    + "wwwlrd[]xucn\t ".char_list().map(key => "{key}")
+  for _ in 0..40 {
+    session.send_keys(keys[rng.below(keys.size)])
+    session.advance(beat_time)
+    expect not render(edit session, edit state).contains("…")
+    expect state.attempt.playhead <= state.attempt.timeline.last_beat()
+  }
+
+  timeline = state.attempt.timeline
+  expect timeline.scenes == state.level().open().with_plan(timeline.plan).scenes
+  expect timeline.plan.used() <= state.level().allowance
 }
