@@ -22,7 +22,7 @@ It needs a terminal of at least 80 by 24, and looks best with 256 colors. To win
 ## What's proved
 These hold for every call that returns. That the game doesn't panic is only tested.
 - On one hill, the same whistles give the same gather, however they were edited. Changing a whistle changes nothing before it.
-- A ewe who's more than four steps from her lamb turns back, wherever the dog is, and she moves if there's a free step toward it. Otherwise, outside the pen, she's fleeing exactly when the dog frightens her.
+- A ewe who's more than four steps from her lamb turns back, wherever the dog is, and she moves if there's a free step toward it. A loose ewe who isn't going back is fleeing exactly when the dog frightens her.
 - A sheep's recorded reason fits its move: returning or following brought it nearer to the other of its pair, fleeing took it farther from a dog who frightened it, and settling took it deeper into the pen. A lamb that steps has to rest on the next beat.
 - A hill counts as won exactly when every ewe and every lamb is in the pen.
 - A plan never has more whistles than it allows, and no edit changes that allowance. Placing, removing or shifting a whistle in a plan leaves the others alone.
