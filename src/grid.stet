@@ -53,8 +53,17 @@ pub fn Cell.direction_to(self, other: Cell) -> Direction? {
   )
 }
 
-// The cells that touch this one by a side or a corner.
+// Whether two cells meet at a side or a corner.
+pub spec fn Cell.touches(self, other: Cell) -> Bool {
+  self != other and -1 <= other.x - @x <= 1 and -1 <= other.y - @y <= 1
+}
+
 pub fn Cell.neighbors(self) -> List<Cell> {
+  claim every cell in result { @touches(cell) }
+  claim every cell: Cell {
+    if @touches(cell) { result.has(cell) }
+  }
+
   Direction.all.filter_map(way => Cell { x: try Column.of(@x + way.x), y: try Row.of(@y + way.y) })
 }
 

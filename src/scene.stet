@@ -96,6 +96,8 @@ pub spec fn Scene.is_orderly(self, hill: Hill) -> Bool {
 spec fn keeps_rules(before: Pair, after: Pair, hill: Hill, dog: Dog) -> Bool {
   after.ewe.came_from == before.ewe.at
     and after.lamb.came_from == before.lamb.at
+    and sheep.stays_within_reach(after.ewe, hill)
+    and (not after.lamb.has_moved() or before.lamb.at.touches(after.lamb.at))
     and (hill.steps(before.ewe.at, before.lamb.at) <= 4 or after.ewe.reason is :returning)
     and sheep.reason_is_true(after.ewe, before.lamb.at, hill, dog)
     and sheep.reason_is_true(after.lamb, after.ewe.at, hill, dog)

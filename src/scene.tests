@@ -51,6 +51,13 @@ test "a returning ewe barges past a dog who blocks a lane" {
   expect gather("a....@A\n#######", :lie_down, 1)[1].pairs[0].ewe.at == Cell { x: 4, y: 0 }
 }
 
+// The far side is two cells from her, and much nearer to her lamb than any cell on her own side.
+test "a returning ewe goes around what stops sheep, and doesn't leap it" {
+  barrier = each("#", "~", "^", "=")
+  map = "a.{barrier}A.....@" + "\n..{barrier}".repeat(4)
+  expect gather(map, :lie_down, 1)[1].pairs[0].ewe.at == Cell { x: 3, y: 2 }
+}
+
 test "a cornered ewe stands still" {
   ewe = gather("A@\n#a", :lie_down, 1)[1].pairs[0].ewe
   expect ewe.reason == :fleeing and not ewe.has_moved()

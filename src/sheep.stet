@@ -64,6 +64,21 @@ pub spec fn moved_safely(before: Sheep, after: Sheep, hill: Hill, around: Surrou
         and not around.sheep.has(after.at)))
 }
 
+// Whether a running ewe can get there in a beat: by one step, or by two with ground that holds her
+// between them.
+pub spec fn is_within_run(from: Cell, to: Cell, hill: Hill) -> Bool {
+  from.touches(to) or any stride: Cell {
+    from.touches(stride) and hill.at(stride).holds_sheep and stride.touches(to)
+  }
+}
+
+// No sheep leaps: it takes one step at most, unless it's running back.
+pub spec fn stays_within_reach(moved: Sheep, hill: Hill) -> Bool {
+  moved.at == moved.came_from
+    or moved.came_from.touches(moved.at)
+    or (moved.reason is :returning and is_within_run(moved.came_from, moved.at, hill))
+}
+
 // What each reason says about the move that it's given for. `other` is the other sheep of the pair.
 pub spec fn reason_is_true(moved: Sheep, other: Cell, hill: Hill, dog: Dog) -> Bool {
   from = moved.came_from
@@ -81,7 +96,7 @@ pub spec fn reason_is_true(moved: Sheep, other: Cell, hill: Hill, dog: Dog) -> B
 
 pub fn Pair.move_ewe(edit self, hill: Hill, around: Surroundings) {
   claim @lamb == old @lamb and @rest == old @rest
-  claim moved_safely(old @ewe, @ewe, hill, around)
+  claim moved_safely(old @ewe, @ewe, hill, around) and stays_within_reach(@ewe, hill)
   claim reason_is_true(@ewe, @lamb.at, hill, around.dog)
   claim @ewe.gap == hill.steps(old @ewe.at, @lamb.at)
 
@@ -121,6 +136,7 @@ pub fn Pair.move_ewe(edit self, hill: Hill, around: Surroundings) {
 pub fn Pair.move_lamb(edit self, hill: Hill, around: Surroundings) {
   claim @ewe == old @ewe
   claim moved_safely(old @lamb, @lamb, hill, around)
+  claim not @lamb.has_moved() or (old @lamb.at).touches(@lamb.at)
   claim reason_is_true(@lamb, @ewe.at, hill, around.dog)
 
   // A lamb never steps on two beats running.
@@ -152,8 +168,29 @@ fn free_steps(from: Cell, hill: Hill, around: Surroundings) -> List<Cell> {
 // A running ewe covers up to two cells. She needs only the last to be free, so she can barge past
 // the dog even in a gateway.
 fn runs(from: Cell, hill: Hill, around: Surroundings) -> List<Cell> {
+  claim every cell in result {
+    is_within_run(from, cell, hill) and around.is_free(hill, cell)
+  }
+
+  claim every cell: Cell {
+    if is_within_run(from, cell, hill) and around.is_free(hill, cell) { result.has(cell) }
+  }
+
   strides = from.neighbors().filter(cell => hill.at(cell).holds_sheep)
-  (strides + strides.flat_map(cell => cell.neighbors())).filter(cell => around.is_free(hill, cell))
+  landings = strides.flat_map(cell => cell.neighbors())
+  prove every stride in strides { from.touches(stride) and hill.at(stride).holds_sheep }
+  prove every cell in landings {
+    any stride in strides { stride.touches(cell) }
+  }
+
+  prove every cell in landings { is_within_run(from, cell, hill) }
+  prove every stride in strides {
+    every cell: Cell {
+      if stride.touches(cell) { landings.has(cell) }
+    }
+  }
+
+  (strides + landings).filter(cell => around.is_free(hill, cell))
 }
 
 // The choice that shortens the walk to `goal` most, or none if no choice shortens it.
