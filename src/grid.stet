@@ -11,6 +11,8 @@ pub data Cell { x: Column, y: Row }
 pub fn Cell.index(self) -> Size { @y * columns + @x }
 
 pub fn all_cells() -> List<Cell> {
+  claim result.size == columns * rows and every cell: Cell { result[cell.index()] == cell }
+
   List.filled_by(columns * rows, index => Cell { x: index % columns, y: index / columns })
 }
 
