@@ -2,7 +2,10 @@
 import ./dog { Command, Dog }
 import ./grid { Cell }
 import ./hill { Hill }
+import ./rules
 import ./sheep { Pair, Sheep, Surroundings }
+
+part proofs/scene
 
 pub data Scene { dog: Dog, pairs: List<Pair> }
 
@@ -92,16 +95,19 @@ pub spec fn Scene.is_orderly(self, hill: Hill) -> Bool {
   }
 }
 
-// What one beat does to a pair. The ewe moves first, so she goes by where her lamb was.
-spec fn keeps_rules(before: Pair, after: Pair, hill: Hill, dog: Dog) -> Bool {
-  after.ewe.came_from == before.ewe.at
-    and after.lamb.came_from == before.lamb.at
-    and sheep.stays_within_reach(after.ewe, hill)
-    and (not after.lamb.has_moved() or before.lamb.at.touches(after.lamb.at))
-    and (hill.steps(before.ewe.at, before.lamb.at) <= 4 or after.ewe.reason is :returning)
-    and sheep.reason_is_true(after.ewe, before.lamb.at, hill, dog)
-    and sheep.reason_is_true(after.lamb, after.ewe.at, hill, dog)
-    and (not after.lamb.has_moved() or (before.rest == 0 and after.rest > 0))
+// Where the sheep stand partway through a beat, once this many ewes and lambs have had their turns.
+spec fn flock_between(before: [Pair], after: [Pair], ewes: Int, lambs: Int) -> [Cell] {
+  (after[..ewes] + before[ewes..]).map(pair => pair.ewe.at)
+    + (after[..lambs] + before[lambs..]).map(pair => pair.lamb.at)
+}
+
+// What one beat does to the pair at index `i`, whose turn comes after those of the earlier pairs.
+spec fn keeps_rules(before: [Pair], after: [Pair], i: Int, hill: Hill, dog: Dog) -> Bool {
+  opaque
+  0 <= i < before.size
+    and after.size == before.size
+    and rules.is_ewes_turn(before[i], after[i].ewe, hill, dog, flock_between(before, after, i, i))
+    and rules.is_lambs_turn(before[i], after[i], hill, dog, flock_between(before, after, i + 1, i))
 }
 
 // One beat. The dog hears any whistle and moves, and then each ewe moves, followed by her lamb.
@@ -112,7 +118,7 @@ pub fn Scene.next(self, hill: Hill, whistle: Command?) -> Scene {
   claim if @is_won(hill) {
     result == self
   } else {
-    every i, pair in @pairs { keeps_rules(pair, result.pairs[i], hill, result.dog) }
+    every i in 0..@pairs.size { keeps_rules(@pairs, result.pairs, i, hill, result.dog) }
   }
 
   center = @center(hill) else return self
@@ -122,16 +128,46 @@ pub fn Scene.next(self, hill: Hill, whistle: Command?) -> Scene {
   for index in 0..@pairs.size {
     invariant scene.pairs.size == @pairs.size
     invariant if @is_orderly(hill) { scene.is_orderly(hill) }
-    invariant every i in 0..index { keeps_rules(@pairs[i], scene.pairs[i], hill, scene.dog) }
+    invariant every i in 0..index { keeps_rules(@pairs, scene.pairs, i, hill, scene.dog) }
     invariant every i in index..@pairs.size { scene.pairs[i] == @pairs[i] }
 
+    spec before_turn = scene
     around_ewe = scene.surroundings(center)
     scene.pairs[index].move_ewe(hill, around_ewe)
     around_lamb = scene.surroundings(center)
     scene.pairs[index].move_lamb(hill, around_lamb)
+    proof takes_turn(@pairs, before_turn.pairs, scene.pairs, index, hill, around_ewe, around_lamb)
+    proof turn_keeps_order(before_turn, scene, index, hill, around_ewe, around_lamb)
   }
 
   scene
+}
+
+// What no beat may do to the player, whatever the rules for a sheep's turn say.
+pub proof fn beat_does_no_harm(now: Scene, next: Scene, hill: Hill, whistle: Command?, i: Int) {
+  require not now.is_won(hill) and next == now.next(hill, whistle) and 0 <= i < now.pairs.size
+
+  spec before = now.pairs[i]
+  spec after = next.pairs[i]
+  spec gap = hill.steps(before.ewe.at, before.lamb.at)
+
+  // No sheep leaps, and no lamb steps on two beats running.
+  claim after.ewe.at == before.ewe.at or rules.is_within_run(before.ewe.at, after.ewe.at, hill)
+  claim after.lamb.at == before.lamb.at
+    or (before.lamb.at.touches(after.lamb.at) and before.rest == 0 and after.rest > 0)
+
+  // The dog can't drive a parted ewe any farther from her lamb.
+  claim if gap > 4 {
+    after.ewe.reason is :returning and hill.steps(after.ewe.at, before.lamb.at) <= gap
+  }
+
+  // A lamb never leaves the pen, and a ewe leaves it only to get nearer to her lamb.
+  claim if hill.at(before.lamb.at) is :pen { hill.at(after.lamb.at) is :pen }
+  claim if hill.at(before.ewe.at) is :pen and hill.at(after.ewe.at) != :pen {
+    hill.steps(after.ewe.at, before.lamb.at) < gap
+  }
+
+  prove keeps_rules(now.pairs, next.pairs, i, hill, next.dog)
 }
 
 fn Scene.surroundings(self, center: Cell) -> Surroundings {

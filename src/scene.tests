@@ -63,6 +63,29 @@ test "a cornered ewe stands still" {
   expect ewe.reason == :fleeing and not ewe.has_moved()
 }
 
+test "a ewe who has turned back keeps going until she's beside her lamb" {
+  // The lamb comes a step to meet her on the first beat.
+  ewes = gather("a.......A....@\n##############", :lie_down, 4).map(scene => scene.pairs[0].ewe)
+  expect ewes.map(ewe => ewe.at.x) == [8, 6, 4, 2, 2]
+  expect ewes[1..].map(ewe => (ewe.gap, ewe.reason))
+    == [(8, :returning), (5, :returning), (3, :returning), (1, :grazing)]
+}
+
+test "a ewe is cut off only when both cells ahead of her are taken" {
+  ewe = gather("a..Bb@A\n#######", :lie_down, 1)[1].pairs[0].ewe
+  expect ewe.reason == :returning and not ewe.has_moved()
+}
+
+test "a lamb is blocked when another pair fills the lane" {
+  lamb = gather("aBbA....@\n#########", :lie_down, 1)[1].pairs[0].lamb
+  expect lamb.reason == :following and not lamb.has_moved()
+}
+
+test "a sheep can take the cell that an earlier pair has just left" {
+  lambs = gather("ba.AB...@\n#########", :lie_down, 1)[1].pairs.map(pair => pair.lamb.at.x)
+  expect lambs == [2, 1]
+}
+
 test "a ewe leaves the pen again for a lamb that's far behind" {
   hill_map = "a......@A___=\n########====="
   var start = Scene.new(hill_map)

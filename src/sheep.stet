@@ -3,6 +3,7 @@
 import ./dog { Dog }
 import ./grid { Cell, Offset }
 import ./hill { Hill, Steps }
+import ./rules { is_within_run }
 
 pub type Reason = returning | settling | fleeing | following | resting | grazing
 
@@ -55,68 +56,9 @@ table lamb_reason(is_tired: Bool, is_penned: Bool, is_frightened: Bool, is_behin
   _    | _    | _    | _    => :grazing
 }
 
-// A sheep only ever moves onto ground that holds it and that nobody else is on.
-pub spec fn moved_safely(before: Sheep, after: Sheep, hill: Hill, around: Surroundings) -> Bool {
-  after.came_from == before.at
-    and (after.at == before.at
-      or (hill.at(after.at).holds_sheep
-        and after.at != around.dog.at
-        and not around.sheep.has(after.at)))
-}
-
-// Whether a running ewe can get there in a beat: by one step, or by two with ground that holds her
-// between them.
-pub spec fn is_within_run(from: Cell, to: Cell, hill: Hill) -> Bool {
-  from.touches(to) or any stride: Cell {
-    from.touches(stride) and hill.at(stride).holds_sheep and stride.touches(to)
-  }
-}
-
-// No sheep leaps: it takes one step at most, unless it's running back.
-pub spec fn stays_within_reach(moved: Sheep, hill: Hill) -> Bool {
-  moved.at == moved.came_from
-    or moved.came_from.touches(moved.at)
-    or (moved.reason is :returning and is_within_run(moved.came_from, moved.at, hill))
-}
-
-// What each reason says about the move that it's given for. `other` is the other sheep of the pair.
-pub spec fn reason_is_true(moved: Sheep, other: Cell, hill: Hill, dog: Dog) -> Bool {
-  from = moved.came_from
-  moved.was_frightened == dog.frightens(from)
-    and (moved.at == from or match moved.reason {
-      :returning | :following => hill.steps(moved.at, other) < hill.steps(from, other)
-      :fleeing =>
-        dog.frightens(from) and moved.at.distance_squared(dog.at) > from.distance_squared(dog.at)
-      :settling => hill.at(from) is :pen
-        and hill.at(moved.at) is :pen
-        and hill.depth(moved.at) > hill.depth(from)
-      :resting | :grazing => false
-    })
-}
-
 pub fn Pair.move_ewe(edit self, hill: Hill, around: Surroundings) {
   claim @lamb == old @lamb and @rest == old @rest
-  claim moved_safely(old @ewe, @ewe, hill, around) and stays_within_reach(@ewe, hill)
-  claim reason_is_true(@ewe, @lamb.at, hill, around.dog)
-  claim @ewe.gap == hill.steps(old @ewe.at, @lamb.at)
-
-  // Her lamb outranks everything else, and nothing else turns her back.
-  claim (@ewe.reason is :returning)
-    == (@ewe.gap > 4 or (old @ewe.reason is :returning and @ewe.gap > 1))
-
-  // Otherwise she flees a dog who's close, unless she's safe in the pen.
-  claim if @ewe.reason != :returning and hill.at(old @ewe.at) != :pen {
-    (@ewe.reason is :fleeing) == around.dog.frightens(old @ewe.at)
-  }
-
-  // She doesn't just want to go back: she goes, if there's any free step toward it.
-  claim every cell in (old @ewe.at).neighbors() {
-    if @ewe.reason is :returning
-        and around.is_free(hill, cell)
-        and hill.steps(cell, @lamb.at) < @ewe.gap {
-      @ewe.has_moved()
-    }
-  }
+  claim rules.is_ewes_turn(old self, @ewe, hill, around.dog, around.sheep)
 
   from = @ewe.at
   gap = @gap(hill)
@@ -135,12 +77,7 @@ pub fn Pair.move_ewe(edit self, hill: Hill, around: Surroundings) {
 
 pub fn Pair.move_lamb(edit self, hill: Hill, around: Surroundings) {
   claim @ewe == old @ewe
-  claim moved_safely(old @lamb, @lamb, hill, around)
-  claim not @lamb.has_moved() or (old @lamb.at).touches(@lamb.at)
-  claim reason_is_true(@lamb, @ewe.at, hill, around.dog)
-
-  // A lamb never steps on two beats running.
-  claim if @lamb.has_moved() { old @rest == 0 and @rest > 0 }
+  claim rules.is_lambs_turn(old self, self, hill, around.dog, around.sheep)
 
   from = @lamb.at
   gap = @gap(hill)
@@ -162,6 +99,10 @@ pub fn Pair.move_lamb(edit self, hill: Hill, around: Surroundings) {
 }
 
 fn free_steps(from: Cell, hill: Hill, around: Surroundings) -> List<Cell> {
+  claim every cell: Cell {
+    result.has(cell) == (from.touches(cell) and around.is_free(hill, cell))
+  }
+
   from.neighbors().filter(cell => around.is_free(hill, cell))
 }
 
