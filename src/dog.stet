@@ -20,13 +20,45 @@ const reach_standing = 13
 const reach_lying = 2
 
 pub fn Dog.frightens(self, cell: Cell) -> Bool {
+  // That's the cells beside him if he's down, and otherwise a square of seven without its corners.
+  spec across = (cell.x - @at.x).abs()
+  spec down = (cell.y - @at.y).abs()
+  claim result
+    == if @command is :lie_down {
+      across <= 1 and down <= 1
+    } else {
+      across <= 3 and down <= 3 and across + down < 6
+    }
+
   @at.distance_squared(cell) <= if @command is :lie_down { reach_lying } else { reach_standing }
+}
+
+// Whether he can take this step, and it does what he was told.
+spec fn Dog.may_step(self, to: Cell, hill: Hill, center: Cell, sheep: [Cell]) -> Bool {
+  // South is down the screen, so this is positive for a step that goes clockwise.
+  turn = (@at.x - center.x) * (to.y - center.y) - (@at.y - center.y) * (to.x - center.x)
+  @at.touches(to) and hill.at(to).holds_dog and not sheep.has(to) and match @command {
+    :circle_left => turn > 0 or @at == center
+    :circle_right => turn < 0 or @at == center
+    :walk_up => to.distance_squared(center) < @at.distance_squared(center)
+    :lie_down => false
+  }
+}
+
+// He takes a step that obeys his command, and stays where he is only if there's none.
+pub spec fn Dog.obeys(self, to: Cell, hill: Hill, center: Cell, sheep: [Cell]) -> Bool {
+  if to != @at {
+    @may_step(to, hill, center, sheep)
+  } else {
+    every cell: Cell { not @may_step(cell, hill, center, sheep) }
+  }
 }
 
 // Where he is after one beat of working a flock whose middle is `center`. He waits if he has no
 // step that obeys his command.
 pub fn Dog.next_cell(self, hill: Hill, center: Cell, sheep: [Cell]) -> Cell {
   claim result == @at or (hill.at(result).holds_dog and not sheep.has(result))
+  claim @obeys(result, hill, center, sheep)
 
   open = @at.neighbors().filter(cell => hill.at(cell).holds_dog and not sheep.has(cell))
   step = match @command {

@@ -121,6 +121,12 @@ pub fn Scene.next(self, hill: Hill, whistle: Command?) -> Scene {
     every i in 0..@pairs.size { keeps_rules(@pairs, result.pairs, i, hill, result.dog) }
   }
 
+  // The dog hears a whistle at once, and otherwise keeps to his command.
+  claim if @center(hill) is some(middle) {
+    result.dog.command == (whistle else @dog.command)
+      and Dog { ..result.dog, at: @dog.at }.obeys(result.dog.at, hill, middle, @sheep_cells())
+  }
+
   center = @center(hill) else return self
   var scene = self
   if whistle is some(command) { scene.dog.command = command }
