@@ -24,9 +24,20 @@ pub type Attempt {
       and @timeline.scenes[0] == old @timeline.scenes[0]
       and @timeline.plan.allowance == old @timeline.plan.allowance
   }
+  // A star is earned only with a win on the screen, and is never lost.
+  claim every method {
+    if old @has_been_won { @has_been_won }
+  }
+  claim every method {
+    if @has_been_won and not old @has_been_won { @is_won() }
+  }
   claim every change in @history { change.0.allowance == @timeline.plan.allowance }
 
-pub fn Attempt.new(level: Level) -> Attempt { Attempt { timeline: level.open() } }
+pub fn Attempt.new(level: Level) -> Attempt {
+  claim not result.has_been_won
+
+  Attempt { timeline: level.open() }
+}
 
 pub fn Attempt.scene(self) -> read Scene { @timeline.scenes[@playhead] }
 
@@ -42,6 +53,8 @@ pub fn Attempt.is_over(self) -> Bool { @playhead == @timeline.last_beat() }
 
 // Moves the playhead, which stops at either end of the gather.
 pub fn Attempt.go_to(edit self, beat: Int) {
+  claim if @is_won() { @has_been_won }
+
   @playhead = beat.clamp(0, @timeline.last_beat())
   @seen = max(@seen, @playhead)
   if @is_won() { @has_been_won = true }
@@ -75,7 +88,7 @@ pub fn Attempt.whistle(edit self, command: Command) {
   if @is_won() { fail Refusal.already_won }
   var changed = copy @timeline.plan
   changed.place(@playhead, command)
-  @adopt(changed)
+  @adopt(changed, @playhead)
 }
 
 // The whistle that a shift or a removal applies to.
@@ -84,7 +97,7 @@ pub fn Attempt.chosen_whistle(self) -> Beat? { @timeline.plan.in_force(@playhead
 pub fn Attempt.remove_whistle(edit self) {
   var changed = copy @timeline.plan
   changed.remove(@chosen_whistle() else fail Refusal.no_whistle)
-  @adopt(changed)
+  @adopt(changed, @playhead)
 }
 
 pub table Shift | beats: Int {
@@ -95,16 +108,14 @@ pub table Shift | beats: Int {
 // A playhead that's on the whistle goes with it. One that's past it stays, to show what changed.
 pub fn Attempt.shift_whistle(edit self, shift: Shift) {
   from = @chosen_whistle() else fail Refusal.no_whistle
-  follows = @playhead == from
+  to = from + shift.beats
   var changed = copy @timeline.plan
-  changed.shift(from, from + shift.beats)
-  @adopt(changed)
-  if follows { @go_to(from + shift.beats) }
+  changed.shift(from, to)
+  @adopt(changed, if @playhead == from { to } else { @playhead })
 }
 
 pub fn Attempt.clear(edit self) {
-  @adopt(Plan.new(@timeline.plan.allowance))
-  @playhead = 0
+  @adopt(Plan.new(@timeline.plan.allowance), 0)
   @seen = 0
 }
 
@@ -114,11 +125,15 @@ pub fn Attempt.undo(edit self) {
   @go_to(playhead)
 }
 
-fn Attempt.adopt(edit self, changed: Plan) {
+// The playhead moves only once, to where the player will see it, since any stop on a win earns a
+// star.
+fn Attempt.adopt(edit self, changed: Plan, playhead: Int) {
   proved require changed.allowance == @timeline.plan.allowance
 
-  if changed == @timeline.plan { return }
-  @history.push((@timeline.plan, @playhead))
-  @timeline = @timeline.with_plan(changed)
-  @go_to(@playhead)  // The gather may end sooner now.
+  if changed != @timeline.plan {
+    @history.push((@timeline.plan, @playhead))
+    @timeline = @timeline.with_plan(changed)
+  }
+
+  @go_to(playhead)  // The gather may end sooner now.
 }

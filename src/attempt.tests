@@ -1,8 +1,10 @@
 import ./plan { dusk }
 
 // The third hill, with a whistle at each of these beats.
-fn long_field(whistles: [(Beat, Command)]) -> Attempt {
-  var attempt = Attempt.new(levels.all[2])
+fn long_field(whistles: [(Beat, Command)]) -> Attempt { whistled(levels.all[2], whistles) }
+
+fn whistled(level: Level, whistles: [(Beat, Command)]) -> Attempt {
+  var attempt = Attempt.new(level)
   for (beat, command) in whistles {
     attempt.go_to(beat)
     attempt.whistle(command)
@@ -62,6 +64,21 @@ test "a playhead that's past the whistle stays, unless the gather now ends soone
   won_at = attempt.playhead
   attempt.shift_whistle(:earlier)
   expect attempt.playhead == won_at - 1 and attempt.is_won()
+}
+
+test "a shift earns no star for a win that's still ahead of the playhead" {
+  var attempt = whistled(levels.all[4], [
+    (0, :circle_right),
+    (4, :walk_up),
+    (13, :lie_down),
+    (18, :walk_up),
+    (23, :lie_down),
+  ])
+  attempt.shift_whistle(:earlier)
+  expect attempt.playhead == 22 and not attempt.is_won()
+  expect not attempt.has_been_won
+  attempt.go_to(23)
+  expect attempt.is_won() and attempt.has_been_won
 }
 
 test "a removal takes the whistle that the dog is obeying" {
