@@ -1,7 +1,7 @@
 // One level in play: its timeline, the playhead, and what the player can do to them.
 import ./dog { Command }
 import ./levels { Level }
-import ./plan { Beat, Plan, Refusal }
+import ./plan { Beat, Plan, Refusal, dusk }
 import ./scene { Scene, SheepId }
 import ./timeline { Timeline }
 
@@ -23,6 +23,19 @@ pub type Attempt {
     identical(@timeline.hill, old @timeline.hill)
       and @timeline.scenes[0] == old @timeline.scenes[0]
       and @timeline.plan.allowance == old @timeline.plan.allowance
+  }
+  // Stepping, rewinding and asking questions never change a whistle.
+  claim every method except [whistle, remove_whistle, shift_whistle, clear, undo, adopt] {
+    @timeline.plan == old @timeline.plan
+  }
+  // Each change to the whistles is one step to undo, and nothing else is.
+  claim every method except [undo] {
+    @history
+      == if @timeline.plan == old @timeline.plan {
+        old @history
+      } else {
+        old @history + [(old @timeline.plan, old @playhead)]
+      }
   }
   // A star is earned only with a win on the screen, and is never lost.
   claim every method {
@@ -53,6 +66,7 @@ pub fn Attempt.is_over(self) -> Bool { @playhead == @timeline.last_beat() }
 
 // Moves the playhead, which stops at either end of the gather.
 pub fn Attempt.go_to(edit self, beat: Int) {
+  claim @playhead == min(max(beat, 0), @timeline.last_beat())
   claim if @is_won() { @has_been_won }
 
   @playhead = beat.clamp(0, @timeline.last_beat())
@@ -85,6 +99,14 @@ pub fn Attempt.reveal_hint(edit self, level: Level) {
 }
 
 pub fn Attempt.whistle(edit self, command: Command) {
+  spec before = old @timeline.plan
+  spec is_spent = before.used() == before.allowance and before.whistles[old @playhead] is none
+  claim fails == (old @is_won() or old @playhead == dusk or is_spent)
+  claim every beat in 0..=dusk {
+    @timeline.plan.whistles[beat]
+      == if succeeds and beat == old @playhead { command } else { before.whistles[beat] }
+  }
+
   if @is_won() { fail Refusal.already_won }
   var changed = copy @timeline.plan
   changed.place(@playhead, command)
@@ -95,6 +117,13 @@ pub fn Attempt.whistle(edit self, command: Command) {
 pub fn Attempt.chosen_whistle(self) -> Beat? { @timeline.plan.in_force(@playhead) }
 
 pub fn Attempt.remove_whistle(edit self) {
+  spec before = old @timeline.plan
+  spec chosen = before.in_force(old @playhead)
+  claim fails == (chosen is none)
+  claim every beat in 0..=dusk {
+    @timeline.plan.whistles[beat] == if chosen == beat { none } else { before.whistles[beat] }
+  }
+
   var changed = copy @timeline.plan
   changed.remove(@chosen_whistle() else fail Refusal.no_whistle)
   @adopt(changed, @playhead)
@@ -107,6 +136,21 @@ pub table Shift | beats: Int {
 
 // A playhead that's on the whistle goes with it. One that's past it stays, to show what changed.
 pub fn Attempt.shift_whistle(edit self, shift: Shift) {
+  spec before = old @timeline.plan
+  claim match before.in_force(old @playhead) {
+    some(chosen) => {
+      target = if shift is :earlier { chosen - 1 } else { chosen + 1 }
+      succeeds == (0 <= target < dusk and before.whistles[target] is none)
+        and (fails
+          or @timeline.plan.whistles == before.whistles
+            .with_item_at(chosen, none)
+            .with_item_at(target, before.whistles[chosen]))
+    }
+    none => fails
+  }
+
+  claim if fails { identical(self, old self) }
+
   from = @chosen_whistle() else fail Refusal.no_whistle
   to = from + shift.beats
   var changed = copy @timeline.plan
@@ -115,11 +159,20 @@ pub fn Attempt.shift_whistle(edit self, shift: Shift) {
 }
 
 pub fn Attempt.clear(edit self) {
+  claim @playhead == 0 and every whistle in @timeline.plan.whistles { whistle is none }
+
   @adopt(Plan.new(@timeline.plan.allowance), 0)
   @seen = 0
 }
 
 pub fn Attempt.undo(edit self) {
+  claim fails == (old @history).is_empty()
+  claim if (old @history).last() is some(change) {
+    @timeline.plan == change.0 and @history + [change] == old @history
+  } else {
+    identical(self, old self)
+  }
+
   (earlier, playhead) = @history.pop() else fail Refusal.nothing_to_undo
   @timeline = @timeline.with_plan(earlier)
   @go_to(playhead)

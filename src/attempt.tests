@@ -1,5 +1,3 @@
-import ./plan { dusk }
-
 // The third hill, with a whistle at each of these beats.
 fn long_field(whistles: [(Beat, Command)]) -> Attempt { whistled(levels.all[2], whistles) }
 

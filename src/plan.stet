@@ -22,6 +22,8 @@ pub type Plan { pub readonly allowance: Size, pub readonly whistles: List<Comman
   claim @whistles.count(whistle => whistle is not none) <= @allowance
 
 pub fn Plan.new(allowance: Size) -> Plan {
+  claim result.allowance == allowance and every whistle in result.whistles { whistle is none }
+
   Plan { allowance, whistles: List.filled(dusk + 1, none) }
 }
 
@@ -29,6 +31,9 @@ pub fn Plan.used(self) -> Int { @whistles.count(whistle => whistle is not none) 
 
 // The beat of the last whistle at or before this one, which is the one that the dog is obeying.
 pub fn Plan.in_force(self, beat: Beat) -> Beat? {
+  claim if result is some(given) { given <= beat and @whistles[given] is not none }
+  claim every later in (result else -1) + 1..=beat { @whistles[later] is none }
+
   @whistles[..=beat].find_last_where(whistle => whistle is not none)
 }
 

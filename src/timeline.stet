@@ -35,6 +35,9 @@ pub fn Timeline.is_won_at(self, beat: Beat) -> Bool { @scenes[beat].is_won(@hill
 
 // A gather ends when it's won, or else at dusk.
 pub fn Timeline.last_beat(self) -> Beat {
+  claim result == dusk or @is_won_at(result)
+  claim every earlier in 0..result { not @is_won_at(earlier) }
+
   @scenes.find_where(scene => scene.is_won(@hill)) else dusk
 }
 
