@@ -34,13 +34,42 @@ pub type App {
   // Why the last action did nothing, if it was refused.
   pub readonly refusal: Refusal? = none,
 }
+  // Moving between hills never mixes them up.
+  claim is_attempt_at(@attempt, @level_index)
+  claim every index, attempt in @set_aside { is_attempt_at(attempt, index) }
+  // A hill gets its star only while its win is on the screen, and never loses it.
+  claim every method {
+    every index in 0..levels.all.size {
+      @has_star(index) == (old self).has_star(index)
+        or (@has_star(index) and index == @level_index and @attempt.is_won())
+    }
+  }
 
-pub fn App.new() -> App { App { attempt: Attempt.new(levels.all[0]) } }
+spec fn is_attempt_at(attempt: Attempt, index: Int) -> Bool {
+  0 <= index < levels.all.size and levels.all[index].is_played_in(attempt.timeline)
+}
+
+spec fn App.has_star(self, index: Int) -> Bool {
+  if index == @level_index {
+    @attempt.has_been_won
+  } else {
+    @set_aside.get(index) is some(attempt) and attempt.has_been_won
+  }
+}
+
+pub fn App.new() -> App {
+  claim every index in 0..levels.all.size { not result.has_star(index) }
+
+  App { attempt: Attempt.new(levels.all[0]) }
+}
 
 pub fn App.level(self) -> read Level { levels.all[@level_index] }
 
 // For each level, whether the player has won it.
 pub fn App.hills_won(self) -> List<Bool> {
+  claim result.size == levels.all.size
+    and every index, is_won in result { is_won == @has_star(index) }
+
   List.filled_by(levels.all.size, index => {
     if index == @level_index { return @attempt.has_been_won }
     @set_aside.get(index)?.has_been_won else false
@@ -78,7 +107,10 @@ pub fn App.act(edit self, action: Action) {
 
 // The last level is followed by the first.
 fn App.change_level(edit self, offset: Int) {
+  proved require offset == 1 or offset == -1
+
   index = (@level_index + offset).floor_mod(levels.all.size)
+  prove index != @level_index
   opened = @set_aside.swap_remove(index) else Attempt.new(levels.all[index])
   @set_aside[@level_index] = replace(edit @attempt, opened)
   @level_index = index

@@ -47,7 +47,7 @@ pub type Attempt {
   claim every change in @history { change.0.allowance == @timeline.plan.allowance }
 
 pub fn Attempt.new(level: Level) -> Attempt {
-  claim not result.has_been_won
+  claim level.is_played_in(result.timeline) and not result.has_been_won
 
   Attempt { timeline: level.open() }
 }

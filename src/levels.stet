@@ -15,8 +15,17 @@ pub data Level {
   map: Text,
 }
 
+// Whether a gather has this level's hill, its starting places and its allowance of whistles.
+pub spec fn Level.is_played_in(self, timeline: Timeline) -> Bool {
+  identical(timeline.hill, Frozen.of(Hill.new(@map)))
+    and timeline.scenes[0] == Scene.new(@map)
+    and timeline.plan.allowance == @allowance
+}
+
 // The level as it starts, with no whistles.
 pub fn Level.open(self) -> Timeline {
+  claim @is_played_in(result)
+
   Timeline.new(Frozen.of(Hill.new(@map)), Scene.new(@map), Plan.new(@allowance))
 }
 
