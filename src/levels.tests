@@ -2,14 +2,7 @@ import random
 import ./grid
 import ./hill { Ground }
 import ./plan { dusk }
-
-// Fails if there are more whistles than the level allows.
-fn play(level: Level, whistles: [(Beat, Command)]) -> Timeline {
-  timeline = level.open()
-  var whistled = copy timeline.plan
-  for (beat, command) in whistles { whistled.place(beat, command) }
-  timeline.with_plan(whistled)
-}
+import ./playing { play, random_whistles }
 
 test "every map is whole, and spelled with known symbols" {
   level = all[each(0..all.size)]
@@ -59,11 +52,7 @@ test "every animal starts on its own cell of grass" {
 test "whatever is whistled, a ewe who turns back reaches her lamb" (seed: u64) {
   var rng = random.new(seed)
   level = all[rng.below(all.size)]
-  whistles: List<(Beat, Command)> = List.filled_by(level.allowance, _ => {
-    (rng.below(30), Command.all[rng.below(Command.all.size)])
-  })
-
-  timeline = play(level, whistles)
+  timeline = play(level, random_whistles(level, edit rng))
   for index in 0..timeline.scenes[0].pairs.size {
     var beats_running = 0
     for now in timeline.scenes[..=timeline.last_beat()] {

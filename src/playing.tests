@@ -1,0 +1,19 @@
+// Helpers for the tests that play whole gathers.
+import random
+import ./dog { Command }
+import ./levels { Level }
+import ./plan { Beat }
+import ./timeline { Timeline }
+
+// Fails if there are more whistles than the level allows.
+pub fn play(level: Level, whistles: [(Beat, Command)]) -> Timeline {
+  timeline = level.open()
+  var whistled = copy timeline.plan
+  for (beat, command) in whistles { whistled.place(beat, command) }
+  timeline.with_plan(whistled)
+}
+
+// As many as the level allows, and early enough to move the sheep before dusk.
+pub fn random_whistles(level: Level, edit rng: random.Rng) -> List<(Beat, Command)> {
+  List.filled_by(level.allowance, _ => (rng.below(30), Command.all[rng.below(Command.all.size)]))
+}
