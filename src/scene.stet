@@ -70,6 +70,11 @@ pub fn Scene.center(self, hill: Hill) -> Cell? {
 fn rounded_mean(values: [Int]) -> Int { (2 * values.sum() + values.size) / (2 * values.size) }
 
 pub fn Scene.pairs_penned(self, hill: Hill) -> Int {
+  // A pair with either sheep still out doesn't count.
+  claim result
+    == @pairs.size
+      - @pairs.count(pair => hill.at(pair.ewe.at) != :pen or hill.at(pair.lamb.at) != :pen)
+
   @pairs.count(pair => hill.at(pair.ewe.at) is :pen and hill.at(pair.lamb.at) is :pen)
 }
 

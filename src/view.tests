@@ -1,10 +1,14 @@
 // A Session runs the view with no terminal.
 import random
+import ./grid { Cell }
 import ./levels
+import ./reasons
 
 const right = "\x1b[C"
 const left = "\x1b[D"
 const up = "\x1b[A"
+const down = "\x1b[B"
+const home = "\x1b[H"
 const end = "\x1b[F"
 
 fn render(edit session: ui.Session, edit state: App) -> Text {
@@ -83,6 +87,76 @@ fn keys_for(whistles: [(Int, Command)]) -> Text {
   keys
 }
 
+fn solution_keys(index: Int) -> Text {
+  keys_for(levels.all[index].solution.map(((beat, command)) => (Int(beat), command)))
+}
+
+test "a pair isn't in while its lamb is still out" {
+  half_penned = screen_after("w" + right.repeat(7))
+  expect half_penned.contains("A  settling in the pen") and half_penned.contains("pairs in 0/1")
+  expect not half_penned.contains("Every pair is in") and not half_penned.contains("★")
+  expect screen_after("w" + end).contains("pairs in 1/1")
+}
+
+// `size` characters of a line, from this column on.
+fn part_of(line: Str, column: Int, size: Int) -> Text {
+  line.pad_end(200).char_list()[column..column + size].map(char => "{char}").join("")
+}
+
+fn shown_at(lines: [Str], cell: Cell) -> Text { part_of(lines[1 + cell.y], 2 * cell.x, 2) }
+
+// The arrows for a move, by the signs of its two parts.
+const arrows: [[Str; 3]; 3] = [["↖", "↑", "↗"], ["←", " ", "→"], ["↙", "↓", "↘"]]
+
+// Compares the header, the field and the panel with the scene at the playhead.
+fn expect_true_screen(screen: Str, state: App) {
+  lines = screen.lines()
+  now = state.attempt.scene()
+  map = state.level().map.lines()
+  pairs_in = now.pairs.count(pair => [pair.ewe.at, pair.lamb.at].all(at => map[at.y][at.x] == '_'))
+  expect lines[0].contains("pairs in {pairs_in}/{now.pairs.size}")
+  expect screen.contains("Every pair is in") == (pairs_in == now.pairs.size)
+  expect shown_at(lines, now.dog.at) == "@{now.dog.command.key}"
+  expect lines[1].ends_with("@  {now.dog.command.doing}")
+
+  for index, sheep in now.pairs.flat_map(pair => [pair.ewe, pair.lamb]) {
+    letter = "AaBbCc".char_list()[index]
+    arrow = arrows[(sheep.at.y - sheep.came_from.y).sign() + 1][
+      (sheep.at.x - sheep.came_from.x).sign() + 1
+    ]
+    expect shown_at(lines, sheep.at) == "{letter}{arrow}"
+    expect lines[2 + index].ends_with("{letter}  {reasons.doing(sheep.reason, arrow != " ")}")
+  }
+
+  panel = lines[1..=grid.rows].map(line => copy part_of(line, 49, 31).trim()).join(" ")
+  attempt = state.attempt
+  expect panel.contains(
+    reasons.last_move(attempt.timeline.scenes, attempt.playhead, attempt.chosen_sheep)
+  )
+}
+
+test "the screen shows the scene at every beat of a gather" {
+  index = each(0..levels.all.size)
+  var state = App.new(), session = ui.Session.new((80, 24))
+  session.send_keys("n".repeat(index) + each(solution_keys(index), "w") + home)
+  loop {
+    expect_true_screen(render(edit session, edit state), state)
+    if state.attempt.is_over() { break }
+    session.send_keys(right + "\t")
+  }
+}
+
+test "the timeline shows each gap only as far as the player has stepped" {
+  // The lamb is five steps behind at beat 10, and its mother runs back on the next two.
+  expect screen_after("nnw" + right.repeat(13) + home).lines()[17] == "gap A-a   ▁▁▁▁▃▃▅▅▇▇!!!▁"
+  expect screen_after("nnw" + right.repeat(13) + "c").lines()[17] == "gap A-a   ▁"
+}
+
+test "the field shows the dog's next six beats" {
+  expect screen_after("nnw").lines()[9].starts_with("@d• • • a A • ")
+  expect screen_after("nr").count("•") == 6
+}
+
 test "a hill is kept as it was left" {
   keys = "w" + right.repeat(3)
   expect screen_after(keys + "n").contains("2. Away to Me")
@@ -104,9 +178,7 @@ test "a win is compared with the old shepherd's" {
 }
 
 test "the whole game can be won from the keyboard" {
-  keys = levels.all.map(
-    level => keys_for(level.solution.map(((beat, command)) => (Int(beat), command))) + end
-  )
+  keys = List.filled_by(levels.all.size, index => solution_keys(index) + end)
   screen = screen_after(keys.join("n"))
   expect screen.contains("hills ★★★★★★★★") and screen.contains("every hill")
 }
@@ -137,7 +209,7 @@ test "the game is centered in a large terminal, and asks for more of a small one
 test "any keys leave a whole screen, and the gather that the whistles give afresh" (seed: u64) {
   var rng = random.new(seed), state = App.new(), session = ui.Session.new((80, 24))
   session.send_keys("n".repeat(rng.below(levels.all.size)))
-  keys: List<Text> = [right, right.repeat(4), right.repeat(7), left, up, "\x1b[B", end, "\x1b[H"]
+  keys: List<Text> = [right, right.repeat(4), right.repeat(7), left, up, down, end, home]
     + "wwwlrd[]xucn\t ".char_list().map(key => "{key}")
   for _ in 0..40 {
     session.send_keys(keys[rng.below(keys.size)])
