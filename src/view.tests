@@ -1,8 +1,10 @@
 // A Session runs the view with no terminal.
 import random
 import ./grid { Cell }
-import ./levels
+import ./hill { Hill }
+import ./levels { Level }
 import ./reasons
+import ./scene { Scene }
 
 const right = "\x1b[C"
 const left = "\x1b[D"
@@ -221,4 +223,114 @@ test "any keys leave a whole screen, and the gather that the whistles give afres
   timeline = state.attempt.timeline
   expect timeline.scenes == state.level().open().with_plan(timeline.plan).scenes
   expect timeline.plan.used() <= state.level().allowance
+}
+
+// A plain model of one hill in play, written from README.md and NOTES.md.
+data ModelHill {
+  whistles: List<(Int, Command)> = [],  // in order of their beats
+  playhead: Int = 0,
+  won_at: Int? = none,
+  has_star: Bool = false,
+  changes: List<(List<(Int, Command)>, Int)> = [],
+}
+
+fn ModelHill.press(edit self, key: Str, level: Level, hill: Hill) {
+  before = copy self
+  chosen = @whistles.find_last_where(((beat, _)) => beat <= @playhead)
+  match key {
+    "l" => @whistle(:circle_left, level)
+    "r" => @whistle(:circle_right, level)
+    "w" => @whistle(:walk_up, level)
+    "d" => @whistle(:lie_down, level)
+    "[" => if chosen is some(at) { @shift(at, -1) }
+    "]" => if chosen is some(at) { @shift(at, 1) }
+    "x" | "\x7f" => if chosen is some(at) { @whistles.remove(at) }
+    "c" => {
+      @whistles.clear()
+      @playhead = 0
+    }
+    "u" => if @changes.pop() is some((whistles, playhead)) {
+      @whistles = whistles
+      @playhead = playhead
+    }
+    else => @playhead = @destination(key)
+  }
+
+  if key != "u" and @whistles != before.whistles {
+    @changes.push((before.whistles, before.playhead))
+  }
+
+  if @whistles != before.whistles { @won_at = winning_beat(@whistles, level, hill) }
+  @playhead = @playhead.clamp(0, @won_at else 60)
+  if @won_at == @playhead { @has_star = true }
+}
+
+fn ModelHill.destination(self, key: Str) -> Int {
+  beats = @whistles.map(((beat, _)) => beat)
+  if key == right { return @playhead + 1 }
+  if key == left { return @playhead - 1 }
+  if key == home { return 0 }
+  if key == end { return 60 }
+  if key == up { return beats.filter(beat => beat < @playhead).max() else 0 }
+  if key == down {
+    return beats.filter(beat => beat > @playhead).min() else @playhead
+  }
+
+  @playhead
+}
+
+fn ModelHill.whistle(edit self, command: Command, level: Level) {
+  others = @whistles.filter(((beat, _)) => beat != @playhead)
+  if others.size == level.allowance or @playhead == (@won_at else 60) { return }
+  @whistles = (others + [(@playhead, command)]).sorted_by(((beat, _)) => beat)
+}
+
+fn ModelHill.shift(edit self, at: Int, beats: Int) {
+  from = @whistles[at].0
+  to = from + beats
+  if to < 0 or to >= 60 or @whistles.any(((beat, _)) => beat == to) { return }
+  @whistles[at].0 = to
+  if @playhead == from { @playhead = to }
+}
+
+fn winning_beat(whistles: [(Int, Command)], level: Level, hill: Hill) -> Int? {
+  map = level.map.lines()
+  var scene = Scene.new(level.map)
+  for now in 0..60 {
+    scene =
+      scene.next(hill, whistles.first_where(((beat, _)) => beat == now).map(whistle => whistle.1))
+    if scene.sheep_cells().all(at => map[at.y][at.x] == '_') { return now + 1 }
+  }
+
+  none
+}
+
+test "the keys do what a plain model does" (seed: u64) {
+  var rng = random.new(seed), state = App.new(), session = ui.Session.new((80, 24))
+  var hills = List.filled(levels.all.size, ModelHill {}), index = 0
+  keys: List<Text> = [right, right, right, right, left, up, down, home, end]
+    + "wwwlrd[[]]x\x7fuucnph\t".char_list().map(key => "{key}")
+  for _ in 0..50 {
+    key = keys[rng.below(keys.size)]
+    if key == "n" { index = (index + 1) % hills.size }
+    if key == "p" { index = (index + hills.size - 1) % hills.size }
+    session.send_keys(key)
+    lines = render(edit session, edit state).lines().map(line => copy line)
+
+    level = levels.all[index]
+    hills[index].press(key, level, state.attempt.timeline.hill)
+    model = hills[index]
+    expect lines[0].starts_with("{index + 1}. {level.name} ")
+    expect lines[0].contains(
+      "whistles left {level.allowance - model.whistles.size}/{level.allowance}"
+    )
+    expect lines[0].ends_with(hills.map(hill => if hill.has_star { "★" } else { "·" }).join(""))
+    expect lines[15].starts_with("beat {model.playhead} ")
+    expect part_of(lines[15], 10 + model.playhead, 1) == "▼"
+    expect state.attempt.timeline.plan.used() == model.whistles.size
+    for (beat, command) in model.whistles {
+      expect state.attempt.timeline.plan.whistles[beat] == command
+      expect part_of(lines[16], 10 + beat, 1) == "{command.key}"
+    }
+  }
 }
