@@ -3,6 +3,7 @@ import random
 import ./grid { Cell }
 import ./hill { Hill }
 import ./levels { Level }
+import ./playing { play }
 import ./reasons
 import ./scene { Scene }
 
@@ -27,6 +28,18 @@ fn screen_after(keys: Str, size: (Int, Int) = (80, 24)) -> Text {
 test "the first screen has the hill, the animals and the brief" {
   screen = screen_after("")
   expect screen.contains("▒▒##......##▒▒") and screen.contains("@d") and screen.contains("Press w")
+}
+
+test "the field shows each kind of ground" {
+  expect screen_after("nnn").lines()[7].starts_with("~".repeat(20) + " ")
+  expect screen_after("nnn").lines()[14].starts_with("\"".repeat(10) + " ")
+  expect screen_after("").lines()[1].starts_with("/\\".repeat(5) + " ")
+}
+
+test "the panel says which whistle the dog is obeying" {
+  (key, doing) =
+    each(("l", "circling left"), ("r", "circling right"), ("w", "walking up"), ("d", "lying down"))
+  expect screen_after(key + right).contains("@  {doing}")
 }
 
 test "a whistle goes on the timeline, and stepping moves the animals" {
@@ -70,12 +83,68 @@ test "Space plays the gather until it's over" {
   expect state.attempt.is_won() and not state.is_playing
 }
 
+// The playhead after these keys, and then three beats' time.
+fn playhead_after_waiting(keys: Str) -> Int {
+  var state = App.new(), session = ui.Session.new((80, 24))
+  session.send_keys(keys)
+  _ = render(edit session, edit state)
+  for _ in 0..3 {
+    session.advance(beat_time)
+    _ = render(edit session, edit state)
+  }
+
+  state.attempt.playhead
+}
+
+test "a gather plays a beat at a time, until a key pauses it" {
+  expect playhead_after_waiting("w ") == 3
+  expect playhead_after_waiting("w " + each(" ", "\t", "?", "x")) == 0
+}
+
+test "Space plays a finished gather again" { expect playhead_after_waiting("w" + end + " ") == 3 }
+
 test "Tab goes through the sheep, and each gives its reason" {
   keys = "w" + right.repeat(3)
   expect screen_after(keys).contains("▸A  fleeing the dog")
   expect screen_after(keys).contains("Ewe A, at beat 3, fled south")
   expect screen_after(keys + "\t").contains("Lamb a, at beat 3, fled")
   expect screen_after(keys + "\t\t") == screen_after(keys)
+}
+
+test "Tab reaches every sheep of three pairs, and only the one that's asked is marked" {
+  presses = each(0..=6)
+  name = ["Ewe A", "Lamb a", "Ewe B", "Lamb b", "Ewe C", "Lamb c", "Ewe A"][presses]
+  keys = "p" + "\t".repeat(presses)
+  screen = screen_after(keys)
+  letter = name.last_bytes(1)
+  expect screen.contains("{name} hasn't moved yet.")
+  expect screen.count("▸") == 1 and screen.contains("▸{letter}")
+  expect styled_after(keys, style => style.underline) == "{letter} "
+}
+
+// All the text on the screen that has such a style, after these keys.
+fn styled_after(keys: Str, is_wanted: fn(Style) -> Bool) -> Text {
+  var state = App.new(), session = ui.Session.new((80, 24))
+  session.send_keys(keys)
+  frame = session.render((edit provider) => with ui.View = edit provider { show(edit state) })
+  frame.runs()
+    .flat_map(line => line.filter(run => is_wanted(run.style)).map(run => run.text))
+    .join("")
+}
+
+test "the highlighted whistle is the one that x removes" {
+  keys = "nn" + keys_for([(2, :walk_up), (8, :lie_down)])
+  expect styled_after(keys, style => style.reverse) == "d"
+  expect styled_after(keys + left, style => style.reverse) == "w"
+  expect styled_after(keys + home, style => style.reverse) == ""
+  expect screen_after(keys + left + "x").lines()[16].starts_with("whistles          d╌")
+}
+
+test "the lighter ground is where sheep would fear the dog now" {
+  // Lying down, he frightens the eight cells around him. Two beats into his walk he frightens 44.
+  // The ewe has just fled from those, but her lamb still hides one.
+  (keys, cells) = each(("", 8), ("w" + right.repeat(2), 43))
+  expect styled_after(keys, style => style.background == :numbered(28)).char_count() == 2 * cells
 }
 
 // The keys that place these whistles, from the start of a gather.
@@ -98,6 +167,13 @@ test "a pair isn't in while its lamb is still out" {
   expect half_penned.contains("A  settling in the pen") and half_penned.contains("pairs in 0/1")
   expect not half_penned.contains("Every pair is in") and not half_penned.contains("★")
   expect screen_after("w" + end).contains("pairs in 1/1")
+}
+
+test "a pair isn't in while its ewe is still out" {
+  screen = screen_after("n" + keys_for([(0, :circle_right), (1, :walk_up)]) + right.repeat(22))
+  lines = screen.lines()
+  expect lines[11].contains("a") and not lines[11..=14].any(line => line.contains("A"))
+  expect screen.contains("pairs in 0/1") and not screen.contains("Every pair is in")
 }
 
 // `size` characters of a line, from this column on.
@@ -154,9 +230,30 @@ test "the timeline shows each gap only as far as the player has stepped" {
   expect screen_after("nnw" + right.repeat(13) + "c").lines()[17] == "gap A-a   ▁"
 }
 
+test "each pair has its own row of gaps" {
+  lines = screen_after("pw" + right.repeat(14)).lines()
+  timeline = play(levels.all[7], [(0, :walk_up)])
+  for index, label in ["gap A-a", "gap B-b", "gap C-c"] {
+    bars = timeline.scenes[..=14].map(scene => {
+      pair = scene.pairs[index]
+      gap = timeline.hill.steps(pair.ewe.at, pair.lamb.at)
+      if gap >= 5 or pair.ewe.reason is :returning { "!" } else { ["▁", "▃", "▅", "▇"][gap - 1] }
+    })
+
+    expect lines[17 + index] == "{label}   {bars.join("")}"
+  }
+}
+
+test "the timeline gives away the win only once the player has stepped to it" {
+  keys = "nn" + solution_keys(2)
+  whistles = "whistles  w───────d╌╌╌╌╌w"
+  expect screen_after(keys).lines()[16] == whistles + "─".repeat(45)
+  expect screen_after(keys + end + home).lines()[16] == whistles + "─".repeat(10) + "★"
+}
+
 test "the field shows the dog's next six beats" {
   expect screen_after("nnw").lines()[9].starts_with("@d• • • a A • ")
-  expect screen_after("nr").count("•") == 6
+  expect screen_after("nr" + right.repeat(each(0, 5))).count("•") == 6
 }
 
 test "a hill is kept as it was left" {
@@ -177,6 +274,14 @@ test "a win is compared with the old shepherd's" {
     .contains("with 2 whistles. The old shepherd does it with 1.")
   short_cut = keys_for([(0, :circle_left), (23, :circle_right), (25, :walk_up)])
   expect screen_after("nnn" + short_cut + end).contains("Even the old shepherd needs 4!")
+}
+
+test "a whistle that's left after the win isn't counted" {
+  expect screen_after(right.repeat(30) + "d" + home + "w" + end).contains("with 1 whistle.")
+}
+
+test "one win isn't the whole game" {
+  expect screen_after("w" + end).contains("Press n for the next hill.")
 }
 
 test "the whole game can be won from the keyboard" {
