@@ -47,10 +47,7 @@ pub fn Hill.new(map: Str) -> Hill {
   outside = grid.all_cells().filter(cell => ground[cell.index()] != :pen)
   steps_to = grid.all_cells().map(cell => steps_from(ground, [cell]))
   depths = steps_from(ground, outside)
-  prove every cell: Cell { grid.all_cells().has(cell) } by {
-    prove grid.all_cells()[cell.index()] == cell
-  }
-
+  prove every cell: Cell { grid.all_cells().has(cell) }
   prove every cell: Cell { outside.has(cell) == (ground[cell.index()] != :pen) }
   prove has_depths(depths, ground)
   Hill { ground, steps_to, depths }
@@ -65,16 +62,12 @@ fn steps_from(ground: Terrain, starts: [Cell]) -> StepCounts {
   open_starts = starts.filter(cell => ground[cell.index()].holds_sheep)
   for at, start in open_starts {
     invariant queue.items() == open_starts[..at]
-    invariant every cell: Cell {
-      steps[cell.index()] == if queue.items().has(cell) { 0 } else { no_way }
-    }
 
     steps[start.index()] = 0
     queue.push_back(start)
   }
 
   proof search_starts(steps, ground, open_starts)
-  prove starts_at(steps, open_starts)
   while queue.pop_front() is some(cell) {
     invariant is_searching(steps, ground, queue.items()) and starts_at(steps, open_starts)
 
@@ -90,16 +83,12 @@ fn steps_from(ground: Terrain, starts: [Cell]) -> StepCounts {
         steps[next.index()] = steps[cell.index()] + 1
         queue.push_back(next)
         proof search_reaches(before, steps, ground, waiting, next)
-        prove [cell] + queue.items() == waiting + [next]
-      } else {
-        proof search_passes(steps, ground, [cell] + queue.items(), next)
       }
     }
 
     proof search_moves_on(steps, ground, cell, queue.items())
   }
 
-  proof search_ends(steps, ground)
   steps
 }
 
@@ -127,9 +116,7 @@ pub proof fn steps_are_shortest(hill: Hill, from: Cell, to: Cell, length: Int) {
 
   claim (hill.steps(from, to) <= length) == hill.has_walk(from, to, length)
 
-  walks_of(hill, to)
   counts_are_walks(hill, hill.steps_to[to.index()], from, length)
-  prove if hill.has_walk(from, to, length) { hill.at(to).holds_sheep }
 }
 
 // `depth` is the length of the shortest walk out of the pen.

@@ -119,12 +119,10 @@ fn runs(from: Cell, hill: Hill, around: Surroundings) -> List<Cell> {
 
   strides = from.neighbors().filter(cell => hill.at(cell).holds_sheep)
   landings = strides.flat_map(cell => cell.neighbors())
-  prove every stride in strides { from.touches(stride) and hill.at(stride).holds_sheep }
   prove every cell in landings {
     any stride in strides { stride.touches(cell) }
   }
 
-  prove every cell in landings { is_within_run(from, cell, hill) }
   prove every stride in strides {
     every cell: Cell {
       if stride.touches(cell) { landings.has(cell) }

@@ -90,50 +90,12 @@ proof fn search_reaches(
   require every cell: Cell { cell == next or after[cell.index()] == before[cell.index()] }
 
   claim is_searching(after, ground, waiting + [next])
-
-  prove every cell in waiting { after[cell.index()] == before[cell.index()] }
-  prove next.touches(waiting[0]) and has_way_back(next, after, ground)
-  prove every cell: Cell { has_way_back(cell, after, ground) } by {
-    prove has_way_back(cell, before, ground)
-  }
-
-  prove every cell: Cell {
-    if cell != next and is_finished(cell, before, ground) { is_finished(cell, after, ground) }
-  }
-}
-
-proof fn search_passes(steps: StepCounts, ground: Terrain, waiting: [Cell], next: Cell) {
-  require is_searching(steps, ground, waiting) and waiting.size > 0
-  require not ground[next.index()].holds_sheep or steps[next.index()] < no_way
-
-  claim is_reached_from(waiting[0], next, steps, ground)
 }
 
 proof fn search_moves_on(steps: StepCounts, ground: Terrain, cell: Cell, rest: [Cell]) {
   require is_searching(steps, ground, [cell] + rest) and is_finished(cell, steps, ground)
 
   claim is_searching(steps, ground, rest)
-
-  prove every i in 0..rest.size { rest[i] == ([cell] + rest)[i + 1] }
-}
-
-proof fn search_ends(steps: StepCounts, ground: Terrain) {
-  require is_searching(steps, ground, [])
-
-  claim counts_up(steps, ground)
-}
-
-proof fn walks_of(hill: Hill, goal: Cell) {
-  claim counts_up(hill.steps_to[goal.index()], hill.ground)
-  claim every cell: Cell {
-    (hill.steps_to[goal.index()][cell.index()] == 0) == (cell == goal and hill.at(cell).holds_sheep)
-  }
-}
-
-proof fn counts_up_at(steps: StepCounts, ground: Terrain, cell: Cell) {
-  require counts_up(steps, ground)
-
-  claim has_way_back(cell, steps, ground) and is_finished(cell, steps, ground)
 }
 
 // A cell's count is the length of its shortest walk to any cell that's at 0.
@@ -145,8 +107,6 @@ proof fn counts_are_walks(hill: Hill, steps: StepCounts, from: Cell, length: Int
     steps[goal.index()] == 0 and hill.has_walk(from, goal, length)
   }
 
-  counts_up_at(steps, hill.ground, from)
-  prove if steps[from.index()] == 0 { hill.has_walk(from, from, length) }
   prove every next: Cell {
     if length > 0
         and from.touches(next)
@@ -158,9 +118,6 @@ proof fn counts_are_walks(hill: Hill, steps: StepCounts, from: Cell, length: Int
     }
   } by {
     counts_are_walks(hill, steps, next, length - 1)
-    prove every goal: Cell {
-      if hill.has_walk(next, goal, length - 1) { hill.has_walk(from, goal, length) }
-    }
   }
 
   prove every next: Cell {
@@ -175,7 +132,5 @@ proof fn counts_are_walks(hill: Hill, steps: StepCounts, from: Cell, length: Int
     }
   } by {
     if length > 0 { counts_are_walks(hill, steps, next, length - 1) }
-    counts_up_at(steps, hill.ground, next)
-    prove from.touches(next) == next.touches(from)
   }
 }

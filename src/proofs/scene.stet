@@ -36,17 +36,10 @@ proof fn takes_turn(
   claim every i in 0..=index { keeps_rules(start, after, i, hill, around_ewe.dog) }
 
   prove every i in 0..index { keeps_rules(start, after, i, hill, around_ewe.dog) } by {
-    prove keeps_rules(start, before, i, hill, around_ewe.dog)
     prove identical(after[..i], before[..i]) and identical(after[..i + 1], before[..i + 1])
-    prove identical(flock_between(start, after, i, i), flock_between(start, before, i, i))
-    prove identical(flock_between(start, after, i + 1, i), flock_between(start, before, i + 1, i))
   }
 
   prove identical(after[..index] + start[index..], before)
-  prove identical(after[..index + 1] + start[index + 1..], after)
-  prove identical(flock_between(start, after, index, index), around_ewe.sheep)
-  prove identical(flock_between(start, after, index + 1, index), around_lamb.sheep)
-  prove keeps_rules(start, after, index, hill, around_ewe.dog)
 }
 
 proof fn turn_keeps_order(
@@ -67,6 +60,4 @@ proof fn turn_keeps_order(
       and around_ewe.sheep.has(pair.lamb.at)
       and around_lamb.sheep.has(pair.lamb.at)
   }
-
-  prove every pair in after.pairs { around_lamb.sheep.has(pair.ewe.at) }
 }
