@@ -8,9 +8,9 @@
 1. The same whistles always give me the same gather, however I rewound and edited my way to them.
 2. Changing a whistle never changes what happened before it, and shifting one leaves my others alone.
 3. A ewe parted from her lamb goes back for it, wherever the dog is.
-4. The reason that a sheep shows me is true of the move that it made.
+4. The reason that a sheep shows me is true of the move that it made, or of why it stood still.
 5. I win only with every ewe and every lamb in the pen, and with no more whistles than the hill allows.
-6. No sheep is lost, stands in a wall or shares its place with another animal.
+6. No sheep is lost, stands in a wall, leaps one or shares its place with another animal.
 7. Every hill can be won.
 
 ## Other rules
@@ -19,10 +19,11 @@
 - The dog starts lying down, and keeps to a command until the next. A beat holds one whistle, and a new one there replaces it.
 - He works the middle of the loose ewes, or of the loose lambs once the ewes are in. He circles five cells out from it, clockwise for left.
 - He leaps walls and water, which stop sheep. Crags and fences stop both, and he keeps out of the pen.
+- A step goes to any of the eight cells around, so it may cut the corner of a wall.
 - Sheep fear him within about 3.6 cells, even across a wall. When he lies down, only those beside him do.
-- A ewe is parted at five steps' walk from her lamb. She runs back two cells a beat, even past a dog in a gateway, until she's beside it.
+- A ewe is parted at five steps' walk from her lamb. She runs back two cells a beat, even past other sheep or a dog in a gateway, until she's beside it.
 - A lamb rests for a beat after each step, or for two in heather. It flees toward its mother where it can, and follows her when the dog isn't close.
 - Sheep in the pen ignore the dog and move to the back, but a ewe still leaves it for a lamb that's too far behind.
 - A shift or a removal applies to the last whistle at or before the playhead. A whistle can't be shifted past another.
 - The timeline shows gaps and the win only as far as the player has stepped. The field shows the dog's next six beats.
-- A hill earns its star once the player steps to the win. Hints cost nothing. Each hill keeps its whistles until she quits.
+- A hill earns its star once the playhead is on the win, whether she stepped there or an edit brought the win to it. Hints cost nothing. Each hill keeps its whistles until she quits.

@@ -21,18 +21,35 @@ It needs a terminal of at least 80 by 24, and looks best with 256 colors. To win
 
 ## What's proved
 These hold for every call that returns. That the game doesn't panic is only tested.
+
+**The gather**
 - On one hill, the same whistles give the same gather, however they were edited. Changing a whistle changes nothing before it.
-- A ewe who's more than four steps from her lamb turns back, wherever the dog is, and she moves if there's a free step toward it. A loose ewe who isn't going back is fleeing exactly when the dog frightens her.
-- A sheep's recorded reason fits its move: returning or following brought it nearer to the other of its pair, fleeing took it farther from a dog who frightened it, and settling took it deeper into the pen. A lamb that steps has to rest on the next beat.
-- A hill counts as won exactly when every ewe and every lamb is in the pen.
-- A plan never has more whistles than it allows, and no edit changes that allowance. Placing, removing or shifting a whistle in a plan leaves the others alone.
 - No pair is lost. If the sheep start on open ground and no two animals start on one cell, that stays so.
+- A count of steps is the length of the shortest real walk, over ground that holds sheep. So is a depth in the pen.
+- No sheep leaps. It takes at most one step a beat, except that a returning ewe may take two, with ground that holds her between them.
+- A ewe who's more than four steps from her lamb turns back, wherever the dog is, and stays turned back until she's beside it. Each beat she gets as near to it as any free cell within her run allows.
+- Otherwise a loose sheep flees exactly when the dog is close, unless it's a lamb that's resting. A lamb that's loose, rested and not frightened follows its mother until it's beside her. It rests for a beat after a step, or for two in heather.
+- A sheep's recorded reason is true of its move, and so are the gap and the dog's closeness that it records. It stands still only if it's resting or grazing, or if no cell that's free on its turn would serve its reason. So a sheep that's cornered, blocked or cut off really is.
+- A lamb never leaves the pen, and a ewe leaves it only to get nearer to her lamb.
+- The dog hears a whistle at once, and keeps to it until the next. Lying down, he stays put. Otherwise he takes one step toward the point that he's working, or around it the way that he was told, and waits only if he has no such step.
+
+**Winning**
+- A hill counts as won exactly when every ewe and every lamb is in the pen, and a pair counts as in only when both of its sheep are.
+- Each hill is always played with its own map, starting places and allowance, and never has more whistles than that allows.
+- A hill gets its star only while the playhead is on its win. Stepping to the win earns it, and it's never lost.
+
+**Editing**
+- Placing, removing or shifting a whistle changes just that one. A removal or a shift takes the last whistle at or before the playhead, and a shift moves it one beat. An edit is refused only if there's no whistle to edit or to spare, if a shift meets another whistle, if a whistle would be before the start or at dusk, or if a new one comes at the win.
+- Stepping and rewinding change no whistle, and undo brings back the whistles from before the last change.
 
 ## What's only tested
-- The measures that those rules rest on: the steps of a walk around walls, depth in the pen, and how near the dog has to be to frighten a sheep.
-- That the dog obeys each command, which way a fleeing sheep goes, and that lambs flee and follow.
-- That each hill starts in order, and can be won with the whistles that it allows.
-- The screen and the keys, including which whistle a key edits and the words for each reason.
+- What the proofs take as given: how a map is read, which ground holds a sheep or the dog, and the formula for distance as the crow flies.
+- That each of the eight hills starts in order, and can be won with the whistles that it allows.
+- Which point the dog works, and the width of his circle. Which step he or a fleeing ewe picks when several would do, and how any tie is broken.
+- That a returning ewe reaches her lamb within a few beats. Other animals can block her, so this is tried on random whistles.
+- The words for each reason. They're compared with a story that's told from the animals' positions alone, for every sheep and beat of many gathers.
+- The screen. Its header, field and panel are compared with the scene at every beat of two gathers on each hill.
+- The keys. Random ones are compared with a plain model, for the whistles, the playhead, undo and the stars.
 
 ## The code
-The rules are in src/: grid and hill have the ground, dog and sheep the moves, scene one beat, plan the whistles, and timeline the whole gather. levels has the maps, attempt and app have the player's state, and reasons has the sheep's words. view and the files named for it draw the screen. test/run.stet plays the built program on a terminal.
+The rules are in src/: grid and hill have the ground, dog and sheep the moves, scene one beat, plan the whistles, and timeline the whole gather. rules states a sheep's turn for the claims, and src/proofs/ has the lemmas. levels has the maps, attempt and app have the player's state, and reasons has the sheep's words. view and the files named for it draw the screen. test/run.stet plays the built program on a terminal.
