@@ -3,6 +3,7 @@ import ./grid
 import ./hill { Ground }
 import ./plan { dusk }
 import ./playing { play, random_whistles }
+import ./timeline { Timeline }
 
 test "every map is whole, and spelled with known symbols" {
   level = all[each(0..all.size)]
@@ -49,10 +50,7 @@ test "every animal starts on its own cell of grass" {
 }
 
 // She runs two cells a beat, so even a long way around a wall takes only a few beats.
-test "whatever is whistled, a ewe who turns back reaches her lamb" (seed: u64) {
-  var rng = random.new(seed)
-  level = all[rng.below(all.size)]
-  timeline = play(level, random_whistles(level, edit rng))
+fn expect_ewes_to_get_back(timeline: Timeline) {
   for index in 0..timeline.scenes[0].pairs.size {
     var beats_running = 0
     for now in timeline.scenes[..=timeline.last_beat()] {
@@ -60,4 +58,30 @@ test "whatever is whistled, a ewe who turns back reaches her lamb" (seed: u64) {
       expect beats_running <= 8
     }
   }
+}
+
+test "whatever is whistled, a ewe who turns back reaches her lamb" (seed: u64) {
+  var rng = random.new(seed)
+  level = all[rng.below(all.size)]
+  expect_ewes_to_get_back(play(level, random_whistles(level, edit rng)))
+}
+
+test "a ewe gets back past a pair that's grazing along the dyke" {
+  expect_ewes_to_get_back(play(all[4], [
+    (0, :circle_right),
+    (2, :walk_up),
+    (10, :circle_right),
+    (33, :walk_up),
+    (41, :lie_down),
+  ]))
+}
+
+test "a ewe gets back past the dog and another ewe, in the lane behind the pen" {
+  expect_ewes_to_get_back(play(all[6], [
+    (0, :circle_left),
+    (6, :walk_up),
+    (9, :circle_right),
+    (13, :circle_left),
+    (15, :walk_up),
+  ]))
 }
