@@ -1,7 +1,7 @@
 // Every animal at one beat of a gather, and how one beat leads to the next.
 import ./dog { Command, Dog }
 import ./grid { Cell }
-import ./hill { Hill }
+import ./hill { Hill, no_way }
 import ./rules
 import ./sheep { Pair, Sheep, Surroundings }
 
@@ -170,6 +170,17 @@ pub proof fn beat_does_no_harm(now: Scene, next: Scene, hill: Hill, whistle: Com
   // The dog can't drive a parted ewe any farther from her lamb.
   claim if gap > 4 {
     after.ewe.reason is :returning and hill.steps(after.ewe.at, before.lamb.at) <= gap
+  }
+
+  // No animal bars her way. She gains on her lamb if there's anywhere nearer for her to stand.
+  claim if after.ewe.reason is :returning and hill.steps(after.ewe.at, before.lamb.at) >= gap {
+    every cell: Cell {
+      if hill.steps(before.ewe.at, cell) < no_way
+          and hill.at(cell).holds_sheep
+          and hill.steps(cell, before.lamb.at) < gap {
+        cell == next.dog.at or now.sheep_cells().has(cell) or next.sheep_cells().has(cell)
+      }
+    }
   }
 
   // A lamb never leaves the pen, and a ewe leaves it only to get nearer to her lamb.
