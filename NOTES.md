@@ -3,6 +3,7 @@
 ## Open questions
 - "Rewinding lets her shift one whistle" could be a ration of one shift for each rewind. It's read here as: a shift moves one whistle and leaves the others alone, and she may do it as often as she likes.
 - The spec doesn't ask for saved progress, so nothing is saved, and every hill is open from the start.
+- Should a returning ewe shove other sheep aside? She doesn't. If they box her lamb in, she waits as near to it as she can get, "cut off from her lamb", until the dog moves them. To see it, play hill 7 with r at 0, w at 27, r at 40, w at 43 and r at 48.
 
 ## Rules that must always hold
 1. The same whistles always give me the same gather, however I rewound and edited my way to them.
@@ -21,7 +22,7 @@
 - He leaps walls and water, which stop sheep. Crags and fences stop both, and he keeps out of the pen.
 - A step goes to any of the eight cells around, so it may cut the corner of a wall.
 - Sheep fear him within about 3.6 cells, even across a wall. When he lies down, only those beside him do.
-- A ewe is parted at five steps' walk from her lamb. She runs back two cells a beat, even past other sheep or a dog in a gateway, until she's beside it.
+- A ewe is parted at five steps' walk from her lamb. She runs back two cells a beat, even past other sheep or a dog in a gateway, until she's beside it. If they leave her no nearer cell within two, she pushes on in that beat to the first that's free.
 - A lamb rests for a beat after each step, or for two in heather. It flees toward its mother where it can, and follows her when the dog isn't close.
 - Sheep in the pen ignore the dog and move to the back, but a ewe still leaves it for a lamb that's too far behind.
 - A shift or a removal applies to the last whistle at or before the playhead. A whistle can't be shifted past another.

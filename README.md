@@ -26,8 +26,8 @@ These hold for every call that returns. That the game doesn't panic is only test
 - On one hill, the same whistles give the same gather, however they were edited. Changing a whistle changes nothing before it.
 - No pair is lost. If the sheep start on open ground and no two animals start on one cell, that stays so.
 - A count of steps is the length of the shortest real walk, over ground that holds sheep. So is a depth in the pen.
-- No sheep leaps. It takes at most one step a beat, except that a returning ewe may take two, with ground that holds her between them.
-- A ewe who's more than four steps from her lamb turns back, wherever the dog is, and stays turned back until she's beside it. Each beat she gets as near to it as any free cell within her run allows.
+- No sheep leaps. It takes at most one step a beat, except that a returning ewe may take two, with ground that holds her between them. She takes more only to get past other animals, by a real walk, and no more than she must.
+- A ewe who's more than four steps from her lamb turns back, wherever the dog is, and stays turned back until she's beside it. Each beat she gets as near to it as any free cell within two steps allows. She stands still only if there's no free cell nearer to it that she could walk to.
 - Otherwise a loose sheep flees exactly when the dog is close, unless it's a lamb that's resting. A lamb that's loose, rested and not frightened follows its mother until it's beside her. It rests for a beat after a step, or for two in heather.
 - A sheep's recorded reason is true of its move, and so are the gap and the dog's closeness that it records. It stands still only if it's resting or grazing, or if no cell that's free on its turn would serve its reason. So a sheep that's cornered, blocked or cut off really is.
 - A lamb never leaves the pen, and a ewe leaves it only to get nearer to her lamb.

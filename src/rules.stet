@@ -2,10 +2,10 @@
 // sheep.stet, and share none of its helpers or numbers, so that one slip can't change both.
 import ./dog { Dog }
 import ./grid { Cell }
-import ./hill { Hill }
+import ./hill { Hill, no_way }
 import ./sheep { Pair, Sheep }
 
-// Whether a running ewe can get there in a beat: by one step, or by two with ground that holds her
+// Whether a ewe's usual run can get her there: by one step, or by two with ground that holds her
 // between them.
 pub spec fn is_within_run(from: Cell, to: Cell, hill: Hill) -> Bool {
   from.touches(to) or any stride: Cell {
@@ -17,7 +17,8 @@ pub spec fn is_within_run(from: Cell, to: Cell, hill: Hill) -> Bool {
 spec fn serves_reason(moved: Sheep, to: Cell, other: Cell, hill: Hill, dog: Dog) -> Bool {
   from = moved.came_from
   match moved.reason {
-    :returning => is_within_run(from, to, hill) and hill.steps(to, other) < hill.steps(from, other)
+    :returning => (is_within_run(from, to, hill) or hill.steps(from, to) < no_way)
+      and hill.steps(to, other) < hill.steps(from, other)
     :following => from.touches(to) and hill.steps(to, other) < hill.steps(from, other)
     :fleeing => from.touches(to) and to.distance_squared(dog.at) > from.distance_squared(dog.at)
     :settling => from.touches(to) and hill.at(to) is :pen and hill.depth(to) > hill.depth(from)
@@ -43,10 +44,25 @@ pub spec fn reason_is_true(moved: Sheep, other: Cell, hill: Hill, dog: Dog, floc
 }
 
 // Of the free cells that serve its reason, none is a shorter walk from the other of its pair.
-pub spec fn keeps_closest(moved: Sheep, other: Cell, hill: Hill, dog: Dog, flock: [Cell]) -> Bool {
+spec fn keeps_closest(moved: Sheep, other: Cell, hill: Hill, dog: Dog, flock: [Cell]) -> Bool {
   every cell: Cell {
     if is_free(cell, hill, dog, flock) and serves_reason(moved, cell, other, hill, dog) {
       hill.steps(moved.at, other) <= hill.steps(cell, other)
+    }
+  }
+}
+
+// She gets as near to her lamb as her run allows. She goes beyond her run only if no free cell in
+// it is nearer, and then no farther than she must.
+spec fn runs_back(ewe: Sheep, lamb: Cell, hill: Hill, dog: Dog, flock: [Cell]) -> Bool {
+  from = ewe.came_from
+  every cell: Cell {
+    if is_free(cell, hill, dog, flock) and serves_reason(ewe, cell, lamb, hill, dog) {
+      if is_within_run(from, cell, hill) {
+        is_within_run(from, ewe.at, hill) and hill.steps(ewe.at, lamb) <= hill.steps(cell, lamb)
+      } else {
+        is_within_run(from, ewe.at, hill) or hill.steps(from, ewe.at) <= hill.steps(from, cell)
+      }
     }
   }
 }
@@ -60,7 +76,7 @@ pub spec fn is_ewes_turn(before: Pair, ewe: Sheep, hill: Hill, dog: Dog, flock: 
     and ewe.was_frightened == dog.frightens(from)
     and match ewe.reason {
       // Her lamb outranks everything else, and nothing else turns her back.
-      :returning => is_parted and keeps_closest(ewe, before.lamb.at, hill, dog, flock)
+      :returning => is_parted and runs_back(ewe, before.lamb.at, hill, dog, flock)
       :settling => not is_parted and hill.at(from) is :pen
       :fleeing => not is_parted and hill.at(from) != :pen and dog.frightens(from)
       :grazing => not is_parted and hill.at(from) != :pen and not dog.frightens(from)

@@ -154,6 +154,18 @@ pub fn Scene.next(self, hill: Hill, whistle: Command?) -> Scene {
   scene
 }
 
+// Whether an animal may have stood on this cell while the sheep took their turns.
+spec fn is_taken(cell: Cell, now: Scene, next: Scene) -> Bool {
+  cell == next.dog.at or now.sheep_cells().has(cell) or next.sheep_cells().has(cell)
+}
+
+// Whether the ewe could walk to this cell, and would be nearer to her lamb there.
+spec fn is_nearer_lamb(cell: Cell, pair: Pair, hill: Hill) -> Bool {
+  hill.at(cell).holds_sheep
+    and hill.steps(pair.ewe.at, cell) < no_way
+    and hill.steps(cell, pair.lamb.at) < hill.steps(pair.ewe.at, pair.lamb.at)
+}
+
 // What no beat may do to the player, whatever the rules for a sheep's turn say.
 pub proof fn beat_does_no_harm(now: Scene, next: Scene, hill: Hill, whistle: Command?, i: Int) {
   require not now.is_won(hill) and next == now.next(hill, whistle) and 0 <= i < now.pairs.size
@@ -162,8 +174,18 @@ pub proof fn beat_does_no_harm(now: Scene, next: Scene, hill: Hill, whistle: Com
   spec after = next.pairs[i]
   spec gap = hill.steps(before.ewe.at, before.lamb.at)
 
-  // No sheep leaps, and no lamb steps on two beats running.
-  claim after.ewe.at == before.ewe.at or rules.is_within_run(before.ewe.at, after.ewe.at, hill)
+  // No ewe leaps. She goes more than two steps only by a real walk, to get past other animals.
+  spec walk = hill.steps(before.ewe.at, after.ewe.at)
+  claim if after.ewe.at != before.ewe.at
+      and not rules.is_within_run(before.ewe.at, after.ewe.at, hill) {
+    is_nearer_lamb(after.ewe.at, before, hill) and every cell: Cell {
+      if is_nearer_lamb(cell, before, hill) and hill.steps(before.ewe.at, cell) < walk {
+        is_taken(cell, now, next)
+      }
+    }
+  }
+
+  // No lamb leaps, or steps on two beats running.
   claim after.lamb.at == before.lamb.at
     or (before.lamb.at.touches(after.lamb.at) and before.rest == 0 and after.rest > 0)
 
@@ -175,11 +197,7 @@ pub proof fn beat_does_no_harm(now: Scene, next: Scene, hill: Hill, whistle: Com
   // No animal bars her way. She gains on her lamb if there's anywhere nearer for her to stand.
   claim if after.ewe.reason is :returning and hill.steps(after.ewe.at, before.lamb.at) >= gap {
     every cell: Cell {
-      if hill.steps(before.ewe.at, cell) < no_way
-          and hill.at(cell).holds_sheep
-          and hill.steps(cell, before.lamb.at) < gap {
-        cell == next.dog.at or now.sheep_cells().has(cell) or next.sheep_cells().has(cell)
-      }
+      if is_nearer_lamb(cell, before, hill) { is_taken(cell, now, next) }
     }
   }
 
@@ -190,6 +208,7 @@ pub proof fn beat_does_no_harm(now: Scene, next: Scene, hill: Hill, whistle: Com
   }
 
   prove keeps_rules(now.pairs, next.pairs, i, hill, next.dog)
+  flock_is_taken(now, next, i)
 }
 
 fn Scene.surroundings(self, center: Cell) -> Surroundings {

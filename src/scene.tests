@@ -71,8 +71,20 @@ test "a ewe who has turned back keeps going until she's beside her lamb" {
     == [(8, :returning), (5, :returning), (3, :returning), (1, :grazing)]
 }
 
-test "a ewe is cut off only when both cells ahead of her are taken" {
-  ewe = gather("a..Bb@A\n#######", :lie_down, 1)[1].pairs[0].ewe
+test "a returning ewe pushes past a whole line of animals, and stops just beyond it" {
+  expect gather("a..Bb@A\n#######", :lie_down, 1)[1].pairs[0].ewe.at == Cell { x: 2, y: 0 }
+  expect gather("a..CcBb@A\n#########", :lie_down, 1)[1].pairs[0].ewe.at == Cell { x: 2, y: 0 }
+}
+
+test "a returning ewe goes to the far side of her lamb, if the dog has the near side" {
+  map = ".a@A\n####"
+  var start = Scene.new(map)
+  start.pairs[0].ewe.reason = :returning
+  expect start.next(Hill.new(map), none).pairs[0].ewe.at == Cell { x: 0, y: 0 }
+}
+
+test "a ewe is cut off only when there's nowhere nearer to her lamb that she could stand" {
+  ewe = gather(each("aBbCc@A\n#######", "a.#A....@\n###"), :lie_down, 1)[1].pairs[0].ewe
   expect ewe.reason == :returning and not ewe.has_moved()
 }
 

@@ -2,7 +2,7 @@
 // the reason that the player is shown is the one that moved it.
 import ./dog { Dog }
 import ./grid { Cell, Offset }
-import ./hill { Hill, Steps }
+import ./hill { Hill, Steps, no_way }
 import ./rules { is_within_run }
 
 pub type Reason = returning | settling | fleeing | following | resting | grazing
@@ -66,6 +66,7 @@ pub fn Pair.move_ewe(edit self, hill: Hill, around: Surroundings) {
   reason = ewe_reason(is_parted(@ewe, gap), hill.at(from) is :pen, was_frightened)
   step = match reason {
     :returning => nearest_to(@lamb.at, from, runs(from, hill, around), hill)
+      else past_the_crowd(@lamb.at, from, hill, around)
     :settling => deeper_into_pen(from, hill, around)
     :fleeing =>
       escapes(from, hill, around).max_by(cell => from.alignment(cell, flight(from, around)))
@@ -130,6 +131,18 @@ fn runs(from: Cell, hill: Hill, around: Surroundings) -> List<Cell> {
   }
 
   (strides + landings).filter(cell => around.is_free(hill, cell))
+}
+
+// Where a ewe comes out, when animals fill every cell of her run that's nearer to her lamb. She
+// pushes on to the first free one that is, and a tie goes downhill.
+fn past_the_crowd(lamb: Cell, from: Cell, hill: Hill, around: Surroundings) -> Cell? {
+  nearer = grid.all_cells().filter(cell => {
+    hill.steps(cell, lamb) < hill.steps(from, lamb)
+      and hill.steps(from, cell) < no_way
+      and around.is_free(hill, cell)
+  })
+
+  nearer.min_by(cell => (hill.steps(from, cell), hill.steps(cell, lamb), -cell.y))
 }
 
 // The choice that shortens the walk to `goal` most, or none if no choice shortens it.

@@ -1,4 +1,4 @@
-// How one pair's turn keeps the invariants of the loop in `Scene.next`.
+// Lemmas about one pair's turn, for the loop in `Scene.next` and for `beat_does_no_harm`.
 part of scene
 
 // The pair at `index` has had its turn, in these surroundings, and no other has changed.
@@ -59,5 +59,26 @@ proof fn turn_keeps_order(
     around_ewe.sheep.has(pair.ewe.at)
       and around_ewe.sheep.has(pair.lamb.at)
       and around_lamb.sheep.has(pair.lamb.at)
+  }
+}
+
+// Partway through a beat, each sheep is either where it began the beat or where it ends it.
+proof fn flock_is_taken(now: Scene, next: Scene, turns: Int) {
+  require next.pairs.size == now.pairs.size and 0 <= turns <= now.pairs.size
+
+  claim every cell in flock_between(now.pairs, next.pairs, turns, turns) {
+    is_taken(cell, now, next)
+  }
+
+  prove every pair in now.pairs {
+    now.sheep_cells().has(pair.ewe.at) and now.sheep_cells().has(pair.lamb.at)
+  }
+
+  prove every pair in next.pairs {
+    next.sheep_cells().has(pair.ewe.at) and next.sheep_cells().has(pair.lamb.at)
+  }
+
+  prove every pair in next.pairs[..turns] + now.pairs[turns..] {
+    is_taken(pair.ewe.at, now, next) and is_taken(pair.lamb.at, now, next)
   }
 }
