@@ -280,6 +280,23 @@ test "a whistle that's left after the win isn't counted" {
   expect screen_after(right.repeat(30) + "d" + home + "w" + end).contains("with 1 whistle.")
 }
 
+// The first hill is won at beat 9, if the dog walks up at the start.
+test "a whistle that's shifted past the win stays the one that's shifted" {
+  keys = keys_for([(0, :walk_up), (8, :lie_down)])
+  expect screen_after(keys + "]]]").lines()[16] == "whistles  w────────★ d"
+  expect screen_after(keys + "]][[").lines()[16] == "whistles  w───────d★"
+}
+
+test "a whistle that's left after the win can be reached and removed" {
+  keys = right.repeat(30) + "d" + home + "w"
+  expect screen_after(keys + down + "x").lines()[16] == "whistles  w────────★"
+}
+
+test "a whistle on the winning beat can be seen" {
+  keys = keys_for([(0, :walk_up), (8, :lie_down)]) + "]"
+  expect styled_after(keys, style => style.reverse) == "d"
+}
+
 test "one win isn't the whole game" {
   expect screen_after("w" + end).contains("Press n for the next hill.")
 }
