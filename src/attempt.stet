@@ -84,6 +84,13 @@ pub fn Attempt.go_to_previous_whistle(edit self) {
 }
 
 pub fn Attempt.go_to_next_whistle(edit self) {
+  // No whistle is out of her reach, and none is skipped.
+  claim every beat in old @playhead + 1..=dusk {
+    if @timeline.plan.whistles[beat] is not none {
+      old @playhead < @playhead <= beat and @timeline.plan.whistles[@playhead] is not none
+    }
+  }
+
   later = @timeline.plan.whistles[@playhead + 1..]
   if later.find_where(whistle => whistle is not none) is some(wait) { @go_to(@playhead + 1 + wait) }
 }
@@ -150,6 +157,11 @@ pub fn Attempt.shift_whistle(edit self, shift: Shift) {
   }
 
   claim if fails { identical(self, old self) }
+
+  // It's still the chosen whistle, so her next shift can't take another.
+  claim if succeeds and before.in_force(old @playhead) is some(chosen) {
+    @chosen_whistle() == chosen + shift.beats
+  }
 
   from = @chosen_whistle() else fail Refusal.no_whistle
   to = from + shift.beats

@@ -297,6 +297,13 @@ test "a whistle on the winning beat can be seen" {
   expect styled_after(keys, style => style.reverse) == "d"
 }
 
+test "wherever a whistle is in a gather that's won, it's shown and can be chosen" {
+  beat = each(1..60)
+  keys = keys_for([(beat, :walk_up)]) + home + "w" + end + home + down
+  expect part_of(screen_after(keys).lines()[15], 10 + beat, 1) == "▼"
+  expect styled_after(keys, style => style.reverse) == "w"
+}
+
 test "one win isn't the whole game" {
   expect screen_after("w" + end).contains("Press n for the next hill.")
 }
