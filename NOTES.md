@@ -26,5 +26,6 @@
 - A lamb rests for a beat after each step, or for two in heather. It flees toward its mother where it can, and follows her when the dog isn't close.
 - Sheep in the pen ignore the dog and move to the back, but a ewe still leaves it for a lamb that's too far behind.
 - A shift or a removal applies to the last whistle at or before the playhead. A whistle can't be shifted past another.
+- A whistle that's left after the win is never heard, but it's still one of the hill's allowance. The playhead can go on past the win as far as that whistle, to shift or remove it. End and Space stop at the win.
 - The timeline shows gaps and the win only as far as the player has stepped. The field shows the dog's next six beats.
-- A hill earns its star once the playhead is on the win, whether she stepped there or an edit brought the win to it. Hints cost nothing. Each hill keeps its whistles until she quits.
+- A hill earns its star once the playhead is on the win or past it, whether she stepped there or an edit brought the win to it. Hints cost nothing. Each hill keeps its whistles until she quits.

@@ -36,10 +36,11 @@ These hold for every call that returns. That the game doesn't panic is only test
 **Winning**
 - A hill counts as won exactly when every ewe and every lamb is in the pen, and a pair counts as in only when both of its sheep are.
 - Each hill is always played with its own map, starting places and allowance, and never has more whistles than that allows.
-- A hill gets its star only while the playhead is on its win. Stepping to the win earns it, and it's never lost.
+- A hill gets its star only while every pair is in at the playhead. Stepping to the win earns it, and it's never lost.
 
 **Editing**
 - Placing, removing or shifting a whistle changes just that one. A removal or a shift takes the last whistle at or before the playhead, and a shift moves it one beat. An edit is refused only if there's no whistle to edit or to spare, if a shift meets another whistle, if a whistle would be before the start or at dusk, or if a new one comes at the win.
+- Going to the next whistle reaches each one in turn, even after a win. A whistle that's shifted is still the one that the next shift or removal takes.
 - Stepping and rewinding change no whistle, and undo brings back the whistles from before the last change.
 
 ## What's only tested

@@ -3,7 +3,7 @@
 import ./attempt { Attempt, Shift }
 import ./dog { Command }
 import ./levels { Level }
-import ./plan { Refusal, dusk }
+import ./plan { Refusal }
 
 pub type Action =
   | step
@@ -85,7 +85,7 @@ pub fn App.act(edit self, action: Action) {
       :step => @attempt.go_to(@attempt.playhead + 1)
       :rewind => @attempt.go_to(@attempt.playhead - 1)
       :go_to_start => @attempt.go_to(0)
-      :go_to_end => @attempt.go_to(dusk)
+      :go_to_end => @attempt.go_to(@attempt.timeline.last_beat())
       :previous_whistle => @attempt.go_to_previous_whistle()
       :next_whistle => @attempt.go_to_next_whistle()
       :play_or_pause => if not was_playing { @play() }

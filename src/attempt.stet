@@ -62,21 +62,24 @@ pub fn Attempt.is_won(self) -> Bool {
   @timeline.is_won_at(@playhead)
 }
 
-pub fn Attempt.is_over(self) -> Bool { @playhead == @timeline.last_beat() }
+pub fn Attempt.is_over(self) -> Bool { @playhead >= @timeline.last_beat() }
 
-// Moves the playhead, which stops at either end of the gather.
+// How much of the gather has happened. Nothing does after a win, though the playhead may go on.
+pub fn Attempt.beats_played(self) -> Beat { min(@playhead, @timeline.last_beat()) }
+
+// Moves the playhead, which stops at either end of the timeline.
 pub fn Attempt.go_to(edit self, beat: Int) {
-  claim @playhead == min(max(beat, 0), @timeline.last_beat())
+  claim @playhead == min(max(beat, 0), @timeline.farthest_beat())
   claim if @is_won() { @has_been_won }
 
-  @playhead = beat.clamp(0, @timeline.last_beat())
+  @playhead = beat.clamp(0, @timeline.farthest_beat())
   @seen = max(@seen, @playhead)
   if @is_won() { @has_been_won = true }
 }
 
 // A whistle that's left on the timeline after the win doesn't count against it.
 pub fn Attempt.whistles_heard(self) -> Int {
-  @timeline.plan.whistles[..@playhead].count(whistle => whistle is not none)
+  @timeline.plan.whistles[..@beats_played()].count(whistle => whistle is not none)
 }
 
 pub fn Attempt.go_to_previous_whistle(edit self) {

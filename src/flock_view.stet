@@ -16,7 +16,7 @@ pub fn show(attempt: Attempt) {
 
   ui.label("")
   ui.label("Last move (Tab for another)", style: palette.faint)
-  ui.text(reasons.last_move(attempt.timeline.scenes, attempt.playhead, attempt.chosen_sheep))
+  ui.text(reasons.last_move(attempt.timeline.scenes, attempt.beats_played(), attempt.chosen_sheep))
 }
 
 fn animal_line(is_chosen: Bool, letter: Str, style: Style, doing: Str) {

@@ -41,6 +41,14 @@ pub fn Timeline.last_beat(self) -> Beat {
   @scenes.find_where(scene => scene.is_won(@hill)) else dusk
 }
 
+// How far the playhead can go. That's past a win if a whistle is left there, so it can be edited.
+pub fn Timeline.farthest_beat(self) -> Beat {
+  claim result == @last_beat() or (result > @last_beat() and @plan.whistles[result] is not none)
+  claim every later in result + 1..=dusk { @plan.whistles[later] is none }
+
+  max(@last_beat(), @plan.in_force(dusk) else 0)
+}
+
 // Two gathers on one hill are the same up to the first beat at which their whistles differ. So the
 // same whistles give the same gather, and changing a whistle can't change the past.
 pub proof fn same_whistles_same_gather(a: Timeline, b: Timeline, beat: Beat) {

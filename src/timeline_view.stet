@@ -18,8 +18,10 @@ const gap_bars: [Str; max_gap] = ["▁", "▃", "▅", "▇"]
 pub fn draw(edit frame: Frame, attempt: Attempt) {
   draw_ruler(edit frame, attempt)
   frame.put(0, 1, "whistles", palette.faint)
-  for beat in 0..dusk { draw_whistle(edit frame, attempt, beat) }
+
+  // The star comes first, so that it never hides a whistle on its beat.
   if known_win(attempt) is some(beat) { frame.put(label_width + beat, 1, "★", palette.good) }
+  for beat in 0..dusk { draw_whistle(edit frame, attempt, beat) }
 
   for index in 0..attempt.scene().pairs.size {
     row = 2 + index

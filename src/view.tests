@@ -278,6 +278,11 @@ test "a win is compared with the old shepherd's" {
 
 test "a whistle that's left after the win isn't counted" {
   expect screen_after(right.repeat(30) + "d" + home + "w" + end).contains("with 1 whistle.")
+  keys = "nnn"
+    + keys_for([(58, :lie_down), (59, :walk_up)])
+    + home
+    + keys_for([(0, :circle_left), (23, :circle_right), (25, :walk_up)])
+  expect screen_after(keys + down + down).contains("with 3 whistles.")
 }
 
 // The first hill is won at beat 9, if the dog walks up at the start.
@@ -302,6 +307,16 @@ test "wherever a whistle is in a gather that's won, it's shown and can be chosen
   keys = keys_for([(beat, :walk_up)]) + home + "w" + end + home + down
   expect part_of(screen_after(keys).lines()[15], 10 + beat, 1) == "▼"
   expect styled_after(keys, style => style.reverse) == "w"
+}
+
+test "past the win, the screen still tells of the win, and Space plays it again" {
+  keys = keys_for([(30, :lie_down)]) + home + "w"
+  at_win = screen_after(keys + end).lines()
+  past_win = screen_after(keys + down).lines()
+  expect at_win[15].starts_with("beat 9 ") and past_win[15].starts_with("beat 30 ")
+  expect past_win[..=grid.rows] == at_win[..=grid.rows]
+  expect playhead_after_waiting(keys + down + " ") == 3
+  expect playhead_after_waiting(keys + end + left + " ") == 9
 }
 
 test "one win isn't the whole game" {
@@ -346,7 +361,7 @@ test "any keys leave a whole screen, and the gather that the whistles give afres
     session.send_keys(keys[rng.below(keys.size)])
     session.advance(beat_time)
     expect not render(edit session, edit state).contains("…")
-    expect state.attempt.playhead <= state.attempt.timeline.last_beat()
+    expect state.attempt.playhead <= state.attempt.timeline.farthest_beat()
   }
 
   timeline = state.attempt.timeline
@@ -390,8 +405,9 @@ fn ModelHill.press(edit self, key: Str, level: Level, hill: Hill) {
   }
 
   if @whistles != before.whistles { @won_at = winning_beat(@whistles, level, hill) }
-  @playhead = @playhead.clamp(0, @won_at else 60)
-  if @won_at == @playhead { @has_star = true }
+  last_whistle = @whistles.map(((beat, _)) => beat).max() else 0
+  @playhead = @playhead.clamp(0, max(@won_at else 60, last_whistle))
+  if @won_at is some(beat) and @playhead >= beat { @has_star = true }
 }
 
 fn ModelHill.destination(self, key: Str) -> Int {
@@ -399,7 +415,7 @@ fn ModelHill.destination(self, key: Str) -> Int {
   if key == right { return @playhead + 1 }
   if key == left { return @playhead - 1 }
   if key == home { return 0 }
-  if key == end { return 60 }
+  if key == end { return @won_at else 60 }
   if key == up { return beats.filter(beat => beat < @playhead).max() else 0 }
   if key == down {
     return beats.filter(beat => beat > @playhead).min() else @playhead
@@ -410,7 +426,7 @@ fn ModelHill.destination(self, key: Str) -> Int {
 
 fn ModelHill.whistle(edit self, command: Command, level: Level) {
   others = @whistles.filter(((beat, _)) => beat != @playhead)
-  if others.size == level.allowance or @playhead == (@won_at else 60) { return }
+  if others.size == level.allowance or @playhead >= (@won_at else 60) { return }
   @whistles = (others + [(@playhead, command)]).sorted_by(((beat, _)) => beat)
 }
 
@@ -434,13 +450,28 @@ fn winning_beat(whistles: [(Int, Command)], level: Level, hill: Hill) -> Int? {
   none
 }
 
-test "the keys do what a plain model does" (seed: u64) {
-  var rng = random.new(seed), state = App.new(), session = ui.Session.new((80, 24))
-  var hills = List.filled(levels.all.size, ModelHill {}), index = 0
+fn random_keys(letters: Str, count: Size, edit rng: random.Rng) -> List<Text> {
   keys: List<Text> = [right, right, right, right, left, up, down, home, end]
-    + "wwwlrd[[]]x\x7fuucnph\t".char_list().map(key => "{key}")
-  for _ in 0..50 {
-    key = keys[rng.below(keys.size)]
+    + letters.char_list().map(key => "{key}")
+  List.filled_by(count, _ => keys[rng.below(keys.size)])
+}
+
+test "the keys do what a plain model does" (seed: u64) {
+  var rng = random.new(seed)
+  expect_same_as_model(random_keys("wwwlrd[[]]x\x7fuucnph\t", 50, edit rng))
+}
+
+test "the keys do what a plain model does, with a whistle near the win" (seed: u64) {
+  var rng = random.new(seed)
+  var keys: List<Text> = List.filled(7 + rng.below(6), right)
+  keys += ["d", home, "w", down]
+  expect_same_as_model(keys + random_keys("wd[[[]]]xu", 20, edit rng))
+}
+
+fn expect_same_as_model(keys: [Text]) {
+  var state = App.new(), session = ui.Session.new((80, 24))
+  var hills = List.filled(levels.all.size, ModelHill {}), index = 0
+  for key in keys {
     if key == "n" { index = (index + 1) % hills.size }
     if key == "p" { index = (index + hills.size - 1) % hills.size }
     session.send_keys(key)
