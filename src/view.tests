@@ -352,6 +352,39 @@ test "the game is centered in a large terminal, and asks for more of a small one
   expect screen_after("", each((79, 24), (80, 23))).contains("at least 80 by 24")
 }
 
+// Types `before`, shrinks the terminal, types `unseen` and waits, and then makes it large again.
+fn screen_after_shrinking(before: Str, unseen: Str) -> Text {
+  var state = App.new(), session = ui.Session.new((80, 24))
+  session.send_keys(before)
+  _ = render(edit session, edit state)
+
+  session.resize((70, 20))
+  session.send_keys(unseen)
+  for _ in 0..12 {
+    _ = render(edit session, edit state)
+    session.advance(beat_time)
+  }
+
+  session.resize((80, 24))
+  render(edit session, edit state)
+}
+
+test "no star is won while the terminal is too small to show it" {
+  (before, unseen) = each(("w ", ""), ("w", end))
+  expect screen_after_shrinking(before, unseen).contains("hills ········")
+}
+
+test "q quits a terminal that's too small, as it says, even if the help was open" {
+  var state = App.new(), session = ui.Session.new((80, 24))
+  session.send_keys(each("", "?"))
+  _ = render(edit session, edit state)
+  session.resize((70, 20))
+  expect render(edit session, edit state).contains("press q to quit")
+  session.send_keys("q")
+  _ = render(edit session, edit state)
+  expect session.has_quit()
+}
+
 test "any keys leave a whole screen, and the gather that the whistles give afresh" (seed: u64) {
   var rng = random.new(seed), state = App.new(), session = ui.Session.new((80, 24))
   session.send_keys("n".repeat(rng.below(levels.all.size)))
