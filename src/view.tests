@@ -374,6 +374,14 @@ test "no star is won while the terminal is too small to show it" {
   expect screen_after_shrinking(before, unseen).contains("hills ········")
 }
 
+test "nothing happens to the game while the terminal is too small to show it" (seed: u64) {
+  var rng = random.new(seed)
+  letters = "wlrd[]x\x7fucnph\t ?"
+  before = random_keys(letters, 10, edit rng).join("")
+  unseen = random_keys(letters, rng.below(10), edit rng).join("")
+  expect screen_after_shrinking(before, unseen) == screen_after(before)
+}
+
 test "q quits a terminal that's too small, as it says, even if the help was open" {
   var state = App.new(), session = ui.Session.new((80, 24))
   session.send_keys(each("", "?"))
