@@ -29,3 +29,4 @@
 - A whistle that's left after the win is never heard, but it's still one of the hill's allowance. The playhead can go on past the win as far as that whistle, to shift or remove it. End and Space stop at the win.
 - The timeline shows gaps and the win only as far as the player has stepped. The field shows the dog's next six beats.
 - A hill earns its star once the playhead is on the win or past it, whether she stepped there or an edit brought the win to it. Hints cost nothing. Each hill keeps its whistles until she quits.
+- While the terminal is too small, the game waits and takes none of its keys but `q`. A gather that was playing goes on once it can be seen.

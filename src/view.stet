@@ -47,9 +47,12 @@ pub fn show(edit app: App) {
         if app.shows_help { help_view.page() } else { game(app) }
       })
     })
+
+    // The game takes keys and plays on only while it can be seen.
+    handle_keys(edit app)
   })
 
-  handle_keys(edit app)
+  if ui.is_pressed(:char('q')) { ui.quit() }
 }
 
 fn game(app: App) {
@@ -89,7 +92,6 @@ fn handle_keys(edit app: App) {
     if ui.is_pressed(:char(command.key)) { app.act(:whistle(command)) }
   }
 
-  if ui.is_pressed(:char('q')) { ui.quit() }
   if app.is_playing and ui.every("beat", beat_time) { app.tick() }
 }
 
