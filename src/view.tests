@@ -65,6 +65,20 @@ test "a refusal is explained until the next key" {
   expect not screen_after(keys + left).contains("No whistles left")
 }
 
+test "each refusal says what's really in the way" {
+  (keys, message) = each(
+    ("w" + right + "d" + right + "l", "No whistles left. Shift one, or remove one."),
+    (end + "w", "It's too dark to whistle at dusk. Rewind first."),
+    (home + "w[", "That whistle is already at the start."),
+    (end + left + "w]", "That whistle is already at the last beat before dusk."),
+    ("w" + end + "d", "The gate is shut. Rewind to change a whistle."),
+    (right + "u", "There's nothing to undo."),
+    (right + "w" + left + "x", "There's no whistle here or earlier."),
+    ("w" + right + "d[", "Another whistle is in the way."),
+  )
+  expect screen_after(keys).lines()[20] == message
+}
+
 test "the gather ends in a win or at dusk" {
   expect screen_after("w" + end).contains("Every pair is in")
     and screen_after("w" + end).contains("★")
