@@ -10,6 +10,7 @@ pub table Refusal | message: Str {
   none_left       | "No whistles left. Shift one, or remove one."
   after_dusk      | "It's too dark to whistle at dusk. Rewind first."
   before_start    | "That whistle is already at the start."
+  past_end        | "That whistle is already at the last beat before dusk."
   already_won     | "The gate is shut. Rewind to change a whistle."
   nothing_to_undo | "There's nothing to undo."
   no_whistle      | "There's no whistle here or earlier."
@@ -72,7 +73,7 @@ pub fn Plan.shift(edit self, from: Beat, to: Int) {
 
   if @whistles[from] is none { fail Refusal.no_whistle }
   if to < 0 { fail Refusal.before_start }
-  if to >= dusk { fail Refusal.after_dusk }
+  if to >= dusk { fail Refusal.past_end }
   if @whistles[to] is not none { fail Refusal.beat_taken }
   @whistles.swap(from, to)
 }

@@ -21,7 +21,7 @@ test "a shift stops at the start, at dusk and at another whistle" {
   for beat in [0, 1, dusk - 1] { plan.place(beat, :walk_up) }
   expect plan.shift(0, -1) fails :before_start
   expect plan.shift(0, 1) fails :beat_taken
-  expect plan.shift(dusk - 1, dusk) fails :after_dusk
+  expect plan.shift(dusk - 1, dusk) fails :past_end
   expect plan.shift(5, 6) fails :no_whistle
   plan.shift(1, 2)
   expect plan.whistles[..3] == [:walk_up, none, :walk_up]

@@ -69,10 +69,10 @@ test "each refusal says what's really in the way" {
   (keys, message) = each(
     ("w" + right + "d" + right + "l", "No whistles left. Shift one, or remove one."),
     (end + "w", "It's too dark to whistle at dusk. Rewind first."),
-    (home + "w[", "That whistle is already at the start."),
+    ("w[", "That whistle is already at the start."),
     (end + left + "w]", "That whistle is already at the last beat before dusk."),
     ("w" + end + "d", "The gate is shut. Rewind to change a whistle."),
-    (right + "u", "There's nothing to undo."),
+    ("u", "There's nothing to undo."),
     (right + "w" + left + "x", "There's no whistle here or earlier."),
     ("w" + right + "d[", "Another whistle is in the way."),
   )
