@@ -16,6 +16,13 @@ test "every map is whole, and spelled with known symbols" {
   }
 }
 
+// `Scene.new` would pass over a lamb that has no ewe, or a letter that's used twice.
+test "every animal on a map is in its gather" {
+  level = all[each(0..all.size)]
+  animals = level.map.bytes.count(symbol => symbol == '@' or symbol.is_letter())
+  expect animals == 1 + 2 * Scene.new(level.map).pairs.size
+}
+
 test "every pair starts together, and outside the pen" {
   timeline = all[each(0..all.size)].open()
   start = timeline.scenes[0]

@@ -28,7 +28,12 @@ pub fn Plan.new(allowance: Size) -> Plan {
   Plan { allowance, whistles: List.filled(dusk + 1, none) }
 }
 
-pub fn Plan.used(self) -> Int { @whistles.count(whistle => whistle is not none) }
+pub fn Plan.used(self) -> Int {
+  // The claims on refusing a whistle rely on this count.
+  claim result == @whistles.size - @whistles.count(whistle => whistle is none)
+
+  @whistles.count(whistle => whistle is not none)
+}
 
 // The beat of the last whistle at or before this one, which is the one that the dog is obeying.
 pub fn Plan.in_force(self, beat: Beat) -> Beat? {

@@ -76,6 +76,11 @@ test "a returning ewe pushes past a whole line of animals, and stops just beyond
   expect gather("a..CcBb@A\n#########", :lie_down, 1)[1].pairs[0].ewe.at == Cell { x: 2, y: 0 }
 }
 
+test "a ewe comes out of a crowd on her lamb's side, or else downhill" {
+  (map, y) = each(("..a.#####\n....Bb@A#\n....#####", 1), ("....#####\na...Bb@A#\n....#####", 2))
+  expect gather(map, :lie_down, 1)[1].pairs[0].ewe.at == Cell { x: 3, y }
+}
+
 test "a returning ewe goes to the far side of her lamb, if the dog has the near side" {
   map = ".a@A\n####"
   var start = Scene.new(map)
