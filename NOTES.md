@@ -4,6 +4,8 @@
 - "Rewinding lets her shift one whistle" could be a ration of one shift for each rewind. It's read here as: a shift moves one whistle and leaves the others alone, and she may do it as often as she likes.
 - The spec doesn't ask for saved progress, so nothing is saved, and every hill is open from the start.
 - Should a returning ewe shove other sheep aside? She doesn't. If they box her lamb in, she waits as near to it as she can get, "cut off from her lamb", until the dog moves them. To see it, play hill 7 with r at 0, w at 27, r at 40, w at 43 and r at 48.
+- Should an edit hide the timeline's future again? It doesn't: once she has stepped to a beat with any whistles, the gaps and the win are shown that far for every later plan, until she clears them. So End, Home and `w` shows hill 1's win unplayed.
+- Should a lost gather be announced after a hint? Once she has asked for one, it takes the place of that hill's brief and of "Dusk, and there are sheep still out" until she quits. It could show only until the next key instead.
 
 ## Rules that must always hold
 1. The same whistles always give me the same gather, however I rewound and edited my way to them.

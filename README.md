@@ -5,7 +5,7 @@ A terminal puzzle. Bring ewes and their lambs off eight hills and into the pen, 
     stet build
     tmp/main
 
-It needs a terminal of at least 80 by 24, and looks best with 256 colors. To win the first hill, press `w` and then Space.
+It needs a terminal of at least 80 by 24, and needs 256 colors to show the ground on which sheep fear the dog. To win the first hill, press `w` and then Space.
 
 | Keys | What they do |
 |-|-|
@@ -38,7 +38,7 @@ These hold for every call that returns. That the game doesn't panic is only test
 - Each hill is always played with its own map, starting places and allowance, and never has more whistles than that allows.
 - A hill gets its star only while every pair is in at the playhead. Stepping to the win earns it, and it's never lost.
 
-**Editing**
+**Editing**, where which key makes which edit is only tested
 - Placing, removing or shifting a whistle changes just that one. A removal or a shift takes the last whistle at or before the playhead, and a shift moves it one beat. An edit is refused only if there's no whistle to edit or to spare, if a shift meets another whistle, if a whistle would be before the start or at dusk, or if a new one comes at the win.
 - Going to the next whistle reaches each one in turn, even after a win. A whistle that's shifted is still the one that the next shift or removal takes.
 - Stepping and rewinding change no whistle, and undo brings back the whistles from before the last change.
@@ -49,7 +49,7 @@ These hold for every call that returns. That the game doesn't panic is only test
 - Which point the dog works, and the width of his circle. Which step he or a fleeing ewe picks when several would do, and how any tie is broken.
 - That a returning ewe runs for at most eight beats. slow/every_gather.stet tries that on every gather that the hills allow, and isn't part of the gate. She can wait for longer, if other animals box her lamb in.
 - The words for each reason. They're compared with a story that's told from the animals' positions alone, for every sheep and beat of many gathers.
-- The screen. Its header, field and panel are compared with the scene at every beat of two gathers on each hill.
+- The screen. Its header, field and panel are compared with the scene at every beat of two gathers on each hill. That the game waits while the terminal is too small to show it is tried on random keys.
 - The keys. Random ones are compared with a plain model, for the whistles, the playhead, undo and the stars.
 
 ## The code

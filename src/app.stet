@@ -37,7 +37,7 @@ pub type App {
   // Moving between hills never mixes them up.
   claim is_attempt_at(@attempt, @level_index)
   claim every index, attempt in @set_aside { is_attempt_at(attempt, index) }
-  // A hill gets its star only while its win is on the screen, and never loses it.
+  // A hill gets its star only while it's open and won at the playhead, and never loses it.
   claim every method {
     every index in 0..levels.all.size {
       @has_star(index) == (old self).has_star(index)

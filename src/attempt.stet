@@ -37,7 +37,7 @@ pub type Attempt {
         old @history + [(old @timeline.plan, old @playhead)]
       }
   }
-  // A star is earned only with a win on the screen, and is never lost.
+  // A star is earned only with a win at the playhead, and is never lost.
   claim every method {
     if old @has_been_won { @has_been_won }
   }
