@@ -86,6 +86,7 @@ fn steps_from(ground: Terrain, starts: [Cell]) -> StepCounts {
       }
     }
 
+    // All of its neighbors are reached, so the cell no longer has to count as waiting.
     proof search_moves_on(steps, ground, cell, queue.items())
   }
 

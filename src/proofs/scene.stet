@@ -69,16 +69,4 @@ proof fn flock_is_taken(now: Scene, next: Scene, turns: Int) {
   claim every cell in flock_between(now.pairs, next.pairs, turns, turns) {
     is_taken(cell, now, next)
   }
-
-  prove every pair in now.pairs {
-    now.sheep_cells().has(pair.ewe.at) and now.sheep_cells().has(pair.lamb.at)
-  }
-
-  prove every pair in next.pairs {
-    next.sheep_cells().has(pair.ewe.at) and next.sheep_cells().has(pair.lamb.at)
-  }
-
-  prove every pair in next.pairs[..turns] + now.pairs[turns..] {
-    is_taken(pair.ewe.at, now, next) and is_taken(pair.lamb.at, now, next)
-  }
 }
