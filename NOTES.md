@@ -1,10 +1,6 @@
 # Notes
 
 ## Open questions
-- "Rewinding lets her shift one whistle" could be a ration of one shift for each rewind. It's read here as: a shift moves one whistle and leaves the others alone, and she may do it as often as she likes.
-- The spec doesn't ask for saved progress, so nothing is saved, and every hill is open from the start.
-- Should a returning ewe shove other sheep aside? She doesn't. If they box her lamb in, she waits as near to it as she can get, "cut off from her lamb", until the dog moves them. To see it, play hill 7 with r at 0, w at 27, r at 40, w at 43 and r at 48.
-- Should an edit hide the timeline's future again? It doesn't: once she has stepped to a beat with any whistles, the gaps and the win are shown that far for every later plan, until she clears them. So End, Home and `w` shows hill 1's win unplayed.
 - Should a lost gather be announced after a hint? Once she has asked for one, it takes the place of that hill's brief and of "Dusk, and there are sheep still out" until she quits. It could show only until the next key instead.
 
 ## Rules that must always hold
@@ -24,11 +20,11 @@
 - He leaps walls and water, which stop sheep. Crags and fences stop both, and he keeps out of the pen.
 - A step goes to any of the eight cells around, so it may cut the corner of a wall.
 - Sheep fear him within about 3.6 cells, even across a wall. When he lies down, only those beside him do.
-- A ewe is parted at five steps' walk from her lamb. She runs back two cells a beat, even past other sheep or a dog in a gateway, until she's beside it. If they leave her no nearer cell within two, she pushes on in that beat to the first that's free.
+- A ewe is parted at five steps' walk from her lamb. She runs back two cells a beat, even past other sheep or a dog in a gateway, until she's beside it. If they leave her no nearer cell within two, she pushes on in that beat to the first that's free. She shoves nobody aside, so if her lamb is boxed in, she waits as near to it as she can get.
 - A lamb rests for a beat after each step, or for two in heather. It flees toward its mother where it can, and follows her when the dog isn't close.
 - Sheep in the pen ignore the dog and move to the back, but a ewe still leaves it for a lamb that's too far behind.
-- A shift or a removal applies to the last whistle at or before the playhead. A whistle can't be shifted past another.
+- A shift or a removal applies to the last whistle at or before the playhead. A shift moves just that whistle, and never past another. Shifts aren't rationed.
 - A whistle that's left after the win is never heard, but it's still one of the hill's allowance. The playhead can go on past the win as far as that whistle, to shift or remove it. End and Space stop at the win.
-- The timeline shows gaps and the win only as far as the player has stepped. The field shows the dog's next six beats.
+- The timeline shows gaps and the win only as far as the player has stepped, with these whistles or earlier ones. An edit hides none of that, but a clear does. The field shows the dog's next six beats.
 - A hill earns its star once the playhead is on the win or past it, whether she stepped there or an edit brought the win to it. Hints cost nothing. Each hill keeps its whistles until she quits.
 - While the terminal is too small, the game waits and takes none of its keys but `q`. A gather that was playing goes on once it can be seen.
