@@ -350,6 +350,39 @@ test "hints give away the shepherd's whistles one at a time" {
   expect not screen_after("nhn").contains("The old shepherd")
 }
 
+const dusk_message = "Dusk, and there are sheep still out. Rewind, and shift a whistle."
+
+// The two rows under the timeline, as one line.
+fn message_on(lines: [Str]) -> Text { copy lines[20..=21].join(" ").trim() }
+
+fn message_after(keys: Str) -> Text { message_on(screen_after(keys).lines()) }
+
+test "dusk is announced after a hint, which then covers it for only one key" {
+  hints = "The old shepherd whistles walk up at beat 0. (h to hide)"
+  expect message_after("h" + end) == dusk_message
+  expect message_after("h" + end + "h") == hints
+  expect message_after("h" + end + "h\t") == dusk_message
+  expect message_after("h" + end + "h\t" + left) == hints
+}
+
+test "the hints can be put away, and brought back" {
+  hints = "The old shepherd whistles walk up at beat 0, then lie down at beat 8, "
+    + "then walk up at beat 14. (h to hide)"
+  expect message_after("nnhhh") == hints
+  expect message_after("nnhhhh" + each("", right, right + "np")) == levels.all[2].brief
+  expect message_after("nnhhhh" + right + "nph" + each("", "w", "wc", "wcu")) == hints
+}
+
+test "at a win, h gives away no hint without showing it" {
+  won = "nr" + right.repeat(8) + "w" + end
+  first = "The old shepherd whistles circle right at beat 0"
+  expect screen_after(won).lines()[15].starts_with("beat 19 ")
+  expect message_after(won + "h") == "{first}… (h for more)"
+  expect message_after(won + "h\t").starts_with("Every pair is in")
+  expect message_after(won + "h\th") == "{first}… (h for more)"
+  expect message_after(won + "h\thh") == "{first}, then walk up at beat 8. (h to hide)"
+}
+
 test "the help fits, and the key that closes it does nothing else" {
   expect screen_after("?").contains("Press any key to go back.")
   expect screen_after("?w") == screen_after("")
