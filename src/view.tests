@@ -3,6 +3,7 @@ import random
 import ./grid { Cell }
 import ./hill { Hill }
 import ./levels { Level }
+import ./plan { Refusal }
 import ./playing { play }
 import ./reasons
 import ./scene { Scene }
@@ -457,6 +458,8 @@ test "any keys leave a whole screen, and the gather that the whistles give afres
   expect timeline.plan.used() <= state.level().allowance
 }
 
+type ModelMessage = brief | refusal | hints | ending
+
 // A plain model of one hill in play, written from README.md and NOTES.md.
 data ModelHill {
   whistles: List<(Int, Command)> = [],  // in order of their beats
@@ -464,19 +467,28 @@ data ModelHill {
   won_at: Int? = none,
   has_star: Bool = false,
   changes: List<(List<(Int, Command)>, Int)> = [],
+  hints_had: Int = 0,
+  has_hints_up: Bool = false,
+  message: ModelMessage = :brief,
 }
 
+// Some keys that the game has no use for: z, Enter, Shift-Tab and Ctrl-A.
+const unused_keys: List<Text> = ["z", "\r", "\x1b[Z", "\x01"]
+
 fn ModelHill.press(edit self, key: Str, level: Level, hill: Hill) {
+  if unused_keys.has(key) and not @has_hints_up { return }
+
   before = copy self
+  var is_refused = false
   chosen = @whistles.find_last_where(((beat, _)) => beat <= @playhead)
   match key {
-    "l" => @whistle(:circle_left, level)
-    "r" => @whistle(:circle_right, level)
-    "w" => @whistle(:walk_up, level)
-    "d" => @whistle(:lie_down, level)
-    "[" => if chosen is some(at) { @shift(at, -1) }
-    "]" => if chosen is some(at) { @shift(at, 1) }
-    "x" | "\x7f" => if chosen is some(at) { @whistles.remove(at) }
+    "l" => is_refused = not @whistle(:circle_left, level)
+    "r" => is_refused = not @whistle(:circle_right, level)
+    "w" => is_refused = not @whistle(:walk_up, level)
+    "d" => is_refused = not @whistle(:lie_down, level)
+    "[" => is_refused = not (chosen is some(at) and @shift(at, -1))
+    "]" => is_refused = not (chosen is some(at) and @shift(at, 1))
+    "x" | "\x7f" => if chosen is some(at) { _ = @whistles.remove(at) } else { is_refused = true }
     "c" => {
       @whistles.clear()
       @playhead = 0
@@ -484,7 +496,10 @@ fn ModelHill.press(edit self, key: Str, level: Level, hill: Hill) {
     "u" => if @changes.pop() is some((whistles, playhead)) {
       @whistles = whistles
       @playhead = playhead
+    } else {
+      is_refused = true
     }
+    "h" => @ask_for_hint(level)
     else => @playhead = @destination(key)
   }
 
@@ -496,6 +511,33 @@ fn ModelHill.press(edit self, key: Str, level: Level, hill: Hill) {
   last_whistle = @whistles.map(((beat, _)) => beat).max() else 0
   @playhead = @playhead.clamp(0, max(@won_at else 60, last_whistle))
   if @won_at is some(beat) and @playhead >= beat { @has_star = true }
+
+  @message = if @playhead >= (@won_at else 60) { :ending } else { :brief }
+  if @has_hints_up and (@message is :brief or key == "h") { @message = :hints }
+  if is_refused { @message = :refusal }
+}
+
+fn ModelHill.ask_for_hint(edit self, level: Level) {
+  if @message is :hints and @hints_had == level.solution.size {
+    @has_hints_up = false
+    return
+  }
+
+  if @message is :hints or @hints_had == 0 { @hints_had += 1 }
+  @has_hints_up = true
+}
+
+fn ModelHill.expect_message(self, shown: Str, level: Level) {
+  match @message {
+    :brief => expect shown == level.brief
+    :refusal => expect Refusal.all.any(refusal => shown == refusal.message)
+    :hints => {
+      expect shown.count(" at beat ") == @hints_had
+      is_full = @hints_had == level.solution.size
+      expect shown.ends_with(if is_full { "(h to hide)" } else { "(h for more)" })
+    }
+    :ending => expect shown.starts_with(if @won_at is none { dusk_message } else { "Every pair" })
+  }
 }
 
 fn ModelHill.destination(self, key: Str) -> Int {
@@ -512,18 +554,21 @@ fn ModelHill.destination(self, key: Str) -> Int {
   @playhead
 }
 
-fn ModelHill.whistle(edit self, command: Command, level: Level) {
+// This and `shift` return false if the edit is refused.
+fn ModelHill.whistle(edit self, command: Command, level: Level) -> Bool {
   others = @whistles.filter(((beat, _)) => beat != @playhead)
-  if others.size == level.allowance or @playhead >= (@won_at else 60) { return }
+  if others.size == level.allowance or @playhead >= (@won_at else 60) { return false }
   @whistles = (others + [(@playhead, command)]).sorted_by(((beat, _)) => beat)
+  true
 }
 
-fn ModelHill.shift(edit self, at: Int, beats: Int) {
+fn ModelHill.shift(edit self, at: Int, beats: Int) -> Bool {
   from = @whistles[at].0
   to = from + beats
-  if to < 0 or to >= 60 or @whistles.any(((beat, _)) => beat == to) { return }
+  if to < 0 or to >= 60 or @whistles.any(((beat, _)) => beat == to) { return false }
   @whistles[at].0 = to
   if @playhead == from { @playhead = to }
+  true
 }
 
 fn winning_beat(whistles: [(Int, Command)], level: Level, hill: Hill) -> Int? {
@@ -556,6 +601,19 @@ test "the keys do what a plain model does, with a whistle near the win" (seed: u
   expect_same_as_model(keys + random_keys("wd[[[]]]xu", 20, edit rng))
 }
 
+test "the keys do what a plain model does, with hints at the end of a gather" (seed: u64) {
+  var rng = random.new(seed)
+
+  // The first hill starts out won, and the others lost.
+  var keys: List<Text> = ["w"]
+  for key in random_keys("hhhhhhhhzzzwxucnp\t", 50, edit rng) {
+    keys.push(if key == "z" { unused_keys[rng.below(unused_keys.size)] } else { key })
+    if rng.below(6) == 0 { keys.push(end) }
+  }
+
+  expect_same_as_model(keys)
+}
+
 fn expect_same_as_model(keys: [Text]) {
   var state = App.new(), session = ui.Session.new((80, 24))
   var hills = List.filled(levels.all.size, ModelHill {}), index = 0
@@ -575,6 +633,7 @@ fn expect_same_as_model(keys: [Text]) {
     expect lines[0].ends_with(hills.map(hill => if hill.has_star { "★" } else { "·" }).join(""))
     expect lines[15].starts_with("beat {model.playhead} ")
     expect part_of(lines[15], 10 + model.playhead, 1) == "▼"
+    model.expect_message(message_on(lines.map(line => line[..])), level)
     expect state.attempt.timeline.plan.used() == model.whistles.size
     for (beat, command) in model.whistles {
       expect state.attempt.timeline.plan.whistles[beat] == command
