@@ -1,7 +1,7 @@
 # Notes
 
 ## Open questions
-- Should a lost gather be announced after a hint? Once she has asked for one, it takes the place of that hill's brief and of "Dusk, and there are sheep still out" until she quits. It could show only until the next key instead.
+None.
 
 ## Rules that must always hold
 1. The same whistles always give me the same gather, however I rewound and edited my way to them.
@@ -11,6 +11,7 @@
 5. I win only with every ewe and every lamb in the pen, and with no more whistles than the hill allows.
 6. No sheep is lost, stands in a wall, leaps one or shares its place with another animal.
 7. Every hill can be won.
+8. When I step to the end of a gather, I'm told whether I won or lost, whatever hints I've had.
 
 ## Other rules
 - A gather lasts 60 beats, until dusk. It ends sooner when the last sheep is in, and the gate shuts.
@@ -27,4 +28,6 @@
 - A whistle that's left after the win is never heard, but it's still one of the hill's allowance. The playhead can go on past the win as far as that whistle, to shift or remove it. End and Space stop at the win.
 - The timeline shows gaps and the win only as far as the player has stepped, with these whistles or earlier ones. An edit hides none of that, but a clear does. The field shows the dog's next six beats.
 - A hill earns its star once the playhead is on the win or past it, whether she stepped there or an edit brought the win to it. Hints cost nothing. Each hill keeps its whistles until she quits.
+- When the hints aren't on the screen, `h` shows those that she's had, or the first. When they are, it adds the next, or puts the full list away. Each hill keeps its own hints, shown or hidden.
+- Hints stay up in place of the brief while she steps, edits, clears or undoes, but a refusal covers them for one key. At dusk or a win they're on the screen only from an `h` until another key, and they're back when she rewinds. Both times any key counts, even one that the game has no use for.
 - While the terminal is too small, the game waits and takes none of its keys but `q`. A gather that was playing goes on once it can be seen.

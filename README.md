@@ -14,7 +14,7 @@ It needs a terminal of at least 80 by 24, and needs 256 colors to show the groun
 | ↑ ↓ Home End | Go to the previous or next whistle, or to the start or the end |
 | `[` `]` `x` | Shift the highlighted whistle a beat earlier or later, or remove it |
 | Tab | Ask the next sheep why it last moved |
-| `u` `c` `h` | Undo, clear all whistles, get a hint |
+| `u` `c` `h` | Undo, clear all whistles, get a hint or put the full list away |
 | `n` `p` `?` `q` | Next hill, previous hill, help, quit |
 
 `@` is the dog, `A` is a ewe and `a` is her lamb. The bars under the timeline show how far each lamb is behind, and `!` marks where its mother turns back.
@@ -43,6 +43,10 @@ These hold for every call that returns. That the game doesn't panic is only test
 - Going to the next whistle reaches each one in turn, even after a win. A whistle that's shifted is still the one that the next shift or removal takes.
 - Stepping and rewinding change no whistle, and undo brings back the whistles from before the last change.
 
+**Messages**, where the words for each and their drawing are only tested
+- After a step, End or a beat of play, the message is the win's exactly when every pair is in, and dusk's exactly when it's dusk with sheep still out, whatever hints you've had. Only a refusal or asking for hints can cover either, and only until the next action.
+- Asking adds at most one hint, which is then the message. It adds none while the ones before it are off the screen. Stepping, editing, clearing and undoing leave a hill's hints as they are.
+
 ## What's only tested
 - What the proofs take as given: how a map is read, which ground holds a sheep or the dog, and the formula for distance as the crow flies.
 - That each of the eight hills starts in order, and can be won with the whistles that it allows.
@@ -50,7 +54,7 @@ These hold for every call that returns. That the game doesn't panic is only test
 - That a returning ewe runs for at most eight beats. slow/every_gather.stet tries that on every gather that the hills allow, and isn't part of the gate. She can wait for longer, if other animals box her lamb in.
 - The words for each reason. They're compared with a story that's told from the animals' positions alone, for every sheep and beat of many gathers.
 - The screen. Its header, field and panel are compared with the scene at every beat of two gathers on each hill. That the game waits while the terminal is too small to show it is tried on random keys.
-- The keys. Random ones are compared with a plain model, for the whistles, the playhead, undo and the stars.
+- The keys. Random ones are compared with a plain model, for the whistles, the playhead, undo, the stars, the hints and the message.
 
 ## The code
 The rules are in src/: grid and hill have the ground, dog and sheep the moves, scene one beat, plan the whistles, and timeline the whole gather. rules states a sheep's turn for the claims, and src/proofs/ has the lemmas. levels has the maps, attempt and app have the player's state, and reasons has the sheep's words. view and the files named for it draw the screen. test/run.stet plays the built program on a terminal.

@@ -3,7 +3,7 @@
 import ./attempt { Attempt, Shift }
 import ./dog { Command }
 import ./levels { Level }
-import ./plan { Refusal }
+import ./plan { Refusal, dusk }
 
 pub type Action =
   | step
@@ -24,6 +24,9 @@ pub type Action =
   | previous_level
   | toggle_help
 
+// What the player is told, under the timeline.
+pub type Message = refusal(Refusal) | hints | win | dusk | brief
+
 pub type App {
   pub readonly level_index: Size = 0,
   pub readonly attempt: Attempt,
@@ -32,7 +35,9 @@ pub type App {
   pub readonly is_playing: Bool = false,
   pub readonly shows_help: Bool = false,
   // Why the last action did nothing, if it was refused.
-  pub readonly refusal: Refusal? = none,
+  refusal: Refusal? = none,
+  // Whether the last key asked for hints. Only then do they cover the news of dusk or a win.
+  has_just_asked: Bool = false,
 }
   // Moving between hills never mixes them up.
   claim is_attempt_at(@attempt, @level_index)
@@ -57,6 +62,12 @@ spec fn App.has_star(self, index: Int) -> Bool {
   }
 }
 
+// She's told of a win exactly when she's at one, and of dusk exactly when she's there without one.
+spec fn App.tells_outcome(self) -> Bool {
+  (@message() is :win) == @attempt.is_won()
+    and (@message() is :dusk) == (@attempt.playhead == dusk and not @attempt.is_won())
+}
+
 pub fn App.new() -> App {
   claim every index in 0..levels.all.size { not result.has_star(index) }
 
@@ -76,10 +87,30 @@ pub fn App.hills_won(self) -> List<Bool> {
   })
 }
 
+pub fn App.message(self) -> Message {
+  if @refusal is some(refusal) { return :refusal(refusal) }
+  if @attempt.has_hints_up and (@has_just_asked or not @attempt.is_over()) { return :hints }
+  if @attempt.is_won() { return :win }
+  if @attempt.is_over() { :dusk } else { :brief }
+}
+
 // Any action pauses a gather that's playing.
 pub fn App.act(edit self, action: Action) {
+  // Only a refusal or asking for hints can hide how a gather ended, and no step is refused.
+  claim if action is not :hint and @refusal is none { @tells_outcome() }
+  claim if action is :step | :go_to_end | :next_whistle { @tells_outcome() }
+
+  // No hint is given away unseen, or while she can't see the ones before it.
+  claim if action is :hint and @attempt.hints != old @attempt.hints {
+    @message() is :hints
+      and @attempt.hints == old @attempt.hints + 1
+      and (old @attempt.hints == 0 or old @message() is :hints)
+  }
+
+  could_see_hints = @message() is :hints
   was_playing = replace(edit @is_playing, false)
   @refusal = none
+  @has_just_asked = action is :hint
   {
     match action {
       :step => @attempt.go_to(@attempt.playhead + 1)
@@ -94,7 +125,11 @@ pub fn App.act(edit self, action: Action) {
       :remove_whistle => @attempt.remove_whistle()
       :clear => @attempt.clear()
       :undo => @attempt.undo()
-      :hint => @attempt.reveal_hint(levels.all[@level_index])
+      :hint => if could_see_hints {
+        @attempt.add_hint_or_hide(levels.all[@level_index])
+      } else {
+        @attempt.show_hints()
+      }
       :next_sheep => @attempt.choose_next_sheep()
       :next_level => @change_level(1)
       :previous_level => @change_level(-1)
@@ -103,6 +138,13 @@ pub fn App.act(edit self, action: Action) {
   } catch refusal {
     @refusal = refusal
   }
+}
+
+// A key with no action still counts as the one key for which hints cover a message, or are covered.
+pub fn App.press_unused_key(edit self) {
+  if not @attempt.has_hints_up { return }
+  @refusal = none
+  @has_just_asked = false
 }
 
 // The last level is followed by the first.
@@ -123,6 +165,8 @@ fn App.play(edit self) {
 
 // One beat of a gather that's playing.
 pub fn App.tick(edit self) {
-  @attempt.go_to(@attempt.playhead + 1)
+  claim @tells_outcome()
+
+  @act(:step)
   @is_playing = not @attempt.is_over()
 }

@@ -15,6 +15,8 @@ pub type Attempt {
   pub readonly has_been_won: Bool = false,
   // How many of the solution's whistles the player has asked to see.
   pub readonly hints: Size = 0,
+  // Whether she has asked for hints, and hasn't put them away. Another message may cover them.
+  pub readonly has_hints_up: Bool = false,
   // The plan and the playhead before each change, oldest first.
   history: List<(Plan, Beat)> = [],
 }
@@ -36,6 +38,10 @@ pub type Attempt {
       } else {
         old @history + [(old @timeline.plan, old @playhead)]
       }
+  }
+  // Hints stay as they are while she steps, edits, clears or undoes.
+  claim every method except [show_hints, add_hint_or_hide] {
+    @hints == old @hints and @has_hints_up == old @has_hints_up
   }
   // A star is earned only with a win at the playhead, and is never lost.
   claim every method {
@@ -62,7 +68,11 @@ pub fn Attempt.is_won(self) -> Bool {
   @timeline.is_won_at(@playhead)
 }
 
-pub fn Attempt.is_over(self) -> Bool { @playhead >= @timeline.last_beat() }
+pub fn Attempt.is_over(self) -> Bool {
+  claim result == (@is_won() or @playhead == dusk)
+
+  @playhead >= @timeline.last_beat()
+}
 
 // How much of the gather has happened. Nothing does after a win, though the playhead may go on.
 pub fn Attempt.beats_played(self) -> Beat { min(@playhead, @timeline.last_beat()) }
@@ -104,8 +114,13 @@ pub fn Attempt.choose_next_sheep(edit self) {
   @chosen_sheep = ids[(at + 1) % ids.size]
 }
 
-pub fn Attempt.reveal_hint(edit self, level: Level) {
-  @hints = min(@hints + 1, level.solution.size)
+pub fn Attempt.show_hints(edit self) {
+  @hints = max(@hints, 1)
+  @has_hints_up = true
+}
+
+pub fn Attempt.add_hint_or_hide(edit self, level: Level) {
+  if @hints < level.solution.size { @hints += 1 } else { @has_hints_up = false }
 }
 
 pub fn Attempt.whistle(edit self, command: Command) {

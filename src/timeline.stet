@@ -19,6 +19,12 @@ pub type Timeline {
   claim if @scenes[0].is_orderly(@hill) {
     every later in @scenes { later.is_orderly(@hill) }
   }
+  // Once the gate is shut, it stays shut.
+  claim every won, scene in @scenes {
+    if scene.is_won(@hill) {
+      every later in won..@scenes.size { @scenes[later] == scene }
+    }
+  }
 
 pub fn Timeline.new(take hill: Frozen<Hill>, start: Scene, plan: Plan) -> Timeline {
   claim result.scenes[0] == start and result.plan == plan and identical(result.hill, hill)

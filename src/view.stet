@@ -92,6 +92,12 @@ fn handle_keys(edit app: App) {
     if ui.is_pressed(:char(command.key)) { app.act(:whistle(command)) }
   }
 
+  // This gets only the keys that nothing above took, and passes them on.
+  ui.on_event(event => {
+    if event is :key(_, _) { app.press_unused_key() }
+    false
+  })
+
   if app.is_playing and ui.every("beat", beat_time) { app.tick() }
 }
 
@@ -132,19 +138,18 @@ fn victory(app: App) -> Text {
 }
 
 fn status(app: App) -> (Text, Style) {
-  if app.refusal is some(refusal) { return (refusal.message, palette.bad) }
-  if app.attempt.is_won() { return (victory(app), palette.good) }
-  if app.attempt.hints > 0 { return (hint(app), Style {}) }
-  if app.attempt.is_over() {
-    return ("Dusk, and there are sheep still out. Rewind, and shift a whistle.", palette.bad)
+  match app.message() {
+    :refusal(refusal) => (refusal.message, palette.bad)
+    :hints => (hint(app), Style {})
+    :win => (victory(app), palette.good)
+    :dusk => ("Dusk, and there are sheep still out. Rewind, and shift a whistle.", palette.bad)
+    :brief => (app.level().brief, Style {})
   }
-
-  (app.level().brief, Style {})
 }
 
 fn hint(app: App) -> Text {
   solution = app.level().solution
   known = solution[..app.attempt.hints].map(((beat, command)) => "{command.title} at beat {beat}")
-  ending = if known.size < solution.size { "… (h for more)" } else { "." }
+  ending = if known.size < solution.size { "… (h for more)" } else { ". (h to hide)" }
   "The old shepherd whistles {known.join(", then ")}{ending}"
 }

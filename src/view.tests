@@ -346,7 +346,7 @@ test "the whole game can be won from the keyboard" {
 
 test "hints give away the shepherd's whistles one at a time" {
   expect screen_after("nh").contains("whistles circle right at beat 0… (h for more)")
-  expect screen_after("nhhh").contains("whistles circle right at beat 0, then walk up at beat 8.")
+  expect screen_after("nhh").contains("whistles circle right at beat 0, then walk up at beat 8.")
   expect screen_after("n" + end + "h").contains("circle right at beat 0")
   expect not screen_after("nhn").contains("The old shepherd")
 }
@@ -384,14 +384,39 @@ test "at a win, h gives away no hint without showing it" {
   expect message_after(won + "h\thh") == "{first}, then walk up at beat 8. (h to hide)"
 }
 
+test "a refusal covers the hints for one key, and h then adds none" {
+  expect message_after("nhu") == "There's nothing to undo."
+  expect message_after("nhu" + each("h", right, "z")) == message_after("nh")
+}
+
+test "a key that the game has no use for brings back dusk, but doesn't pause a gather" {
+  key = unused_keys[each(0..unused_keys.size)]
+  expect message_after(end + "h" + key) == dusk_message
+  expect playhead_after_waiting("hw " + key) == 3
+}
+
+test "a gather that plays to its end says how it ended, over the hints" {
+  (keys, news) = each(("hw ", "Every pair is in"), ("h ", dusk_message))
+  var state = App.new(), session = ui.Session.new((80, 24))
+  session.send_keys(keys)
+  expect render(edit session, edit state).contains("(h to hide)")
+  while state.is_playing {
+    session.advance(beat_time)
+    _ = render(edit session, edit state)
+  }
+
+  expect render(edit session, edit state).contains(news)
+}
+
 test "the help fits, and the key that closes it does nothing else" {
   expect screen_after("?").contains("Press any key to go back.")
   expect screen_after("?w") == screen_after("")
 }
 
 test "nothing is cut short on any hill" {
-  keys = "n".repeat(each(0..levels.all.size))
-  screen = screen_after(keys + each("", "hhhh", "?"))
+  index = each(0..levels.all.size)
+  every_hint = "h".repeat(levels.all[index].solution.size)
+  screen = screen_after("n".repeat(index) + each("", every_hint, "?"))
   expect not screen.contains("…")
 }
 
