@@ -12,6 +12,7 @@ None.
 6. No sheep is lost, stands in a wall, leaps one or shares its place with another animal.
 7. Every hill can be won.
 8. When I step to the end of a gather, I'm told whether I won or lost, whatever hints I've had.
+9. The hints, followed just as they're shown, win every hill.
 
 ## Other rules
 - A gather lasts 60 beats, until dusk. It ends sooner when the last sheep is in, and the gate shuts.

@@ -49,7 +49,7 @@ These hold for every call that returns. That the game doesn't panic is only test
 
 ## What's only tested
 - What the proofs take as given: how a map is read, which ground holds a sheep or the dog, and the formula for distance as the crow flies.
-- That each of the eight hills starts in order, and can be won with the whistles that it allows.
+- That each of the eight hills starts in order, and can be won with the whistles that it allows. Each hill's hints are read off the screen and typed in, and win it.
 - Which point the dog works, and the width of his circle. Which step he or a fleeing ewe picks when several would do, and how any tie is broken.
 - That a returning ewe runs for at most eight beats. slow/every_gather.stet tries that on every gather that the hills allow, and isn't part of the gate. She can wait for longer, if other animals box her lamb in.
 - The words for each reason. They're compared with a story that's told from the animals' positions alone, for every sheep and beat of many gathers.

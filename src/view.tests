@@ -384,6 +384,36 @@ test "at a win, h gives away no hint without showing it" {
   expect message_after(won + "h\thh") == "{first}, then walk up at beat 8. (h to hide)"
 }
 
+// The whistles that a message of hints names, read as a player would.
+fn hinted_whistles(message: Str) -> List<(Int, Command)> {
+  message.trim_prefix("The old shepherd whistles ").split_text(", then ").map(clause => {
+    (title, some(rest)) = clause.cut_text(" at beat ") else panic("a hint names no beat")
+    digits = rest[..rest.skip(0, ascii_set("0123456789"))]
+    command = Command.all.first_where(known => known.title == title) else panic("no such whistle")
+    (digits.to_int() else panic("a hint's beat isn't a number"), command)
+  })
+}
+
+test "the hints, followed just as they're shown, win every hill" {
+  index = each(0..levels.all.size)
+  var keys = "n".repeat(index), known = List<(Int, Command)>()
+  while not message_after(keys).ends_with("(h to hide)") {
+    keys.add("h")
+    hinted = hinted_whistles(message_after(keys))
+    expect hinted.size == known.size + 1 and hinted[..known.size] == known
+    known = hinted
+  }
+
+  expect message_after(keys + keys_for(known) + end).starts_with("Every pair is in")
+}
+
+test "the last hill's hints name the beats that win it at beat 34" {
+  hinted = hinted_whistles(message_after("phhhh"))
+  expect hinted == [(0, :circle_left), (17, :circle_right), (23, :walk_up), (31, :lie_down)]
+  screen = screen_after("phhhh" + keys_for(hinted) + end)
+  expect screen.contains("Every pair is in") and screen.lines()[15].starts_with("beat 34 ")
+}
+
 test "a refusal covers the hints for one key, and h then adds none" {
   expect message_after("nhu") == "There's nothing to undo."
   expect message_after("nhu" + each("h", right, "z")) == message_after("nh")
