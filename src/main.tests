@@ -2,6 +2,8 @@
 import sockets { FakeSignals }
 import system { FakeEnv, FakeLog, FakeStdin, FakeStdout }
 import unix { FakeTerminal }
+import ./grid { Cell }
+import ./seeing { field_sights }
 
 with Env = FakeEnv.new(),
   Log = FakeLog.new(),
@@ -34,4 +36,42 @@ test "the terminal is put back after SIGTERM" {
 test "it says so if there's no terminal" {
   Terminal.attached = false
   expect main() == 1 and Log.lines.any(line => line.contains("can't use the terminal"))
+}
+
+const right = "\x1b[C"
+
+// The cells in which the mark of the dog's reach can be seen after these keys, as (column, row).
+fn marked_after(keys: Str, term: Str, has_color: Bool) -> List<(Int, Int)> {
+  run_as_written()
+  Env.vars["TERM"] = term
+  if not has_color { Env.vars["NO_COLOR"] = "1" }
+  Stdin.after(1s, keys)
+  Stdin.after(2s, "q")
+  expect main() == 0
+
+  // The game is gone once it has left the alternate screen.
+  sights = field_sights(Stdout.out.cut_bytes("\x1b[?1049l").0, 1)
+  grid.all_cells()
+    .filter(cell => sights[cell.index()].glyphs.has(':'))
+    .map(cell => (Int(cell.x), Int(cell.y)))
+}
+
+fn columns_in_row(cells: [(Int, Int)], row: Int) -> List<Int> {
+  cells.filter(cell => cell.1 == row).map(cell => cell.0)
+}
+
+test "on any terminal, the cells around a dog who's lying down are marked" {
+  expect marked_after("", each("xterm-256color", "xterm", "screen"), each(true, false))
+    == [(10, 0), (11, 0), (12, 0), (10, 1), (12, 1), (10, 2), (11, 2), (12, 2)]
+}
+
+test "on any terminal, the grass is marked for three cells each side of a dog who's up" {
+  marked = marked_after("w" + right, each("xterm-256color", "xterm"), each(true, false))
+  expect columns_in_row(marked, 2) == [8, 9, 10, 12, 13, 14]
+}
+
+test "on any terminal, heather is marked as far as he reaches" {
+  keys = "ppw" + right.repeat(5)
+  marked = marked_after(keys, each("xterm-256color", "xterm"), each(true, false))
+  expect columns_in_row(marked, 5) == [2, 3, 4, 5, 6, 7, 8]
 }
