@@ -1,0 +1,56 @@
+import colors { ColorSupport }
+import random
+import extra/tui
+import ./levels
+import ./playing { random_whistles }
+import ./seeing { Sight, field_sights }
+
+fn sights_on(terminal: ColorSupport, attempt: Attempt) -> List<Sight> {
+  var frame = Frame.new((width, grid.rows))
+  draw(edit frame, attempt)
+  field_sights(frame.runs().map(row => tui.format_runs(row, terminal)).join("\r\n").bytes, 0)
+}
+
+// What a cell has to tell the player, apart from its kind of ground.
+type Sign = animal | path | feared | plain
+
+fn sign_for(cell: Cell, attempt: Attempt) -> Sign {
+  now = attempt.scene()
+  if cell == now.dog.at or now.sheep_cells().has(cell) { return :animal }
+  ahead = attempt.timeline.scenes[attempt.playhead + 1..].first_items(6)
+  if ahead.any(scene => scene.dog.at == cell) { return :path }
+  is_open = attempt.timeline.hill.at(cell) is :grass | :heather
+  if is_open and now.dog.frightens(cell) { :feared } else { :plain }
+}
+
+// A random hill, at each of its random whistles and at the end.
+fn random_moments(seed: u64) -> List<Attempt> {
+  var rng = random.new(seed), moments = List<Attempt>()
+  level = levels.all[rng.below(levels.all.size)]
+  var attempt = Attempt.new(level)
+  for (beat, command) in random_whistles(level, edit rng) {
+    attempt.go_to(beat)
+    if not attempt.is_won() { attempt.whistle(command) }
+    moments.push(attempt)
+  }
+
+  attempt.go_to(dusk)
+  moments + [attempt]
+}
+
+test "on any terminal, cells look alike only if their ground, path and reach are alike" (
+  seed: u64,
+) {
+  moments = random_moments(seed)
+  for terminal in ColorSupport.all {
+    var meanings = Map<Text, (Ground, Sign)>()
+    for attempt in moments {
+      sights = sights_on(terminal, attempt)
+      for cell in grid.all_cells() {
+        meaning = (attempt.timeline.hill.at(cell), sign_for(cell, attempt))
+        if meaning.1 is :animal { continue }
+        expect meanings.get_or_insert("{sights[cell.index()]}", meaning) == meaning
+      }
+    }
+  }
+}
