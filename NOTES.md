@@ -13,6 +13,7 @@ None.
 7. Every hill can be won.
 8. When I step to the end of a gather, I'm told whether I won or lost, whatever hints I've had.
 9. The hints, followed just as they're shown, win every hill.
+10. On any terminal, empty grass or heather is marked exactly where a sheep would fear the dog, apart from his path.
 
 ## Other rules
 - A gather lasts 60 beats, until dusk. It ends sooner when the last sheep is in, and the gate shuts.

@@ -5,7 +5,7 @@ A terminal puzzle. Bring ewes and their lambs off eight hills and into the pen, 
     stet build
     tmp/main
 
-It needs a terminal of at least 80 by 24, and needs 256 colors to show the ground on which sheep fear the dog. To win the first hill, press `w` and then Space.
+It needs a terminal of at least 80 by 24, with or without color. To win the first hill, press `w` and then Space.
 
 | Keys | What they do |
 |-|-|
@@ -17,7 +17,7 @@ It needs a terminal of at least 80 by 24, and needs 256 colors to show the groun
 | `u` `c` `h` | Undo, clear all whistles, get a hint or put the full list away |
 | `n` `p` `?` `q` | Next hill, previous hill, help, quit |
 
-`@` is the dog, `A` is a ewe and `a` is her lamb. The bars under the timeline show how far each lamb is behind, and `!` marks where its mother turns back.
+`@` is the dog, `A` is a ewe and `a` is her lamb. `•` is his path, and `:` marks the grass and heather on which sheep fear him, which is lighter too if you have 256 colors. The bars under the timeline show how far each lamb is behind, and `!` marks where its mother turns back.
 
 ## What's proved
 These hold for every call that returns. That the game doesn't panic is only tested.
@@ -53,7 +53,7 @@ These hold for every call that returns. That the game doesn't panic is only test
 - Which point the dog works, and the width of his circle. Which step he or a fleeing ewe picks when several would do, and how any tie is broken.
 - That a returning ewe runs for at most eight beats. slow/every_gather.stet tries that on every gather that the hills allow, and isn't part of the gate. She can wait for longer, if other animals box her lamb in.
 - The words for each reason. They're compared with a story that's told from the animals' positions alone, for every sheep and beat of many gathers.
-- The screen. Its header, field and panel are compared with the scene at every beat of two gathers on each hill. That the game waits while the terminal is too small to show it is tried on random keys.
+- The screen. Its header, field and panel are compared with the scene at every beat of two gathers on each hill. The marks of the dog's reach are read through a terminal emulator, on random gathers, with every kind of color support. That the game waits while the terminal is too small to show it is tried on random keys.
 - The keys. Random ones are compared with a plain model, for the whistles, the playhead, undo, the stars, the hints and the message.
 
 ## The code

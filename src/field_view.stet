@@ -31,7 +31,14 @@ pub fn draw(edit frame: Frame, attempt: Attempt) {
   for cell in grid.all_cells() {
     ground = attempt.timeline.hill.at(cell)
     glyphs = if ground is :grass and has_tuft(cell) { " ," } else { look(ground).glyphs }
-    put(edit frame, cell, glyphs, ground_style(attempt, cell))
+    style = ground_style(attempt, cell)
+    put(edit frame, cell, glyphs, style)
+
+    // It takes 256 colors to show `lit`, so there's a mark too. That's only in the first column,
+    // which leaves the second to tell grass from heather, and lets his path cover it.
+    if ground is :grass | :heather and now.dog.frightens(cell) {
+      put(edit frame, cell, ":", Style { ..style, color: palette.reach })
+    }
   }
 
   for ahead in attempt.timeline.scenes[

@@ -54,3 +54,14 @@ test "on any terminal, cells look alike only if their ground, path and reach are
     }
   }
 }
+
+test "on any terminal, just the empty grass and heather that sheep fear is marked" (seed: u64) {
+  for attempt in random_moments(seed) {
+    for terminal in ColorSupport.all {
+      sights = sights_on(terminal, attempt)
+      for cell in grid.all_cells() {
+        expect sights[cell.index()].glyphs.has(':') == (sign_for(cell, attempt) is :feared)
+      }
+    }
+  }
+}

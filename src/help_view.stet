@@ -9,8 +9,9 @@ const paragraphs: List<Text> = [
   "Bring every ewe (A) and her lamb (a) into the pen before dusk, with the few whistles "
     + "that you have. The same whistles always give the same gather.",
   "The dog (@) keeps to a command until the next. Dots show his path. He circles the ewes "
-    + "clockwise for left, and the other way for right. Sheep move away from him on the lighter "
-    + "ground, which shrinks when he lies down.",
+    + "clockwise for left, and the other way for right. Sheep move away from him within his "
+    + "reach, which shrinks when he lies down. A colon marks the grass (:) and heather (:\") "
+    + "within it. With 256 colors they're lighter too.",
   "A lamb rests for a beat after each step, and for two in heather (\"\"). A ewe who's more "
     + "than {max_gap} steps from her lamb runs back to it, dog or no dog. The gap bars under "
     + "the timeline show that coming, and ! is where it happened.",

@@ -5,6 +5,10 @@ import ./scene { SheepId }
 import ./sheep { Sheep }
 
 pub const path: Color = :numbered(229)
+
+// The mark of the dog's reach. With 16 colors, one in the grass's own color would be green on
+// green.
+pub const reach: Color = :numbered(231)
 pub const collie = Style { color: :numbered(231), background: :numbered(16), bold: true }
 pub const alarm = Style { color: :numbered(231), background: :numbered(160), bold: true }
 pub const faint = Style { dim: true }

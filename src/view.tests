@@ -443,6 +443,12 @@ test "the help fits, and the key that closes it does nothing else" {
   expect screen_after("?w") == screen_after("")
 }
 
+test "the help says how the dog's reach is marked" {
+  expect screen_after("?")
+    .replace("\n", " ")
+    .contains("A colon marks the grass (:) and heather (:\")")
+}
+
 test "nothing is cut short on any hill" {
   index = each(0..levels.all.size)
   every_hint = "h".repeat(levels.all[index].solution.size)
