@@ -65,3 +65,24 @@ test "on any terminal, just the empty grass and heather that sheep fear is marke
     }
   }
 }
+
+test "with 256 colors, grass and heather are lighter exactly where sheep fear the dog" {
+  // On the seventh hill he walks from the grass into the heather, and then lies down.
+  var attempt = Attempt.new(levels.all[6])
+  attempt.whistle(:walk_up)
+  attempt.go_to(8)
+  attempt.whistle(:lie_down)
+  attempt.go_to(each(0, 5, 8, 9))
+
+  sights = sights_on(:ansi256, attempt)
+  for cell in grid.all_cells().filter(cell => sign_for(cell, attempt) is not :animal) {
+    (dark, light): (u8, u8) = match attempt.timeline.hill.at(cell) {
+      :grass => (22, 28)
+      :heather => (53, 90)
+      else => continue
+    }
+
+    is_feared = attempt.scene().dog.frightens(cell)
+    expect sights[cell.index()].background == :numbered(if is_feared { light } else { dark })
+  }
+}
