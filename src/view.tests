@@ -245,6 +245,21 @@ test "the timeline shows each gap only as far as the player has stepped" {
   expect screen_after("nnw" + right.repeat(13) + "c").lines()[17] == "gap A-a   ▁"
 }
 
+// The first pair's gap bars, of which there's one for each beat that's shown.
+fn gap_bars_on(lines: [Str]) -> List<Char> { lines[17].char_list().split_off(10) }
+
+test "undoing a clear brings back the gap bars" {
+  lines = screen_after("nnw" + end + home + "cu").lines()
+  bars = gap_bars_on(lines)
+  expect lines[15].starts_with("beat 0 ") and bars.size == 61
+  expect bars[9..=13] == "▇!!!▁".char_list()
+}
+
+test "undoing a clear keeps the gap bars that were stepped to since" {
+  keys = "nnw" + right.repeat(5) + home + "c" + right.repeat(20) + each("u", "cu")
+  expect gap_bars_on(screen_after(keys).lines()).size == 21
+}
+
 test "each pair has its own row of gaps" {
   lines = screen_after("pw" + right.repeat(14)).lines()
   timeline = play(levels.all[7], [(0, :walk_up)])
