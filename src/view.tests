@@ -534,6 +534,10 @@ test "any keys leave a whole screen, and the gather that the whistles give afres
   expect timeline.plan.used() <= state.level().allowance
 }
 
+// The whistles and the playhead before a change, and the farthest that the bars have reached, from
+// just before it until now.
+data ModelChange { whistles: List<(Int, Command)>, playhead: Int, bars_to: Int }
+
 type ModelMessage = brief | refusal | hints | ending
 
 // A plain model of one hill in play, written from README.md and NOTES.md.
@@ -542,7 +546,8 @@ data ModelHill {
   playhead: Int = 0,
   won_at: Int? = none,
   has_star: Bool = false,
-  changes: List<(List<(Int, Command)>, Int)> = [],
+  bars_to: Int = 0,
+  changes: List<ModelChange> = [],
   hints_had: Int = 0,
   has_hints_up: Bool = false,
   message: ModelMessage = :brief,
@@ -568,10 +573,12 @@ fn ModelHill.press(edit self, key: Str, level: Level, hill: Hill) {
     "c" => {
       @whistles.clear()
       @playhead = 0
+      @bars_to = 0
     }
-    "u" => if @changes.pop() is some((whistles, playhead)) {
-      @whistles = whistles
-      @playhead = playhead
+    "u" => if @changes.pop() is some(change) {
+      @whistles = change.whistles
+      @playhead = change.playhead
+      @bars_to = change.bars_to
     } else {
       is_refused = true
     }
@@ -580,13 +587,19 @@ fn ModelHill.press(edit self, key: Str, level: Level, hill: Hill) {
   }
 
   if key != "u" and @whistles != before.whistles {
-    @changes.push((before.whistles, before.playhead))
+    @changes.push(ModelChange {
+      whistles: before.whistles,
+      playhead: before.playhead,
+      bars_to: before.bars_to,
+    })
   }
 
   if @whistles != before.whistles { @won_at = winning_beat(@whistles, level, hill) }
   last_whistle = @whistles.map(((beat, _)) => beat).max() else 0
   @playhead = @playhead.clamp(0, max(@won_at else 60, last_whistle))
   if @won_at is some(beat) and @playhead >= beat { @has_star = true }
+  @bars_to = max(@bars_to, @playhead)
+  for edit change in @changes { change.bars_to = max(change.bars_to, @bars_to) }
 
   @message = if @playhead >= (@won_at else 60) { :ending } else { :brief }
   if @has_hints_up and (@message is :brief or key == "h") { @message = :hints }
@@ -690,6 +703,11 @@ test "the keys do what a plain model does, with hints at the end of a gather" (s
   expect_same_as_model(keys)
 }
 
+test "the keys do what a plain model does, with many clears and undos" (seed: u64) {
+  var rng = random.new(seed)
+  expect_same_as_model(random_keys("wwdxcccuuu", 50, edit rng))
+}
+
 fn expect_same_as_model(keys: [Text]) {
   var state = App.new(), session = ui.Session.new((80, 24))
   var hills = List.filled(levels.all.size, ModelHill {}), index = 0
@@ -697,7 +715,8 @@ fn expect_same_as_model(keys: [Text]) {
     if key == "n" { index = (index + 1) % hills.size }
     if key == "p" { index = (index + hills.size - 1) % hills.size }
     session.send_keys(key)
-    lines = render(edit session, edit state).lines().map(line => copy line)
+    screen = render(edit session, edit state)
+    lines = screen.lines()
 
     level = levels.all[index]
     hills[index].press(key, level, state.attempt.timeline.hill)
@@ -709,7 +728,8 @@ fn expect_same_as_model(keys: [Text]) {
     expect lines[0].ends_with(hills.map(hill => if hill.has_star { "★" } else { "·" }).join(""))
     expect lines[15].starts_with("beat {model.playhead} ")
     expect part_of(lines[15], 10 + model.playhead, 1) == "▼"
-    model.expect_message(message_on(lines.map(line => line[..])), level)
+    expect gap_bars_on(lines).size == min(model.bars_to, model.won_at else 60) + 1
+    model.expect_message(message_on(lines), level)
     expect state.attempt.timeline.plan.used() == model.whistles.size
     for (beat, command) in model.whistles {
       expect state.attempt.timeline.plan.whistles[beat] == command
