@@ -28,7 +28,8 @@ None.
 - Sheep in the pen ignore the dog and move to the back, but a ewe still leaves it for a lamb that's too far behind.
 - A shift or a removal applies to the last whistle at or before the playhead. A shift moves just that whistle, and never past another. Shifts aren't rationed.
 - A whistle that's left after the win is never heard, but it's still one of the hill's allowance. The playhead can go on past the win as far as that whistle, to shift or remove it. End and Space stop at the win.
-- The timeline shows gaps and the win only as far as the player has stepped, with these whistles or earlier ones. An edit hides none of that, but a clear does. The field shows the dog's next six beats.
+- The timeline shows gaps and the win only as far as the player has stepped, with these whistles or earlier ones. An edit hides none of that, but a clear does. Undoing the clear shows it as far as before, or as far as she has stepped since. A clear with no whistles to clear isn't a step to undo, so its bars come back with the undo of the change before it, if there is one.
+- The field shows the dog's next six beats.
 - A hill earns its star once the playhead is on the win or past it, whether she stepped there or an edit brought the win to it. Hints cost nothing. Each hill keeps its whistles until she quits.
 - When the hints aren't on the screen, `h` shows those that she's had, or the first. When they are, it adds the next, or puts the full list away. Each hill keeps its own hints, shown or hidden.
 - Hints stay up in place of the brief while she steps, edits, clears or undoes, but a refusal covers them for one key. At dusk or a win they're on the screen only from an `h` until another key, and they're back when she rewinds. Both times any key counts, even one that the game has no use for.

@@ -41,7 +41,7 @@ These hold for every call that returns. That the game doesn't panic is only test
 **Editing**, where which key makes which edit is only tested
 - Placing, removing or shifting a whistle changes just that one. A removal or a shift takes the last whistle at or before the playhead, and a shift moves it one beat. An edit is refused only if there's no whistle to edit or to spare, if a shift meets another whistle, if a whistle would be before the start or at dusk, or if a new one comes at the win.
 - Going to the next whistle reaches each one in turn, even after a win. A whistle that's shifted is still the one that the next shift or removal takes.
-- Stepping and rewinding change no whistle, and undo brings back the whistles from before the last change.
+- Stepping and rewinding change no whistle, and undo brings back the whistles from before the last change. Only a clear shortens how far the timeline may be shown, and an undo straight after it, unless there's nothing to undo, brings at least that much back.
 
 **Messages**, where the words for each and their drawing are only tested
 - After a step, End or a beat of play, the message is the win's exactly when every pair is in, and dusk's exactly when it's dusk with sheep still out, whatever hints you've had. Only a refusal or asking for hints can cover either, and only until the next action.
@@ -54,7 +54,7 @@ These hold for every call that returns. That the game doesn't panic is only test
 - That a returning ewe runs for at most eight beats. slow/every_gather.stet tries that on every gather that the hills allow, and isn't part of the gate. She can wait for longer, if other animals box her lamb in.
 - The words for each reason. They're compared with a story that's told from the animals' positions alone, for every sheep and beat of many gathers.
 - The screen. Its header, field and panel are compared with the scene at every beat of two gathers on each hill. The marks of the dog's reach are read through a terminal emulator, on random gathers, with every kind of color support. That the game waits while the terminal is too small to show it is tried on random keys.
-- The keys. Random ones are compared with a plain model, for the whistles, the playhead, undo, the stars, the hints and the message.
+- The keys. Random ones are compared with a plain model, for the whistles, the playhead, undo, the length of the gap bars, the stars, the hints and the message.
 
 ## The code
 The rules are in src/: grid and hill have the ground, dog and sheep the moves, scene one beat, plan the whistles, and timeline the whole gather. rules states a sheep's turn for the claims, and src/proofs/ has the lemmas. levels has the maps, attempt and app have the player's state, and reasons has the sheep's words. view and the files named for it draw the screen. test/run.stet plays the built program on a terminal.

@@ -5,10 +5,18 @@ import ./plan { Beat, Plan, Refusal, dusk }
 import ./scene { Scene, SheepId }
 import ./timeline { Timeline }
 
+// One step to undo: the plan and the playhead before a change.
+data Change {
+  plan: Plan,
+  playhead: Beat,
+  // The most of the timeline that a clear has hidden while this was the last change.
+  cleared_to: Beat = 0,
+}
+
 pub type Attempt {
   pub readonly timeline: Timeline,
   pub readonly playhead: Beat = 0,
-  // The farthest that the playhead has been. The timeline gives away nothing after it.
+  // The farthest that the playhead has been since a clear. The timeline gives away nothing later.
   pub readonly seen: Beat = 0,
   pub readonly chosen_sheep: SheepId = SheepId {},
   // Whether the player has ever stepped to a win, with these whistles or others.
@@ -17,8 +25,8 @@ pub type Attempt {
   pub readonly hints: Size = 0,
   // Whether she has asked for hints, and hasn't put them away. Another message may cover them.
   pub readonly has_hints_up: Bool = false,
-  // The plan and the playhead before each change, oldest first.
-  history: List<(Plan, Beat)> = [],
+  // Oldest first.
+  history: List<Change> = [],
 }
   // No edit changes the hill, the animals' starting places or how many whistles are allowed.
   claim every method {
@@ -32,13 +40,15 @@ pub type Attempt {
   }
   // Each change to the whistles is one step to undo, and nothing else is.
   claim every method except [undo] {
-    @history
+    @undo_steps()
       == if @timeline.plan == old @timeline.plan {
-        old @history
+        (old self).undo_steps()
       } else {
-        old @history + [(old @timeline.plan, old @playhead)]
+        (old self).undo_steps() + [(old @timeline.plan, old @playhead)]
       }
   }
+  // Only a clear hides any of the timeline.
+  claim every method except [clear] { @seen >= old @seen }
   // Hints stay as they are while she steps, edits, clears or undoes.
   claim every method except [show_hints, add_hint_or_hide] {
     @hints == old @hints and @has_hints_up == old @has_hints_up
@@ -50,7 +60,11 @@ pub type Attempt {
   claim every method {
     if @has_been_won and not old @has_been_won { @is_won() }
   }
-  claim every change in @history { change.0.allowance == @timeline.plan.allowance }
+  claim every change in @history { change.plan.allowance == @timeline.plan.allowance }
+
+spec fn Attempt.undo_steps(self) -> [(Plan, Beat)] {
+  @history.map(change => (change.plan, change.playhead))
+}
 
 pub fn Attempt.new(level: Level) -> Attempt {
   claim level.is_played_in(result.timeline) and not result.has_been_won
@@ -190,22 +204,29 @@ pub fn Attempt.shift_whistle(edit self, shift: Shift) {
 
 pub fn Attempt.clear(edit self) {
   claim @playhead == 0 and every whistle in @timeline.plan.whistles { whistle is none }
+  claim if @history.last() is some(change) { change.cleared_to >= old @seen }
 
   @adopt(Plan.new(@timeline.plan.allowance), 0)
+
+  // A clear that finds no whistles isn't a step of its own, so it's undone with the one before.
+  if edit @history.last() is some(change) { change.cleared_to = max(change.cleared_to, @seen) }
   @seen = 0
 }
 
 pub fn Attempt.undo(edit self) {
   claim fails == (old @history).is_empty()
   claim if (old @history).last() is some(change) {
-    @timeline.plan == change.0 and @history + [change] == old @history
+    @timeline.plan == change.plan
+      and @history + [change] == old @history
+      and @seen == max(max(old @seen, change.cleared_to), @playhead)
   } else {
     identical(self, old self)
   }
 
-  (earlier, playhead) = @history.pop() else fail Refusal.nothing_to_undo
-  @timeline = @timeline.with_plan(earlier)
-  @go_to(playhead)
+  undone = @history.pop() else fail Refusal.nothing_to_undo
+  @timeline = @timeline.with_plan(undone.plan)
+  @seen = max(@seen, undone.cleared_to)
+  @go_to(undone.playhead)
 }
 
 // The playhead moves only once, to where the player will see it, since any stop on a win earns a
@@ -214,7 +235,7 @@ fn Attempt.adopt(edit self, changed: Plan, playhead: Int) {
   proved require changed.allowance == @timeline.plan.allowance
 
   if changed != @timeline.plan {
-    @history.push((@timeline.plan, @playhead))
+    @history.push(Change { plan: @timeline.plan, playhead: @playhead })
     @timeline = @timeline.with_plan(changed)
   }
 
