@@ -458,6 +458,11 @@ test "the help fits, and the key that closes it does nothing else" {
   expect screen_after("?w") == screen_after("")
 }
 
+test "Shift-Tab, Ctrl-→, Alt-a and Ctrl-A close the help too, and do nothing else" {
+  screen = screen_after("?" + each("\x1b[Z", "\x1b[1;5C", "\x1ba", "\x01"))
+  expect screen.contains("▸A") and screen.contains("beat 0 ") and screen == screen_after("")
+}
+
 test "the help says how the dog's reach is marked" {
   expect screen_after("?")
     .replace("\n", " ")
