@@ -1,5 +1,6 @@
 // A Session runs the view with no terminal.
 import random
+import extra/tui { Mods }
 import ./grid { Cell }
 import ./hill { Hill }
 import ./levels { Level }
@@ -461,6 +462,22 @@ test "the help fits, and the key that closes it does nothing else" {
 test "Shift-Tab, Ctrl-→, Alt-a and Ctrl-A close the help too, and do nothing else" {
   screen = screen_after("?" + each("\x1b[Z", "\x1b[1;5C", "\x1ba", "\x01"))
   expect screen.contains("▸A") and screen.contains("beat 0 ") and screen == screen_after("")
+}
+
+test "every key but Ctrl-C and Ctrl-Z closes the help, and does nothing else" {
+  var keys: List<Key> = [:enter, :escape, :page_up, :page_down, :insert, :delete, :function(1)]
+  keys += bindings.map(binding => binding.0) + "lrwdqzCZé".char_list().map(char => Key.char(char))
+  mods = each(Mods.all)
+  before = "w" + right.repeat(3)
+  (game_screen, help_screen) = (screen_after(before), screen_after("?"))
+  for key in keys {
+    var state = App.new(), session = ui.Session.new((80, 24))
+    session.send_keys(before + "?")
+    session.send_event(:key(key, mods))
+    is_left_alone = mods is :ctrl and key is :char('c') | :char('z')
+    expect render(edit session, edit state) == if is_left_alone { help_screen } else { game_screen }
+    expect is_left_alone or not session.has_quit()
+  }
 }
 
 test "the help says how the dog's reach is marked" {
