@@ -33,4 +33,5 @@ None.
 - A hill earns its star once the playhead is on the win or past it, whether she stepped there or an edit brought the win to it. Hints cost nothing. Each hill keeps its whistles until she quits.
 - When the hints aren't on the screen, `h` shows those that she's had, or the first. When they are, it adds the next, or puts the full list away. Each hill keeps its own hints, shown or hidden.
 - Hints stay up in place of the brief while she steps, edits, clears or undoes, but a refusal covers them for one key. At dusk or a win they're on the screen only from an `h` until another key, and they're back when she rewinds. Both times any key counts, even one that the game has no use for.
+- Every key closes the help and does nothing else, except that Ctrl-C quits and Ctrl-Z suspends. The terminal library passes on no key that it can't name, such as the keypad's 5 without Num Lock.
 - While the terminal is too small, the game waits and takes none of its keys but `q`. A gather that was playing goes on once it can be seen.

@@ -78,7 +78,7 @@ fn handle_keys(edit app: App) {
   if app.shows_help {
     ui.intercept_keys(event => {
       // Ctrl-C and Ctrl-Z still have to get through.
-      if event is not :key(_, :plain) { return false }
+      if event is not :key(_, _) or event is :key(:char('c') | :char('z'), :ctrl) { return false }
       app.act(:toggle_help)
       true
     })
