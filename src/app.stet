@@ -107,6 +107,10 @@ pub fn App.act(edit self, action: Action) {
       and (old @attempt.hints == 0 or old @message() is :hints)
   }
 
+  claim if action is not :hint | :next_level | :previous_level {
+    @attempt.hints == old @attempt.hints and @attempt.has_hints_up == old @attempt.has_hints_up
+  }
+
   could_see_hints = @message() is :hints
   was_playing = replace(edit @is_playing, false)
   @refusal = none
