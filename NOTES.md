@@ -14,6 +14,9 @@ None.
 8. When I step to the end of a gather, I'm told whether I won or lost, whatever hints I've had.
 9. The hints, followed just as they're shown, win every hill.
 10. On any terminal, empty grass or heather is marked exactly where a sheep would fear the dog, apart from his path.
+11. When I come back, every hill is as I left it.
+12. A hill has its star exactly when it has a best. A best really wins, with as many whistles and at the beat that it shows, and it never gets worse.
+13. However the game stops, my save is whole. The game never writes over one that it couldn't read, or that another game is using.
 
 ## Other rules
 - A gather lasts 60 beats, until dusk. It ends sooner when the last sheep is in, and the gate shuts.
@@ -30,8 +33,16 @@ None.
 - A whistle that's left after the win is never heard, but it's still one of the hill's allowance. The playhead can go on past the win as far as that whistle, to shift or remove it. End and Space stop at the win.
 - The timeline shows gaps and the win only as far as the player has stepped, with these whistles or earlier ones. An edit hides none of that, but a clear does. Undoing the clear shows it as far as before, or as far as she has stepped since. A clear with no whistles to clear isn't a step to undo, so its bars come back with the undo of the change before it, if there is one.
 - The field shows the dog's next six beats.
-- A hill earns its star once the playhead is on the win or past it, whether she stepped there or an edit brought the win to it. Hints cost nothing. Each hill keeps its whistles until she quits.
+- A hill earns its star once the playhead is on the win or past it, whether she stepped there or an edit brought the win to it. Hints cost nothing.
+- A win counts for the hill's best at just those moments. The best has the fewest whistles heard, and then the earliest beat, and a tie keeps the older. A whistle on the winning beat or later is no part of it. Clearing and undoing never take it away.
+- `b` replaces her whistles with the best's, and goes to its win. That's a step to undo only if the whistles change. It's refused on a hill that she hasn't won.
 - When the hints aren't on the screen, `h` shows those that she's had, or the first. When they are, it adds the next, or puts the full list away. Each hill keeps its own hints, shown or hidden.
 - Hints stay up in place of the brief while she steps, edits, clears or undoes, but a refusal covers them for one key. At dusk or a win they're on the screen only from an `h` until another key, and they're back when she rewinds. Both times any key counts, even one that the game has no use for.
 - Every key closes the help and does nothing else, except that Ctrl-C quits and Ctrl-Z suspends. The terminal library passes on no key that it can't name, such as the keypad's 5 without Num Lock.
 - While the terminal is too small, the game waits and takes none of its keys but `q`. A gather that was playing goes on once it can be seen.
+- The save has the open hill, and each hill's whistles, playhead, gap bars, hints and best. She comes back paused, with the help closed, ewe A asked and nothing to undo. A hill that she left at dusk or a win says so, even if hints covered that.
+- Any change to those is saved within a second, and all of it again when the game ends by `q`, Ctrl-C or a signal, or its terminal is closed. A missing or empty file is a new game.
+- The game doesn't start if the save can't be read, is damaged or is in use, if the folder of a `--save` file is missing, or if it needs HOME and that isn't set. It says why in one line, and exits with 1. It does start if the save only can't be written.
+- A save is damaged if it's cut short, isn't a save or holds what play couldn't give. That includes a playhead or a whistle beyond the gap bars, hints that were put away before the last, and a playhead on a win that the best doesn't match or beat.
+- If a save fails, the game goes on, and the top row says "not saved" until one works. It tries again at each change and at the end, even if nothing has changed. If that last try fails, it says so on standard error, and `q` exits with 1. Ctrl-C still exits with 130.
+- If something else is put in the save's place during play, saving fails until that's gone. A save that's removed or emptied is written again.
