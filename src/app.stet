@@ -56,9 +56,9 @@ spec fn is_attempt_at(attempt: Attempt, index: Int) -> Bool {
 
 spec fn App.has_star(self, index: Int) -> Bool {
   if index == @level_index {
-    @attempt.has_been_won
+    @attempt.has_been_won()
   } else {
-    @set_aside.get(index) is some(attempt) and attempt.has_been_won
+    @set_aside.get(index) is some(attempt) and attempt.has_been_won()
   }
 }
 
@@ -82,8 +82,8 @@ pub fn App.hills_won(self) -> List<Bool> {
     and every index, is_won in result { is_won == @has_star(index) }
 
   List.filled_by(levels.all.size, index => {
-    if index == @level_index { return @attempt.has_been_won }
-    @set_aside.get(index)?.has_been_won else false
+    if index == @level_index { return @attempt.has_been_won() }
+    @set_aside.get(index)?.best is not none
   })
 }
 

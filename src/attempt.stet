@@ -4,6 +4,7 @@ import ./levels { Level }
 import ./plan { Beat, Plan, Refusal, dusk }
 import ./scene { Scene, SheepId }
 import ./timeline { Timeline }
+import ./win { Win, score_of }
 
 // One step to undo: the plan and the playhead before a change.
 data Change {
@@ -19,8 +20,8 @@ pub type Attempt {
   // The farthest that the playhead has been since a clear. The timeline gives away nothing later.
   pub readonly seen: Beat = 0,
   pub readonly chosen_sheep: SheepId = SheepId {},
-  // Whether the player has ever stepped to a win, with these whistles or others.
-  pub readonly has_been_won: Bool = false,
+  // The best of the wins that the player has stepped to, with these whistles or others.
+  pub readonly best: Win? = none,
   // How many of the solution's whistles the player has asked to see.
   pub readonly hints: Size = 0,
   // Whether she has asked for hints, and hasn't put them away. Another message may cover them.
@@ -53,12 +54,17 @@ pub type Attempt {
   claim every method except [show_hints, add_hint_or_hide] {
     @hints == old @hints and @has_hints_up == old @has_hints_up
   }
-  // A star is earned only with a win at the playhead, and is never lost.
+  // The best was won on this hill, and a win at the playhead is never better.
+  claim if @best is some(best) { best.gather.is_same_hill(@timeline) }
+  claim if @is_won() { @best is some(best) and best.score() <= score_of(@timeline) }
+  // The best, and so the star, is never lost. It gives way only to a better win, at the playhead.
   claim every method {
-    if old @has_been_won { @has_been_won }
-  }
-  claim every method {
-    if @has_been_won and not old @has_been_won { @is_won() }
+    identical(@best, old @best)
+      or (@is_won()
+        and @best is some(best)
+        and best.beat == @timeline.last_beat()
+        and best.gather.plan == @timeline.plan.before(best.beat)
+        and if old @best is some(earlier) { best.score() < earlier.score() })
   }
   claim every change in @history { change.plan.allowance == @timeline.plan.allowance }
 
@@ -67,7 +73,7 @@ spec fn Attempt.undo_steps(self) -> [(Plan, Beat)] {
 }
 
 pub fn Attempt.new(level: Level) -> Attempt {
-  claim level.is_played_in(result.timeline) and not result.has_been_won
+  claim level.is_played_in(result.timeline) and not result.has_been_won()
 
   Attempt { timeline: level.open() }
 }
@@ -82,6 +88,9 @@ pub fn Attempt.is_won(self) -> Bool {
   @timeline.is_won_at(@playhead)
 }
 
+// This is what earns the hill its star.
+pub fn Attempt.has_been_won(self) -> Bool { @best is not none }
+
 pub fn Attempt.is_over(self) -> Bool {
   claim result == (@is_won() or @playhead == dusk)
 
@@ -94,11 +103,13 @@ pub fn Attempt.beats_played(self) -> Beat { min(@playhead, @timeline.last_beat()
 // Moves the playhead, which stops at either end of the timeline.
 pub fn Attempt.go_to(edit self, beat: Int) {
   claim @playhead == min(max(beat, 0), @timeline.farthest_beat())
-  claim if @is_won() { @has_been_won }
+  claim if @is_won() { @has_been_won() }
 
   @playhead = beat.clamp(0, @timeline.farthest_beat())
   @seen = max(@seen, @playhead)
-  if @is_won() { @has_been_won = true }
+  if not @is_won() { return }
+  if @best is some(best) and best.score() <= score_of(@timeline) { return }
+  @best = Win.of(@timeline)
 }
 
 // A whistle that's left on the timeline after the win doesn't count against it.

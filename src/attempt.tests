@@ -74,9 +74,9 @@ test "a shift earns no star for a win that's still ahead of the playhead" {
   ])
   attempt.shift_whistle(:earlier)
   expect attempt.playhead == 22 and not attempt.is_won()
-  expect not attempt.has_been_won
+  expect not attempt.has_been_won()
   attempt.go_to(23)
-  expect attempt.is_won() and attempt.has_been_won
+  expect attempt.is_won() and attempt.has_been_won()
 }
 
 test "a removal takes the whistle that the dog is obeying" {

@@ -1,4 +1,5 @@
-// The panel beside the field: what each animal is doing, and why the chosen sheep last moved.
+// The panel beside the field: what each animal is doing, why the chosen sheep last moved, and the
+// hill's best win.
 import extra/term_ui as ui
 import extra/tui { Run, Style }
 import ./attempt { Attempt }
@@ -17,6 +18,12 @@ pub fn show(attempt: Attempt) {
   ui.label("")
   ui.label("Last move (Tab for another)", style: palette.faint)
   ui.text(reasons.last_move(attempt.timeline.scenes, attempt.beats_played(), attempt.chosen_sheep))
+
+  if attempt.best is some(best) {
+    whistles = best.whistles_heard().with_noun("whistle", "whistles")
+    ui.spacer()
+    ui.label("best: {whistles}, beat {best.beat}", style: palette.good)
+  }
 }
 
 fn animal_line(is_chosen: Bool, letter: Str, style: Style, doing: Str) {

@@ -43,6 +43,18 @@ pub fn Plan.in_force(self, beat: Beat) -> Beat? {
   @whistles[..=beat].find_last_where(whistle => whistle is not none)
 }
 
+// The same plan, without the whistles at this beat and later.
+pub fn Plan.before(self, end: Beat) -> Plan {
+  claim result.allowance == @allowance
+  claim every beat in 0..=dusk {
+    result.whistles[beat] == if beat < end { @whistles[beat] } else { none }
+  }
+
+  var kept = copy self
+  for beat in end..dusk + 1 { kept.remove(beat) }
+  kept
+}
+
 // Puts a whistle at this beat, in place of any that's there.
 pub fn Plan.place(edit self, beat: Beat, command: Command) {
   claim fails == (beat == dusk or (old @whistles[beat] is none and old @used() == @allowance))

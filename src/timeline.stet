@@ -37,6 +37,13 @@ pub fn Timeline.new(take hill: Frozen<Hill>, start: Scene, plan: Plan) -> Timeli
 // The same hill and the same start, with other whistles.
 pub fn Timeline.with_plan(self, plan: Plan) -> Timeline { Timeline.new(@hill, @scenes[0], plan) }
 
+// Whether two gathers have the same ground, starting places and allowance.
+pub spec fn Timeline.is_same_hill(self, other: Timeline) -> Bool {
+  identical(@hill, other.hill)
+    and @scenes[0] == other.scenes[0]
+    and @plan.allowance == other.plan.allowance
+}
+
 pub fn Timeline.is_won_at(self, beat: Beat) -> Bool { @scenes[beat].is_won(@hill) }
 
 // A gather ends when it's won, or else at dusk.

@@ -350,6 +350,50 @@ test "past the win, the screen still tells of the win, and Space plays it again"
   expect playhead_after_waiting(keys + end + left + " ") == 9
 }
 
+// What the foot of the panel says of the open hill's best.
+fn best_on(lines: [Str]) -> Text { copy part_of(lines[grid.rows], 49, 31).trim() }
+
+fn best_after(keys: Str) -> Text { best_on(screen_after(keys).lines()) }
+
+test "an earlier win is a better one, and a later one leaves the best alone" {
+  won = "nr" + right.repeat(8) + "w" + end
+  expect best_after(won) == "best: 2 whistles, beat 19"
+  expect best_after(won + "[[") == "best: 2 whistles, beat 17"
+  later = screen_after(won + "[[]]" + end).lines()
+  expect later[15].starts_with("beat 19 ") and message_on(later).starts_with("Every pair is in")
+  expect best_on(later) == "best: 2 whistles, beat 17"
+}
+
+test "fewer whistles are better than an earlier beat" {
+  won = "w" + right.repeat(5) + "l" + end
+  expect best_after(won) == "best: 2 whistles, beat 9"
+  expect best_after(won + "c" + right.repeat(3) + "w" + end) == "best: 1 whistle, beat 12"
+}
+
+test "a whistle on the winning beat or after it is no part of the best" {
+  expect best_after(right.repeat(each(9, 20)) + "d" + home + "w" + end) == "best: 1 whistle, beat 9"
+}
+
+test "a win counts only once it's reached, and only for its own hill" {
+  expect best_after("w" + right.repeat(8)) == ""
+  expect best_after("w" + right.repeat(9) + each("", "c", "u", "np")) == "best: 1 whistle, beat 9"
+  expect best_after("w" + end + "n") == ""
+}
+
+test "the best leaves room for the longest reason, on the hill with the most sheep" {
+  var state = App.new(), session = ui.Session.new((80, 24))
+  session.send_keys("p" + solution_keys(7) + end + "cw")
+  expect best_on(render(edit session, edit state).lines()) == "best: 4 whistles, beat 34"
+
+  // Seven rows of the panel are for the animals, two for a heading and one for the best.
+  way = each(grid.Direction.all).word
+  reason = "Ewe A, at beat {each(9, 60)}, ran {way}, back to her lamb {each(5, 10)} steps away. "
+    + "The dog was close, but her lamb comes first."
+  var panel = ui.Session.new((31, grid.rows - 10))
+  shown = panel.render((edit provider) => with ui.View = edit provider { ui.text(reason) }).text()
+  expect shown.replace("\n", " ").trim() == reason
+}
+
 test "one win isn't the whole game" {
   expect screen_after("w" + end).contains("Press n for the next hill.")
 }
@@ -560,6 +604,8 @@ test "any keys leave a whole screen, and the gather that the whistles give afres
 // just before it until now.
 data ModelChange { whistles: List<(Int, Command)>, playhead: Int, bars_to: Int }
 
+data ModelWin { whistles: List<(Int, Command)>, beat: Int }
+
 type ModelMessage = brief | refusal | hints | ending
 
 // A plain model of one hill in play, written from README.md and NOTES.md.
@@ -568,6 +614,7 @@ data ModelHill {
   playhead: Int = 0,
   won_at: Int? = none,
   has_star: Bool = false,
+  wins: List<ModelWin> = [],  // every one that was reached, oldest first
   bars_to: Int = 0,
   changes: List<ModelChange> = [],
   hints_had: Int = 0,
@@ -619,13 +666,27 @@ fn ModelHill.press(edit self, key: Str, level: Level, hill: Hill) {
   if @whistles != before.whistles { @won_at = winning_beat(@whistles, level, hill) }
   last_whistle = @whistles.map(((beat, _)) => beat).max() else 0
   @playhead = @playhead.clamp(0, max(@won_at else 60, last_whistle))
-  if @won_at is some(beat) and @playhead >= beat { @has_star = true }
+  if @won_at is some(beat) and @playhead >= beat {
+    @has_star = true
+    @wins.push(ModelWin { whistles: @whistles.filter(whistle => whistle.0 < beat), beat })
+  }
+
   @bars_to = max(@bars_to, @playhead)
   for edit change in @changes { change.bars_to = max(change.bars_to, @bars_to) }
 
   @message = if @playhead >= (@won_at else 60) { :ending } else { :brief }
   if @has_hints_up and (@message is :brief or key == "h") { @message = :hints }
   if is_refused { @message = :refusal }
+}
+
+// The sort is stable, so the older of two that tie comes first.
+fn ModelHill.best(self) -> ModelWin? {
+  @wins.sorted_by(win => (win.whistles.size, win.beat)).first()
+}
+
+fn ModelHill.best_text(self) -> Text {
+  best = @best() else return ""
+  "best: {best.whistles.size} whistle{if best.whistles.size == 1 { "" } else { "s" }}, beat {best.beat}"
 }
 
 fn ModelHill.ask_for_hint(edit self, level: Level) {
@@ -752,6 +813,7 @@ fn expect_same_as_model(keys: [Text]) {
     expect part_of(lines[15], 10 + model.playhead, 1) == "▼"
     expect gap_bars_on(lines).size == min(model.bars_to, model.won_at else 60) + 1
     model.expect_message(message_on(lines), level)
+    expect best_on(lines) == model.best_text()
     expect state.attempt.timeline.plan.used() == model.whistles.size
     for (beat, command) in model.whistles {
       expect state.attempt.timeline.plan.whistles[beat] == command

@@ -1,0 +1,34 @@
+// A gather that was won, as a hill remembers it.
+import ./plan { Beat, dusk }
+import ./timeline { Timeline }
+
+// The whistles that were heard, and then the beat of the win. The lesser of two is the better.
+pub type Score = (Int, Int)
+
+// The gather is frozen because the game's state is often copied.
+pub type Win { pub readonly gather: Frozen<Timeline>, pub readonly beat: Beat }
+  // It's won at that beat and no sooner, and every one of its whistles is heard.
+  claim @gather.is_won_at(@beat) and every earlier in 0..@beat { not @gather.is_won_at(earlier) }
+  claim every later in @beat..=dusk { @gather.plan.whistles[later] is none }
+
+// Leaves out any whistle that's left after the win.
+pub fn Win.of(won: Timeline) -> Win {
+  proved require won.is_won_at(won.last_beat())
+
+  claim result.gather.is_same_hill(won)
+  claim result.beat == won.last_beat() and result.gather.plan == won.plan.before(result.beat)
+  claim result.score() == score_of(won)
+
+  beat = won.last_beat()
+  Win { gather: Frozen.of(won.with_plan(won.plan.before(beat))), beat }
+}
+
+pub fn Win.whistles_heard(self) -> Int { @gather.plan.used() }
+
+pub fn Win.score(self) -> Score { (@whistles_heard(), @beat) }
+
+// The score of a gather that ends in a win.
+pub fn score_of(won: Timeline) -> Score {
+  beat = won.last_beat()
+  (won.plan.before(beat).used(), beat)
+}
