@@ -15,6 +15,7 @@ It needs a terminal of at least 80 by 24, with or without color. To win the firs
 | `[` `]` `x` | Shift the highlighted whistle a beat earlier or later, or remove it |
 | Tab | Ask the next sheep why it last moved |
 | `u` `c` `h` | Undo, clear all whistles, get a hint or put the full list away |
+| `b` | Bring back your best win on this hill: the fewest whistles, and then the earliest beat |
 | `n` `p` `?` `q` | Next hill, previous hill, help, quit |
 
 `@` is the dog, `A` is a ewe and `a` is her lamb. `•` is his path, and `:` marks the grass and heather on which sheep fear him, which is lighter too if you have 256 colors. The bars under the timeline show how far each lamb is behind, and `!` marks where its mother turns back.

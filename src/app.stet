@@ -18,6 +18,7 @@ pub type Action =
   | remove_whistle
   | clear
   | undo
+  | recall_best
   | hint
   | next_sheep
   | next_level
@@ -129,6 +130,7 @@ pub fn App.act(edit self, action: Action) {
       :remove_whistle => @attempt.remove_whistle()
       :clear => @attempt.clear()
       :undo => @attempt.undo()
+      :recall_best => @attempt.recall_best()
       :hint => if could_see_hints {
         @attempt.add_hint_or_hide(levels.all[@level_index])
       } else {

@@ -36,9 +36,15 @@ pub type Attempt {
       and @timeline.plan.allowance == old @timeline.plan.allowance
   }
   // Stepping, rewinding and asking questions never change a whistle.
-  claim every method except [whistle, remove_whistle, shift_whistle, clear, undo, adopt] {
-    @timeline.plan == old @timeline.plan
-  }
+  claim every method except [
+    whistle,
+    remove_whistle,
+    shift_whistle,
+    clear,
+    undo,
+    recall_best,
+    adopt,
+  ] { @timeline.plan == old @timeline.plan }
   // Each change to the whistles is one step to undo, and nothing else is.
   claim every method except [undo] {
     @undo_steps()
@@ -238,6 +244,19 @@ pub fn Attempt.undo(edit self) {
   @timeline = @timeline.with_plan(undone.plan)
   @seen = max(@seen, undone.cleared_to)
   @go_to(undone.playhead)
+}
+
+pub fn Attempt.recall_best(edit self) {
+  claim fails == (old @best is none)
+  claim identical(@best, old @best)
+  claim if @best is some(best) {
+    @timeline.plan == best.gather.plan and @playhead == best.beat and @is_won()
+  } else {
+    identical(self, old self)
+  }
+
+  best = copy @best else fail Refusal.not_won_yet
+  @adopt(best.gather.plan, best.beat)
 }
 
 // The playhead moves only once, to where the player will see it, since any stop on a win earns a

@@ -23,7 +23,7 @@ const keys: List<(Text, Text)> = [
   ("← →  Space", "rewind or step a beat, and play or pause"),
   ("↑ ↓  Home End", "go to the previous or next whistle, or the start or end"),
   ("[ ]  x", "shift the highlighted whistle earlier or later, or remove it"),
-  ("u c  h", "undo, clear all whistles, and get a hint"),
+  ("u c  h  b", "undo, clear all whistles, get a hint, and bring back your best win"),
   ("Tab  n p  q", "ask another sheep why, go to the next or previous hill, and quit"),
 ]
 
@@ -45,33 +45,36 @@ pub fn page() {
 }
 
 pub fn footer() {
-  whistles = Command.all.flat_map(command => {
+  whistles = Command.all.map(command => {
     key_runs("{command.key}", command.title, Style {
       color: palette.whistle_color(command),
       bold: true,
     })
   })
 
-  ui.styled_text(whistles + plain_keys([("[ ]", "shift"), ("x", "remove")]), wraps: false)
-  ui.styled_text(
-    plain_keys([
-      ("← →", "step"),
-      ("↑ ↓", "whistles"),
-      ("Space", "play"),
-      ("n p", "hill"),
-      ("u", "undo"),
-      ("h", "hint"),
-      ("?", "help"),
-      ("q", "quit"),
-    ]),
-    wraps: false,
-  )
+  key_row(whistles + plain_keys([("x", "remove"), ("u", "undo"), ("b", "best")]))
+  key_row(plain_keys([
+    ("← →", "step"),
+    ("↑ ↓", "whistles"),
+    ("[ ]", "shift"),
+    ("Space", "play"),
+    ("n p", "hill"),
+    ("h", "hint"),
+    ("?", "help"),
+    ("q", "quit"),
+  ]))
 }
 
-fn plain_keys(pairs: [(Str, Str)]) -> List<Run> {
-  pairs.flat_map(((names, meaning)) => key_runs(names, meaning, palette.strong))
+fn key_row(entries: [List<Run>]) {
+  ui.row(gap: 2, () => {
+    for runs in entries { ui.styled_text(runs, wraps: false) }
+  })
+}
+
+fn plain_keys(pairs: [(Str, Str)]) -> List<List<Run>> {
+  pairs.map(((names, meaning)) => key_runs(names, meaning, palette.strong))
 }
 
 fn key_runs(names: Str, meaning: Str, style: Style) -> List<Run> {
-  [Run { text: names, style }, Run { text: " {meaning}  ", style: palette.faint }]
+  [Run { text: names, style }, Run { text: " {meaning}", style: palette.faint }]
 }

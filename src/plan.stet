@@ -15,6 +15,7 @@ pub table Refusal | message: Str {
   nothing_to_undo | "There's nothing to undo."
   no_whistle      | "There's no whistle here or earlier."
   beat_taken      | "Another whistle is in the way."
+  not_won_yet     | "You haven't won this hill yet."
 }
 
 // `whistles` has a slot for each beat.

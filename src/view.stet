@@ -28,6 +28,7 @@ const bindings: List<(Key, Action)> = [
   (:backspace, :remove_whistle),
   (:char('c'), :clear),
   (:char('u'), :undo),
+  (:char('b'), :recall_best),
   (:char('h'), :hint),
   (:tab, :next_sheep),
   (:char('n'), :next_level),

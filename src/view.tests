@@ -75,6 +75,7 @@ test "each refusal says what's really in the way" {
     (end + left + "w]", "That whistle is already at the last beat before dusk."),
     ("w" + end + "d", "The gate is shut. Rewind to change a whistle."),
     ("u", "There's nothing to undo."),
+    ("w" + right.repeat(8) + "b", "You haven't won this hill yet."),
     (right + "w" + left + "x", "There's no whistle here or earlier."),
     ("w" + right + "d[", "Another whistle is in the way."),
   )
@@ -380,6 +381,29 @@ test "a win counts only once it's reached, and only for its own hill" {
   expect best_after("w" + end + "n") == ""
 }
 
+test "b brings back the older of two wins that tie" {
+  tied = "w" + right.repeat(5) + "l" + end + up + "d" + end
+  expect screen_after(tied).lines()[16] == "whistles  w────d╌╌╌★"
+  expect screen_after(tied + "b").lines()[16] == "whistles  w────l───★"
+}
+
+test "b is one step to undo, and none if the whistles are already the best's" {
+  won = right.repeat(20) + "d" + home + "w" + end
+  lines = screen_after(won + "b").lines()
+  expect lines[16] == "whistles  w────────★" and lines[0].contains("whistles left 1/2")
+  expect screen_after(won + "b" + each("b", home + "b")).lines() == lines
+  expect screen_after(won + "bbu").lines()[16] == "whistles  w────────★          d"
+}
+
+test "the help and the keys under the timeline name b" {
+  expect screen_after("").lines()[22..] == [
+    "l circle left  r circle right  w walk up  d lie down  x remove  u undo  b best",
+    "← → step  ↑ ↓ whistles  [ ] shift  Space play  n p hill  h hint  ? help  q quit",
+  ]
+  expect screen_after("?")
+    .contains("u c  h  b     undo, clear all whistles, get a hint, and bring back your best win")
+}
+
 test "the best leaves room for the longest reason, on the hill with the most sheep" {
   var state = App.new(), session = ui.Session.new((80, 24))
   session.send_keys("p" + solution_keys(7) + end + "cw")
@@ -566,7 +590,7 @@ test "no star is won while the terminal is too small to show it" {
 
 test "nothing happens to the game while the terminal is too small to show it" (seed: u64) {
   var rng = random.new(seed)
-  letters = "wlrd[]x\x7fucnph\t ?"
+  letters = "wlrd[]x\x7fubcnph\t ?"
   before = random_keys(letters, 10, edit rng).join("")
   unseen = random_keys(letters, rng.below(10), edit rng).join("")
   expect screen_after_shrinking(before, unseen) == screen_after(before)
@@ -587,7 +611,7 @@ test "any keys leave a whole screen, and the gather that the whistles give afres
   var rng = random.new(seed), state = App.new(), session = ui.Session.new((80, 24))
   session.send_keys("n".repeat(rng.below(levels.all.size)))
   keys: List<Text> = [right, right.repeat(4), right.repeat(7), left, up, down, end, home]
-    + "wwwlrd[]xucn\t ".char_list().map(key => "{key}")
+    + "wwwlrd[]xubcn\t ".char_list().map(key => "{key}")
   for _ in 0..40 {
     session.send_keys(keys[rng.below(keys.size)])
     session.advance(beat_time)
@@ -648,6 +672,12 @@ fn ModelHill.press(edit self, key: Str, level: Level, hill: Hill) {
       @whistles = change.whistles
       @playhead = change.playhead
       @bars_to = change.bars_to
+    } else {
+      is_refused = true
+    }
+    "b" => if @best() is some(best) {
+      @whistles = best.whistles
+      @playhead = best.beat
     } else {
       is_refused = true
     }
@@ -763,7 +793,7 @@ fn random_keys(letters: Str, count: Size, edit rng: random.Rng) -> List<Text> {
 
 test "the keys do what a plain model does" (seed: u64) {
   var rng = random.new(seed)
-  expect_same_as_model(random_keys("wwwlrd[[]]x\x7fuucnph\t", 50, edit rng))
+  expect_same_as_model(random_keys("wwwlrd[[]]x\x7fuubcnph\t", 50, edit rng))
 }
 
 test "the keys do what a plain model does, with a whistle near the win" (seed: u64) {
@@ -789,6 +819,17 @@ test "the keys do what a plain model does, with hints at the end of a gather" (s
 test "the keys do what a plain model does, with many clears and undos" (seed: u64) {
   var rng = random.new(seed)
   expect_same_as_model(random_keys("wwdxcccuuu", 50, edit rng))
+}
+
+test "the keys do what a plain model does, with many wins to choose from" (seed: u64) {
+  var rng = random.new(seed)
+  var keys: List<Text> = [right, right, right, "w", right, right, "l", end]
+  for key in random_keys("wwlrd[[]]xcubbh", 40, edit rng) {
+    keys.push(key)
+    if rng.below(3) == 0 { keys += [end, up] }
+  }
+
+  expect_same_as_model(keys)
 }
 
 fn expect_same_as_model(keys: [Text]) {
