@@ -4,6 +4,7 @@ import ./attempt { Attempt, Shift }
 import ./dog { Command }
 import ./levels { Level }
 import ./plan { Refusal, dusk }
+import ./save { Damage, Save, SavedHill }
 
 pub type Action =
   | step
@@ -73,6 +74,38 @@ pub fn App.new() -> App {
   claim every index in 0..levels.all.size { not result.has_star(index) }
 
   App { attempt: Attempt.new(levels.all[0]) }
+}
+
+pub fn App.saved(self) -> Save {
+  hills = List.filled_by(levels.all.size, index => {
+    if index == @level_index { return @attempt.saved() }
+    if @set_aside.get(index) is some(attempt) { attempt.saved() } else { SavedHill.untouched() }
+  })
+
+  Save { open_hill: @level_index + 1, hills }
+}
+
+// Fails if play couldn't have given this save.
+pub fn App.restore(saved: Save) -> App {
+  claim if succeeds { result.saved() == saved }
+  claim if succeeds {
+    not result.is_playing and not result.shows_help and result.tells_outcome()
+  }
+
+  if saved.hills.size != levels.all.size or not 1 <= saved.open_hill <= levels.all.size {
+    fail Damage.hills
+  }
+
+  level_index = saved.open_hill - 1
+  var set_aside = Map<Int, Attempt>()
+  for index, kept in saved.hills {
+    if index != level_index and kept != SavedHill.untouched() {
+      set_aside[index] = Attempt.restore(kept, levels.all[index])
+    }
+  }
+
+  attempt = Attempt.restore(saved.hills[level_index], levels.all[level_index])
+  App { level_index, attempt, set_aside }
 }
 
 pub fn App.level(self) -> read Level { levels.all[@level_index] }

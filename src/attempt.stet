@@ -2,6 +2,7 @@
 import ./dog { Command }
 import ./levels { Level }
 import ./plan { Beat, Plan, Refusal, dusk }
+import ./save { Damage, SavedHill }
 import ./scene { Scene, SheepId }
 import ./timeline { Timeline }
 import ./win { Win, score_of }
@@ -84,6 +85,54 @@ pub fn Attempt.new(level: Level) -> Attempt {
   Attempt { timeline: level.open() }
 }
 
+pub fn Attempt.saved(self) -> SavedHill {
+  SavedHill {
+    whistles: @timeline.plan.listed(),
+    playhead: @playhead,
+    seen: @seen,
+    hints: @hints,
+    has_hints_up: @has_hints_up,
+    best: @best.map(best => best.saved()),
+  }
+}
+
+// Fails if play couldn't have left the level like this.
+pub fn Attempt.restore(saved: SavedHill, level: Level) -> Attempt {
+  claim if succeeds {
+    result.saved() == saved and level.is_played_in(result.timeline)
+  }
+
+  claim if succeeds {
+    result.history.is_empty() and result.chosen_sheep == SheepId {}
+  }
+
+  whistles = Plan.of(level.allowance, saved.whistles) else fail Damage.whistles
+  timeline = level.open().with_plan(whistles)
+  if saved.playhead > timeline.farthest_beat() { fail Damage.playhead }
+  if saved.seen < saved.playhead or saved.seen < (whistles.in_force(dusk) else 0) {
+    fail Damage.playhead
+  }
+
+  if not level.allows_hints(saved.hints, saved.has_hints_up) { fail Damage.hints }
+
+  best: Win? = if saved.best is some(won) { Win.restore(won, timeline) } else { none }
+  if timeline.is_won_at(saved.playhead) and is_new_best(timeline, best) { fail Damage.missed_best }
+
+  Attempt {
+    timeline,
+    playhead: saved.playhead,
+    seen: saved.seen,
+    best,
+    hints: saved.hints,
+    has_hints_up: saved.has_hints_up,
+  }
+}
+
+// A tie keeps the older win.
+fn is_new_best(won: Timeline, best: Win?) -> Bool {
+  if best is some(known) { score_of(won) < known.score() } else { true }
+}
+
 pub fn Attempt.scene(self) -> read Scene { @timeline.scenes[@playhead] }
 
 pub fn Attempt.is_won(self) -> Bool {
@@ -113,9 +162,7 @@ pub fn Attempt.go_to(edit self, beat: Int) {
 
   @playhead = beat.clamp(0, @timeline.farthest_beat())
   @seen = max(@seen, @playhead)
-  if not @is_won() { return }
-  if @best is some(best) and best.score() <= score_of(@timeline) { return }
-  @best = Win.of(@timeline)
+  if @is_won() and is_new_best(@timeline, @best) { @best = Win.of(@timeline) }
 }
 
 // A whistle that's left on the timeline after the win doesn't count against it.

@@ -29,6 +29,11 @@ pub fn Level.open(self) -> Timeline {
   Timeline.new(Frozen.of(Hill.new(@map)), Scene.new(@map), Plan.new(@allowance))
 }
 
+// Hints are up from the first that's asked for, and can be put away only after the last.
+pub fn Level.allows_hints(self, hints: Size, are_up: Bool) -> Bool {
+  if are_up { 1 <= hints <= @solution.size } else { hints == 0 or hints == @solution.size }
+}
+
 pub const all: List<Level> = [
   Level {
     name: "First Light",

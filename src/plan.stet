@@ -18,15 +18,46 @@ pub table Refusal | message: Str {
   not_won_yet     | "You haven't won this hill yet."
 }
 
+pub data Whistle { beat: Beat, command: Command }
+
 // `whistles` has a slot for each beat.
 pub type Plan { pub readonly allowance: Size, pub readonly whistles: List<Command?> }
-  claim @whistles.size == dusk + 1
+  claim @whistles.size == dusk + 1 and @whistles[dusk] is none
   claim @whistles.count(whistle => whistle is not none) <= @allowance
 
 pub fn Plan.new(allowance: Size) -> Plan {
   claim result.allowance == allowance and every whistle in result.whistles { whistle is none }
 
   Plan { allowance, whistles: List.filled(dusk + 1, none) }
+}
+
+// The plan whose `listed` is this list. It's none if there's no such plan.
+pub fn Plan.of(allowance: Size, listed: [Whistle]) -> Plan? {
+  claim if result is some(made) { made.allowance == allowance and made.listed() == listed }
+
+  whistles = List.filled_by(dusk + 1, beat => {
+    listed.first_where(whistle => whistle.beat == beat)?.command
+  })
+
+  if whistles[dusk] is not none { return none }
+  if whistles.count(whistle => whistle is not none) > allowance { return none }
+  made = Plan { allowance, whistles }
+  if made.listed() == listed { made } else { none }
+}
+
+// The whistles, in order of their beats.
+pub fn Plan.listed(self) -> List<Whistle> {
+  claim every whistle in result { @whistles[whistle.beat] == whistle.command }
+  claim every beat, slot in @whistles {
+    if slot is some(command) { result.has(Whistle { beat, command }) }
+  }
+
+  var listed = List<Whistle>()
+  for beat, slot in @whistles {
+    if slot is some(command) { listed.push(Whistle { beat, command }) }
+  }
+
+  listed
 }
 
 pub fn Plan.used(self) -> Int {

@@ -7,6 +7,7 @@ import ./levels { Level }
 import ./plan { Refusal }
 import ./playing { play }
 import ./reasons
+import ./save { Save }
 import ./scene { Scene }
 
 const right = "\x1b[C"
@@ -649,6 +650,15 @@ data ModelHill {
 // Some keys that the game has no use for: z, Enter, Shift-Tab and Ctrl-A.
 const unused_keys: List<Text> = ["z", "\r", "\x1b[Z", "\x01"]
 
+// In a list of keys, this stands for quitting and starting again from the save.
+const restart = "restart"
+
+fn ModelHill.come_back(edit self) {
+  @changes.clear()
+  @message = if @has_hints_up { :hints } else { :brief }
+  if @playhead >= (@won_at else 60) { @message = :ending }
+}
+
 fn ModelHill.press(edit self, key: Str, level: Level, hill: Hill) {
   if unused_keys.has(key) and not @has_hints_up { return }
 
@@ -832,18 +842,40 @@ test "the keys do what a plain model does, with many wins to choose from" (seed:
   expect_same_as_model(keys)
 }
 
+test "the keys do what a plain model does, over many sittings" (seed: u64) {
+  var rng = random.new(seed)
+  var keys: List<Text> = ["w"]
+  for key in random_keys("wwwlrd[]]xuucbhhhnp", 40, edit rng) {
+    keys.push(key)
+    if rng.below(8) == 0 { keys.push(end) }
+    if rng.below(6) == 0 { keys.push(restart) }
+  }
+
+  expect_same_as_model(keys)
+}
+
 fn expect_same_as_model(keys: [Text]) {
   var state = App.new(), session = ui.Session.new((80, 24))
   var hills = List.filled(levels.all.size, ModelHill {}), index = 0
   for key in keys {
     if key == "n" { index = (index + 1) % hills.size }
     if key == "p" { index = (index + hills.size - 1) % hills.size }
-    session.send_keys(key)
+    if key == restart {
+      state = App.restore(Save.decode(state.saved().encode()))
+    } else {
+      session.send_keys(key)
+    }
+
     screen = render(edit session, edit state)
     lines = screen.lines()
 
     level = levels.all[index]
-    hills[index].press(key, level, state.attempt.timeline.hill)
+    if key == restart {
+      for edit left_hill in hills { left_hill.come_back() }
+    } else {
+      hills[index].press(key, level, state.attempt.timeline.hill)
+    }
+
     model = hills[index]
     expect lines[0].starts_with("{index + 1}. {level.name} ")
     expect lines[0].contains(

@@ -1,5 +1,6 @@
 // A gather that was won, as a hill remembers it.
-import ./plan { Beat, dusk }
+import ./plan { Beat, Plan, dusk }
+import ./save { Damage, SavedWin }
 import ./timeline { Timeline }
 
 // The whistles that were heard, and then the beat of the win. The lesser of two is the better.
@@ -21,6 +22,21 @@ pub fn Win.of(won: Timeline) -> Win {
 
   beat = won.last_beat()
   Win { gather: Frozen.of(won.with_plan(won.plan.before(beat))), beat }
+}
+
+pub fn Win.saved(self) -> SavedWin { SavedWin { whistles: @gather.plan.listed(), beat: @beat } }
+
+// Plays the saved whistles on the hill of `timeline`, rather than take the save's word for the win.
+pub fn Win.restore(saved: SavedWin, timeline: Timeline) -> Win {
+  claim if succeeds {
+    result.saved() == saved and result.gather.is_same_hill(timeline)
+  }
+
+  whistles = Plan.of(timeline.plan.allowance, saved.whistles) else fail Damage.whistles
+  gather = timeline.with_plan(whistles)
+  if not gather.is_won_at(saved.beat) or gather.last_beat() != saved.beat { fail Damage.false_best }
+  if whistles.before(saved.beat) != whistles { fail Damage.false_best }
+  Win { gather: Frozen.of(gather), beat: saved.beat }
 }
 
 pub fn Win.whistles_heard(self) -> Int { @gather.plan.used() }

@@ -1,0 +1,50 @@
+// What's kept of a game between sittings, and how it's written. A star isn't kept, since it follows
+// from the best.
+import json { Json }
+import ./plan { Beat, Whistle }
+
+pub data Save { open_hill: Int, hills: List<SavedHill> }  // The first hill is number 1.
+
+pub Save is Json { is_saved = true }
+
+pub data SavedHill {
+  whistles: List<Whistle>,
+  playhead: Beat,
+  seen: Beat,
+  hints: Size,
+  has_hints_up: Bool,
+  best: SavedWin?,
+}
+
+pub data SavedWin { whistles: List<Whistle>, beat: Beat }
+
+pub fn SavedHill.untouched() -> SavedHill {
+  SavedHill { whistles: [], playhead: 0, seen: 0, hints: 0, has_hints_up: false, best: none }
+}
+
+// Why some bytes aren't a game that play could have given.
+pub table Damage | message: LogLine {
+  malformed      | "it's cut short, or isn't a save"
+  hills          | "it doesn't have this game's hills"
+  whistles       | "it has whistles that their hill doesn't allow"
+  playhead       | "it has a playhead or gap bars that play couldn't give"
+  hints          | "it has hints that play couldn't give"
+  false_best     | "it has a best that doesn't win as it says"
+  missed_best    | "it has a win that should have been the best"
+}
+
+// It doesn't end in a newline, so that a save that's short of even one byte is damaged.
+pub fn Save.encode(self) -> Text {
+  claim json.spells(result, self)
+
+  json.encode(self)
+}
+
+// This checks only the form. `App.restore` checks what it holds.
+pub fn Save.decode(contents: [u8]) -> Save {
+  claim every saved: Save {
+    if json.spells(contents, saved) { succeeds and result == saved }
+  }
+
+  json.decode_saved<Save>(contents) catch _ { fail Damage.malformed }
+}

@@ -1,0 +1,126 @@
+import ./app { Action, App }
+import ./dog { Command }
+
+fn played(actions: [Action]) -> App {
+  var game = App.new()
+  for action in actions { game.act(action) }
+  game
+}
+
+fn load(contents: [u8]) -> App { App.restore(Save.decode(contents)) }
+
+fn listed(whistles: [(Beat, Command)]) -> List<Whistle> {
+  whistles.map(((beat, command)) => Whistle { beat, command })
+}
+
+const untouched = `{"whistles":[],"playhead":0,"seen":0,"hints":0,"has_hints_up":false}`
+
+// The first hill is won with a hint, and the second is open.
+const sample: Text = `{"open_hill":2,"hills":[`
+  + `{"whistles":[{"beat":0,"command":"walk_up"}],"playhead":9,"seen":9,"hints":1,`
+  + `"has_hints_up":true,"best":{"whistles":[{"beat":0,"command":"walk_up"}],"beat":9}}`
+  + ",{untouched}".repeat(7)
+  + "]}"
+
+test "a save is written and read as it always has been" {
+  expect played([:hint, :whistle(:walk_up), :go_to_end, :next_level]).saved().encode() == sample
+  expect load(sample).saved().encode() == sample
+}
+
+test "a save that's cut short anywhere is damaged" {
+  for size in 0..sample.size { expect load(sample[..size]) fails :malformed }
+}
+
+test "a save of the wrong form is damaged" {
+  (good, bad) = each(
+    (`"playhead":9`, `"playhead":61`),
+    (`"playhead":9`, `"playhead":-1`),
+    (`"seen":9`, `"seen":61`),
+    (`"seen":9,`, ""),
+    (`"seen":9`, `"seen":9,"star":true`),
+    (`"hints":1`, `"hints":-1`),
+    (`"beat":0`, `"beat":61`),
+    ("walk_up", "sit"),
+    ("false}]}", "false}]}x"),
+  )
+  expect load(sample.replace(good, bad)) fails :malformed
+}
+
+test "a save has every hill, and one of them is open" {
+  saved = Save.decode(sample)
+  expect App.restore(Save { ..saved, open_hill: each(0, 9, Int.min_value()) }) fails :hills
+  hills = each(copy saved.hills[..7], saved.hills + [SavedHill.untouched()])
+  expect App.restore(Save { ..saved, hills }) fails :hills
+}
+
+// Restores a game with this as its first hill, both when that's open and when it isn't.
+fn restore_first(first: SavedHill) -> App {
+  var saved = Save { ..App.new().saved(), open_hill: each(1, 2) }
+  saved.hills[0] = first
+  App.restore(saved)
+}
+
+test "whistles that a hill doesn't allow are damage, in the best too" {
+  whistles = listed(
+    each<List<(Beat, Command)>>(
+      [(0, :walk_up), (1, :walk_up), (2, :walk_up)],
+      [(0, :walk_up), (0, :walk_up)],
+      [(0, :walk_up), (0, :lie_down)],
+      [(1, :walk_up), (0, :walk_up)],
+      [(0, :walk_up), (60, :walk_up)],
+    )
+  )
+  blank = SavedHill { ..SavedHill.untouched(), seen: 60 }
+  expect restore_first(SavedHill { ..blank, whistles }) fails :whistles
+  expect restore_first(SavedHill { ..blank, best: SavedWin { whistles, beat: 9 } }) fails :whistles
+}
+
+test "a playhead past the win or the gap bars is damage, and so is a whistle past the bars" {
+  won = Save.decode(sample).hills[0]
+  expect restore_first(
+    each(
+      SavedHill { ..won, playhead: 10, seen: 10 },
+      SavedHill { ..won, seen: 8 },
+      SavedHill { ..won, whistles: listed([(0, :walk_up), (10, :lie_down)]) },
+    )
+  ) fails :playhead
+}
+
+test "hints that h couldn't give are damage" {
+  (hints, has_hints_up) = each((0, true), (1, false), (3, true), (3, false))
+  var saved = App.new().saved()
+  saved.hills[1] = SavedHill { ..SavedHill.untouched(), hints, has_hints_up }
+  expect App.restore(saved) fails :hints
+}
+
+test "a best that doesn't win as it says is damage" {
+  (whistles, beat) = each<(List<(Beat, Command)>, Beat)>(
+    ([(0, :lie_down)], 9),
+    ([(0, :lie_down)], 60),
+    ([], 0),
+    ([(0, :walk_up)], 8),
+    ([(0, :walk_up)], 10),
+    ([(0, :walk_up), (9, :lie_down)], 9),
+  )
+  best = SavedWin { whistles: listed(whistles), beat }
+  expect restore_first(SavedHill { ..SavedHill.untouched(), best }) fails :false_best
+}
+
+test "a win at the playhead that would have been the best is damage, but not one ahead of it" {
+  won = Save.decode(sample).hills[0]
+  best = each<SavedWin?>(none, SavedWin { whistles: listed([(3, :walk_up)]), beat: 12 })
+  expect restore_first(SavedHill { ..won, best }) fails :missed_best
+  ahead = SavedHill { ..won, best, playhead: 8 }
+  expect restore_first(ahead).saved().hills[0] == ahead
+}
+
+test "whatever is played, the save opens, with only the hills kept" (actions: List<Action>) {
+  left = played(actions)
+  var back = load(left.saved().encode())
+  expect back.saved() == left.saved() and back.hills_won() == left.hills_won()
+  expect back.attempt.timeline.scenes == left.attempt.timeline.scenes
+  expect not back.is_playing and not back.shows_help
+  expect back.attempt.chosen_sheep.letter() == "A"
+  back.act(:undo)
+  expect back.message() == :refusal(:nothing_to_undo)
+}
