@@ -40,7 +40,10 @@ pub fn page() {
       }
     })
 
-    ui.label("Press any key to go back.", style: palette.faint)
+    ui.row(gap: 1, () => {
+      ui.label("The game is saved as you play, except with --no-save.")
+      ui.label("Press any key to go back.", style: palette.faint)
+    })
   })
 }
 

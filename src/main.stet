@@ -1,16 +1,23 @@
 // whistle
 //
-// Runs the game on the terminal until the player quits.
+// Runs the game on the terminal until the player quits, and keeps it for her next sitting.
 import cli
 import io
 import screen_io { ScreenIo }
+import sockets
 import terminal
 import extra/term_ui as ui
 import ./app { App }
+import ./save_file { SaveFile }
 import ./view
 
 // Whistle Them Down the Hill: a puzzle of timing a sheepdog's commands.
-data Options is cli.Cli {}
+data Options {
+  save: cli.File?,  // keep the game in this file, and not in ~/.local/state/whistle/save.json
+  no_save: Bool,    // play a new game, and read and write nothing
+} where save is none or not no_save, "--save and --no-save can't be used together"
+
+Options is cli.Cli { save as "--save FILE" }
 
 // How long the program has to finish after a signal such as SIGTERM.
 const time_to_stop = 5s
@@ -30,15 +37,47 @@ fn run_on_screen(edit app: App) -> ui.Ending {
   ending
 }
 
-fn main() -> u8 {
-  _ = cli.read<Options>("whistle") catch e { return cli.report(e) }
-  var app = App.new()
-  ending = run_on_screen(edit app) catch e {
-    return io.report(1, "whistle: can't use the terminal: {e}")
-  }
-
+fn exit_code(ending: ui.Ending) -> u8 {
   match ending {
     :quit => 0
     :interrupted => 130  // as a shell reports Ctrl-C
   }
+}
+
+fn play_unsaved() -> u8 {
+  var app = App.new()
+  exit_code(run_on_screen(edit app) catch e {
+    return io.report(1, "whistle: can't use the terminal: {e}")
+  })
+}
+
+fn play_saved(file: SaveFile) -> u8 {
+  var app = file.open() catch trouble {
+    return io.report(1, "whistle: can't open {file.path}: {trouble.message()}")
+  }
+
+  code = exit_code(run_on_screen(edit app)) catch e {
+    failed = io.report(1, "whistle: can't use the terminal: {e}")
+
+    // A terminal that was there may have failed after she had played.
+    if e is terminal.NoTerminal(_) { return failed }
+    failed
+  }
+
+  // A second Ctrl-C or hangup mustn't cut the last save short.
+  sockets.ignore_signals([:int, :hup, :term, :quit], () => file.write(app.saved())) catch trouble {
+    return io.report(max(code, 1), "whistle: couldn't save {file.path}: {trouble.message()}")
+  }
+
+  code
+}
+
+fn main() -> u8 {
+  options = cli.read<Options>("whistle") catch e { return cli.report(e) }
+  if options.no_save { return play_unsaved() }
+  if options.save is some(named) { return play_saved(SaveFile.at(named.path())) }
+  play_saved(
+    SaveFile.at_home()
+      else return io.report(1, "whistle: HOME isn't set, so give --save FILE or --no-save")
+  )
 }

@@ -549,6 +549,10 @@ test "every key but Ctrl-C and Ctrl-Z closes the help, and does nothing else" {
   }
 }
 
+test "the help says that the game is saved" {
+  expect screen_after("?").contains("The game is saved")
+}
+
 test "the help says how the dog's reach is marked" {
   expect screen_after("?")
     .replace("\n", " ")

@@ -22,6 +22,8 @@ fn main() {
     output: :terminal,
     rows: 24,
     columns: 80,
+    // The game saves in the folder that this starts in, and leaves the player's own save alone.
+    settings: [exec.EnvVar { name: "HOME", value: "." }],
     input_permit: exec.any_input(),
   }
 

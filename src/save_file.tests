@@ -1,0 +1,181 @@
+// These tests run the real main on a simulated machine, where several games can share one disk.
+import unix
+import extra/tui
+import server/scenarios {
+  CommandResult, HostProcess, main_host, read_file, run_command, start_command, wait, write_file,
+}
+import ./main
+
+const right = "\x1b[C"
+const left = "\x1b[D"
+const end = "\x1b[F"
+
+const path = "saves/game"
+const usual = "--save {path}"
+
+// Runs a scene on a machine that has a folder for the save, and nothing in it.
+fn on_machine(scene: fn()) {
+  scenarios.run(main.main, autostart: false, settings: ["HOME=/home/ann"], () => {
+    main_host().edit_disk(disk => disk.folders["saves"] = true)
+    scene()
+  })
+}
+
+fn screen(game: HostProcess) -> Text {
+  var pane = tui.Pane.new(80, 24, 0)
+  _ = pane.push(game.terminal_output().bytes)
+  pane.frame(0).text()
+}
+
+fn start(arguments: Str = usual) -> HostProcess {
+  game = start_command(arguments, has_terminal: true)
+  wait(100ms)
+  expect screen(game).contains("whistles left")
+  game
+}
+
+// Returns the screen after these keys.
+fn press(game: HostProcess, keys: Str) -> Text {
+  game.type_text(keys)
+  wait(100ms)
+  screen(game)
+}
+
+fn quit(game: HostProcess, keys: Str = "q") -> Int? {
+  game.type_text(keys)
+  game.wait_for_exit(5s)
+}
+
+test "a hill comes back as it was left, with nothing to undo" with scenarios {
+  on_machine(() => {
+    first = start()
+    before = press(first, "nnw" + right.repeat(12) + left.repeat(4) + "dhh")
+    expect quit(first) == 0
+
+    game = start()
+    lines = screen(game).lines()
+    expect lines == before.lines()
+    expect lines[0].starts_with("3. The Long Field") and lines[15].starts_with("beat 8 ")
+    expect lines[16].starts_with("whistles  w───────d╌") and lines[17].char_count() == 10 + 13
+    expect lines[20].contains("walk up at beat 0, then lie down at beat 8…")
+    expect press(game, "u").contains("There's nothing to undo.")
+    won = press(game, right.repeat(6) + "w" + end)
+    expect won.contains("Every pair is in") and won.lines()[15].starts_with("beat 25 ")
+  })
+}
+
+test "a best outlasts a clear and the sitting, and b brings it back" with scenarios {
+  on_machine(() => {
+    first = start()
+    _ = press(first, "nr" + right.repeat(8) + "w" + end + "[[]]" + end + "cn")
+    expect quit(first) == 0
+
+    game = start()
+    expect screen(game).starts_with("3. ") and not screen(game).contains("best:")
+    expect screen(game).contains("hills ·★······")
+    expect press(game, "p").contains("whistles left 3/3")
+    recalled = press(game, "b").lines()
+    expect recalled[15].starts_with("beat 17 ") and recalled[16] == "whistles  r─────w──────────★"
+    expect recalled[20].starts_with("Every pair is in")
+    undone = press(game, "u")
+    expect undone.contains("whistles left 3/3") and undone.lines()[15].starts_with("beat 0 ")
+    expect undone.contains("best: 2 whistles, beat 17")
+  })
+}
+
+test "Ctrl-C saves the playhead, and coming back earns no win that's ahead" with scenarios {
+  on_machine(() => {
+    expect quit(start(), "w" + right.repeat(8) + "\x03") == 130
+
+    game = start()
+    expect screen(game).lines()[15].starts_with("beat 8 ")
+    expect screen(game).contains("hills ········") and not screen(game).contains("best:")
+    expect press(game, "b").contains("You haven't won this hill yet.")
+    won = press(game, right)
+    expect won.contains("hills ★·······") and won.contains("best: 1 whistle, beat 9")
+  })
+}
+
+test "the game is saved when its terminal is closed, or it's told to stop" with scenarios {
+  signal = each<unix.SignalKind>(:hup, :term)
+  on_machine(() => {
+    first = start()
+    before = press(first, "w" + right.repeat(4))
+    first.signal(signal)
+    expect first.wait_for_exit(5s) is not none
+    expect screen(start()) == before
+  })
+}
+
+test "she comes back paused, with the help closed, ewe A asked and dusk told" with scenarios {
+  (keys, plain) = each(("w\t ", "w"), ("w\t?", "w"), (end + "h", end + "hz"), ("w[", "w"))
+  on_machine(() => {
+    expect quit(start(), keys + "\x03") == 130
+    game = start()
+    wait(2s)
+    expect screen(game) == press(start("--no-save"), plain)
+  })
+}
+
+test "a missing or empty file is a new game" with scenarios {
+  is_there = each(false, true)
+  on_machine(() => {
+    if is_there { write_file(path, "") }
+    expect screen(start()) == screen(start("--no-save"))
+  })
+}
+
+test "without --save, the game is kept under the home folder" with scenarios {
+  on_machine(() => {
+    expect quit(start(""), "nq") == 0
+    expect read_file("/home/ann/.local/state/whistle/save.json") is not none
+    expect screen(start("")).starts_with("2. ")
+  })
+}
+
+test "--no-save reads and writes nothing" with scenarios {
+  on_machine(() => {
+    write_file("/home/ann/.local/state/whistle/save.json", "hello")
+    changes = main_host().edit_disk(disk => disk.changes_tried)
+    expect quit(start("--no-save"), "w" + end + "q") == 0
+    expect main_host().edit_disk(disk => disk.changes_tried) == changes
+  })
+}
+
+test "--save with --no-save is a usage error" with scenarios {
+  on_machine(() => {
+    result = run_command("{usual} --no-save", has_terminal: true)
+    expect result.exit_code == 2 and read_file(path) is none
+  })
+}
+
+fn refusal(file: Str, trouble: Str) -> CommandResult {
+  CommandResult { exit_code: 1, stderr: "whistle: can't open {file}: {trouble}\n" }
+}
+
+test "a damaged save is named, and left as it is" with scenarios {
+  on_machine(() => {
+    expect quit(start(), "w" + end + "nr" + right.repeat(8) + "w" + end + "[[]]" + end + "cnq") == 0
+    whole = read_file(path) else panic("nothing was saved")
+    best = `"best":{"whistles":[{"beat":0,"command":"walk_up"}]`
+    for (contents, damage) in [
+      ("hello", Damage.malformed),
+      (" ".repeat(max_bytes + 1), Damage.malformed),
+      (copy whole[..whole.size / 2], Damage.malformed),
+      (whole.replace(best, best.replace("walk_up", "lie_down")), Damage.false_best),
+    ] {
+      write_file(path, contents)
+      expect run_command(usual) == refusal(path, "it's damaged: {damage.message}")
+      expect read_file(path) == contents
+    }
+  })
+}
+
+test "a save that can't be read isn't taken for a new game" with scenarios {
+  on_machine(() => {
+    expect run_command("--save saves") == refusal("saves", "it can't be read: it's a folder")
+    write_file(path, "")
+    main_host().edit_disk(disk => disk.denied = [path])
+    expect run_command(usual) == refusal(path, "it can't be read: access is denied")
+  })
+}
