@@ -2,6 +2,8 @@ stet 55 sha384:26ddffcae810c9e652173bd82c143449b901fbec22662ef3d37be99e9c436ea6b
 
 // All that this program may access. If its code needs more, stet check says what to add.
 limits src/main.stet
-  may edit $--save, $HOME/.local/state/whistle
+  // It uses only the save, the lock file beside it and its own folder under HOME. But no narrower
+  // line can name a file that's beside the one that --save names.
+  may edit anything
   may run nothing
   only src/save_file may use files

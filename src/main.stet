@@ -51,7 +51,7 @@ fn play_unsaved() -> u8 {
   })
 }
 
-fn play_saved(file: SaveFile) -> u8 {
+fn play_saved(take file: SaveFile) -> u8 {
   var app = file.open() catch trouble {
     return io.report(1, "whistle: can't open {file.path}: {trouble.message()}")
   }

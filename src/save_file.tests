@@ -2,7 +2,8 @@
 import unix
 import extra/tui
 import server/scenarios {
-  CommandResult, HostProcess, main_host, read_file, run_command, start_command, wait, write_file,
+  CommandResult, HostProcess, main_host, read_file, remove_file, run_command, start_command, wait,
+  write_file,
 }
 import ./main
 
@@ -177,5 +178,82 @@ test "a save that can't be read isn't taken for a new game" with scenarios {
     write_file(path, "")
     main_host().edit_disk(disk => disk.denied = [path])
     expect run_command(usual) == refusal(path, "it can't be read: access is denied")
+  })
+}
+
+test "a save in a folder that doesn't exist is refused, and no folder is made" with scenarios {
+  on_machine(() => {
+    expect run_command("--save gone/game") == refusal("gone/game", "its folder doesn't exist")
+    expect not main_host().edit_disk(disk => disk.is_folder("gone"))
+  })
+}
+
+test "a second game is kept out by any name, until the first is killed" with scenarios {
+  name = each(path, "saves/../{path}", "link")
+  on_machine(() => {
+    main_host().run_function(() => file_details.make_symlink(path, "link") catch e { panic("{e}") })
+    expect quit(start(), "nq") == 0
+    saved = read_file(path)
+
+    first = start()
+    expect run_command("--save {name}") == refusal(name, "another game is using it")
+    expect read_file(path) == saved
+    expect screen(start("--save saves/other")).starts_with("1. ")
+
+    first.signal(:kill)
+    expect screen(start("--save {name}")).starts_with("2. ")
+  })
+}
+
+test "of several games that start at once, just one gets the save" with scenarios {
+  on_machine(() => {
+    games = List.filled_by(3, _ => start_command(usual, has_terminal: true))
+    wait(1s)
+    expect games.map(game => game.exit_code() else 0).sorted() == [0, 1, 1]
+  })
+}
+
+test "a game never writes over what was put in its save's place" with scenarios {
+  contents = each("hello", App.new().saved().encode())
+  on_machine(() => {
+    game = start()
+    write_file(path, contents)
+    expect quit(game, "wq") == 1 and read_file(path) == contents
+  })
+}
+
+test "a game whose lock was removed leaves the save to the game that came after" with scenarios {
+  on_machine(() => {
+    first = start()
+    remove_file("{path}.lock")
+    second = start()
+    expect quit(first, "nq") == 1 and read_file(path) is none
+    expect quit(second, "pq") == 0 and screen(start()).starts_with("8. ")
+  })
+}
+
+fn set_mode(name: Path, mode: Int) {
+  main_host().run_function(() => file_details.chmod(name, mode) catch e { panic("{e}") })
+}
+
+test "a save that can't be written can still be played, unless it's in use" with scenarios {
+  is_lock_writable = each(true, false)
+  on_machine(() => {
+    expect quit(start(), "nq") == 0
+    first = start()
+    set_mode("saves", 0o555)
+    if not is_lock_writable { set_mode("saves/game.lock", 0o444) }
+    expect run_command(usual) == refusal(path, "another game is using it")
+    expect quit(first) == 1
+    expect screen(start()).starts_with("2. ")
+  })
+}
+
+test "a game that couldn't make its lock saves once it can" with scenarios {
+  on_machine(() => {
+    set_mode("saves", 0o555)
+    game = start()
+    set_mode("saves", 0o755)
+    expect quit(game, "nq") == 0 and screen(start()).starts_with("2. ")
   })
 }
