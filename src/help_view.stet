@@ -27,9 +27,10 @@ const keys: List<(Text, Text)> = [
   ("Tab  n p  q", "ask another sheep why, go to the next or previous hill, and quit"),
 ]
 
+// This goes under a row that has the title.
 pub fn page() {
+  ui.label("")
   ui.column(gap: 1, () => {
-    ui.label("Whistle Them Down the Hill", style: palette.strong)
     for paragraph in paragraphs { ui.text(paragraph) }
     ui.column(() => {
       for (names, meaning) in keys {

@@ -5,9 +5,11 @@ import cli
 import io
 import screen_io { ScreenIo }
 import sockets
+import tasks
 import terminal
 import extra/term_ui as ui
 import ./app { App }
+import ./autosave { Autosave, Progress }
 import ./save_file { SaveFile }
 import ./view
 
@@ -27,8 +29,11 @@ fn run_on_screen(edit app: App) -> ui.Ending {
   (ending, received) = terminal.full_screen(time_to_stop, screen => with ScreenIo = screen.io() {
     ui.run(
       edit app,
-      ui.Options { uses_mouse: false },
-      (edit draft, edit provider) => with ui.View = edit provider { view.show(edit draft) },
+      ui.Options { uses_mouse: false, redraw_on: autosave.news },
+      (edit draft, edit provider) => with ui.View = edit provider {
+        view.show(edit draft, Autosave.has_failed())
+        Autosave.offer(draft.saved())
+      },
     )
   })
 
@@ -46,9 +51,23 @@ fn exit_code(ending: ui.Ending) -> u8 {
 
 fn play_unsaved() -> u8 {
   var app = App.new()
-  exit_code(run_on_screen(edit app) catch e {
-    return io.report(1, "whistle: can't use the terminal: {e}")
-  })
+
+  // Nothing takes what's offered for saving.
+  with Autosave = Progress.new(app.saved()) {
+    exit_code(run_on_screen(edit app)) catch e {
+      io.report(1, "whistle: can't use the terminal: {e}")
+    }
+  }
+}
+
+fn run_and_save(edit app: App, edit file: SaveFile) -> ui.Ending {
+  with Autosave = Progress.new(app.saved()) {
+    tasks.cancel_when_with(
+      edit file,
+      () => run_on_screen(edit app),
+      lent => autosave.run(edit lent),
+    )
+  }
 }
 
 fn play_saved(take file: SaveFile) -> u8 {
@@ -56,7 +75,7 @@ fn play_saved(take file: SaveFile) -> u8 {
     return io.report(1, "whistle: can't open {file.path}: {trouble.message()}")
   }
 
-  code = exit_code(run_on_screen(edit app)) catch e {
+  code = exit_code(run_and_save(edit app, edit file)) catch e {
     failed = io.report(1, "whistle: can't use the terminal: {e}")
 
     // A terminal that was there may have failed after she had played.

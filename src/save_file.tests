@@ -2,9 +2,10 @@
 import unix
 import extra/tui
 import server/scenarios {
-  CommandResult, HostProcess, main_host, read_file, remove_file, run_command, start_command, wait,
-  write_file,
+  CommandResult, HostProcess, main_host, power_loss, set_disk_fault, read_file, remove_file,
+  run_command, start_command, wait, write_file,
 }
+import ./app { Action }
 import ./main
 
 const right = "\x1b[C"
@@ -255,5 +256,128 @@ test "a game that couldn't make its lock saves once it can" with scenarios {
     game = start()
     set_mode("saves", 0o755)
     expect quit(game, "nq") == 0 and screen(start()).starts_with("2. ")
+  })
+}
+
+test "a win outlasts a kill, and the game that comes after keeps a second out" with scenarios {
+  on_machine(() => {
+    first = start()
+    first.type_text("w" + end)
+    wait(1s)
+    first.signal(:kill)
+
+    back = screen(start())
+    expect back.contains("whistles  w") and back.contains("hills ★·······")
+    expect back.contains("best: 1 whistle, beat 9")
+    expect run_command(usual) == refusal(path, "another game is using it")
+    expect screen(start("--no-save")).contains("hills ········")
+  })
+}
+
+test "each change to whistles, hints or a best is on the disk within a second" with scenarios {
+  keys = each("x", "]", "c", "u", "h", end, " ", end + "cb")
+  on_machine(() => {
+    first = start()
+    _ = press(first, "w" + right.repeat(8))
+    first.type_text(keys)
+    wait(1s)
+    before = screen(first)
+    power_loss()
+    expect screen(start()) == before
+  })
+}
+
+test "changes are saved while keys keep coming" with scenarios {
+  on_machine(() => {
+    game = start()
+    game.type_text("w")
+    for step in 0..33 {
+      game.type_text(if step % 2 == 0 { right } else { left })
+      wait(30ms)
+    }
+
+    game.signal(:kill)
+    expect screen(start()).contains("whistles  w")
+  })
+}
+
+// Opens the third hill, takes away the right to write, and then loses at dusk.
+fn start_failing() -> HostProcess {
+  game = start()
+  _ = press(game, "nn")
+  wait(1s)
+  expect not screen(game).contains("not saved")
+  set_mode("saves", 0o555)
+  lines = press(game, "w" + end).lines()
+  expect lines[0]
+    == "3. The Long Field  not saved   whistles left 3/4   pairs in 0/1   hills ········"
+  expect lines[20].starts_with("Dusk, and there are sheep still out.")
+  game
+}
+
+test "if the last save fails too, the game says so as it ends" with scenarios {
+  (key, code) = each(("q", 1), ("\x03", 130))
+  on_machine(() => {
+    game = start_failing()
+    saved = read_file(path)
+    expect quit(game, key) == code and read_file(path) == saved
+    expect game.terminal_output()
+      .contains("whistle: couldn't save {path}: it can't be written: access is denied")
+  })
+}
+
+test "a save that failed is tried again at the next change, and at the end" with scenarios {
+  is_changed = each(true, false)
+  on_machine(() => {
+    game = start_failing()
+    set_mode("saves", 0o755)
+    if is_changed { expect not press(game, "x").contains("not saved") }
+    expect quit(game) == 0
+    expect screen(start())
+      .contains(if is_changed { "whistles left 4/4" } else { "whistles left 3/4" })
+  })
+}
+
+test "saving works again after a disk that was full or failing" with scenarios {
+  fault = each<scenarios.DiskFault>(:full, :error, :error_after(1))
+  on_machine(() => {
+    game = start()
+    set_disk_fault(fault)
+    expect press(game, "w").contains("not saved")
+    set_disk_fault(:ok)
+    _ = press(game, end)
+    wait(1s)
+    expect not screen(game).contains("not saved")
+    power_loss()
+    expect screen(start()).contains("best: 1 whistle, beat 9")
+  })
+}
+
+test "however the game stops, the save is one that it had" with scenarios {
+  var model = App.new(), saves: List<Text> = []
+  for action in [Action.whistle(:walk_up), :go_to_end, :hint, :next_level] {
+    model.act(action)
+    saves.push(model.saved().encode())
+  }
+
+  on_machine(() => {
+    expect quit(start(), "wq") == 0
+    var code: Int? = none
+    simulate(() => {
+      game = start_command(usual, has_terminal: true)
+      for key in [end, "h", "n"] {
+        game.type_text(key)
+        wait(200ms)
+      }
+
+      game.type_text("q")
+      code = game.wait_for_exit(1m)
+    })
+
+    power_loss()
+    saved = read_file(path) else panic("the save is gone")
+    expect saves.has(saved)
+    if code == 0 { expect saved == saves[3] }
+    _ = start()
   })
 }

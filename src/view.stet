@@ -37,15 +37,22 @@ const bindings: List<(Key, Action)> = [
 ]
 
 // This runs again after every key or timer, so it changes the state only inside a handler.
-pub fn show(edit app: App) {
+pub fn show(edit app: App, has_save_failed: Bool = false) {
   ui.with_size((columns, rows) => {
     if columns < width or rows < height {
+      if has_save_failed { save_warning() }
       return ui.text("Make the terminal at least {width} by {height}, or press q to quit.")
     }
 
     ui.row(padding: ((columns - width) / 2, (rows - height) / 2), () => {
       ui.column(width: :fixed(width), height: :fixed(height), () => {
-        if app.shows_help { help_view.page() } else { game(app) }
+        if app.shows_help {
+          title("Whistle Them Down the Hill", has_save_failed)
+          help_view.page()
+        } else {
+          header(app, has_save_failed)
+          game(app)
+        }
       })
     })
 
@@ -57,7 +64,6 @@ pub fn show(edit app: App) {
 }
 
 fn game(app: App) {
-  header(app)
   ui.row(height: :fixed(grid.rows), gap: 1, () => {
     ui.canvas(
       width: :fixed(field_view.width),
@@ -102,11 +108,21 @@ fn handle_keys(edit app: App) {
   if app.is_playing and ui.every("beat", beat_time) { app.tick() }
 }
 
-fn header(app: App) {
+// The longest name of a hill leaves just enough room for the warning.
+fn title(name: Str, has_save_failed: Bool) {
+  ui.row(width: :fill, height: :fixed(1), gap: 2, () => {
+    ui.label(name, style: palette.strong, width: :fill)
+    if has_save_failed { save_warning() }
+  })
+}
+
+fn save_warning() { ui.label("not saved", style: palette.bad) }
+
+fn header(app: App, has_save_failed: Bool) {
   whistles = app.attempt.timeline.plan
   now = app.attempt.scene()
   ui.row(gap: 3, () => {
-    ui.label("{app.level_index + 1}. {app.level().name}", style: palette.strong, width: :fill)
+    title("{app.level_index + 1}. {app.level().name}", has_save_failed)
     ui.label("whistles left {whistles.allowance - whistles.used()}/{whistles.allowance}")
     ui.label("pairs in {now.pairs_penned(app.attempt.timeline.hill)}/{now.pairs.size}")
     ui.label("hills {progress(app)}")

@@ -566,6 +566,20 @@ test "nothing is cut short on any hill" {
   expect not screen.contains("…")
 }
 
+test "the warning that it's not saved takes nothing's place, on any hill or page" {
+  keys = "n".repeat(each(0..levels.all.size)) + each("", "?", "u", "hhhh", "w" + end)
+  var state = App.new(), session = ui.Session.new((80, 24))
+  session.send_keys(keys)
+  warned = session
+    .render((edit provider) => with ui.View = edit provider {
+      show(edit state, has_save_failed: true)
+    })
+    .text()
+  expect warned.lines()[0].contains("  not saved")
+  expect warned.replace("not saved", " ".repeat(9)).lines().map(line => copy line.trim_end())
+    == screen_after(keys).lines().map(line => copy line)
+}
+
 test "the game is centered in a large terminal, and asks for more of a small one" {
   expect screen_after("", (100, 30)).lines()[3].starts_with(" ".repeat(10) + "1. First Light")
   expect screen_after("", each((79, 24), (80, 23))).contains("at least 80 by 24")
