@@ -24,16 +24,24 @@ Options is cli.Cli { save as "--save FILE" }
 // How long the program has to finish after a signal such as SIGTERM.
 const time_to_stop = 5s
 
+fn show_and_offer(edit app: App) {
+  view.show(edit app, Autosave.has_failed())
+  Autosave.offer(app.saved())
+
+  // Ctrl-Z stops the saving too, and a suspended game may never be resumed.
+  ui.intercept_keys(event => {
+    if event is :key(:char('z'), :ctrl) { autosave.catch_up() }
+    false
+  })
+}
+
 // Takes over the terminal, runs the view until it ends, and then puts the terminal back.
 fn run_on_screen(edit app: App) -> ui.Ending {
   (ending, received) = terminal.full_screen(time_to_stop, screen => with ScreenIo = screen.io() {
     ui.run(
       edit app,
       ui.Options { uses_mouse: false, redraw_on: autosave.news },
-      (edit draft, edit provider) => with ui.View = edit provider {
-        view.show(edit draft, Autosave.has_failed())
-        Autosave.offer(draft.saved())
-      },
+      (edit draft, edit provider) => with ui.View = edit provider { show_and_offer(edit draft) },
     )
   })
 
@@ -51,9 +59,7 @@ fn exit_code(ending: ui.Ending) -> u8 {
 
 fn play_unsaved() -> u8 {
   var app = App.new()
-
-  // Nothing takes what's offered for saving.
-  with Autosave = Progress.new(app.saved()) {
+  with Autosave = Progress.off() {
     exit_code(run_on_screen(edit app)) catch e {
       io.report(1, "whistle: can't use the terminal: {e}")
     }

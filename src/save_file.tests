@@ -301,6 +301,18 @@ test "changes are saved while keys keep coming" with scenarios {
   })
 }
 
+test "a change is saved before Ctrl-Z suspends the game" with scenarios {
+  on_machine(() => {
+    game = start()
+    game.type_text("w" + end + "\x1a")
+
+    // It leaves the alternate screen as it's suspended.
+    while not game.terminal_output().contains("\x1b[?1049l") { wait(1ms) }
+    game.signal(:kill)
+    expect screen(start()).contains("best: 1 whistle, beat 9")
+  })
+}
+
 // Opens the third hill, takes away the right to write, and then loses at dusk.
 fn start_failing() -> HostProcess {
   game = start()
