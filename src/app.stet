@@ -5,6 +5,7 @@ import ./dog { Command }
 import ./levels { Level }
 import ./plan { Refusal, dusk }
 import ./save { Damage, Save, SavedHill }
+import ./win { Score }
 
 pub type Action =
   | step
@@ -51,9 +52,17 @@ pub type App {
         or (@has_star(index) and index == @level_index and @attempt.is_won())
     }
   }
+  // No hill's best is lost or gets worse, whichever hill is open.
+  claim every method {
+    every index in 0..levels.all.size {
+      if (old self).best_score(index) is some(earlier) {
+        @best_score(index) is some(now) and now <= earlier
+      }
+    }
+  }
 
 spec fn is_attempt_at(attempt: Attempt, index: Int) -> Bool {
-  0 <= index < levels.all.size and levels.all[index].is_played_in(attempt.timeline)
+  0 <= index < levels.all.size and attempt.is_on(levels.all[index])
 }
 
 spec fn App.has_star(self, index: Int) -> Bool {
@@ -62,6 +71,11 @@ spec fn App.has_star(self, index: Int) -> Bool {
   } else {
     @set_aside.get(index) is some(attempt) and attempt.has_been_won()
   }
+}
+
+spec fn App.best_score(self, index: Int) -> Score? {
+  if index == @level_index { return @attempt.best.map(best => best.score()) }
+  if @set_aside.get(index) is some(attempt) { attempt.best.map(best => best.score()) } else { none }
 }
 
 // She's told of a win exactly when she's at one, and of dusk exactly when she's there without one.
@@ -77,16 +91,25 @@ pub fn App.new() -> App {
 }
 
 pub fn App.saved(self) -> Save {
-  hills = List.filled_by(levels.all.size, index => {
-    if index == @level_index { return @attempt.saved() }
-    if @set_aside.get(index) is some(attempt) { attempt.saved() } else { SavedHill.untouched() }
-  })
+  claim result.open_hill == @level_index + 1 and result.hills.size == levels.all.size
+  claim every index, kept in result.hills { kept == @saved_hill(index) }
 
+  hills = List.filled_by(levels.all.size, index => @saved_hill(index))
   Save { open_hill: @level_index + 1, hills }
+}
+
+fn App.saved_hill(self, index: Int) -> SavedHill {
+  if index == @level_index { return @attempt.saved() }
+  if @set_aside.get(index) is some(attempt) { attempt.saved() } else { SavedHill.untouched() }
 }
 
 // Fails if play couldn't have given this save.
 pub fn App.restore(saved: Save) -> App {
+  // A game that was played is never taken for damage, and comes back as it was saved.
+  claim every left: App {
+    if left.saved() == saved { succeeds }
+  }
+
   claim if succeeds { result.saved() == saved }
   claim if succeeds {
     not result.is_playing and not result.shows_help and result.tells_outcome()
@@ -99,6 +122,14 @@ pub fn App.restore(saved: Save) -> App {
   level_index = saved.open_hill - 1
   var set_aside = Map<Int, Attempt>()
   for index, kept in saved.hills {
+    invariant every at, attempt in set_aside {
+      at < index and is_attempt_at(attempt, at) and attempt.saved() == saved.hills[at]
+    }
+
+    invariant every at in 0..index {
+      at == level_index or set_aside.has(at) or saved.hills[at] == SavedHill.untouched()
+    }
+
     if index != level_index and kept != SavedHill.untouched() {
       set_aside[index] = Attempt.restore(kept, levels.all[index])
     }

@@ -4,7 +4,7 @@ import ./levels { Level }
 import ./plan { Beat, Plan, Refusal, dusk }
 import ./save { Damage, SavedHill }
 import ./scene { Scene, SheepId }
-import ./timeline { Timeline }
+import ./timeline { Timeline, same_plan_same_gather }
 import ./win { Win, score_of }
 
 // One step to undo: the plan and the playhead before a change.
@@ -61,9 +61,12 @@ pub type Attempt {
   claim every method except [show_hints, add_hint_or_hide] {
     @hints == old @hints and @has_hints_up == old @has_hints_up
   }
-  // The best was won on this hill, and a win at the playhead is never better.
+  // Nothing that she does makes a save that would be refused.
+  claim every method {
+    if (old self).is_sound() { @is_sound() }
+  }
+  // The best was won on this hill.
   claim if @best is some(best) { best.gather.is_same_hill(@timeline) }
-  claim if @is_won() { @best is some(best) and best.score() <= score_of(@timeline) }
   // The best, and so the star, is never lost. It gives way only to a better win, at the playhead.
   claim every method {
     identical(@best, old @best)
@@ -79,10 +82,35 @@ spec fn Attempt.undo_steps(self) -> [(Plan, Beat)] {
   @history.map(change => (change.plan, change.playhead))
 }
 
-pub fn Attempt.new(level: Level) -> Attempt {
-  claim level.is_played_in(result.timeline) and not result.has_been_won()
+// What play on this level always leaves true. `restore` refuses a save only if it's false.
+pub spec fn Attempt.is_on(self, level: Level) -> Bool {
+  level.is_played_in(@timeline) and level.allows_hints(@hints, @has_hints_up) and @is_sound()
+}
 
-  Attempt { timeline: level.open() }
+spec fn Attempt.is_sound(self) -> Bool { @is_settled() and @has_seen_every_whistle() }
+
+// The playhead is where it may be, and a win there has been counted.
+spec fn Attempt.is_settled(self) -> Bool {
+  @playhead <= @timeline.farthest_beat()
+    and @playhead <= @seen
+    and if @is_won() { @best is some(best) and best.score() <= score_of(@timeline) }
+}
+
+// The gap bars reach each whistle, and they will again after any number of undos.
+spec fn Attempt.has_seen_every_whistle(self) -> Bool {
+  @timeline.plan.last_whistle() <= @seen and every at, change in @history {
+    change.plan.last_whistle() <= @seen
+      or any later in at..@history.size { change.plan.last_whistle() <= @history[later].cleared_to }
+  }
+}
+
+pub fn Attempt.new(level: Level) -> Attempt {
+  claim result.is_on(level) and not result.has_been_won()
+  claim result.saved() == SavedHill.untouched()
+
+  timeline = level.open()
+  if timeline.is_won_at(0) { panic("a hill starts with every sheep in the pen") }
+  Attempt { timeline }
 }
 
 pub fn Attempt.saved(self) -> SavedHill {
@@ -98,20 +126,30 @@ pub fn Attempt.saved(self) -> SavedHill {
 
 // Fails if play couldn't have left the level like this.
 pub fn Attempt.restore(saved: SavedHill, level: Level) -> Attempt {
-  claim if succeeds {
-    result.saved() == saved and level.is_played_in(result.timeline)
-  }
+  claim if succeeds { result.saved() == saved and result.is_on(level) }
 
   claim if succeeds {
     result.history.is_empty() and result.chosen_sheep == SheepId {}
   }
 
+  claim every left: Attempt {
+    if left.is_on(level) and left.saved() == saved { succeeds }
+  }
+
   whistles = Plan.of(level.allowance, saved.whistles) else fail Damage.whistles
   timeline = level.open().with_plan(whistles)
-  if saved.playhead > timeline.farthest_beat() { fail Damage.playhead }
-  if saved.seen < saved.playhead or saved.seen < (whistles.in_force(dusk) else 0) {
-    fail Damage.playhead
+  prove every left: Attempt {
+    if left.is_on(level) and left.saved() == saved {
+      left.timeline.plan == whistles
+        and left.timeline.scenes == timeline.scenes
+        and left.timeline.last_beat() == timeline.last_beat()
+    }
+  } by {
+    same_plan_same_gather(left.timeline, timeline)
   }
+
+  if saved.playhead > timeline.farthest_beat() { fail Damage.playhead }
+  if saved.seen < saved.playhead or saved.seen < whistles.last_whistle() { fail Damage.playhead }
 
   if not level.allows_hints(saved.hints, saved.has_hints_up) { fail Damage.hints }
 
@@ -125,6 +163,23 @@ pub fn Attempt.restore(saved: SavedHill, level: Level) -> Attempt {
     best,
     hints: saved.hints,
     has_hints_up: saved.has_hints_up,
+  }
+}
+
+// A save leaves out nothing that she's promised back.
+pub proof fn same_save_same_hill(a: Attempt, b: Attempt) {
+  require a.timeline.is_same_hill(b.timeline) and a.saved() == b.saved()
+
+  claim a.timeline.plan == b.timeline.plan and a.playhead == b.playhead and a.seen == b.seen
+  claim a.hints == b.hints and a.has_hints_up == b.has_hints_up
+  claim a.has_been_won() == b.has_been_won()
+  claim if a.best is some(first) and b.best is some(second) {
+    first.gather.plan == second.gather.plan and first.beat == second.beat
+  }
+
+  prove Plan.of(a.timeline.plan.allowance, a.saved().whistles) == a.timeline.plan
+  prove if a.best is some(first) {
+    Plan.of(a.timeline.plan.allowance, first.saved().whistles) == first.gather.plan
   }
 }
 
@@ -159,6 +214,7 @@ pub fn Attempt.beats_played(self) -> Beat { min(@playhead, @timeline.last_beat()
 pub fn Attempt.go_to(edit self, beat: Int) {
   claim @playhead == min(max(beat, 0), @timeline.farthest_beat())
   claim if @is_won() { @has_been_won() }
+  claim @is_settled()
 
   @playhead = beat.clamp(0, @timeline.farthest_beat())
   @seen = max(@seen, @playhead)
@@ -303,13 +359,21 @@ pub fn Attempt.recall_best(edit self) {
   }
 
   best = copy @best else fail Refusal.not_won_yet
+  prove best.gather.last_beat() == best.beat
+    and best.gather.plan.before(best.beat) == best.gather.plan
   @adopt(best.gather.plan, best.beat)
+  proof same_plan_same_gather(best.gather, @timeline)
+  prove @timeline.last_beat() == best.beat
+  prove score_of(@timeline) == best.score()
 }
 
 // The playhead moves only once, to where the player will see it, since any stop on a win earns a
 // star.
 fn Attempt.adopt(edit self, changed: Plan, playhead: Int) {
   proved require changed.allowance == @timeline.plan.allowance
+  proved require changed.last_whistle() <= max(playhead, @timeline.plan.last_whistle())
+
+  claim @timeline.plan == changed and @playhead == min(max(playhead, 0), @timeline.farthest_beat())
 
   if changed != @timeline.plan {
     @history.push(Change { plan: @timeline.plan, playhead: @playhead })

@@ -34,10 +34,23 @@ pub fn Plan.new(allowance: Size) -> Plan {
 // The plan whose `listed` is this list. It's none if there's no such plan.
 pub fn Plan.of(allowance: Size, listed: [Whistle]) -> Plan? {
   claim if result is some(made) { made.allowance == allowance and made.listed() == listed }
+  claim every kept: Plan {
+    if kept.allowance == allowance and kept.listed() == listed { result == kept }
+  }
 
   whistles = List.filled_by(dusk + 1, beat => {
     listed.first_where(whistle => whistle.beat == beat)?.command
   })
+
+  prove every kept: Plan {
+    if kept.listed() == listed {
+      every beat in 0..=dusk { whistles[beat] == kept.whistles[beat] }
+    }
+  }
+
+  prove every kept: Plan {
+    if kept.listed() == listed { whistles == kept.whistles }
+  }
 
   if whistles[dusk] is not none { return none }
   if whistles.count(whistle => whistle is not none) > allowance { return none }
@@ -47,6 +60,7 @@ pub fn Plan.of(allowance: Size, listed: [Whistle]) -> Plan? {
 
 // The whistles, in order of their beats.
 pub fn Plan.listed(self) -> List<Whistle> {
+  claim if @whistles.all(slot => slot is none) { result.is_empty() }
   claim every whistle in result { @whistles[whistle.beat] == whistle.command }
   claim every beat, slot in @whistles {
     if slot is some(command) { result.has(Whistle { beat, command }) }
@@ -73,6 +87,14 @@ pub fn Plan.in_force(self, beat: Beat) -> Beat? {
   claim every later in (result else -1) + 1..=beat { @whistles[later] is none }
 
   @whistles[..=beat].find_last_where(whistle => whistle is not none)
+}
+
+// The beat of the last whistle, or 0 if there's none.
+pub fn Plan.last_whistle(self) -> Beat {
+  claim result == 0 or @whistles[result] is not none
+  claim every later in result + 1..=dusk { @whistles[later] is none }
+
+  @in_force(dusk) else 0
 }
 
 // The same plan, without the whistles at this beat and later.

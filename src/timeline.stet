@@ -59,7 +59,7 @@ pub fn Timeline.farthest_beat(self) -> Beat {
   claim result == @last_beat() or (result > @last_beat() and @plan.whistles[result] is not none)
   claim every later in result + 1..=dusk { @plan.whistles[later] is none }
 
-  max(@last_beat(), @plan.in_force(dusk) else 0)
+  max(@last_beat(), @plan.last_whistle())
 }
 
 // Two gathers on one hill are the same up to the first beat at which their whistles differ. So the
@@ -71,4 +71,15 @@ pub proof fn same_whistles_same_gather(a: Timeline, b: Timeline, beat: Beat) {
   claim a.scenes[beat] == b.scenes[beat]
 
   if beat > 0 { same_whistles_same_gather(a, b, beat - 1) }
+}
+
+// The same, for the whole of two gathers.
+pub proof fn same_plan_same_gather(a: Timeline, b: Timeline) {
+  require a.is_same_hill(b) and a.plan == b.plan
+
+  claim a.scenes == b.scenes and a.last_beat() == b.last_beat()
+
+  prove every beat in 0..=dusk { a.scenes[beat] == b.scenes[beat] } by {
+    same_whistles_same_gather(a, b, beat)
+  }
 }

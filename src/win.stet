@@ -1,7 +1,7 @@
 // A gather that was won, as a hill remembers it.
 import ./plan { Beat, Plan, dusk }
 import ./save { Damage, SavedWin }
-import ./timeline { Timeline }
+import ./timeline { Timeline, same_plan_same_gather, same_whistles_same_gather }
 
 // The whistles that were heard, and then the beat of the win. The lesser of two is the better.
 pub type Score = (Int, Int)
@@ -21,7 +21,12 @@ pub fn Win.of(won: Timeline) -> Win {
   claim result.score() == score_of(won)
 
   beat = won.last_beat()
-  Win { gather: Frozen.of(won.with_plan(won.plan.before(beat))), beat }
+  gather = won.with_plan(won.plan.before(beat))
+  prove every earlier in 0..=beat { gather.scenes[earlier] == won.scenes[earlier] } by {
+    same_whistles_same_gather(gather, won, earlier)
+  }
+
+  Win { gather: Frozen.of(gather), beat }
 }
 
 pub fn Win.saved(self) -> SavedWin { SavedWin { whistles: @gather.plan.listed(), beat: @beat } }
@@ -32,8 +37,22 @@ pub fn Win.restore(saved: SavedWin, timeline: Timeline) -> Win {
     result.saved() == saved and result.gather.is_same_hill(timeline)
   }
 
+  claim every kept: Win {
+    if kept.saved() == saved and kept.gather.is_same_hill(timeline) {
+      succeeds and result.score() == kept.score()
+    }
+  }
+
   whistles = Plan.of(timeline.plan.allowance, saved.whistles) else fail Damage.whistles
   gather = timeline.with_plan(whistles)
+  prove every kept: Win {
+    if kept.saved() == saved and kept.gather.is_same_hill(timeline) {
+      kept.gather.plan == whistles and kept.gather.scenes == gather.scenes
+    }
+  } by {
+    same_plan_same_gather(kept.gather, gather)
+  }
+
   if not gather.is_won_at(saved.beat) or gather.last_beat() != saved.beat { fail Damage.false_best }
   if whistles.before(saved.beat) != whistles { fail Damage.false_best }
   Win { gather: Frozen.of(gather), beat: saved.beat }
