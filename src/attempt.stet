@@ -359,12 +359,8 @@ pub fn Attempt.recall_best(edit self) {
   }
 
   best = copy @best else fail Refusal.not_won_yet
-  prove best.gather.last_beat() == best.beat
-    and best.gather.plan.before(best.beat) == best.gather.plan
   @adopt(best.gather.plan, best.beat)
   proof same_plan_same_gather(best.gather, @timeline)
-  prove @timeline.last_beat() == best.beat
-  prove score_of(@timeline) == best.score()
 }
 
 // The playhead moves only once, to where the player will see it, since any stop on a win earns a

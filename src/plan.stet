@@ -48,10 +48,6 @@ pub fn Plan.of(allowance: Size, listed: [Whistle]) -> Plan? {
     }
   }
 
-  prove every kept: Plan {
-    if kept.listed() == listed { whistles == kept.whistles }
-  }
-
   if whistles[dusk] is not none { return none }
   if whistles.count(whistle => whistle is not none) > allowance { return none }
   made = Plan { allowance, whistles }

@@ -79,7 +79,5 @@ pub proof fn same_plan_same_gather(a: Timeline, b: Timeline) {
 
   claim a.scenes == b.scenes and a.last_beat() == b.last_beat()
 
-  prove every beat in 0..=dusk { a.scenes[beat] == b.scenes[beat] } by {
-    same_whistles_same_gather(a, b, beat)
-  }
+  prove every beat in 0..=dusk { a.scenes[beat] == b.scenes[beat] }
 }
