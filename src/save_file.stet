@@ -96,7 +96,6 @@ fn SaveFile.take_lock(edit self) {
       return
     }
 
-    @lock = none
     if @own_folder is some(folder) { io.make_folders(folder) }
     lock = io.open_to_write(lock_path, durable: false) catch e {
       // Without the right to write it, a shared lock can still tell whether another game has it.

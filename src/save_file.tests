@@ -233,6 +233,17 @@ test "a game whose lock was removed leaves the save to the game that came after"
   })
 }
 
+test "a game keeps its lock while the save's folder is away" with scenarios {
+  on_machine(() => {
+    game = start()
+    main_host().run_function(() => io.rename("saves", "away") catch e { panic("{e}") })
+    expect press(game, "w").contains("not saved")
+    main_host().run_function(() => io.rename("away", "saves") catch e { panic("{e}") })
+    expect run_command(usual) == refusal(path, "another game is using it")
+    expect quit(game) == 0
+  })
+}
+
 fn set_mode(name: Path, mode: Int) {
   main_host().run_function(() => file_details.chmod(name, mode) catch e { panic("{e}") })
 }
