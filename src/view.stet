@@ -40,8 +40,9 @@ const bindings: List<(Key, Action)> = [
 pub fn show(edit app: App, has_save_failed: Bool = false) {
   ui.with_size((columns, rows) => {
     if columns < width or rows < height {
+      ui.text("Make the terminal at least {width} by {height}, or press q to quit.")
       if has_save_failed { save_warning() }
-      return ui.text("Make the terminal at least {width} by {height}, or press q to quit.")
+      return
     }
 
     ui.row(padding: ((columns - width) / 2, (rows - height) / 2), () => {

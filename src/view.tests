@@ -580,6 +580,15 @@ test "the warning that it's not saved takes nothing's place, on any hill or page
     == screen_after(keys).lines().map(line => copy line)
 }
 
+test "in a small terminal, the warning that it's not saved comes after the notice" {
+  var state = App.new(), session = ui.Session.new((70, 20))
+  frame = session.render((edit provider) => with ui.View = edit provider {
+    show(edit state, has_save_failed: true)
+  })
+
+  expect frame.text().trim() == screen_after("", (70, 20)).trim() + "\nnot saved"
+}
+
 test "the game is centered in a large terminal, and asks for more of a small one" {
   expect screen_after("", (100, 30)).lines()[3].starts_with(" ".repeat(10) + "1. First Light")
   expect screen_after("", each((79, 24), (80, 23))).contains("at least 80 by 24")
