@@ -20,6 +20,11 @@ It needs a terminal of at least 80 by 24, with or without color. To win the firs
 
 `@` is the dog, `A` is a ewe and `a` is her lamb. `•` is his path, and `:` marks the grass and heather on which sheep fear him, which is lighter too if you have 256 colors. The bars under the timeline show how far each lamb is behind, and `!` marks where its mother turns back.
 
+## Saving
+The game saves by itself, in `~/.local/state/whistle/save.json`. `--save FILE` keeps it somewhere else, and `--no-save` plays a new game that reads and writes nothing. To start over, quit and remove the file. The empty `.lock` file beside it keeps a second game out while one is running.
+
+A save that can't be read, is damaged or is in use is left as it is, and the game says so and doesn't start. If saving fails as you play, the top row says "not saved" until it works again.
+
 ## What's proved
 These hold for every call that returns. That the game doesn't panic is only tested.
 
@@ -38,6 +43,9 @@ These hold for every call that returns. That the game doesn't panic is only test
 - A hill counts as won exactly when every ewe and every lamb is in the pen, and a pair counts as in only when both of its sheep are.
 - Each hill is always played with its own map, starting places and allowance, and never has more whistles than that allows.
 - A hill gets its star only while every pair is in at the playhead. Stepping to the win earns it, and it's never lost.
+- A hill has its star exactly when it has a best. A best's whistles are all heard, and win that hill at its beat and no sooner.
+- No win that you've stopped on is better than the best. A best gives way only to the win at the playhead, and only if that has fewer whistles heard, or as many and an earlier beat. So it's never lost, and never gets worse.
+- Bringing back the best gives you its whistles, with the playhead on its win. It's refused only if there's no best.
 
 **Editing**, where which key makes which edit is only tested
 - Placing, removing or shifting a whistle changes just that one. A removal or a shift takes the last whistle at or before the playhead, and a shift moves it one beat. An edit is refused only if there's no whistle to edit or to spare, if a shift meets another whistle, if a whistle would be before the start or at dusk, or if a new one comes at the win.
@@ -48,6 +56,10 @@ These hold for every call that returns. That the game doesn't panic is only test
 - After a step, End or a beat of play, the message is the win's exactly when every pair is in, and dusk's exactly when it's dusk with sheep still out, whatever hints you've had. Only a refusal or asking for hints can cover either, and only until the next action.
 - Asking adds at most one hint, which is then the message. It adds none while the ones before it are off the screen. Stepping, editing, clearing and undoing leave a hill's hints as they are.
 
+**Saving**, where all that's done with the file is only tested
+- The save of any game that was played reads back, and is never taken for damaged. It gives the same open hill, and each hill's whistles, playhead, gap bars, hints, star and best. You come back paused, with the help closed, and are told of dusk or a win if you're at one.
+- A save that opens has no more whistles than each hill allows, and each of its bests really wins, since those are checked as it's read.
+
 ## What's only tested
 - What the proofs take as given: how a map is read, which ground holds a sheep or the dog, and the formula for distance as the crow flies.
 - That each of the eight hills starts in order, and can be won with the whistles that it allows. Each hill's hints are read off the screen and typed in, and win it.
@@ -55,7 +67,8 @@ These hold for every call that returns. That the game doesn't panic is only test
 - That a returning ewe runs for at most eight beats. slow/every_gather.stet tries that on every gather that the hills allow, and isn't part of the gate. She can wait for longer, if other animals box her lamb in.
 - The words for each reason. They're compared with a story that's told from the animals' positions alone, for every sheep and beat of many gathers.
 - The screen. Its header, field and panel are compared with the scene at every beat of two gathers on each hill. The marks of the dog's reach are read through a terminal emulator, on random gathers, with every kind of color support. That the game waits while the terminal is too small to show it is tried on random keys.
-- The keys. Random ones are compared with a plain model, for the whistles, the playhead, undo, the length of the gap bars, the stars, the hints and the message.
+- The keys. Random ones are compared with a plain model, for the whistles, the playhead, undo, the length of the gap bars, the stars, the best that's shown, the hints and the message, with restarts from the save among them.
+- The save file: when it's written, that it's whole however the game stops, and that a game writes over none that it couldn't read or that another is using. The real program is run on a simulated machine, with kills, power cuts, failing disks and several games at once. Which other saves count as damaged is tested by examples.
 
 ## The code
-The rules are in src/: grid and hill have the ground, dog and sheep the moves, scene one beat, plan the whistles, and timeline the whole gather. rules states a sheep's turn for the claims, and src/proofs/ has the lemmas. levels has the maps, attempt and app have the player's state, and reasons has the sheep's words. view and the files named for it draw the screen. test/run.stet plays the built program on a terminal.
+The rules are in src/: grid and hill have the ground, dog and sheep the moves, scene one beat, plan the whistles, and timeline the whole gather. rules states a sheep's turn for the claims, and src/proofs/ has the lemmas. levels has the maps, win, attempt and app have the player's state, and reasons has the sheep's words. save has what's kept of that state, save_file reads, locks and writes it, and autosave does so in the background. saved/ records the save's layout, for `stet accept`. view and the files named for it draw the screen. test/run.stet plays the built program on a terminal.
