@@ -195,11 +195,7 @@ pub fn App.act(edit self, action: Action) {
       :clear => @attempt.clear()
       :undo => @attempt.undo()
       :recall_best => @attempt.recall_best()
-      :hint => if could_see_hints {
-        @attempt.add_hint_or_hide(levels.all[@level_index])
-      } else {
-        @attempt.show_hints()
-      }
+      :hint => if could_see_hints { @attempt.add_hint_or_hide() } else { @attempt.show_hints() }
       :next_sheep => @attempt.choose_next_sheep()
       :next_level => @change_level(1)
       :previous_level => @change_level(-1)

@@ -1,6 +1,6 @@
 // One level in play: its timeline, the playhead, and what the player can do to them.
 import ./dog { Command }
-import ./levels { Level }
+import ./levels { Level, Solution }
 import ./plan { Beat, Plan, Refusal, dusk }
 import ./save { Damage, SavedHill }
 import ./scene { Scene, SheepId }
@@ -23,6 +23,7 @@ pub type Attempt {
   pub readonly chosen_sheep: SheepId = SheepId {},
   // The best of the wins that the player has stepped to, with these whistles or others.
   pub readonly best: Win? = none,
+  solution: Solution,
   // How many of the solution's whistles the player has asked to see.
   pub readonly hints: Size = 0,
   // Whether she has asked for hints, and hasn't put them away. Another message may cover them.
@@ -110,7 +111,7 @@ pub fn Attempt.new(level: Level) -> Attempt {
 
   timeline = level.open()
   if timeline.is_won_at(0) { panic("a hill starts with every sheep in the pen") }
-  Attempt { timeline }
+  Attempt { timeline, solution: level.solution }
 }
 
 pub fn Attempt.saved(self) -> SavedHill {
@@ -149,9 +150,11 @@ pub fn Attempt.restore(saved: SavedHill, level: Level) -> Attempt {
   }
 
   if saved.playhead > timeline.farthest_beat() { fail Damage.playhead }
-  if saved.seen < saved.playhead or saved.seen < whistles.last_whistle() { fail Damage.playhead }
-
+  if saved.seen < saved.playhead { fail Damage.playhead }
   if not level.allows_hints(saved.hints, saved.has_hints_up) { fail Damage.hints }
+
+  // Only taking a hint puts a whistle beyond the gap bars.
+  if not whistles.has_only_after(saved.seen, level.solution[..saved.hints]) { fail Damage.playhead }
 
   best: Win? = if saved.best is some(won) { Win.restore(won, timeline) } else { none }
   if timeline.is_won_at(saved.playhead) and is_new_best(timeline, best) { fail Damage.missed_best }
@@ -161,6 +164,7 @@ pub fn Attempt.restore(saved: SavedHill, level: Level) -> Attempt {
     playhead: saved.playhead,
     seen: saved.seen,
     best,
+    solution: level.solution,
     hints: saved.hints,
     has_hints_up: saved.has_hints_up,
   }
@@ -248,13 +252,15 @@ pub fn Attempt.choose_next_sheep(edit self) {
   @chosen_sheep = ids[(at + 1) % ids.size]
 }
 
+pub fn Attempt.hints_had(self) -> [(Beat, Command)] { @solution[..@hints] }
+
 pub fn Attempt.show_hints(edit self) {
   @hints = max(@hints, 1)
   @has_hints_up = true
 }
 
-pub fn Attempt.add_hint_or_hide(edit self, level: Level) {
-  if @hints < level.solution.size { @hints += 1 } else { @has_hints_up = false }
+pub fn Attempt.add_hint_or_hide(edit self) {
+  if @hints < @solution.size { @hints += 1 } else { @has_hints_up = false }
 }
 
 pub fn Attempt.whistle(edit self, command: Command) {

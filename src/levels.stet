@@ -5,15 +5,12 @@ import ./plan { Beat, Plan }
 import ./scene { Scene }
 import ./timeline { Timeline }
 
-// `allowance` is how many whistles the player gets, and `solution` is how the old shepherd wins.
-// `Ground` and `Scene.new` say how a map is spelled.
-pub data Level {
-  name: Text,
-  brief: Text,
-  allowance: Size,
-  solution: List<(Beat, Command)>,
-  map: Text,
-}
+// How the old shepherd wins. Each of his whistles is one hint.
+pub type Solution = List<(Beat, Command)>
+
+// `allowance` is how many whistles the player gets. `Ground` and `Scene.new` say how a map is
+// spelled.
+pub data Level { name: Text, brief: Text, allowance: Size, solution: Solution, map: Text }
 
 // Whether a gather has this level's hill, its starting places and its allowance of whistles.
 pub spec fn Level.is_played_in(self, timeline: Timeline) -> Bool {

@@ -93,6 +93,11 @@ pub fn Plan.last_whistle(self) -> Beat {
   @in_force(dusk) else 0
 }
 
+// Whether each whistle that's later than this beat is one of these.
+pub fn Plan.has_only_after(self, beat: Beat, allowed: [(Beat, Command)]) -> Bool {
+  @listed().all(whistle => whistle.beat <= beat or allowed.has((whistle.beat, whistle.command)))
+}
+
 // The same plan, without the whistles at this beat and later.
 pub fn Plan.before(self, end: Beat) -> Plan {
   claim result.allowance == @allowance

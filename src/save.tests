@@ -86,6 +86,29 @@ test "a playhead past the win or the gap bars is damage, and so is a whistle pas
   ) fails :playhead
 }
 
+// Restores a game whose third hill has these whistles and two hints, and was never stepped.
+fn restore_unstepped(whistles: [(Beat, Command)]) -> App {
+  var saved = Save { ..App.new().saved(), open_hill: each(1, 3) }
+  saved.hills[2] = SavedHill {
+    ..SavedHill.untouched(),
+    whistles: listed(whistles),
+    hints: 2,
+    has_hints_up: true,
+  }
+
+  App.restore(saved)
+}
+
+test "a whistle past the gap bars is damage unless it's a hint that she's had" {
+  taken: List<(Beat, Command)> = [(0, :circle_left), (8, :lie_down)]
+  expect restore_unstepped(taken).saved().hills[2].whistles == listed(taken)
+
+  // These have the wrong command, the wrong beat, and the hint that she has yet to have.
+  expect restore_unstepped([(0, :walk_up), (8, :walk_up)]) fails :playhead
+  expect restore_unstepped([(0, :walk_up), (each(1, 7, 9), :lie_down)]) fails :playhead
+  expect restore_unstepped(taken + [(14, :walk_up)]) fails :playhead
+}
+
 test "hints that h couldn't give are damage" {
   (hints, has_hints_up) = each((0, true), (1, false), (3, true), (3, false))
   var saved = App.new().saved()

@@ -167,7 +167,7 @@ fn status(app: App) -> (Text, Style) {
 
 fn hint(app: App) -> Text {
   solution = app.level().solution
-  known = solution[..app.attempt.hints].map(((beat, command)) => "{command.title} at beat {beat}")
+  known = app.attempt.hints_had().map(((beat, command)) => "{command.title} at beat {beat}")
   ending = if known.size < solution.size { "… (h for more)" } else { ". (h to hide)" }
   "The old shepherd whistles {known.join(", then ")}{ending}"
 }
