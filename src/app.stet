@@ -22,6 +22,7 @@ pub type Action =
   | undo
   | recall_best
   | hint
+  | take_hints
   | next_sheep
   | next_level
   | previous_level
@@ -196,6 +197,7 @@ pub fn App.act(edit self, action: Action) {
       :undo => @attempt.undo()
       :recall_best => @attempt.recall_best()
       :hint => if could_see_hints { @attempt.add_hint_or_hide() } else { @attempt.show_hints() }
+      :take_hints => @attempt.take_hints()
       :next_sheep => @attempt.choose_next_sheep()
       :next_level => @change_level(1)
       :previous_level => @change_level(-1)

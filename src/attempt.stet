@@ -45,6 +45,7 @@ pub type Attempt {
     clear,
     undo,
     recall_best,
+    take_hints,
     adopt,
   ] { @timeline.plan == old @timeline.plan }
   // Each change to the whistles is one step to undo, and nothing else is.
@@ -367,6 +368,17 @@ pub fn Attempt.recall_best(edit self) {
   best = copy @best else fail Refusal.not_won_yet
   @adopt(best.gather.plan, best.beat)
   proof same_plan_same_gather(best.gather, @timeline)
+}
+
+// Takes all of the hints that she's had, or none if they don't fit beside her own whistles.
+pub fn Attempt.take_hints(edit self) {
+  if @hints == 0 { fail Refusal.no_hint_yet }
+  var changed = copy @timeline.plan
+  for (beat, command) in @hints_had() {
+    changed.place(beat, command) catch :none_left { fail Refusal.too_few_left }
+  }
+
+  @adopt(changed, @playhead)
 }
 
 // The playhead moves only once, to where the player will see it, since any stop on a win earns a

@@ -16,6 +16,8 @@ pub table Refusal | message: Str {
   no_whistle      | "There's no whistle here or earlier."
   beat_taken      | "Another whistle is in the way."
   not_won_yet     | "You haven't won this hill yet."
+  no_hint_yet     | "You haven't had a hint on this hill yet."
+  too_few_left    | "There aren't enough whistles left for the hints. Remove some of your own."
 }
 
 pub data Whistle { beat: Beat, command: Command }

@@ -298,6 +298,17 @@ test "each change to whistles, hints or a best is on the disk within a second" w
   })
 }
 
+test "hints that were taken beyond the gap bars are there when she comes back" with scenarios {
+  on_machine(() => {
+    first = start()
+    before = press(first, "nnhht")
+    expect before.contains("whistles  w───────d")
+    wait(1s)
+    power_loss()
+    expect screen(start()) == before
+  })
+}
+
 test "changes are saved while keys keep coming" with scenarios {
   on_machine(() => {
     game = start()

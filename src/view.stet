@@ -30,6 +30,7 @@ const bindings: List<(Key, Action)> = [
   (:char('u'), :undo),
   (:char('b'), :recall_best),
   (:char('h'), :hint),
+  (:char('t'), :take_hints),
   (:tab, :next_sheep),
   (:char('n'), :next_level),
   (:char('p'), :previous_level),

@@ -77,6 +77,11 @@ test "each refusal says what's really in the way" {
     ("w" + end + "d", "The gate is shut. Rewind to change a whistle."),
     ("u", "There's nothing to undo."),
     ("w" + right.repeat(8) + "b", "You haven't won this hill yet."),
+    (each("t", "hnt"), "You haven't had a hint on this hill yet."),
+    (
+      right + "w" + right + "dht",
+      "There aren't enough whistles left for the hints. Remove some of your own.",
+    ),
     (right + "w" + left + "x", "There's no whistle here or earlier."),
     ("w" + right + "d[", "Another whistle is in the way."),
   )
@@ -523,6 +528,97 @@ test "a gather that plays to its end says how it ended, over the hints" {
   expect render(edit session, edit state).contains(news)
 }
 
+// The whistles on the timeline, read as a player would.
+fn whistles_on(lines: [Str]) -> List<(Int, Command)> {
+  var whistles = List<(Int, Command)>()
+  for beat in 0..60 {
+    letter = part_of(lines[16], 10 + beat, 1)
+    if Command.all.first_where(known => letter == "{known.key}") is some(command) {
+      whistles.push((beat, command))
+    }
+  }
+
+  whistles
+}
+
+fn whistles_after(keys: Str) -> List<(Int, Command)> { whistles_on(screen_after(keys).lines()) }
+
+fn expect_win_at(keys: Str, beat: Int) {
+  lines = screen_after(keys).lines()
+  expect lines[15].starts_with("beat {beat} ") and message_on(lines).starts_with("Every pair is in")
+}
+
+test "t takes a hint, and leaves the win to be watched" {
+  lines = screen_after("tht").lines()
+  expect whistles_on(lines) == [(0, :walk_up)] and lines[0].contains("whistles left 1/2")
+  expect lines[15].starts_with("beat 0 ") and lines[0].ends_with("hills ········")
+  expect_win_at("tht" + end, 9)
+}
+
+test "t takes only the hints that she's had, and leaves them and the gap bars as they were" {
+  lines = screen_after("nnhht").lines()
+  expect whistles_on(lines) == [(0, :walk_up), (8, :lie_down)]
+  expect lines[0].contains("whistles left 2/4")
+  expect lines[15].starts_with("beat 0 ") and gap_bars_on(lines).size == 1
+  expect message_on(lines) == message_after("nnhh")
+  expect whistles_after("nnhhtht") == [(0, :walk_up), (8, :lie_down), (14, :walk_up)]
+  expect_win_at("nnhhtht" + end, 25)
+}
+
+test "t keeps her own whistles, and the playhead" {
+  keys = "n" + right.repeat(6) + "wht"
+  expect whistles_after(keys) == [(0, :circle_right), (6, :walk_up)]
+  expect screen_after(keys).lines()[15].starts_with("beat 6 ")
+  expect best_after(keys + end) == "best: 2 whistles, beat 17"
+}
+
+test "t replaces a whistle on a hint's beat, and is a step to undo only if it changes something" {
+  expect whistles_after("nlhht") == [(0, :circle_right), (8, :walk_up)]
+  expect screen_after("nlhhtt") == screen_after("nlhht")
+  expect whistles_after("nlhhttu") == [(0, :circle_left)]
+  expect message_after("nlhhttu") == message_after("nhh")
+}
+
+test "t takes hints that are put away, and leaves them there" {
+  expect whistles_after("phhhhht")
+    == [(0, :circle_left), (17, :circle_right), (23, :walk_up), (31, :lie_down)]
+  expect message_after("phhhhht") == levels.all[7].brief
+  expect_win_at("phhhhht" + end, 34)
+}
+
+test "t at dusk brings the playhead back to the win, which counts" {
+  expect_win_at(end + "ht", 9)
+  expect screen_after(end + "ht").contains("hills ★·······")
+  expect best_after(end + "ht") == "best: 1 whistle, beat 9"
+}
+
+test "t works at a win, where a whistle would be refused" {
+  won = right.repeat(3) + "w" + end
+  expect_win_at(won, 12)
+  expect whistles_after(won + "ht") == [(0, :walk_up), (3, :walk_up)]
+  expect_win_at(won + "ht", 9)
+}
+
+test "every hint, once it's taken, wins its hill" {
+  index = each(0..levels.all.size)
+  keys = "n".repeat(index) + "h".repeat(levels.all[index].solution.size) + "t" + end
+  expect message_after(keys).starts_with("Every pair is in")
+}
+
+test "t takes no hint unless there's a whistle for each" {
+  own: List<(Int, Command)> = [(1, :lie_down), (2, :circle_left)]
+  keys = "n" + keys_for(own) + "hh"
+  lines = screen_after(keys + "t").lines()
+  expect lines[..20] == screen_after(keys).lines()[..20] and lines[0].contains("whistles left 1/3")
+  expect message_on(lines) == Refusal.too_few_left.message
+  expect whistles_after(keys + "tu") == own[..1]
+  expect whistles_after(keys + "txt") == [(0, :circle_right), (1, :lie_down), (8, :walk_up)]
+}
+
+test "a hint that replaces a whistle needs none to spare" {
+  expect whistles_after("d" + right + "lht") == [(0, :walk_up), (1, :circle_left)]
+}
+
 test "the help fits, and the key that closes it does nothing else" {
   expect screen_after("?").contains("Press any key to go back.")
   expect screen_after("?w") == screen_after("")
@@ -618,7 +714,7 @@ test "no star is won while the terminal is too small to show it" {
 
 test "nothing happens to the game while the terminal is too small to show it" (seed: u64) {
   var rng = random.new(seed)
-  letters = "wlrd[]x\x7fubcnph\t ?"
+  letters = "wlrd[]x\x7fubcnpht\t ?"
   before = random_keys(letters, 10, edit rng).join("")
   unseen = random_keys(letters, rng.below(10), edit rng).join("")
   expect screen_after_shrinking(before, unseen) == screen_after(before)
@@ -719,6 +815,7 @@ fn ModelHill.press(edit self, key: Str, level: Level, hill: Hill) {
       is_refused = true
     }
     "h" => @ask_for_hint(level)
+    "t" => is_refused = not @take_hints(level)
     else => @playhead = @destination(key)
   }
 
@@ -764,6 +861,15 @@ fn ModelHill.ask_for_hint(edit self, level: Level) {
 
   if @message is :hints or @hints_had == 0 { @hints_had += 1 }
   @has_hints_up = true
+}
+
+// Returns false if it's refused.
+fn ModelHill.take_hints(edit self, level: Level) -> Bool {
+  had = level.solution[..@hints_had].map(((beat, command)) => (Int(beat), command))
+  own = @whistles.filter(whistle => not had.any(hint => hint.0 == whistle.0))
+  if had.is_empty() or had.size + own.size > level.allowance { return false }
+  @whistles = (had + own).sorted_by(((beat, _)) => beat)
+  true
 }
 
 fn ModelHill.expect_message(self, shown: Str, level: Level) {
@@ -830,7 +936,7 @@ fn random_keys(letters: Str, count: Size, edit rng: random.Rng) -> List<Text> {
 
 test "the keys do what a plain model does" (seed: u64) {
   var rng = random.new(seed)
-  expect_same_as_model(random_keys("wwwlrd[[]]x\x7fuubcnph\t", 50, edit rng))
+  expect_same_as_model(random_keys("wwwlrd[[]]x\x7fuubcnpht\t", 50, edit rng))
 }
 
 test "the keys do what a plain model does, with a whistle near the win" (seed: u64) {
@@ -845,7 +951,7 @@ test "the keys do what a plain model does, with hints at the end of a gather" (s
 
   // The first hill starts out won, and the others lost.
   var keys: List<Text> = ["w"]
-  for key in random_keys("hhhhhhhhzzzwxucnp\t", 50, edit rng) {
+  for key in random_keys("hhhhhhhhzzzwxucnpt\t", 50, edit rng) {
     keys.push(if key == "z" { unused_keys[rng.below(unused_keys.size)] } else { key })
     if rng.below(6) == 0 { keys.push(end) }
   }
@@ -861,7 +967,7 @@ test "the keys do what a plain model does, with many clears and undos" (seed: u6
 test "the keys do what a plain model does, with many wins to choose from" (seed: u64) {
   var rng = random.new(seed)
   var keys: List<Text> = [right, right, right, "w", right, right, "l", end]
-  for key in random_keys("wwlrd[[]]xcubbh", 40, edit rng) {
+  for key in random_keys("wwlrd[[]]xcubbht", 40, edit rng) {
     keys.push(key)
     if rng.below(3) == 0 { keys += [end, up] }
   }
@@ -872,10 +978,21 @@ test "the keys do what a plain model does, with many wins to choose from" (seed:
 test "the keys do what a plain model does, over many sittings" (seed: u64) {
   var rng = random.new(seed)
   var keys: List<Text> = ["w"]
-  for key in random_keys("wwwlrd[]]xuucbhhhnp", 40, edit rng) {
+  for key in random_keys("wwwlrd[]]xuucbhhhtnp", 40, edit rng) {
     keys.push(key)
     if rng.below(8) == 0 { keys.push(end) }
     if rng.below(6) == 0 { keys.push(restart) }
+  }
+
+  expect_same_as_model(keys)
+}
+
+test "the keys do what a plain model does, with hints taken among her own whistles" (seed: u64) {
+  var rng = random.new(seed)
+  var keys: List<Text> = List.filled(rng.below(levels.all.size), "n")
+  for key in random_keys("hhhttttwwlrd[]xuucb", 40, edit rng) {
+    keys.push(key)
+    if rng.below(10) == 0 { keys.push(restart) }
   }
 
   expect_same_as_model(keys)
