@@ -15,6 +15,7 @@ It needs a terminal of at least 80 by 24, with or without color. To win the firs
 | `[` `]` `x` | Shift the highlighted whistle a beat earlier or later, or remove it |
 | Tab | Ask the next sheep why it last moved |
 | `u` `c` `h` | Undo, clear all whistles, get a hint or put the full list away |
+| `t` | Take the hints that you've had, each at its own beat. Your whistles on other beats stay, so it's refused if too few are left |
 | `b` | Bring back your best win on this hill: the fewest whistles, and then the earliest beat |
 | `n` `p` `?` `q` | Next hill, previous hill, help, quit |
 

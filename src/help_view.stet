@@ -14,8 +14,8 @@ const paragraphs: List<Text> = [
     + "within it. With 256 colors they're lighter too.",
   "A lamb rests for a beat after each step, and for two in heather (\"\"). A ewe who's more "
     + "than {max_gap} steps from her lamb runs back to it, dog or no dog. The gap bars under "
-    + "the timeline show that coming, and ! is where it happened.",
-  "Sheep can't cross walls (▒▒) or water (~~), but the dog can.",
+    + "the timeline show that coming, and ! is where it happened.\n"
+    + "Sheep can't cross walls (▒▒) or water (~~), but the dog can.",
 ]
 
 const keys: List<(Text, Text)> = [
@@ -24,6 +24,7 @@ const keys: List<(Text, Text)> = [
   ("↑ ↓  Home End", "go to the previous or next whistle, or the start or end"),
   ("[ ]  x", "shift the highlighted whistle earlier or later, or remove it"),
   ("u c  h  b", "undo, clear all whistles, get a hint, and bring back your best win"),
+  ("t", "take the hints that you've had, each at its own beat"),
   ("Tab  n p  q", "ask another sheep why, go to the next or previous hill, and quit"),
 ]
 

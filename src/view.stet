@@ -169,6 +169,11 @@ fn status(app: App) -> (Text, Style) {
 fn hint(app: App) -> Text {
   solution = app.level().solution
   known = app.attempt.hints_had().map(((beat, command)) => "{command.title} at beat {beat}")
-  ending = if known.size < solution.size { "… (h for more)" } else { ". (h to hide)" }
+  ending = if known.size < solution.size {
+    "… (h for more, t to take)"
+  } else {
+    ". (h to hide, t to take)"
+  }
+
   "The old shepherd whistles {known.join(", then ")}{ending}"
 }

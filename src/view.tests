@@ -435,7 +435,7 @@ test "the whole game can be won from the keyboard" {
 }
 
 test "hints give away the shepherd's whistles one at a time" {
-  expect screen_after("nh").contains("whistles circle right at beat 0… (h for more)")
+  expect screen_after("nh").contains("whistles circle right at beat 0… (h for more, t to take)")
   expect screen_after("nhh").contains("whistles circle right at beat 0, then walk up at beat 8.")
   expect screen_after("n" + end + "h").contains("circle right at beat 0")
   expect not screen_after("nhn").contains("The old shepherd")
@@ -449,7 +449,7 @@ fn message_on(lines: [Str]) -> Text { copy lines[20..=21].join(" ").trim() }
 fn message_after(keys: Str) -> Text { message_on(screen_after(keys).lines()) }
 
 test "dusk is announced after a hint, which then covers it for only one key" {
-  hints = "The old shepherd whistles walk up at beat 0. (h to hide)"
+  hints = "The old shepherd whistles walk up at beat 0. (h to hide, t to take)"
   expect message_after("h" + end) == dusk_message
   expect message_after("h" + end + "h") == hints
   expect message_after("h" + end + "h\t") == dusk_message
@@ -458,7 +458,7 @@ test "dusk is announced after a hint, which then covers it for only one key" {
 
 test "the hints can be put away, and brought back" {
   hints = "The old shepherd whistles walk up at beat 0, then lie down at beat 8, "
-    + "then walk up at beat 14. (h to hide)"
+    + "then walk up at beat 14. (h to hide, t to take)"
   expect message_after("nnhhh") == hints
   expect message_after("nnhhhh" + each("", right, right + "np")) == levels.all[2].brief
   expect message_after("nnhhhh" + right + "nph" + each("", "w", "wc", "wcu")) == hints
@@ -468,10 +468,10 @@ test "at a win, h gives away no hint without showing it" {
   won = "nr" + right.repeat(8) + "w" + end
   first = "The old shepherd whistles circle right at beat 0"
   expect screen_after(won).lines()[15].starts_with("beat 19 ")
-  expect message_after(won + "h") == "{first}… (h for more)"
+  expect message_after(won + "h") == "{first}… (h for more, t to take)"
   expect message_after(won + "h\t").starts_with("Every pair is in")
-  expect message_after(won + "h\th") == "{first}… (h for more)"
-  expect message_after(won + "h\thh") == "{first}, then walk up at beat 8. (h to hide)"
+  expect message_after(won + "h\th") == "{first}… (h for more, t to take)"
+  expect message_after(won + "h\thh") == "{first}, then walk up at beat 8. (h to hide, t to take)"
 }
 
 // The whistles that a message of hints names, read as a player would.
@@ -487,7 +487,7 @@ fn hinted_whistles(message: Str) -> List<(Int, Command)> {
 test "the hints, followed just as they're shown, win every hill" {
   index = each(0..levels.all.size)
   var keys = "n".repeat(index), known = List<(Int, Command)>()
-  while not message_after(keys).ends_with("(h to hide)") {
+  while not message_after(keys).ends_with("(h to hide, t to take)") {
     keys.add("h")
     hinted = hinted_whistles(message_after(keys))
     expect hinted.size == known.size + 1 and hinted[..known.size] == known
@@ -519,7 +519,7 @@ test "a gather that plays to its end says how it ended, over the hints" {
   (keys, news) = each(("hw ", "Every pair is in"), ("h ", dusk_message))
   var state = App.new(), session = ui.Session.new((80, 24))
   session.send_keys(keys)
-  expect render(edit session, edit state).contains("(h to hide)")
+  expect render(edit session, edit state).contains("(h to hide, t to take)")
   while state.is_playing {
     session.advance(beat_time)
     _ = render(edit session, edit state)
@@ -549,6 +549,8 @@ fn expect_win_at(keys: Str, beat: Int) {
 }
 
 test "t takes a hint, and leaves the win to be watched" {
+  expect message_after("th")
+    == "The old shepherd whistles walk up at beat 0. (h to hide, t to take)"
   lines = screen_after("tht").lines()
   expect whistles_on(lines) == [(0, :walk_up)] and lines[0].contains("whistles left 1/2")
   expect lines[15].starts_with("beat 0 ") and lines[0].ends_with("hills ········")
@@ -561,6 +563,7 @@ test "t takes only the hints that she's had, and leaves them and the gap bars as
   expect lines[0].contains("whistles left 2/4")
   expect lines[15].starts_with("beat 0 ") and gap_bars_on(lines).size == 1
   expect message_on(lines) == message_after("nnhh")
+  expect message_on(lines).ends_with("lie down at beat 8… (h for more, t to take)")
   expect whistles_after("nnhhtht") == [(0, :walk_up), (8, :lie_down), (14, :walk_up)]
   expect_win_at("nnhhtht" + end, 25)
 }
@@ -643,6 +646,13 @@ test "every key but Ctrl-C and Ctrl-Z closes the help, and does nothing else" {
     expect render(edit session, edit state) == if is_left_alone { help_screen } else { game_screen }
     expect is_left_alone or not session.has_quit()
   }
+}
+
+test "the help names t, and still has its last rule and its last row" {
+  lines = screen_after("?").lines()
+  expect lines.has("t             take the hints that you've had, each at its own beat")
+  expect lines.has("Sheep can't cross walls (▒▒) or water (~~), but the dog can.")
+  expect lines[23].ends_with("Press any key to go back.")
 }
 
 test "the help says that the game is saved" {
@@ -879,7 +889,9 @@ fn ModelHill.expect_message(self, shown: Str, level: Level) {
     :hints => {
       expect shown.count(" at beat ") == @hints_had
       is_full = @hints_had == level.solution.size
-      expect shown.ends_with(if is_full { "(h to hide)" } else { "(h for more)" })
+      expect shown.ends_with(
+        if is_full { "(h to hide, t to take)" } else { "(h for more, t to take)" }
+      )
     }
     :ending => expect shown.starts_with(if @won_at is none { dusk_message } else { "Every pair" })
   }
