@@ -177,6 +177,15 @@ pub fn App.act(edit self, action: Action) {
     @attempt.hints == old @attempt.hints and @attempt.has_hints_up == old @attempt.has_hints_up
   }
 
+  // Nor does taking them give one away: a whistle that it changes is one that she's been told.
+  claim if action is :take_hints {
+    every beat, slot in @attempt.timeline.plan.whistles {
+      slot == (old @attempt.timeline.plan).whistles[beat] or any at in 0..old @attempt.hints {
+        @level().solution[at].0 == beat and slot == @level().solution[at].1
+      }
+    }
+  }
+
   could_see_hints = @message() is :hints
   was_playing = replace(edit @is_playing, false)
   @refusal = none

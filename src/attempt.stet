@@ -31,9 +31,11 @@ pub type Attempt {
   // Oldest first.
   history: List<Change> = [],
 }
-  // No edit changes the hill, the animals' starting places or how many whistles are allowed.
+  // No edit changes the hill, its solution, the animals' starting places or how many whistles are
+  // allowed.
   claim every method {
     identical(@timeline.hill, old @timeline.hill)
+      and @solution == old @solution
       and @timeline.scenes[0] == old @timeline.scenes[0]
       and @timeline.plan.allowance == old @timeline.plan.allowance
   }
@@ -86,10 +88,13 @@ spec fn Attempt.undo_steps(self) -> [(Plan, Beat)] {
 
 // What play on this level always leaves true. `restore` refuses a save only if it's false.
 pub spec fn Attempt.is_on(self, level: Level) -> Bool {
-  level.is_played_in(@timeline) and level.allows_hints(@hints, @has_hints_up) and @is_sound()
+  level.is_played_in(@timeline)
+    and @solution == level.solution
+    and level.allows_hints(@hints, @has_hints_up)
+    and @is_sound()
 }
 
-spec fn Attempt.is_sound(self) -> Bool { @is_settled() and @has_seen_every_whistle() }
+spec fn Attempt.is_sound(self) -> Bool { @is_settled() and @has_seen_her_whistles() }
 
 // The playhead is where it may be, and a win there has been counted.
 spec fn Attempt.is_settled(self) -> Bool {
@@ -98,12 +103,23 @@ spec fn Attempt.is_settled(self) -> Bool {
     and if @is_won() { @best is some(best) and best.score() <= score_of(@timeline) }
 }
 
-// The gap bars reach each whistle, and they will again after any number of undos.
-spec fn Attempt.has_seen_every_whistle(self) -> Bool {
-  @timeline.plan.last_whistle() <= @seen and every at, change in @history {
-    change.plan.last_whistle() <= @seen
-      or any later in at..@history.size { change.plan.last_whistle() <= @history[later].cleared_to }
+// The gap bars reach each whistle that isn't a hint, and they will again after any number of undos.
+spec fn Attempt.has_seen_her_whistles(self) -> Bool {
+  @has_only_hints_after(@timeline.plan, @seen) and every at, change in @history {
+    @has_only_hints_after(change.plan, @seen) or any later in at..@history.size {
+      @has_only_hints_after(change.plan, @history[later].cleared_to)
+    }
   }
+}
+
+spec fn Attempt.has_only_hints_after(self, whistles: Plan, beat: Int) -> Bool {
+  every later, slot in whistles.whistles {
+    if later > beat and slot is some(command) { @has_had_hint(later, command) }
+  }
+}
+
+spec fn Attempt.has_had_hint(self, beat: Int, command: Command) -> Bool {
+  any at, hint in @solution { at < @hints and hint.0 == beat and hint.1 == command }
 }
 
 pub fn Attempt.new(level: Level) -> Attempt {
@@ -372,9 +388,38 @@ pub fn Attempt.recall_best(edit self) {
 
 // Takes all of the hints that she's had, or none if they don't fit beside her own whistles.
 pub fn Attempt.take_hints(edit self) {
+  spec before = old @timeline.plan
+  spec had = old @hints_had()
+  spec needed = had.count(hint => before.whistles[hint.0] is none)
+  claim fails == (@hints == 0 or before.used() + needed > before.allowance)
+  claim if fails { identical(self, old self) }
+  claim if succeeds {
+    every hint in had { @timeline.plan.whistles[hint.0] == hint.1 }
+  }
+
+  claim every beat in 0..=dusk {
+    if not had.any(hint => hint.0 == beat) {
+      @timeline.plan.whistles[beat] == before.whistles[beat]
+    }
+  }
+
+  claim if succeeds { @playhead == min(old @playhead, @timeline.farthest_beat()) }
+  claim if old @playhead <= old @seen { @seen == old @seen }
+
   if @hints == 0 { fail Refusal.no_hint_yet }
   var changed = copy @timeline.plan
-  for (beat, command) in @hints_had() {
+  for at, (beat, command) in @hints_had() {
+    invariant changed.allowance == before.allowance
+    invariant changed.used()
+      == before.used() + had[..at].count(hint => before.whistles[hint.0] is none)
+    invariant every done in 0..at { changed.whistles[had[done].0] == had[done].1 }
+    invariant every other in 0..=dusk {
+      changed.whistles[other] == before.whistles[other]
+        or any done in 0..at { had[done].0 == other }
+    }
+
+    prove changed.whistles[beat] == before.whistles[beat]
+    prove had[..at + 1].count(hint => before.whistles[hint.0] is none) <= needed
     changed.place(beat, command) catch :none_left { fail Refusal.too_few_left }
   }
 
@@ -385,9 +430,14 @@ pub fn Attempt.take_hints(edit self) {
 // star.
 fn Attempt.adopt(edit self, changed: Plan, playhead: Int) {
   proved require changed.allowance == @timeline.plan.allowance
-  proved require changed.last_whistle() <= max(playhead, @timeline.plan.last_whistle())
+  proved require every later, slot in changed.whistles {
+    if later > max(playhead, 0) and slot is some(command) {
+      slot == @timeline.plan.whistles[later] or @has_had_hint(later, command)
+    }
+  }
 
   claim @timeline.plan == changed and @playhead == min(max(playhead, 0), @timeline.farthest_beat())
+  claim @seen == max(old @seen, @playhead)
 
   if changed != @timeline.plan {
     @history.push(Change { plan: @timeline.plan, playhead: @playhead })

@@ -1,12 +1,24 @@
 // The hills, in the order that teaches them best.
 import ./dog { Command }
 import ./hill { Hill }
-import ./plan { Beat, Plan }
+import ./plan { Beat, Plan, dusk }
 import ./scene { Scene }
 import ./timeline { Timeline }
 
-// How the old shepherd wins. Each of his whistles is one hint.
-pub type Solution = List<(Beat, Command)>
+// How the old shepherd wins. Each of his whistles is one hint, and has a beat of its own.
+pub type Solution = List<(Beat, Command)> where has_own_beats(it)
+
+fn has_own_beats(whistles: [(Beat, Command)]) -> Bool {
+  claim result == every at, whistle in whistles {
+    whistle.0 < dusk and every earlier in 0..at { whistles[earlier].0 != whistle.0 }
+  }
+
+  for at, whistle in whistles {
+    if whistle.0 == dusk or whistles[..at].any(earlier => earlier.0 == whistle.0) { return false }
+  }
+
+  true
+}
 
 // `allowance` is how many whistles the player gets. `Ground` and `Scene.new` say how a map is
 // spelled.

@@ -97,6 +97,10 @@ pub fn Plan.last_whistle(self) -> Beat {
 
 // Whether each whistle that's later than this beat is one of these.
 pub fn Plan.has_only_after(self, beat: Beat, allowed: [(Beat, Command)]) -> Bool {
+  claim result == every later in beat + 1..=dusk {
+    if @whistles[later] is some(command) { allowed.has((later, command)) }
+  }
+
   @listed().all(whistle => whistle.beat <= beat or allowed.has((whistle.beat, whistle.command)))
 }
 
