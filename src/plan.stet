@@ -44,6 +44,7 @@ pub fn Plan.of(allowance: Size, listed: [Whistle]) -> Plan? {
     listed.first_where(whistle => whistle.beat == beat)?.command
   })
 
+  // Only one set of slots has this list.
   prove every kept: Plan {
     if kept.listed() == listed {
       every beat in 0..=dusk { whistles[beat] == kept.whistles[beat] }
