@@ -50,12 +50,13 @@ These hold for every call that returns. That the game doesn't panic is only test
 
 **Editing**, where which key makes which edit is only tested
 - Placing, removing or shifting a whistle changes just that one. A removal or a shift takes the last whistle at or before the playhead, and a shift moves it one beat. An edit is refused only if there's no whistle to edit or to spare, if a shift meets another whistle, if a whistle would be before the start or at dusk, or if a new one comes at the win.
+- Taking hints puts each one that you've had at its own beat, and changes no other beat, so it gives none away. The playhead stays, unless the timeline now ends sooner, and how far the timeline may be shown doesn't change. It's refused only if you've had no hint, or if too few whistles are left for them all, and then the hill is as it was. If it changes your whistles, it's one step to undo, and otherwise it's none.
 - Going to the next whistle reaches each one in turn, even after a win. A whistle that's shifted is still the one that the next shift or removal takes.
 - Stepping and rewinding change no whistle, and undo brings back the whistles from before the last change. Only a clear shortens how far the timeline may be shown, and an undo straight after it, unless there's nothing to undo, brings at least that much back.
 
 **Messages**, where the words for each and their drawing are only tested
 - After a step, End or a beat of play, the message is the win's exactly when every pair is in, and dusk's exactly when it's dusk with sheep still out, whatever hints you've had. Only a refusal or asking for hints can cover either, and only until the next action.
-- Asking adds at most one hint, which is then the message. It adds none while the ones before it are off the screen. Stepping, editing, clearing and undoing leave a hill's hints as they are.
+- Asking adds at most one hint, which is then the message. It adds none while the ones before it are off the screen. Stepping, editing, taking hints, clearing and undoing leave a hill's hints as they are.
 
 **Saving**, where all that's done with the file is only tested
 - The save of any game that was played reads back, and is never taken for damaged. It gives the same open hill, and each hill's whistles, playhead, gap bars, hints, star and best. You come back paused, with the help closed, and are told of dusk or a win if you're at one.
@@ -63,7 +64,7 @@ These hold for every call that returns. That the game doesn't panic is only test
 
 ## What's only tested
 - What the proofs take as given: how a map is read, which ground holds a sheep or the dog, and the formula for distance as the crow flies.
-- That each of the eight hills starts in order, and can be won with the whistles that it allows. Each hill's hints are read off the screen and typed in, and win it.
+- That each of the eight hills starts in order, and can be won with the whistles that it allows. Each hill's hints are read off the screen and typed in, and win it. So do those that `t` takes.
 - Which point the dog works, and the width of his circle. Which step he or a fleeing ewe picks when several would do, and how any tie is broken.
 - That a returning ewe runs for at most eight beats. slow/every_gather.stet tries that on every gather that the hills allow, and isn't part of the gate. She can wait for longer, if other animals box her lamb in.
 - The words for each reason. They're compared with a story that's told from the animals' positions alone, for every sheep and beat of many gathers.
