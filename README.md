@@ -27,45 +27,51 @@ The game saves by itself, in `~/.local/state/whistle/save.json`. `--save FILE` k
 A save that can't be read, is damaged or is in use is left as it is, and the game says so and doesn't start. If saving fails as you play, the top row says "not saved" until it works again.
 
 ## What's proved
-These hold for every call that returns. That the game doesn't panic is only tested.
+These rules are proved of the game's state, provided that it doesn't crash. That it doesn't crash is only tested. So are what each key does, what the screen shows and all that's done with the save file.
+
+A *gather* is one run of a hill, from beat 0 to a win or dusk. The *playhead* is the beat that you're looking at. A sheep is *loose* while it's outside the pen.
 
 **The gather**
 - On one hill, the same whistles give the same gather, however they were edited. Changing a whistle changes nothing before it.
-- No pair is lost. If the sheep start on open ground and no two animals start on one cell, that stays so.
-- A count of steps is the length of the shortest real walk, over ground that holds sheep. So is a depth in the pen.
-- No sheep leaps. It takes at most one step a beat, except that a returning ewe may take two, with ground that holds her between them. She takes more only to get past other animals, by a real walk, and no more than she must.
-- A ewe who's more than four steps from her lamb turns back, wherever the dog is, and stays turned back until she's beside it. Each beat she gets as near to it as any free cell within two steps allows. She stands still only if there's no free cell nearer to it that she could walk to.
-- Otherwise a loose sheep flees exactly when the dog is close, unless it's a lamb that's resting. A lamb that's loose, rested and not frightened follows its mother until it's beside her. It rests for a beat after a step, or for two in heather.
-- A sheep's recorded reason is true of its move, and so are the gap and the dog's closeness that it records. It stands still only if it's resting or grazing, or if no cell that's free on its turn would serve its reason. So a sheep that's cornered, blocked or cut off really is.
+- No pair is lost. No sheep stands where sheep can't go or shares its cell with another animal, provided that none starts that way.
+- Steps between two sheep, or from inside the pen to outside it, are counted along the shortest walk that a sheep could take.
+- No sheep leaps a wall. It takes at most one step a beat, but a ewe who's running back to her lamb may take two. She takes more only to get past other animals, and then no more than she must.
+- A ewe who's more than four steps from her lamb turns back, wherever the dog is, and keeps on until she's beside it. Each beat she gets as near to it as two steps allow. She stands still only if she can reach no free cell that's nearer.
+- Any other loose sheep flees exactly when the dog is close, unless it's a lamb that's resting. A lamb rests for a beat after each step, or for two in heather. When a loose lamb is neither resting nor fleeing, it follows its mother until it's beside her.
+- The reason that a sheep records for each beat is true, including how far its ewe or lamb was, and whether the dog was close. It stands still only if it's resting or grazing, or has no free cell to go to for that reason. So a sheep that's cornered, blocked or cut off really is.
 - A lamb never leaves the pen, and a ewe leaves it only to get nearer to her lamb.
-- The dog hears a whistle at once, and keeps to it until the next. Lying down, he stays put. Otherwise he takes one step toward the point that he's working, or around it the way that he was told, and waits only if he has no such step.
+- The dog obeys a whistle at once, and keeps to it until the next. Lying down, he stays put. Otherwise he takes one step a beat, toward the point that he's aiming at or around it the way that he was told. He waits only if he has no such step.
 
 **Winning**
-- A hill counts as won exactly when every ewe and every lamb is in the pen, and a pair counts as in only when both of its sheep are.
-- Each hill is always played with its own map, starting places and allowance, and never has more whistles than that allows.
-- A hill gets its star only while every pair is in at the playhead. Stepping to the win earns it, and it's never lost.
-- A hill has its star exactly when it has a best. A best's whistles are all heard, and win that hill at its beat and no sooner.
-- No win that you've stopped on is better than the best. A best gives way only to the win at the playhead, and only if that has fewer whistles heard, or as many and an earlier beat. So it's never lost, and never gets worse.
+- A hill is won exactly when every ewe and every lamb is in the pen. A pair counts as in only when both of its sheep are.
+- Each hill is always played with its own map and starting places, and never with more whistles than it allows.
+- A hill earns its star when the playhead reaches a win, and at no other time. The star is never lost, and a hill has one exactly when it has a best win.
+- A best's whistles win that hill at the beat that it gives, and no sooner. They all come before that beat.
+- No win that the playhead has reached is better than the best. Only a better one replaces it: one with fewer whistles before the win, or as many and an earlier beat. So a best is never lost, and never gets worse.
 - Bringing back the best gives you its whistles, with the playhead on its win. It's refused only if there's no best.
 
-**Editing**, where which key makes which edit is only tested
-- Placing, removing or shifting a whistle changes just that one. A removal or a shift takes the last whistle at or before the playhead, and a shift moves it one beat. An edit is refused only if there's no whistle to edit or to spare, if a shift meets another whistle, if a whistle would be before the start or at dusk, or if a new one comes at the win.
-- Taking hints puts each one that you've had at its own beat, and changes no other beat, so it gives none away. The playhead stays, unless the timeline now ends sooner, and how far the timeline may be shown doesn't change. It's refused only if you've had no hint, or if too few whistles are left for them all, and then the hill is as it was. If it changes your whistles, it's one step to undo, and otherwise it's none.
-- Going to the next whistle reaches each one in turn, even after a win. A whistle that's shifted is still the one that the next shift or removal takes.
-- Stepping and rewinding change no whistle, and undo brings back the whistles from before the last change. Only a clear shortens how far the timeline may be shown, and an undo straight after it, unless there's nothing to undo, brings at least that much back.
+**Editing a hill.** That its whistles, playhead, gap bars, hints and undo steps are kept while you visit another hill is only tested.
+- Placing, removing or shifting a whistle changes just that one. Removing and shifting take the last whistle at or before the playhead. A shift moves it one beat, and it's still the one that the next shift or removal takes.
+- Placing is refused only at a win, at dusk or with no whistle to spare. Removing and shifting are refused only if there's no whistle to take, or if a shift would meet another whistle, pass the start or reach dusk.
+- Taking hints never gives away one that you haven't had. It puts each hint on your list at its own beat, and changes no other beat. That the list has all that you've had is only tested.
+- Taking hints is refused only if you've had none, or have too few whistles left for them all, and then it changes nothing. The playhead stays where it is, unless the timeline now ends sooner.
+- Stepping and rewinding change no whistle. Going to the next whistle reaches each one in turn, even after a win.
+- Each change to your whistles is one step to undo, and nothing else is. Undo brings back the whistles from before the last change.
+- The game remembers how far you've stepped, which limits the gap bars. Taking hints leaves that as it is, and only a clear sets it back. An undo straight after the clear restores it, if there's anything to undo.
 
-**Messages**, where the words for each and their drawing are only tested
-- After a step, End or a beat of play, the message is the win's exactly when every pair is in, and dusk's exactly when it's dusk with sheep still out, whatever hints you've had. Only a refusal or asking for hints can cover either, and only until the next action.
-- Asking adds at most one hint, which is then the message. It adds none while the ones before it are off the screen. Stepping, editing, taking hints, clearing and undoing leave a hill's hints as they are.
+**Messages**
+- After a step, End or a beat of play, you're told of a win exactly when every pair is in, and of dusk exactly when it's dusk with sheep still out, whatever hints you've had.
+- Only a refusal or asking for hints can cover that news. The hints cover it only until your next action. That a refusal goes as soon is only tested.
+- Asking adds at most one hint, and the hints are then the message. If you've had some already, it adds one only while they're the message. Stepping, editing, taking hints, clearing and undoing leave your hints as they are.
 
-**Saving**, where all that's done with the file is only tested
-- The save of any game that was played reads back, and is never taken for damaged. It gives the same open hill, and each hill's whistles, playhead, gap bars, hints, star and best. You come back paused, with the help closed, and are told of dusk or a win if you're at one.
-- A save that opens has no more whistles than each hill allows, and each of its bests really wins, since those are checked as it's read.
+**Saving**
+- The save of any game that was played reads back, and is never taken for damaged. It gives the same open hill, and each hill's whistles, playhead, gap bars, hints, star and best, but not its undo steps. You come back paused, with the help closed, and are told of dusk or a win if you're at one.
+- A save that opens has no more whistles than each hill allows, and each of its bests really wins. Both are checked each time that it's read.
 
 ## What's only tested
-- What the proofs take as given: how a map is read, which ground holds a sheep or the dog, and the formula for distance as the crow flies.
-- That each of the eight hills starts in order, and can be won with the whistles that it allows. Each hill's hints are read off the screen and typed in, and win it. So do those that `t` takes.
-- Which point the dog works, and the width of his circle. Which step he or a fleeing ewe picks when several would do, and how any tie is broken.
+- What the proofs take as given: how a map is read, which ground a sheep or the dog can stand on, and the formula for distance as the crow flies.
+- That every animal starts on its own cell of grass, and that each of the eight hills can be won with the whistles that it allows. Each hill's hints are read off the screen and typed in, and win it. So do those that `t` takes.
+- Which point the dog aims at, and the width of his circle. Which step he or a fleeing ewe picks when several would do, and how any tie is broken.
 - That a returning ewe runs for at most eight beats. slow/every_gather.stet tries that on every gather that the hills allow, and isn't part of the gate. She can wait for longer, if other animals box her lamb in.
 - The words for each reason. They're compared with a story that's told from the animals' positions alone, for every sheep and beat of many gathers.
 - The screen. Its header, field and panel are compared with the scene at every beat of two gathers on each hill. The marks of the dog's reach are read through a terminal emulator, on random gathers, with every kind of color support. That the game waits while the terminal is too small to show it is tried on random keys.
