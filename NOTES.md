@@ -1,9 +1,5 @@
 # Notes
 
-## Open questions
-- What should `t` do when her own whistles and the hints come to more than the hill allows? The ticket has every hint go on and all of her own stay, but rule 5 outranks it. For now `t` is refused, and changes nothing.
-- Should `t` hide gap bars that she has already stepped to? If she once stepped to dusk and now has a win, the bars end at that win, and they grow again if `t` makes the gather last longer. For now that's as after any other edit: they never pass the farthest beat that she has stepped to.
-
 ## Rules that must always hold
 1. The same whistles always give me the same gather, however I rewound and edited my way to them.
 2. Changing a whistle never changes what happened before it, and shifting one leaves my others alone.
@@ -20,6 +16,7 @@
 13. However the game stops, my save is whole. The game never writes over one that it couldn't read, or that another game is using.
 14. Taking hints never gives away one that I haven't had, and leaves my hints as they were.
 15. After taking hints has changed my whistles, one undo brings back exactly those that I had.
+16. While I can see the game, `q` never leaves it unsaved without first telling me why.
 
 ## Other rules
 - A gather lasts 60 beats, until dusk. It ends sooner when the last sheep is in, and the gate shuts.
@@ -40,7 +37,7 @@
 - A win counts for the hill's best at just those moments. The best has the fewest whistles heard, and then the earliest beat, and a tie keeps the older. A whistle on the winning beat or later is no part of it. Clearing and undoing never take it away.
 - `b` replaces her whistles with the best's, and goes to its win. That's a step to undo only if the whistles change. It's refused on a hill that she hasn't won.
 - When the hints aren't on the screen, `h` shows those that she's had, or the first. When they are, it adds the next, or puts the full list away. Each hill keeps its own hints, shown or hidden.
-- `t` puts each hint that she's had on this hill at its own beat, whether they're up or put away, and even at dusk or a win. Her own whistles stay, but for one on a hint's beat. The playhead and the gap bars are as after any other edit, so a hint may lie beyond the bars. It's a step to undo only if the whistles change, and a win with them counts like any other.
+- `t` puts each hint that she's had on this hill at its own beat, whether they're up or put away, and even at dusk or a win. Her own whistles stay, but for one on a hint's beat. The playhead and the gap bars are as after any other edit, so a hint may lie beyond the bars, and the bars grow again if the gather now lasts longer. It's a step to undo only if the whistles change, and a win with them counts like any other.
 - `t` is refused if she's had no hint on this hill, or if there aren't enough whistles left for all of those that she's had. A hint on a beat that already has a whistle needs none.
 - Hints stay up in place of the brief while she steps, edits, takes them, clears or undoes, but a refusal covers them for one key. At dusk or a win they're on the screen only from an `h` until another key, and they're back when she rewinds. Both times any key counts, even one that the game has no use for.
 - Every key closes the help and does nothing else, except that Ctrl-C quits and Ctrl-Z suspends. The terminal library passes on no key that it can't name, such as the keypad's 5 without Num Lock.
@@ -50,5 +47,6 @@
 - The game doesn't start if the save can't be read, is damaged or is in use, if the folder of a `--save` file is missing, or if it needs HOME and that isn't set. It says why in one line, and exits with 1. It does start if the save only can't be written.
 - A save is damaged if it's cut short, isn't a save, as no file over 1 MiB is, or holds what play couldn't give. That includes a playhead beyond the gap bars, a whistle beyond them that isn't a hint that she's had, hints that were put away before the last, and a playhead on a win that the best doesn't match or beat.
 - If a save fails, the game goes on, and the top row says "not saved" until one works. It tries again at each change and at the end, even if nothing has changed. If that last try fails, it says so on standard error, and `q` exits with 1. Ctrl-C still exits with 130.
+- `q` tries to save, even if nothing has changed, and quits if that works. If it fails, the game pauses and asks whether to quit anyway, with the reason as standard error would give it. That `q` counts as a key for a refusal or the hints. A second `q` tries once more and quits. Any other key but Ctrl-C and Ctrl-Z only puts the question away, and one that's typed before the question appears is dropped. On a terminal that's too small, `q` doesn't ask.
 - A game keeps others out by locking an empty file beside the save, with `.lock` added to its name, which stays there. One that can't write that file starts without the lock, so it keeps nobody out, and saves nothing until it has it.
 - If something else is put in the save's place during play, saving fails until that's gone. A save that's removed or emptied is written again.
