@@ -29,7 +29,7 @@ pub type Action =
   | toggle_help
 
 // What the player is told, under the timeline.
-pub type Message = refusal(Refusal) | hints | win | dusk | brief
+pub type Message = question(reason: Text) | refusal(Refusal) | hints | win | dusk | brief
 
 pub type App {
   pub readonly level_index: Size = 0,
@@ -42,6 +42,8 @@ pub type App {
   refusal: Refusal? = none,
   // Whether the last key asked for hints. Only then do they cover the news of dusk or a win.
   has_just_asked: Bool = false,
+  // Why the game couldn't be saved, while she's being asked whether to quit anyway.
+  question: Text? = none,
 }
   // Moving between hills never mixes them up.
   claim is_attempt_at(@attempt, @level_index)
@@ -154,6 +156,7 @@ pub fn App.hills_won(self) -> List<Bool> {
 }
 
 pub fn App.message(self) -> Message {
+  if @question is some(reason) { return :question(reason) }
   if @refusal is some(refusal) { return :refusal(refusal) }
   if @attempt.has_hints_up and (@has_just_asked or not @attempt.is_over()) { return :hints }
   if @attempt.is_won() { return :win }
@@ -188,6 +191,7 @@ pub fn App.act(edit self, action: Action) {
 
   could_see_hints = @message() is :hints
   was_playing = replace(edit @is_playing, false)
+  @question = none
   @refusal = none
   @has_just_asked = action is :hint
   {
@@ -223,6 +227,16 @@ pub fn App.press_unused_key(edit self) {
   @refusal = none
   @has_just_asked = false
 }
+
+// Pauses the game, and asks whether to quit although it couldn't be saved.
+pub fn App.ask_before_quitting(edit self, take reason: Text) {
+  @question = reason
+  @is_playing = false
+  @refusal = none
+  @has_just_asked = false
+}
+
+pub fn App.put_question_away(edit self) { @question = none }
 
 // The last level is followed by the first.
 fn App.change_level(edit self, offset: Int) {

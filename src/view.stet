@@ -1,6 +1,6 @@
 // What the screen shows, and what each key does.
 import extra/term_ui as ui
-import extra/tui { Key, Style }
+import extra/tui { Key, Mods, Style }
 import ./app { Action, App }
 import ./dog { Command }
 import ./field_view
@@ -78,18 +78,30 @@ fn game(app: App) {
     timeline_view.draw(edit frame, app.attempt)
   })
 
+  // The longest reasons for not saving need a third row, which they take from the footer.
   (message, style) = status(app)
-  ui.column(height: :fixed(2), () => ui.text(message, style: style))
+  ui.column(height: if app.message() is :question(_) { :fit } else { :fixed(2) }, () => {
+    ui.text(message, style: style)
+  })
+
   help_view.footer()
 }
 
+// Keeps every key from the game. Ctrl-C and Ctrl-Z still have to get through.
+fn take_any_key(handle: fn(Key, Mods)) {
+  ui.intercept_keys(event => {
+    :key(key, mods) = event else return false
+    if mods is :ctrl and key is :char('c') | :char('z') { return false }
+    handle(key, mods)
+    true
+  })
+}
+
 fn handle_keys(edit app: App) {
-  if app.shows_help {
-    ui.intercept_keys(event => {
-      // Ctrl-C and Ctrl-Z still have to get through.
-      if event is not :key(_, _) or event is :key(:char('c') | :char('z'), :ctrl) { return false }
-      app.act(:toggle_help)
-      true
+  if app.shows_help { take_any_key((_, _) => app.act(:toggle_help)) }
+  if app.message() is :question(_) {
+    take_any_key((key, mods) => {
+      if key is :char('q') and mods is :plain { ui.quit() } else { app.put_question_away() }
     })
   }
 
@@ -156,8 +168,15 @@ fn victory(app: App) -> Text {
   "Every pair is in, with {heard.with_noun("whistle", "whistles")}. {verdict}\n{onward}"
 }
 
+fn question(reason: Str) -> Text {
+  news = "Couldn't save the game: {reason}."
+  separator = if news.char_count() <= width { "\n" } else { " " }
+  "{news}{separator}Press q to quit anyway, or any other key to play on."
+}
+
 fn status(app: App) -> (Text, Style) {
   match app.message() {
+    :question(reason) => (question(reason), palette.bad)
     :refusal(refusal) => (refusal.message, palette.bad)
     :hints => (hint(app), Style {})
     :win => (victory(app), palette.good)

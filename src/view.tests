@@ -1,6 +1,6 @@
 // A Session runs the view with no terminal.
 import random
-import extra/tui { Mods }
+import system { FsError }
 import ./grid { Cell }
 import ./hill { Hill }
 import ./levels { Level }
@@ -8,6 +8,7 @@ import ./plan { Refusal }
 import ./playing { play }
 import ./reasons
 import ./save { Save }
+import ./save_file { Trouble }
 import ./scene { Scene }
 
 const right = "\x1b[C"
@@ -632,13 +633,17 @@ test "Shift-Tab, Ctrl-→, Alt-a and Ctrl-A close the help too, and do nothing e
   expect screen.contains("▸A") and screen.contains("beat 0 ") and screen == screen_after("")
 }
 
+// All that the game has a use for, and some that it hasn't.
+fn many_keys() -> List<Key> {
+  keys: List<Key> = [:enter, :escape, :page_up, :page_down, :insert, :delete, :function(1)]
+  keys + bindings.map(binding => binding.0) + "lrwdqzCQZé".char_list().map(char => Key.char(char))
+}
+
 test "every key but Ctrl-C and Ctrl-Z closes the help, and does nothing else" {
-  var keys: List<Key> = [:enter, :escape, :page_up, :page_down, :insert, :delete, :function(1)]
-  keys += bindings.map(binding => binding.0) + "lrwdqzCZé".char_list().map(char => Key.char(char))
   mods = each(Mods.all)
   before = "w" + right.repeat(3)
   (game_screen, help_screen) = (screen_after(before), screen_after("?"))
-  for key in keys {
+  for key in many_keys() {
     var state = App.new(), session = ui.Session.new((80, 24))
     session.send_keys(before + "?")
     session.send_event(:key(key, mods))
@@ -693,6 +698,67 @@ test "in a small terminal, the warning that it's not saved comes after the notic
   })
 
   expect frame.text().trim() == screen_after("", (70, 20)).trim() + "\nnot saved"
+}
+
+// The game after these keys, once it has failed to save and is asking whether to quit.
+fn asking_after(keys: Str, trouble: Trouble = :replaced) -> App {
+  var state = App.new(), session = ui.Session.new((80, 24))
+  session.send_keys(keys)
+  _ = render(edit session, edit state)
+  state.ask_before_quitting(trouble.message().unquoted())
+  state
+}
+
+const choice = "Press q to quit anyway, or any other key to play on."
+
+test "the question takes the two message rows, and pauses the game" {
+  keys = each("w ", "w" + end, "h", "u")
+  var state = asking_after(keys), session = ui.Session.new((80, 24)), wanted = List<Text>()
+  for line in screen_after(keys).lines() { wanted.push(line) }
+  wanted[20] = "Couldn't save the game: something else has been put in its place."
+  wanted[21] = choice
+  for _ in 0..3 {
+    expect render(edit session, edit state) == wanted.join("\n")
+    session.advance(beat_time)
+  }
+}
+
+test "the question is shown whole, however long its reason is" {
+  cause = each(FsError.all)
+  trouble = each<Trouble>(:cannot_read(cause), :cannot_write(cause))
+  var state = asking_after("", trouble), session = ui.Session.new((80, 24))
+  lines = render(edit session, edit state).lines()
+  expect message_on(lines) == "Couldn't save the game: {trouble.message()}. {choice}"
+  expect lines[..20] == screen_after("").lines()[..20]
+}
+
+test "q answers the question, and any other key but Ctrl-C and Ctrl-Z only puts it away" {
+  mods = each(Mods.all)
+  before = "w" + right.repeat(3)
+  (asking, game_screen) = (asking_after(before), screen_after(before))
+  for key in many_keys() {
+    var state = copy asking, session = ui.Session.new((80, 24))
+    session.send_event(:key(key, mods))
+    screen = render(edit session, edit state)
+    expect session.has_quit() == ((key, mods) is (:char('q'), :plain) | (:char('c'), :ctrl))
+    is_left_alone = session.has_quit() or (mods is :ctrl and key is :char('c') | :char('z'))
+    expect if is_left_alone { screen.contains(choice) } else { screen == game_screen }
+  }
+}
+
+test "the q that asks is the one key for which hints cover the news, or are covered" {
+  (keys, plain) = each((end + "h", end), ("hu", "h"))
+  var state = asking_after(keys), session = ui.Session.new((80, 24))
+  session.send_keys("z")
+  expect render(edit session, edit state) == screen_after(plain)
+}
+
+test "the question waits while the terminal is too small to show it" {
+  var state = asking_after(""), session = ui.Session.new((70, 20))
+  session.send_keys("c")
+  _ = render(edit session, edit state)
+  session.resize((80, 24))
+  expect render(edit session, edit state).contains(choice)
 }
 
 test "the game is centered in a large terminal, and asks for more of a small one" {
