@@ -24,7 +24,7 @@ It needs a terminal of at least 80 by 24, with or without color. To win the firs
 ## Saving
 The game saves by itself, in `~/.local/state/whistle/save.json`. `--save FILE` keeps it somewhere else, and `--no-save` plays a new game that reads and writes nothing. To start over, quit and remove the file. The empty `.lock` file beside it keeps a second game out while one is running.
 
-A save that can't be read, is damaged or is in use is left as it is, and the game says so and doesn't start. If saving fails as you play, the top row says "not saved" until it works again.
+A save that can't be read, is damaged or is in use is left as it is, and the game says so and doesn't start. If saving fails as you play, the top row says "not saved" until it works again. If it fails when you press `q`, the game stays open and says why, so you can put that right or press `q` again to quit anyway.
 
 ## What's proved
 These rules are proved of the game's state, provided that it doesn't crash. That it doesn't crash is only tested. So are what each key does, what the screen shows and all that's done with the save file.
@@ -76,7 +76,7 @@ A *gather* is one run of a hill, from beat 0 to a win or dusk. The *playhead* is
 - The words for each reason. They're compared with a story that's told from the animals' positions alone, for every sheep and beat of many gathers.
 - The screen. Its header, field and panel are compared with the scene at every beat of two gathers on each hill. The marks of the dog's reach are read through a terminal emulator, on random gathers, with every kind of color support. That the game waits while the terminal is too small to show it is tried on random keys.
 - The keys. Random ones are compared with a plain model, for the whistles, the playhead, undo, the length of the gap bars, the stars, the best that's shown, the hints and the message, with restarts from the save among them.
-- The save file: when it's written, that it's whole however the game stops, and that a game writes over none that it couldn't read or that another is using. The real program is run on a simulated machine, with kills, power cuts, failing disks and several games at once. Which other saves count as damaged is tested by examples.
+- The save file: when it's written, that it's whole however the game stops, that `q` saves it or first says why it can't, and that a game writes over none that it couldn't read or that another is using. The real program is run on a simulated machine, with kills, power cuts, failing disks and several games at once. Which other saves count as damaged is tested by examples.
 
 ## The code
 The rules are in src/: grid and hill have the ground, dog and sheep the moves, scene one beat, plan the whistles, and timeline the whole gather. rules states a sheep's turn for the claims, and src/proofs/ has the lemmas. levels has the maps, win, attempt and app have the player's state, and reasons has the sheep's words. save has what's kept of that state, save_file reads, locks and writes it, and autosave does so in the background. saved/ records the save's layout, for `stet accept`. view and the files named for it draw the screen. test/run.stet plays the built program on a terminal.

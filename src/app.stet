@@ -31,6 +31,9 @@ pub type Action =
 // What the player is told, under the timeline.
 pub type Message = question(reason: Text) | refusal(Refusal) | hints | win | dusk | brief
 
+// Quitting saves the game first, and if that fails, it tells her why and asks again.
+pub type Quitting = no | saving | asking(reason: Text)
+
 pub type App {
   pub readonly level_index: Size = 0,
   pub readonly attempt: Attempt,
@@ -42,8 +45,7 @@ pub type App {
   refusal: Refusal? = none,
   // Whether the last key asked for hints. Only then do they cover the news of dusk or a win.
   has_just_asked: Bool = false,
-  // Why the game couldn't be saved, while she's being asked whether to quit anyway.
-  question: Text? = none,
+  pub readonly quitting: Quitting = :no,
 }
   // Moving between hills never mixes them up.
   claim is_attempt_at(@attempt, @level_index)
@@ -156,7 +158,7 @@ pub fn App.hills_won(self) -> List<Bool> {
 }
 
 pub fn App.message(self) -> Message {
-  if @question is some(reason) { return :question(reason) }
+  if @quitting is :asking(reason) { return :question(reason) }
   if @refusal is some(refusal) { return :refusal(refusal) }
   if @attempt.has_hints_up and (@has_just_asked or not @attempt.is_over()) { return :hints }
   if @attempt.is_won() { return :win }
@@ -191,7 +193,7 @@ pub fn App.act(edit self, action: Action) {
 
   could_see_hints = @message() is :hints
   was_playing = replace(edit @is_playing, false)
-  @question = none
+  @quitting = :no
   @refusal = none
   @has_just_asked = action is :hint
   {
@@ -228,15 +230,17 @@ pub fn App.press_unused_key(edit self) {
   @has_just_asked = false
 }
 
-// Pauses the game, and asks whether to quit although it couldn't be saved.
-pub fn App.ask_before_quitting(edit self, take reason: Text) {
-  @question = reason
+// Like an action, this pauses the game and ends a refusal.
+pub fn App.start_quitting(edit self) {
+  @quitting = :saving
   @is_playing = false
   @refusal = none
   @has_just_asked = false
 }
 
-pub fn App.put_question_away(edit self) { @question = none }
+pub fn App.ask_to_quit_anyway(edit self, take reason: Text) { @quitting = :asking(reason) }
+
+pub fn App.play_on(edit self) { @quitting = :no }
 
 // The last level is followed by the first.
 fn App.change_level(edit self, offset: Int) {

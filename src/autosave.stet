@@ -1,7 +1,7 @@
 // Saves the game in a task of its own, so that no key waits for the disk.
 import tasks
 import ./save { Save }
-import ./save_file { SaveFile }
+import ./save_file { SaveFile, Trouble }
 
 // The changes that come during this rest after a save are saved together, as when a key is held.
 const rest = 100ms
@@ -15,14 +15,26 @@ const game_changed = tasks.Notify.new()
 pub const news = tasks.Notify.new()
 
 // How the screen and the saving task talk to each other.
-pub shared port Autosave = Progress { offer, has_failed, is_behind, begin_save, end_save }
+pub shared port Autosave = Progress {
+  offer,
+  request_final,
+  trouble,
+  is_behind,
+  is_urgent,
+  has_saved_final,
+  begin_save,
+  end_save,
+}
 
 pub type Progress {
   // This is none for a game that isn't saved.
   latest: Save?,
   has_change: Bool = false,
   is_saving: Bool = false,
-  has_last_save_failed: Bool = false,
+  // Why the last try failed, if it did.
+  last_trouble: Trouble? = none,
+  // Whether she has asked to quit with `latest` as it is.
+  is_final: Bool = false,
 }
 
 // `opened` is the game as it starts, which needs no saving.
@@ -34,13 +46,28 @@ pub fn Progress.off() -> Progress { Progress { latest: none } }
 fn Progress.offer(edit self, take current: Save) {
   if @latest is none or @latest == current { return }
   @latest = current
+  @is_final = false
   @has_change = true
   game_changed.wake_all()
 }
 
-fn Progress.has_failed(self) -> Bool { @has_last_save_failed }
+// Has the game saved even if it hasn't changed, since something may have happened to the file.
+fn Progress.request_final(edit self) {
+  if @latest is none { return }
+  @is_final = true
+  @has_change = true
+  game_changed.wake_all()
+}
+
+fn Progress.trouble(self) -> Trouble? { @last_trouble }
 
 fn Progress.is_behind(self) -> Bool { @has_change or @is_saving }
+
+fn Progress.is_urgent(self) -> Bool { @is_final and @has_change }
+
+fn Progress.has_saved_final(self) -> Bool {
+  @is_final and not @is_behind() and @last_trouble is none
+}
 
 // Returns the game if it has changed since the last try.
 fn Progress.begin_save(edit self) -> Save? {
@@ -48,19 +75,19 @@ fn Progress.begin_save(edit self) -> Save? {
   if @is_saving { @latest } else { none }
 }
 
-fn Progress.end_save(edit self, has_failed: Bool) {
+fn Progress.end_save(edit self, trouble: Trouble?) {
   @is_saving = false
-  @has_last_save_failed = has_failed
+  @last_trouble = trouble
   news.wake_all()
 }
 
 // Saves each change that's offered, until it's canceled.
 pub fn run(edit file: SaveFile) {
   while game_changed.wait_for_item(() => Autosave.begin_save()) is :ok(saved) {
-    var has_failed = false
-    file.write(saved) catch _ { has_failed = true }
-    Autosave.end_save(has_failed)
-    if tasks.sleep(rest) is not :woke { return }
+    var trouble: Trouble? = none
+    file.write(saved) catch e { trouble = e }
+    Autosave.end_save(trouble)
+    _ = game_changed.wait_until(rest, () => Autosave.is_urgent())
   }
 }
 

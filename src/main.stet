@@ -24,15 +24,30 @@ Options is cli.Cli { save as "--save FILE" }
 // How long the program has to finish after a signal such as SIGTERM.
 const time_to_stop = 5s
 
+// Time to read and drop the keys that she typed while a slow save held up the whole program.
+// Without it, an impatient second q would answer a question that she hadn't seen.
+const question_delay = 20ms
+
 fn show_and_offer(edit app: App) {
-  view.show(edit app, Autosave.has_failed())
+  view.show(edit app, Autosave.trouble() is not none)
   Autosave.offer(app.saved())
+  if ui.is_pressed(:char('q')) {
+    app.start_quitting()
+    Autosave.request_final()
+  }
+
+  if app.quitting is :saving and not Autosave.is_behind() { quit_or_ask(edit app) }
 
   // Ctrl-Z stops the saving too, and a suspended game may never be resumed.
   ui.intercept_keys(event => {
     if event is :key(:char('z'), :ctrl) { autosave.catch_up() }
     false
   })
+}
+
+fn quit_or_ask(edit app: App) {
+  trouble = Autosave.trouble() else return ui.quit()
+  if ui.after("question", question_delay) { app.ask_to_quit_anyway(trouble.message().unquoted()) }
 }
 
 // Takes over the terminal, runs the view until it ends, and then puts the terminal back.
@@ -67,13 +82,7 @@ fn play_unsaved() -> u8 {
 }
 
 fn run_and_save(edit app: App, edit file: SaveFile) -> ui.Ending {
-  with Autosave = Progress.new(app.saved()) {
-    tasks.cancel_when_with(
-      edit file,
-      () => run_on_screen(edit app),
-      lent => autosave.run(edit lent),
-    )
-  }
+  tasks.cancel_when_with(edit file, () => run_on_screen(edit app), lent => autosave.run(edit lent))
 }
 
 fn play_saved(take file: SaveFile) -> u8 {
@@ -81,14 +90,22 @@ fn play_saved(take file: SaveFile) -> u8 {
     return io.report(1, "whistle: can't open {file.path}: {trouble.message()}")
   }
 
-  code = exit_code(run_and_save(edit app, edit file)) catch e {
-    failed = io.report(1, "whistle: can't use the terminal: {e}")
+  with Autosave = Progress.new(app.saved()) {
+    code = exit_code(run_and_save(edit app, edit file)) catch e {
+      failed = io.report(1, "whistle: can't use the terminal: {e}")
 
-    // A terminal that was there may have failed after she had played.
-    if e is terminal.NoTerminal(_) { return failed }
-    failed
+      // A terminal that was there may have failed after she had played.
+      if e is terminal.NoTerminal(_) { return failed }
+      failed
+    }
+
+    // If q has saved the game, another try could only fail when it's too late to ask.
+    if Autosave.has_saved_final() { code } else { save_at_end(app, edit file, code) }
   }
+}
 
+// Returns the exit code, which is `code` unless that would hide a failure.
+fn save_at_end(app: App, edit file: SaveFile, code: u8) -> u8 {
   // A second Ctrl-C or hangup mustn't cut the last save short.
   sockets.ignore_signals([:int, :hup, :term, :quit], () => file.write(app.saved())) catch trouble {
     return io.report(max(code, 1), "whistle: couldn't save {file.path}: {trouble.message()}")

@@ -1,4 +1,5 @@
 // These tests run the real main on a simulated machine, where several games can share one disk.
+import sim
 import unix
 import extra/tui
 import server/scenarios {
@@ -46,6 +47,20 @@ fn press(game: HostProcess, keys: Str) -> Text {
 fn quit(game: HostProcess, keys: Str = "q") -> Int? {
   game.type_text(keys)
   game.wait_for_exit(5s)
+}
+
+const choice = "Press q to quit anyway, or any other key to play on."
+
+// The two message rows after a q that doesn't quit, as one line.
+fn question_after(game: HostProcess, keys: Str = "q") -> Text {
+  expect quit(game, keys) is none
+  screen(game).lines()[20..=21].join(" ")
+}
+
+// Returns the exit code after these keys have brought up the question, and q has answered it.
+fn quit_anyway(game: HostProcess, keys: Str = "q") -> Int? {
+  expect question_after(game, keys).ends_with(choice)
+  quit(game)
 }
 
 test "a hill comes back as it was left, with nothing to undo" with scenarios {
@@ -219,7 +234,7 @@ test "a game never writes over what was put in its save's place" with scenarios 
   on_machine(() => {
     game = start()
     write_file(path, contents)
-    expect quit(game, "wq") == 1 and read_file(path) == contents
+    expect quit_anyway(game, "wq") == 1 and read_file(path) == contents
   })
 }
 
@@ -228,7 +243,7 @@ test "a game whose lock was removed leaves the save to the game that came after"
     first = start()
     remove_file("{path}.lock")
     second = start()
-    expect quit(first, "nq") == 1 and read_file(path) is none
+    expect quit_anyway(first, "nq") == 1 and read_file(path) is none
     expect quit(second, "pq") == 0 and screen(start()).starts_with("8. ")
   })
 }
@@ -256,7 +271,7 @@ test "a save that can't be written can still be played, unless it's in use" with
     set_mode("saves", 0o555)
     if not is_lock_writable { set_mode("saves/game.lock", 0o444) }
     expect run_command(usual) == refusal(path, "another game is using it")
-    expect quit(first) == 1
+    expect quit_anyway(first) == 1
     expect screen(start()).starts_with("2. ")
   })
 }
@@ -354,6 +369,7 @@ test "if the last save fails too, the game says so as it ends" with scenarios {
   on_machine(() => {
     game = start_failing()
     saved = read_file(path)
+    if key == "q" { expect question_after(game).ends_with(choice) }
     expect quit(game, key) == code and read_file(path) == saved
     expect game.terminal_output()
       .contains("whistle: couldn't save {path}: it can't be written: access is denied")
@@ -387,6 +403,123 @@ test "saving works again after a disk that was full or failing" with scenarios {
   })
 }
 
+const replaced = "something else has been put in its place"
+const replaced_question = "Couldn't save the game: {replaced}. {choice}"
+
+// Starts a new game, and writes over its save from outside.
+fn start_replaced() -> HostProcess {
+  game = start()
+  write_file(path, "hello")
+  game
+}
+
+test "q says why a win can't be saved, while there's still time to keep it" with scenarios {
+  on_machine(() => {
+    game = start_replaced()
+    expect question_after(game, "w" + end + "q") == replaced_question
+    back = press(game, "c")
+    expect back.contains("Every pair is in") and back.contains("whistles  w")
+    expect question_after(game) == replaced_question
+
+    remove_file(path)
+    expect quit(game) == 0
+    next = screen(start())
+    expect next.contains("hills ★·······") and next.contains("best: 1 whistle, beat 9")
+  })
+}
+
+test "q asks even if nothing has changed, and a second q quits anyway" with scenarios {
+  on_machine(() => {
+    game = start_replaced()
+    expect quit_anyway(game) == 1 and read_file(path) == "hello"
+    expect game.terminal_output().contains("whistle: couldn't save {path}: {replaced}")
+  })
+}
+
+test "Ctrl-C and signals don't ask, and don't wait for an answer" with scenarios {
+  is_asking = each(false, true)
+  signal = each<unix.SignalKind?>(none, :hup, :term)
+  on_machine(() => {
+    game = start_replaced()
+    if is_asking { expect question_after(game) == replaced_question }
+    if signal is some(kind) { game.signal(kind) } else { game.type_text("\x03") }
+    code = game.wait_for_exit(100ms)
+    expect if signal is none { code == 130 } else { code is not none }
+    expect game.terminal_output().contains("whistle: couldn't save {path}: {replaced}")
+  })
+}
+
+test "q doesn't ask on a terminal that's too small" with scenarios {
+  on_machine(() => {
+    game = start_replaced()
+    game.resize(70, 20)
+    wait(1s)
+    expect quit(game) == 1
+  })
+}
+
+test "a q that's typed before the question appears doesn't answer it" with scenarios {
+  delay = each(5ms, 50ms, 2s)
+  (first, second) = each(("qq", ""), ("q", "q"), ("w", "qq"))
+  on_machine(() => {
+    game = start_replaced()
+    set_disk_fault(:stalled(path))
+    game.type_text(first)
+    wait(delay)
+    game.type_text(second)
+    set_disk_fault(:ok)
+    expect question_after(game, "") == replaced_question
+  })
+}
+
+test "Ctrl-C right behind q still quits" with scenarios {
+  on_machine(() => expect quit(start_replaced(), "q\x03") == 130)
+}
+
+test "q waits for as long as a slow disk takes to fail" with scenarios {
+  on_machine(() => {
+    game = start_replaced()
+    set_disk_fault(:stalled(path))
+    game.type_text("w" + end + "q")
+    expect game.wait_for_exit(1m) is none
+    set_disk_fault(:ok)
+    expect question_after(game, "") == replaced_question
+  })
+}
+
+test "q doesn't wait for the rest between saves" with scenarios {
+  sim.set_max_delay(0ms)
+  on_machine(() => {
+    game = start()
+    game.type_text("w")
+    wait(10ms)
+    game.type_text("q")
+    expect game.wait_for_exit(30ms) == 0
+  })
+}
+
+// The disk begins to fail before q's save, partway through it or just after it.
+test "q either saves the game or says why it can't, whenever the disk fails" with scenarios {
+  syncs = each(0..8)
+  keys = each("", "w" + end, "w ")
+  on_machine(() => {
+    game = start()
+    set_disk_fault(:error_after(syncs), optional: true)
+    before = press(game, keys).replace("not saved", " ".repeat(9))
+    code = quit(game)
+    set_disk_fault(:ok)
+    if code is none {
+      reason = "it can't be written: the system reported an error"
+      expect screen(game).contains("Couldn't save the game: {reason}.\n{choice}")
+      expect quit(game) == 0
+    } else {
+      expect code == 0
+    }
+
+    expect screen(start()) == before
+  })
+}
+
 test "however the game stops, the save is one that it had" with scenarios {
   var model = App.new(), saves: List<Text> = []
   for action in [Action.whistle(:walk_up), :go_to_end, :hint, :next_level] {
@@ -406,6 +539,10 @@ test "however the game stops, the save is one that it had" with scenarios {
 
       game.type_text("q")
       code = game.wait_for_exit(1m)
+      if code is none and screen(game).contains(choice) {
+        game.type_text("q")
+        code = game.wait_for_exit(1m)
+      }
     })
 
     power_loss()

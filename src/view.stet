@@ -37,12 +37,14 @@ const bindings: List<(Key, Action)> = [
   (:char('?'), :toggle_help),
 ]
 
-// This runs again after every key or timer, so it changes the state only inside a handler.
+// This runs again after every key or timer, so it changes the state only inside a handler. It
+// leaves a q that has to save first to its caller.
 pub fn show(edit app: App, has_save_failed: Bool = false) {
   ui.with_size((columns, rows) => {
     if columns < width or rows < height {
       ui.text("Make the terminal at least {width} by {height}, or press q to quit.")
       if has_save_failed { save_warning() }
+      if ui.is_pressed(:char('q')) { ui.quit() }
       return
     }
 
@@ -61,8 +63,6 @@ pub fn show(edit app: App, has_save_failed: Bool = false) {
     // The game takes keys and plays on only while it can be seen.
     handle_keys(edit app)
   })
-
-  if ui.is_pressed(:char('q')) { ui.quit() }
 }
 
 fn game(app: App) {
@@ -99,9 +99,13 @@ fn take_any_key(handle: fn(Key, Mods)) {
 
 fn handle_keys(edit app: App) {
   if app.shows_help { take_any_key((_, _) => app.act(:toggle_help)) }
-  if app.message() is :question(_) {
+  if app.quitting is :saving {
+    take_any_key((_, _) => {})
+  }
+
+  if app.quitting is :asking(_) {
     take_any_key((key, mods) => {
-      if key is :char('q') and mods is :plain { ui.quit() } else { app.put_question_away() }
+      if key is :char('q') and mods is :plain { ui.quit() } else { app.play_on() }
     })
   }
 

@@ -705,7 +705,8 @@ fn asking_after(keys: Str, trouble: Trouble = :replaced) -> App {
   var state = App.new(), session = ui.Session.new((80, 24))
   session.send_keys(keys)
   _ = render(edit session, edit state)
-  state.ask_before_quitting(trouble.message().unquoted())
+  state.start_quitting()
+  state.ask_to_quit_anyway(trouble.message().unquoted())
   state
 }
 
