@@ -46,6 +46,43 @@ test "the panel says which whistle the dog is obeying" {
   expect screen_after(key + right).contains("@  {doing}")
 }
 
+// What the panel says of the dog.
+fn dog_line_on(lines: [Str]) -> Text { copy part_of(lines[1], 53, 27).trim() }
+
+// Steps from the start to dusk after these keys, and returns each beat at which his line changes.
+fn dog_lines_after(keys: Str) -> List<(Int, Text)> {
+  var state = App.new(), session = ui.Session.new((80, 24)), changes = List<(Int, Text)>()
+  session.send_keys(keys + home)
+  for beat in 0..=60 {
+    line = dog_line_on(render(edit session, edit state).lines())
+    if changes.last()?.1 != line { changes.push((beat, line)) }
+    session.send_keys(right)
+  }
+
+  changes
+}
+
+test "the panel says when a circling dog is stuck behind the pen" {
+  stuck: List<(Int, Text)> = [
+    (0, "lying down"),
+    (1, "circling left"),
+    (15, "blocked from circling left"),
+  ]
+  expect dog_lines_after("l") == stuck
+  expect dog_lines_after("l" + right.repeat(20) + "r")
+    == stuck + [(21, "circling right"), (49, "blocked from circling right")]
+}
+
+test "the panel says why a dog who's walking up stands still" {
+  expect dog_lines_after("pw") == [
+    (0, "lying down"),
+    (1, "walking up"),
+    (15, "blocked from walking up"),
+    (16, "walking up"),
+    (19, "in the middle of the flock"),
+  ]
+}
+
 test "a whistle goes on the timeline, and stepping moves the animals" {
   screen = screen_after("w" + right.repeat(3))
   expect screen.contains("whistles  w───") and screen.contains("whistles left 1/2")
