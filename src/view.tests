@@ -5,7 +5,7 @@ import ./grid { Cell }
 import ./hill { Hill }
 import ./levels { Level }
 import ./plan { Refusal }
-import ./playing { play }
+import ./playing { play, random_whistles }
 import ./reasons
 import ./save { Save }
 import ./save_file { Trouble }
@@ -247,6 +247,20 @@ fn shown_at(lines: [Str], cell: Cell) -> Text { part_of(lines[1 + cell.y], 2 * c
 // The arrows for a move, by the signs of its two parts.
 const arrows: [[Str; 3]; 3] = [["↖", "↑", "↗"], ["←", " ", "→"], ["↙", "↓", "↘"]]
 
+// What the dog did in the last beat that was played, going by where the animals stood.
+fn what_dog_did(state: App) -> Text {
+  timeline = state.attempt.timeline
+  beat = min(state.attempt.playhead, timeline.last_beat())
+  if beat == 0 { return "lying down" }
+  (before, dog) = (timeline.scenes[beat - 1], timeline.scenes[beat].dog)
+  if dog.command is :lie_down or dog.at != before.dog.at { return dog.command.doing }
+  if dog.command is :walk_up and before.center(timeline.hill) == dog.at {
+    return "in the middle of the flock"
+  }
+
+  "blocked from {dog.command.doing}"
+}
+
 // Compares the header, the field and the panel with the scene at the playhead.
 fn expect_true_screen(screen: Str, state: App) {
   lines = screen.lines()
@@ -256,7 +270,7 @@ fn expect_true_screen(screen: Str, state: App) {
   expect lines[0].contains("pairs in {pairs_in}/{now.pairs.size}")
   expect screen.contains("Every pair is in") == (pairs_in == now.pairs.size)
   expect shown_at(lines, now.dog.at) == "@{now.dog.command.key}"
-  expect lines[1].ends_with("@  {now.dog.command.doing}")
+  expect lines[1].ends_with("@  {what_dog_did(state)}")
 
   for index, sheep in now.pairs.flat_map(pair => [pair.ewe, pair.lamb]) {
     letter = "AaBbCc".char_list()[index]
@@ -282,6 +296,19 @@ test "the screen shows the scene at every beat of a gather" {
     expect_true_screen(render(edit session, edit state), state)
     if state.attempt.is_over() { break }
     session.send_keys(right + "\t")
+  }
+}
+
+test "the dog's line is true of the beat just played, whatever is whistled" (seed: u64) {
+  var rng = random.new(seed), state = App.new(), session = ui.Session.new((80, 24))
+  index = rng.below(levels.all.size)
+  whistles = random_whistles(levels.all[index], edit rng)
+    .map(((beat, command)) => (Int(beat), command))
+    .sorted_by(((beat, _)) => beat)
+  session.send_keys("n".repeat(index) + keys_for(whistles) + home)
+  for _ in 0..20 {
+    expect dog_line_on(render(edit session, edit state).lines()) == what_dog_did(state)
+    session.send_keys(right.repeat(1 + rng.below(5)))
   }
 }
 
