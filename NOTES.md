@@ -17,12 +17,14 @@
 14. Taking hints never gives away one that I haven't had, and leaves my hints as they were.
 15. After taking hints has changed my whistles, one undo brings back exactly those that I had.
 16. While I can see the game, `q` never leaves it unsaved without first telling me why.
+17. The dog's line is true of the beat just played.
 
 ## Other rules
 - A gather lasts 60 beats, until dusk. It ends sooner when the last sheep is in, and the gate shuts.
 - In each beat the dog moves first, and then each ewe followed by her lamb, from A to C. A tie between steps goes downhill.
 - The dog starts lying down, and keeps to a command until the next. A beat holds one whistle, and a new one there replaces it.
 - He works the middle of the loose ewes, or of the loose lambs once the ewes are in. He circles five cells out from it, clockwise for left.
+- If he stayed put in the beat just played and wasn't lying down, his line says why. He's "in the middle of the flock" if he was walking up and stood on the point that he works as that beat began, and otherwise "blocked from" what he was told. Past a win, it's still the line for the winning beat.
 - He leaps walls and water, which stop sheep. Crags and fences stop both, and he keeps out of the pen.
 - A step goes to any of the eight cells around, so it may cut the corner of a wall.
 - Sheep fear him within about 3.6 cells, even across a wall. When he lies down, only those beside him do.

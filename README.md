@@ -41,6 +41,7 @@ A *gather* is one run of a hill, from beat 0 to a win or dusk. The *playhead* is
 - The reason that a sheep records for each beat is true, including how far its ewe or lamb was, and whether the dog was close. It stands still only if it's resting or grazing, or has no free cell to go to for that reason. So a sheep that's cornered, blocked or cut off really is.
 - A lamb never leaves the pen, and a ewe leaves it only to get nearer to her lamb.
 - The dog obeys a whistle at once, and keeps to it until the next. Lying down, he stays put. Otherwise he takes one step a beat, toward the point that he's aiming at or around it the way that he was told. He waits only if he has no such step.
+- He counts as blocked, or as in the middle of the flock, exactly when he stayed put in the beat just played and wasn't lying down. He then really had no such step. It's the middle exactly when he was walking up and already stood on the point that he's aiming at.
 
 **Winning**
 - A hill is won exactly when every ewe and every lamb is in the pen. A pair counts as in only when both of its sheep are.
@@ -73,7 +74,7 @@ A *gather* is one run of a hill, from beat 0 to a win or dusk. The *playhead* is
 - That every animal starts on its own cell of grass, and that each of the eight hills can be won with the whistles that it allows. Each hill's hints are read off the screen and typed in, and win it. So do those that `t` takes.
 - Which point the dog aims at, and the width of his circle. Which step he or a fleeing ewe picks when several would do, and how any tie is broken.
 - That a returning ewe runs for at most eight beats. slow/every_gather.stet tries that on every gather that the hills allow, and isn't part of the gate. She can wait for longer, if other animals box her lamb in.
-- The words for each reason. They're compared with a story that's told from the animals' positions alone, for every sheep and beat of many gathers.
+- The words for each reason. They're compared with a story that's told from the animals' positions alone, for every sheep and beat of many gathers. The dog's line is read off the screen and compared with where he went, on random gathers.
 - The screen. Its header, field and panel are compared with the scene at every beat of two gathers on each hill. The marks of the dog's reach are read through a terminal emulator, on random gathers, with every kind of color support. That the game waits while the terminal is too small to show it is tried on random keys.
 - The keys. Random ones are compared with a plain model, for the whistles, the playhead, undo, the length of the gap bars, the stars, the best that's shown, the hints and the message, with restarts from the save among them.
 - The save file: when it's written, that it's whole however the game stops, that `q` saves it or first says why it can't, and that a game writes over none that it couldn't read or that another is using. The real program is run on a simulated machine, with kills, power cuts, failing disks and several games at once. Which other saves count as damaged is tested by examples.

@@ -45,13 +45,13 @@ spec fn Dog.may_step(self, to: Cell, hill: Hill, center: Cell, sheep: [Cell]) ->
   }
 }
 
+pub spec fn Dog.has_no_step(self, hill: Hill, center: Cell, sheep: [Cell]) -> Bool {
+  every cell: Cell { not @may_step(cell, hill, center, sheep) }
+}
+
 // He takes a step that obeys his command, and stays where he is only if there's none.
 pub spec fn Dog.obeys(self, to: Cell, hill: Hill, center: Cell, sheep: [Cell]) -> Bool {
-  if to != @at {
-    @may_step(to, hill, center, sheep)
-  } else {
-    every cell: Cell { not @may_step(cell, hill, center, sheep) }
-  }
+  if to != @at { @may_step(to, hill, center, sheep) } else { @has_no_step(hill, center, sheep) }
 }
 
 // Where he is after one beat of working a flock whose middle is `center`. He waits if he has no

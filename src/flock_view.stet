@@ -8,7 +8,7 @@ import ./reasons
 
 pub fn show(attempt: Attempt) {
   now = attempt.scene()
-  animal_line(false, "@", palette.collie, now.dog.command.doing)
+  animal_line(false, "@", palette.collie, dog_doing(attempt))
   for id in now.sheep_ids() {
     sheep = now.sheep(id)
     doing = reasons.doing(sheep.reason, sheep.has_moved())
@@ -23,6 +23,15 @@ pub fn show(attempt: Attempt) {
     whistles = best.whistles_heard().with_noun("whistle", "whistles")
     ui.spacer()
     ui.label("best: {whistles}, beat {best.beat}", style: palette.good)
+  }
+}
+
+fn dog_doing(attempt: Attempt) -> Text {
+  doing = attempt.scene().dog.command.doing
+  match attempt.timeline.dog_work(attempt.beats_played()) {
+    :obeying => doing
+    :in_the_middle => "in the middle of the flock"
+    :blocked => "blocked from {doing}"
   }
 }
 

@@ -62,6 +62,36 @@ pub fn Timeline.farthest_beat(self) -> Beat {
   max(@last_beat(), @plan.last_whistle())
 }
 
+// Whether the dog did as he was told, or else why he stood still.
+pub type DogWork = obeying | in_the_middle | blocked
+
+// What he did in the beat that led up to this one. No beat is played after a win.
+pub fn Timeline.dog_work(self, beat: Beat) -> DogWork {
+  proved require beat <= @last_beat()
+
+  spec dog = @scenes[beat].dog
+  claim (result is :obeying)
+    == (beat == 0 or dog.command is :lie_down or dog.at != @scenes[beat - 1].dog.at)
+  claim if result is not :obeying {
+    not @is_won_at(beat - 1)
+      and if @scenes[beat - 1].center(@hill) is some(middle) {
+        (result is :in_the_middle) == (dog.command is :walk_up and dog.at == middle)
+      }
+  }
+
+  // He's never excused when he could have obeyed.
+  claim if result is not :obeying
+      and @scenes[beat - 1].next(@hill, @plan.whistles[beat - 1]) returns _
+      and @scenes[beat - 1].center(@hill) is some(middle) {
+    dog.has_no_step(@hill, middle, @scenes[beat - 1].sheep_cells())
+  }
+
+  if beat == 0 { return :obeying }
+  (before, now) = (@scenes[beat - 1], @scenes[beat].dog)
+  if now.command is :lie_down or now.at != before.dog.at { return :obeying }
+  if now.command is :walk_up and before.center(@hill) == now.at { :in_the_middle } else { :blocked }
+}
+
 // Two gathers on one hill are the same up to the first beat at which their whistles differ. So the
 // same whistles give the same gather, and changing a whistle can't change the past.
 pub proof fn same_whistles_same_gather(a: Timeline, b: Timeline, beat: Beat) {
