@@ -379,6 +379,19 @@ test "a win is compared with the old shepherd's" {
   expect screen_after("nnn" + short_cut + end).contains("Even the old shepherd needs 4!")
 }
 
+test "with as many whistles, the old shepherd does better if he's sooner" {
+  (keys, beat, news) = each(
+    (right.repeat(40) + "w", 49, "1 whistle. The old shepherd does it by beat 9."),
+    (right + "w", 10, "1 whistle. The old shepherd does it by beat 9."),
+    ("w", 9, "1 whistle. The old shepherd does no better."),
+    ("nr" + right.repeat(9) + "w", 20, "2 whistles. The old shepherd does it by beat 19."),
+    ("nr" + right.repeat(8) + "w", 19, "2 whistles. The old shepherd does no better."),
+    ("nr" + right.repeat(6) + "w", 17, "2 whistles. The old shepherd does no better."),
+  )
+  lines = screen_after(keys + end).lines()
+  expect lines[15].starts_with("beat {beat} ") and lines[20] == "Every pair is in, with {news}"
+}
+
 test "a whistle that's left after the win isn't counted" {
   expect screen_after(right.repeat(30) + "d" + home + "w" + end).contains("with 1 whistle.")
   keys = "nnn"
