@@ -392,6 +392,43 @@ test "with as many whistles, the old shepherd does better if he's sooner" {
   expect lines[15].starts_with("beat {beat} ") and lines[20] == "Every pair is in, with {news}"
 }
 
+// The whistles heard and the beat of the win, as the best gives them after one gather.
+fn score_on(lines: [Str]) -> (Int, Int)? {
+  numbers = best_on(lines).words().filter_map(word => word.to_int())
+  (try numbers.get(0), try numbers.get(1))
+}
+
+test "what she's told of the old shepherd is true of his hints, on any hill" (seed: u64) {
+  var rng = random.new(seed)
+  index = rng.below(levels.all.size)
+  solution = levels.all[index].solution
+  opening = "n".repeat(index)
+  (needed, his_beat) = score_on(
+    screen_after(opening + "h".repeat(solution.size) + "t" + end).lines()
+  ) else panic("his hints don't win")
+
+  // She starts late and is a little off. Her spare whistle may be heard, or be left after the win.
+  delay = rng.below(3)
+  var whistles = solution.map(((beat, command)) => (beat + delay + rng.below(2), command))
+  if rng.below(2) == 0 {
+    whistles.push((rng.below(60), whistles[whistles.size - 1].1))
+  }
+
+  placing = whistles.sorted_by(whistle => -whistle.0).map(whistle => home + keys_for([whistle]))
+  lines = screen_after(opening + placing.join("") + end + down).lines()
+  if not lines[20].starts_with("Every pair is in") { return }
+
+  (heard, her_beat) = score_on(lines) else panic("a win has no best")
+  for (verdict, is_true) in [
+    ("Even the old shepherd needs {needed}!", heard < needed),
+    ("The old shepherd does it with {needed}.", heard > needed),
+    ("The old shepherd does it by beat {his_beat}.", heard == needed and his_beat < her_beat),
+    ("The old shepherd does no better.", heard == needed and her_beat <= his_beat),
+  ] {
+    expect lines[20].ends_with(verdict) == is_true
+  }
+}
+
 test "a whistle that's left after the win isn't counted" {
   expect screen_after(right.repeat(30) + "d" + home + "w" + end).contains("with 1 whistle.")
   keys = "nnn"
