@@ -18,6 +18,7 @@
 15. After taking hints has changed my whistles, one undo brings back exactly those that I had.
 16. While I can see the game, `q` never leaves it unsaved without first telling me why.
 17. The dog's line is true of the beat just played.
+18. What I'm told about the old shepherd's win is true.
 
 ## Other rules
 - A gather lasts 60 beats, until dusk. It ends sooner when the last sheep is in, and the gate shuts.
@@ -37,6 +38,7 @@
 - The field shows the dog's next six beats.
 - A hill earns its star once the playhead is on the win or past it, whether she stepped there or an edit brought the win to it. Hints cost nothing.
 - A win counts for the hill's best at just those moments. The best has the fewest whistles heard, and then the earliest beat, and a tie keeps the older. A whistle on the winning beat or later is no part of it. Clearing and undoing never take it away.
+- A win is compared with the old shepherd's as two bests are. If the whistles differ, she's told how many he needs. With as many, she's told his beat if it's earlier than hers, and otherwise that he does no better.
 - `b` replaces her whistles with the best's, and goes to its win. That's a step to undo only if the whistles change. It's refused on a hill that she hasn't won.
 - When the hints aren't on the screen, `h` shows those that she's had, or the first. When they are, it adds the next, or puts the full list away. Each hill keeps its own hints, shown or hidden.
 - `t` puts each hint that she's had on this hill at its own beat, whether they're up or put away, and even at dusk or a win. Her own whistles stay, but for one on a hint's beat. The playhead and the gap bars are as after any other edit, so a hint may lie beyond the bars, and the bars grow again if the gather now lasts longer. It's a step to undo only if the whistles change, and a win with them counts like any other.

@@ -75,6 +75,7 @@ A *gather* is one run of a hill, from beat 0 to a win or dusk. The *playhead* is
 - Which point the dog aims at, and the width of his circle. Which step he or a fleeing ewe picks when several would do, and how any tie is broken.
 - That a returning ewe runs for at most eight beats. slow/every_gather.stet tries that on every gather that the hills allow, and isn't part of the gate. She can wait for longer, if other animals box her lamb in.
 - The words for each reason. They're compared with a story that's told from the animals' positions alone, for every sheep and beat of many gathers. The dog's line is read off the screen and compared with where he went, on random gathers.
+- What you're told of the old shepherd at a win. It's compared with the win that his hints give, on random wins near his.
 - The screen. Its header, field and panel are compared with the scene at every beat of two gathers on each hill. The marks of the dog's reach are read through a terminal emulator, on random gathers, with every kind of color support. That the game waits while the terminal is too small to show it is tried on random keys.
 - The keys. Random ones are compared with a plain model, for the whistles, the playhead, undo, the length of the gap bars, the stars, the best that's shown, the hints and the message, with restarts from the save among them.
 - The save file: when it's written, that it's whole however the game stops, that `q` saves it or first says why it can't, and that a game writes over none that it couldn't read or that another is using. The real program is run on a simulated machine, with kills, power cuts, failing disks and several games at once. Which other saves count as damaged is tested by examples.

@@ -1,11 +1,11 @@
 // One level in play: its timeline, the playhead, and what the player can do to them.
 import ./dog { Command }
 import ./levels { Level, Solution }
-import ./plan { Beat, Plan, Refusal, dusk }
+import ./plan { Beat, Plan, Refusal, Whistle, dusk }
 import ./save { Damage, SavedHill }
 import ./scene { Scene, SheepId }
 import ./timeline { Timeline, same_plan_same_gather }
-import ./win { Win, score_of }
+import ./win { Score, Win, score_of }
 
 // One step to undo: the plan and the playhead before a change.
 data Change {
@@ -242,11 +242,6 @@ pub fn Attempt.go_to(edit self, beat: Int) {
   if @is_won() and is_new_best(@timeline, @best) { @best = Win.of(@timeline) }
 }
 
-// A whistle that's left on the timeline after the win doesn't count against it.
-pub fn Attempt.whistles_heard(self) -> Int {
-  @timeline.plan.whistles[..@beats_played()].count(whistle => whistle is not none)
-}
-
 pub fn Attempt.go_to_previous_whistle(edit self) {
   if @playhead > 0 { @go_to(@timeline.plan.in_force(@playhead - 1) else 0) }
 }
@@ -267,6 +262,13 @@ pub fn Attempt.choose_next_sheep(edit self) {
   ids = @scene().sheep_ids()
   at = ids.find(@chosen_sheep) else panic("the chosen sheep is on the hill")
   @chosen_sheep = ids[(at + 1) % ids.size]
+}
+
+// This plays his gather, so it can't be out of date.
+pub fn Attempt.shepherds_score(self) -> Score {
+  listed = @solution.map(((beat, command)) => Whistle { beat, command })
+  whistles = Plan.of(@timeline.plan.allowance, listed) else panic("his whistles aren't allowed")
+  score_of(@timeline.with_plan(whistles))
 }
 
 pub fn Attempt.hints_had(self) -> [(Beat, Command)] { @solution[..@hints] }

@@ -9,6 +9,7 @@ import ./grid
 import ./help_view
 import ./palette
 import ./timeline_view
+import ./win { score_of }
 
 const width = 80
 const height = 24
@@ -153,14 +154,16 @@ fn progress(app: App) -> Text {
 }
 
 fn victory(app: App) -> Text {
-  heard = app.attempt.whistles_heard()
-  needed = app.level().solution.size
+  (heard, her_beat) = score_of(app.attempt.timeline)
+  (needed, his_beat) = app.attempt.shepherds_score()
   verdict = if heard < needed {
     "Even the old shepherd needs {needed}!"
-  } else if heard == needed {
-    "The old shepherd does no better."
-  } else {
+  } else if heard > needed {
     "The old shepherd does it with {needed}."
+  } else if her_beat > his_beat {
+    "The old shepherd does it by beat {his_beat}."
+  } else {
+    "The old shepherd does no better."
   }
 
   onward = if app.hills_won().all(is_won => is_won) {
