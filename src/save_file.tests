@@ -520,6 +520,26 @@ test "q either saves the game or says why it can't, whenever the disk fails" wit
   })
 }
 
+const lock_path = "{path}.lock"
+
+test "a lock file that can't be used is named as the reason" with scenarios {
+  (is_folder, cause) = each((true, "it's a folder"), (false, "access is denied"))
+  reason = "its .lock file can't be used: {cause}"
+  on_machine(() => {
+    if is_folder {
+      main_host().edit_disk(disk => disk.folders[lock_path] = true)
+    } else {
+      write_file(lock_path, "")
+      set_mode("saves/game.lock", 0o444)
+    }
+
+    game = start()
+    expect question_after(game, "wq") == "Couldn't save the game: {reason}. {choice}"
+    expect quit(game) == 1
+    expect game.terminal_output().contains("whistle: couldn't save {path}: {reason}")
+  })
+}
+
 test "however the game stops, the save is one that it had" with scenarios {
   var model = App.new(), saves: List<Text> = []
   for action in [Action.whistle(:walk_up), :go_to_end, :hint, :next_level] {
