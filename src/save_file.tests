@@ -540,6 +540,61 @@ test "a lock file that can't be used is named as the reason" with scenarios {
   })
 }
 
+type LockState =
+  | missing
+  | sound
+  | read_only
+  | unreadable
+  | folder
+  | dead_link
+  | looped_link
+  | no_locks
+
+fn put_lock_in(state: LockState) {
+  remove_file(lock_path)
+  match state {
+    :missing => {}
+    :folder => main_host().edit_disk(disk => disk.folders[lock_path] = true)
+    :dead_link => link_lock_to("gone/lock")
+    :looped_link => link_lock_to("game.lock")
+    :sound | :read_only | :unreadable | :no_locks => write_file(lock_path, "")
+  }
+
+  if state is :read_only { set_mode("saves/game.lock", 0o444) }
+  if state is :unreadable { set_mode("saves/game.lock", 0) }
+  if state is :no_locks { main_host().edit_disk(disk => disk.has_flock = false) }
+}
+
+fn link_lock_to(target: Path) {
+  main_host().run_function(() => {
+    file_details.make_symlink(target, "saves/game.lock") catch e { panic("{e}") }
+  })
+}
+
+test "the lock is blamed exactly when it's there and at fault, and the save otherwise"
+    with scenarios {
+  state = each(LockState.all)
+  is_folder_writable = each(true, false)
+  is_playing = each(false, true)
+  on_machine(() => {
+    early: HostProcess? = if is_playing { start() } else { none }
+    if not is_playing { write_file(lock_path, "") }
+    put_lock_in(state)
+    if not is_folder_writable { set_mode("saves", 0o555) }
+    game = early else start()
+
+    if state is not :missing | :sound {
+      expect question_after(game)
+        .starts_with("Couldn't save the game: its .lock file can't be used: ")
+    } else if not is_folder_writable {
+      expect question_after(game)
+        == "Couldn't save the game: it can't be written: access is denied. {choice}"
+    } else {
+      expect quit(game) == 0
+    }
+  })
+}
+
 test "however the game stops, the save is one that it had" with scenarios {
   var model = App.new(), saves: List<Text> = []
   for action in [Action.whistle(:walk_up), :go_to_end, :hint, :next_level] {
