@@ -20,6 +20,7 @@ pub type Trouble =
   | damaged(Damage)
   | cannot_read(FsError)
   | cannot_write(FsError)
+  | cannot_lock(FsError)
 
 pub fn Trouble.message(self) -> LogLine {
   match self {
@@ -29,6 +30,7 @@ pub fn Trouble.message(self) -> LogLine {
     :damaged(damage) => "it's damaged: {damage.message}"
     :cannot_read(reason) => "it can't be read: {reason}"
     :cannot_write(reason) => "it can't be written: {reason}"
+    :cannot_lock(reason) => "its .lock file can't be used: {reason}"
   }
 }
 
@@ -55,7 +57,7 @@ pub fn SaveFile.open(edit self) -> App {
   _ = game_in(@read())
 
   // She can play a save that can't be written. Each write tries for the lock again.
-  @take_lock() catch :cannot_write(_) {}
+  @take_lock() catch :cannot_write(_) | :cannot_lock(_) {}
 
   contents = @read()
   game = game_in(contents)
@@ -88,28 +90,35 @@ fn SaveFile.take_lock(edit self) {
   {
     // Every name for one save has to lead to one lock.
     lock_path: Path = "{file_details.resolve_link(@path)}.lock"
-
-    // A lock on a file that has since been removed keeps nobody out.
-    if @lock is some(held)
-        and io.stat(lock_path) is some(named)
-        and named.is_same_file(held.stat()) {
-      return
-    }
-
-    if @own_folder is some(folder) { io.make_folders(folder) }
-    lock = io.open_to_write(lock_path, durable: false) catch e {
-      // Without the right to write it, a shared lock can still tell whether another game has it.
-      if io.exists(lock_path) { io.open(lock_path).lock(lock_wait, shared: true) }
+    @lock_at(lock_path) catch io.Error(e) {
+      if e.reason is not :busy and io.exists(lock_path) { fail Trouble.cannot_lock(e.reason) }
       fail e
     }
-
-    lock.lock(lock_wait)
-    @lock = lock
-  } catch e {
+  } catch io.Error(e) {
     if e.reason is :busy { fail Trouble.in_use }
     if e.reason is :missing and @own_folder is none { fail Trouble.no_folder }
     fail Trouble.cannot_write(e.reason)
   }
+}
+
+fn SaveFile.lock_at(edit self, lock_path: Path) {
+  // A lock on a file that has since been removed keeps nobody out.
+  if @lock is some(held) and io.stat(lock_path) is some(named) and named.is_same_file(held.stat()) {
+    return
+  }
+
+  if @own_folder is some(folder) {
+    io.make_folders(folder) catch e { fail Trouble.cannot_write(e.reason) }
+  }
+
+  lock = io.open_to_write(lock_path, durable: false) catch e {
+    // Without the right to write it, a shared lock can still tell whether another game has it.
+    if io.exists(lock_path) { io.open(lock_path).lock(lock_wait, shared: true) }
+    fail e
+  }
+
+  lock.lock(lock_wait)
+  @lock = lock
 }
 
 // A missing file reads as an empty one.

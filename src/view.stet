@@ -85,7 +85,7 @@ fn game(app: App) {
     ui.text(message, style: style)
   })
 
-  help_view.footer()
+  ui.column(height: :fill, help_view.footer)
 }
 
 // Keeps every key from the game. Ctrl-C and Ctrl-Z still have to get through.

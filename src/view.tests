@@ -840,10 +840,11 @@ test "the question takes the two message rows, and pauses the game" {
 
 test "the question is shown whole, however long its reason is" {
   cause = each(FsError.all)
-  trouble = each<Trouble>(:cannot_read(cause), :cannot_write(cause))
+  trouble = each<Trouble>(:cannot_read(cause), :cannot_write(cause), :cannot_lock(cause))
   var state = asking_after("", trouble), session = ui.Session.new((80, 24))
   lines = render(edit session, edit state).lines()
-  expect message_on(lines) == "Couldn't save the game: {trouble.message()}. {choice}"
+  wanted = "Couldn't save the game: {trouble.message()}. {choice}"
+  expect lines[20..=if wanted.size > 160 { 22 } else { 21 }].join(" ") == wanted
   expect lines[..20] == screen_after("").lines()[..20]
 }
 
