@@ -188,6 +188,37 @@ test "a damaged save is named, and left as it is" with scenarios {
   })
 }
 
+// Puts this in place of the entry for a hill, as someone with an editor might.
+fn edit_hill(number: Int, entry: Str) {
+  var entries = (read_file(path) else panic("nothing was saved")).replace(
+    `,{"whistles"`,
+    "\n" + `{"whistles"`,
+  )
+    .trim_suffix("]}")
+    .lines()
+    .map(line => copy line)
+  entries[number - 1] = entry
+  write_file(path, entries.join(",") + "]}")
+}
+
+test "the lowest damaged hill is named, and can be reset without the others" with scenarios {
+  blank = `{"whistles":[],"playhead":0,"seen":0,"hints":0,"has_hints_up":false}`
+  on_machine(() => {
+    expect quit(start(), "w" + end + "nnq") == 0
+    for number in [8, 3] {
+      edit_hill(number, blank.replace(`"hints":0`, `"hints":9`))
+      contents = read_file(path)
+      expect run_command(usual)
+        == refusal(path, "it's damaged: hill {number} has hints that play couldn't give")
+      expect read_file(path) == contents
+    }
+
+    for number in [8, 3] { edit_hill(number, blank) }
+    back = press(start(), "pp")
+    expect back.contains("hills ★·······") and back.contains("best: 1 whistle, beat 9")
+  })
+}
+
 test "a save that can't be read isn't taken for a new game" with scenarios {
   on_machine(() => {
     expect run_command("--save saves") == refusal("saves", "it can't be read: it's a folder")
