@@ -1,4 +1,5 @@
 // These tests run the real main on a simulated machine, where several games can share one disk.
+import random
 import sim
 import unix
 import extra/tui
@@ -188,6 +189,8 @@ test "a damaged save is named, and left as it is" with scenarios {
   })
 }
 
+const blank = `{"whistles":[],"playhead":0,"seen":0,"hints":0,"has_hints_up":false}`
+
 // Puts this in place of the entry for a hill, as someone with an editor might.
 fn edit_hill(number: Int, entry: Str) {
   var entries = (read_file(path) else panic("nothing was saved")).replace(
@@ -202,7 +205,6 @@ fn edit_hill(number: Int, entry: Str) {
 }
 
 test "the lowest damaged hill is named, and can be reset without the others" with scenarios {
-  blank = `{"whistles":[],"playhead":0,"seen":0,"hints":0,"has_hints_up":false}`
   on_machine(() => {
     expect quit(start(), "w" + end + "nnq") == 0
     for number in [8, 3] {
@@ -217,6 +219,53 @@ test "the lowest damaged hill is named, and can be reset without the others" wit
     back = press(start(), "pp")
     expect back.contains("hills ★·······") and back.contains("best: 1 whistle, beat 9")
   })
+}
+
+const bad_whistles = "whistles that their hill doesn't allow"
+const bad_playhead = "a playhead or gap bars that play couldn't give"
+const bad_hints = "hints that play couldn't give"
+const bad_best = "a best that doesn't win as it says"
+
+// Ways to damage a blank hill: what's replaced, by what, and what she should be told that it has.
+const spoilings: List<(Text, Text, Text)> = [
+  ("[]", `[{"beat":60,"command":"walk_up"}]`, bad_whistles),
+  ("[]", `[{"beat":61,"command":"walk_up"}]`, bad_whistles),
+  ("[]", `[{"beat":0,"command":"sit"}]`, bad_whistles),
+  (`"playhead":0`, `"playhead":1`, bad_playhead),
+  (`"playhead":0`, `"playhead":61`, bad_playhead),
+  (`"seen":0`, `"seen":-1`, bad_playhead),
+  (`"hints":0`, `"hints":9`, bad_hints),
+  (`"hints":0`, `"hints":-1`, bad_hints),
+  ("false", "true", bad_hints),
+  ("false", "0", bad_hints),
+  ("false", `false,"best":{"whistles":[],"beat":9}`, bad_best),
+  ("false", `false,"best":{"whistles":[],"beat":99}`, bad_best),
+]
+
+// Returns "" if the save opens.
+fn reason_to_refuse(contents: Str) -> Text {
+  _ = game_in(contents) catch trouble { return trouble.message().unquoted() }
+  ""
+}
+
+test "whatever the damage to its hills, a save names the lowest" (seed: u64) {
+  var rng = random.new(seed)
+  open_hill = 1 + rng.below(8)
+  picks = List.filled_by(8, _ => spoilings.get(rng.below(2 * spoilings.size)))
+  var entries = picks.map(pick => {
+    if pick is some((good, bad, _)) { blank.replace(good, bad) } else { copy blank }
+  })
+
+  for index, pick in picks {
+    (_, _, flaw) = pick else continue
+    whole = `{"open_hill":` + "{open_hill},\"hills\":[{entries.join(",")}]" + `}`
+    expect reason_to_refuse(whole) == "it's damaged: hill {index + 1} has {flaw}"
+    expect reason_to_refuse(whole[..whole.size - 1])
+      == "it's damaged: it's cut short, or isn't a save"
+    expect reason_to_refuse(whole.replace(`"hills":[`, `"hills":[` + "{blank},"))
+      == "it's damaged: it doesn't have this game's hills"
+    entries[index] = blank
+  }
 }
 
 test "a save that can't be read isn't taken for a new game" with scenarios {
