@@ -50,6 +50,7 @@
 - Any change to those is saved within a second, and all of it again when the game ends by `q`, Ctrl-C or a signal, or its terminal is closed. A missing or empty file is a new game.
 - The game doesn't start if the save can't be read, is damaged or is in use, if the folder of a `--save` file is missing, or if it needs HOME and that isn't set. It says why in one line, and exits with 1. It does start if the save only can't be written, or its lock file can't be used.
 - A save is damaged if it's cut short, isn't a save, as no file over 1 MiB is, or holds what play couldn't give. That includes a playhead beyond the gap bars, a whistle beyond them that isn't a hint that she's had, hints that were put away before the last, and a playhead on a win that the best doesn't match or beat.
+- The lowest damaged hill is named, also when one of its values is out of range or of the wrong type. A file with a field that's missing, repeated or unknown isn't a save, and no hill is named for that.
 - If a save fails, the game goes on, and the top row says "not saved" until one works. It tries again at each change and at the end, even if nothing has changed. If that last try fails, it says so on standard error, and `q` exits with 1. Ctrl-C still exits with 130.
 - `q` tries to save, even if nothing has changed, and quits if that works. If it fails, the game pauses and asks whether to quit anyway, with the reason as standard error would give it. That `q` counts as a key for a refusal or the hints. A second `q` tries once more and quits. Any other key but Ctrl-C and Ctrl-Z only puts the question away, and one that's typed before the question appears is dropped. On a terminal that's too small, `q` doesn't ask.
 - A game keeps others out by locking an empty file beside the save, with `.lock` added to its name, which stays there. One that can't write that file starts without the lock, so it keeps nobody out, and saves nothing until it has it. The reason names the lock file if that's there but can't be written or locked, unless another game has it. A link that leads nowhere counts as there.

@@ -26,6 +26,12 @@ The game saves by itself, in `~/.local/state/whistle/save.json`. `--save FILE` k
 
 A save that can't be read, is damaged or is in use is left as it is, and the game says so and doesn't start. If saving fails as you play, the top row says "not saved" until it works again. If it fails when you press `q`, the game stays open and says why, so you can put that right or press `q` again to quit anyway.
 
+If the game names a damaged hill, you can reset that one and keep the others. Open the save in a text editor. After `"hills":[` it has an entry for each hill, from 1 to 8, with commas between them. Each begins with `{"whistles":`, but don't count one that comes right after `"best":`, which is part of the entry that it's in. Replace that hill's whole entry, with any best, by this:
+
+    {"whistles":[],"playhead":0,"seen":0,"hints":0,"has_hints_up":false}
+
+That hill loses its whistles, hints, star and best. If another is damaged too, the game names it next.
+
 ## What's proved
 These rules are proved of the game's state, provided that it doesn't crash. That it doesn't crash is only tested. So are what each key does, what the screen shows and all that's done with the save file.
 
@@ -78,7 +84,7 @@ A *gather* is one run of a hill, from beat 0 to a win or dusk. The *playhead* is
 - What you're told of the old shepherd at a win. It's compared with the win that his hints give, on random wins near his.
 - The screen. Its header, field and panel are compared with the scene at every beat of two gathers on each hill. The marks of the dog's reach are read through a terminal emulator, on random gathers, with every kind of color support. That the game waits while the terminal is too small to show it is tried on random keys.
 - The keys. Random ones are compared with a plain model, for the whistles, the playhead, undo, the length of the gap bars, the stars, the best that's shown, the hints and the message, with restarts from the save among them.
-- The save file: when it's written, that it's whole however the game stops, that `q` saves it or first says why it can't, and that a game writes over none that it couldn't read or that another is using. The real program is run on a simulated machine, with kills, power cuts, failing disks and several games at once. Which other saves count as damaged is tested by examples.
+- The save file: when it's written, that it's whole however the game stops, that `q` saves it or first says why it can't, and that a game writes over none that it couldn't read or that another is using. The real program is run on a simulated machine, with kills, power cuts, failing disks and several games at once. Which other saves count as damaged is tested by examples, and which hill is named on saves that are damaged at random.
 
 ## The code
 The rules are in src/: grid and hill have the ground, dog and sheep the moves, scene one beat, plan the whistles, and timeline the whole gather. rules states a sheep's turn for the claims, and src/proofs/ has the lemmas. levels has the maps, win, attempt and app have the player's state, and reasons has the sheep's words. save has what's kept of that state, save_file reads, locks and writes it, and autosave does so in the background. saved/ records the save's layout, for `stet accept`. view and the files named for it draw the screen. test/run.stet plays the built program on a terminal.

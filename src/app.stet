@@ -1,5 +1,6 @@
 // The state of the game, and what each action does to it. This module knows nothing about keys or
 // the screen.
+import json
 import ./attempt { Attempt, Shift }
 import ./dog { Command }
 import ./levels { Level }
@@ -124,6 +125,7 @@ pub fn App.restore(saved: Save) -> App {
     fail Damage.hills
   }
 
+  // The hills are restored in order, so that the lowest damaged one is named.
   level_index = saved.open_hill - 1
   var set_aside = Map<Int, Attempt>()
   for index, kept in saved.hills {
@@ -132,16 +134,33 @@ pub fn App.restore(saved: Save) -> App {
     }
 
     invariant every at in 0..index {
-      at == level_index or set_aside.has(at) or saved.hills[at] == SavedHill.untouched()
+      set_aside.has(at) or saved.hills[at] == SavedHill.untouched()
     }
 
-    if index != level_index and kept != SavedHill.untouched() {
-      set_aside[index] = Attempt.restore(kept, levels.all[index])
+    if kept != SavedHill.untouched() {
+      set_aside[index] = Attempt.restore(kept, levels.all[index]) catch flaw {
+        fail Damage.in_hill(index + 1, flaw)
+      }
     }
   }
 
-  attempt = Attempt.restore(saved.hills[level_index], levels.all[level_index])
+  attempt = set_aside.swap_remove(level_index) else Attempt.new(levels.all[level_index])
   App { level_index, attempt, set_aside }
+}
+
+// Fails if these bytes aren't a save that play could have given.
+pub fn App.load(contents: [u8]) -> App {
+  claim every left: App {
+    if json.spells(contents, left.saved()) { succeeds and result.saved() == left.saved() }
+  }
+
+  saved = Save.decode(contents) catch _ {
+    (lower, damage) = save.find_bad_value(contents) else fail Damage.malformed
+    _ = App.restore(lower)  // Any damage that this finds comes first.
+    fail damage
+  }
+
+  App.restore(saved)
 }
 
 pub fn App.level(self) -> read Level { levels.all[@level_index] }

@@ -2,7 +2,7 @@
 import ./dog { Command }
 import ./levels { Level, Solution }
 import ./plan { Beat, Plan, Refusal, Whistle, dusk }
-import ./save { Damage, SavedHill }
+import ./save { Flaw, SavedHill }
 import ./scene { Scene, SheepId }
 import ./timeline { Timeline, same_plan_same_gather }
 import ./win { Score, Win, score_of }
@@ -154,7 +154,7 @@ pub fn Attempt.restore(saved: SavedHill, level: Level) -> Attempt {
     if left.is_on(level) and left.saved() == saved { succeeds }
   }
 
-  whistles = Plan.of(level.allowance, saved.whistles) else fail Damage.whistles
+  whistles = Plan.of(level.allowance, saved.whistles) else fail Flaw.whistles
   timeline = level.open().with_plan(whistles)
   prove every left: Attempt {
     if left.is_on(level) and left.saved() == saved {
@@ -166,15 +166,15 @@ pub fn Attempt.restore(saved: SavedHill, level: Level) -> Attempt {
     same_plan_same_gather(left.timeline, timeline)
   }
 
-  if saved.playhead > timeline.farthest_beat() { fail Damage.playhead }
-  if saved.seen < saved.playhead { fail Damage.playhead }
-  if not level.allows_hints(saved.hints, saved.has_hints_up) { fail Damage.hints }
+  if saved.playhead > timeline.farthest_beat() { fail Flaw.playhead }
+  if saved.seen < saved.playhead { fail Flaw.playhead }
+  if not level.allows_hints(saved.hints, saved.has_hints_up) { fail Flaw.hints }
 
   // Only taking a hint puts a whistle beyond the gap bars.
-  if not whistles.has_only_after(saved.seen, level.solution[..saved.hints]) { fail Damage.playhead }
+  if not whistles.has_only_after(saved.seen, level.solution[..saved.hints]) { fail Flaw.playhead }
 
   best: Win? = if saved.best is some(won) { Win.restore(won, timeline) } else { none }
-  if timeline.is_won_at(saved.playhead) and is_new_best(timeline, best) { fail Damage.missed_best }
+  if timeline.is_won_at(saved.playhead) and is_new_best(timeline, best) { fail Flaw.missed_best }
 
   Attempt {
     timeline,

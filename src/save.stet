@@ -16,6 +16,8 @@ pub data SavedHill {
   best: SavedWin?,
 }
 
+SavedHill is Json
+
 pub data SavedWin { whistles: List<Whistle>, beat: Beat }
 
 pub fn SavedHill.untouched() -> SavedHill {
@@ -23,14 +25,22 @@ pub fn SavedHill.untouched() -> SavedHill {
 }
 
 // Why some bytes aren't a game that play could have given.
-pub table Damage | message: LogLine {
-  malformed      | "it's cut short, or isn't a save"
-  hills          | "it doesn't have this game's hills"
-  whistles       | "it has whistles that their hill doesn't allow"
-  playhead       | "it has a playhead or gap bars that play couldn't give"
-  hints          | "it has hints that play couldn't give"
-  false_best     | "it has a best that doesn't win as it says"
-  missed_best    | "it has a win that should have been the best"
+pub type Damage = malformed | hills | in_hill(number: Int, flaw: Flaw)
+
+pub table Flaw | title: LogLine {
+  whistles     | "whistles that their hill doesn't allow"
+  playhead     | "a playhead or gap bars that play couldn't give"
+  hints        | "hints that play couldn't give"
+  false_best   | "a best that doesn't win as it says"
+  missed_best  | "a win that should have been the best"
+}
+
+pub fn Damage.message(self) -> LogLine {
+  match self {
+    :malformed => "it's cut short, or isn't a save"
+    :hills => "it doesn't have this game's hills"
+    :in_hill(number, flaw) => "hill {number} has {flaw.title}"
+  }
 }
 
 // It doesn't end in a newline, so that a save that's short of even one byte is damaged.
@@ -47,4 +57,40 @@ pub fn Save.decode(contents: [u8]) -> Save {
   }
 
   json.decode_saved<Save>(contents) catch _ { fail Damage.malformed }
+}
+
+// Finds the first hill with a value that `decode` refuses, such as a playhead of 61. Returns that
+// damage, after the save with that hill and the later ones reset. It's none if there's no such
+// hill.
+pub fn find_bad_value(contents: [u8]) -> (Save, Damage)? {
+  {
+    document = json.parse(contents)
+    entries = document.at("hills").items().list()
+    var lower = Save {
+      open_hill: document.at("open_hill").int(),
+      hills: List.filled(entries.size, SavedHill.untouched()),
+    }
+
+    for index, entry in entries {
+      lower.hills[index] = entry.decode<SavedHill>() catch e {
+        if e.cause is :missing { return none }
+
+        // The path is like hills[2].whistles[0].beat.
+        field = (try e.path.split('.').get(1)).cut('[').0
+        return (lower, :in_hill(index + 1, try flaw_in(field)))
+      }
+    }
+
+    none
+  } catch _ {
+    none
+  }
+}
+
+table flaw_in(field: Str) -> Flaw? {
+  "whistles"                => :whistles
+  "playhead" or "seen"      => :playhead
+  "hints" or "has_hints_up" => :hints
+  "best"                    => :false_best
+  else                      => none
 }

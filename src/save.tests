@@ -7,8 +7,6 @@ fn played(actions: [Action]) -> App {
   game
 }
 
-fn load(contents: [u8]) -> App { App.restore(Save.decode(contents)) }
-
 fn listed(whistles: [(Beat, Command)]) -> List<Whistle> {
   whistles.map(((beat, command)) => Whistle { beat, command })
 }
@@ -24,26 +22,36 @@ const sample: Text = `{"open_hill":2,"hills":[`
 
 test "a save is written and read as it always has been" {
   expect played([:hint, :whistle(:walk_up), :go_to_end, :next_level]).saved().encode() == sample
-  expect load(sample).saved().encode() == sample
+  expect App.load(sample).saved().encode() == sample
 }
 
 test "a save that's cut short anywhere is damaged" {
-  for size in 0..sample.size { expect load(sample[..size]) fails :malformed }
+  for size in 0..sample.size { expect App.load(sample[..size]) fails :malformed }
 }
 
 test "a save of the wrong form is damaged" {
   (good, bad) = each(
-    (`"playhead":9`, `"playhead":61`),
-    (`"playhead":9`, `"playhead":-1`),
-    (`"seen":9`, `"seen":61`),
     (`"seen":9,`, ""),
     (`"seen":9`, `"seen":9,"star":true`),
-    (`"hints":1`, `"hints":-1`),
-    (`"beat":0`, `"beat":61`),
-    ("walk_up", "sit"),
+    (`"seen":9`, `"seen":9,"seen":9`),
+    (`"open_hill":2`, `"open_hill":"2"`),
+    (untouched, "0"),
     ("false}]}", "false}]}x"),
   )
-  expect load(sample.replace(good, bad)) fails :malformed
+  expect App.load(sample.replace(good, bad)) fails :malformed
+}
+
+test "a value that its field can't hold is damage to that hill" {
+  (good, bad, flaw) = each<(Str, Str, Flaw)>(
+    (`"playhead":9`, `"playhead":61`, :playhead),
+    (`"playhead":9`, `"playhead":-1`, :playhead),
+    (`"seen":9`, `"seen":61`, :playhead),
+    (`"hints":1`, `"hints":-1`, :hints),
+    (`"beat":0`, `"beat":61`, :whistles),
+    ("walk_up", "sit", :whistles),
+  )
+  wanted = Damage.in_hill(1, flaw)
+  expect App.load(sample.replace(good, bad)) fails wanted
 }
 
 test "a save has every hill, and one of them is open" {
@@ -71,8 +79,11 @@ test "whistles that a hill doesn't allow are damage, in the best too" {
     )
   )
   blank = SavedHill { ..SavedHill.untouched(), seen: 60 }
-  expect restore_first(SavedHill { ..blank, whistles }) fails :whistles
-  expect restore_first(SavedHill { ..blank, best: SavedWin { whistles, beat: 9 } }) fails :whistles
+  expect restore_first(SavedHill { ..blank, whistles }) fails :in_hill(1, :whistles)
+  expect restore_first(SavedHill { ..blank, best: SavedWin { whistles, beat: 9 } }) fails :in_hill(
+    1,
+    :whistles,
+  )
 }
 
 test "a playhead past the win or the gap bars is damage, and so is a whistle past the bars" {
@@ -83,7 +94,7 @@ test "a playhead past the win or the gap bars is damage, and so is a whistle pas
       SavedHill { ..won, seen: 8 },
       SavedHill { ..won, whistles: listed([(0, :walk_up), (10, :lie_down)]) },
     )
-  ) fails :playhead
+  ) fails :in_hill(1, :playhead)
 }
 
 // Restores a game whose third hill has these whistles and two hints, and was never stepped.
@@ -104,16 +115,16 @@ test "a whistle past the gap bars is damage unless it's a hint that she's had" {
   expect restore_unstepped(taken).saved().hills[2].whistles == listed(taken)
 
   // These have the wrong command, the wrong beat, and the hint that she has yet to have.
-  expect restore_unstepped([(0, :walk_up), (8, :walk_up)]) fails :playhead
-  expect restore_unstepped([(0, :walk_up), (each(1, 7, 9), :lie_down)]) fails :playhead
-  expect restore_unstepped(taken + [(14, :walk_up)]) fails :playhead
+  expect restore_unstepped([(0, :walk_up), (8, :walk_up)]) fails :in_hill(3, :playhead)
+  expect restore_unstepped([(0, :walk_up), (each(1, 7, 9), :lie_down)]) fails :in_hill(3, :playhead)
+  expect restore_unstepped(taken + [(14, :walk_up)]) fails :in_hill(3, :playhead)
 }
 
 test "hints that h couldn't give are damage" {
   (hints, has_hints_up) = each((0, true), (1, false), (3, true), (3, false))
   var saved = App.new().saved()
   saved.hills[1] = SavedHill { ..SavedHill.untouched(), hints, has_hints_up }
-  expect App.restore(saved) fails :hints
+  expect App.restore(saved) fails :in_hill(2, :hints)
 }
 
 test "a best that doesn't win as it says is damage" {
@@ -126,20 +137,20 @@ test "a best that doesn't win as it says is damage" {
     ([(0, :walk_up), (9, :lie_down)], 9),
   )
   best = SavedWin { whistles: listed(whistles), beat }
-  expect restore_first(SavedHill { ..SavedHill.untouched(), best }) fails :false_best
+  expect restore_first(SavedHill { ..SavedHill.untouched(), best }) fails :in_hill(1, :false_best)
 }
 
 test "a win at the playhead that would have been the best is damage, but not one ahead of it" {
   won = Save.decode(sample).hills[0]
   best = each<SavedWin?>(none, SavedWin { whistles: listed([(3, :walk_up)]), beat: 12 })
-  expect restore_first(SavedHill { ..won, best }) fails :missed_best
+  expect restore_first(SavedHill { ..won, best }) fails :in_hill(1, :missed_best)
   ahead = SavedHill { ..won, best, playhead: 8 }
   expect restore_first(ahead).saved().hills[0] == ahead
 }
 
 test "whatever is played, the save opens, with only the hills kept" (actions: List<Action>) {
   left = played(actions)
-  var back = load(left.saved().encode())
+  var back = App.load(left.saved().encode())
   expect back.saved() == left.saved() and back.hills_won() == left.hills_won()
   expect back.attempt.timeline.scenes == left.attempt.timeline.scenes
   expect not back.is_playing and not back.shows_help

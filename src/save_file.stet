@@ -27,7 +27,7 @@ pub fn Trouble.message(self) -> LogLine {
     :no_folder => "its folder doesn't exist"
     :in_use => "another game is using it"
     :replaced => "something else has been put in its place"
-    :damaged(damage) => "it's damaged: {damage.message}"
+    :damaged(damage) => "it's damaged: {damage.message()}"
     :cannot_read(reason) => "it can't be read: {reason}"
     :cannot_write(reason) => "it can't be written: {reason}"
     :cannot_lock(reason) => "its .lock file can't be used: {reason}"
@@ -67,7 +67,7 @@ pub fn SaveFile.open(edit self) -> App {
 
 fn game_in(contents: [u8]) -> App {
   if contents.is_empty() { return App.new() }
-  App.restore(Save.decode(contents)) catch damage { fail Trouble.damaged(damage) }
+  App.load(contents) catch damage { fail Trouble.damaged(damage) }
 }
 
 // Whatever happens, the file has the old save or the new one, and never a part of either.

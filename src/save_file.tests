@@ -180,10 +180,10 @@ test "a damaged save is named, and left as it is" with scenarios {
       ("hello", Damage.malformed),
       (" ".repeat(max_bytes + 1), Damage.malformed),
       (copy whole[..whole.size / 2], Damage.malformed),
-      (whole.replace(best, best.replace("walk_up", "lie_down")), Damage.false_best),
+      (whole.replace(best, best.replace("walk_up", "lie_down")), Damage.in_hill(1, :false_best)),
     ] {
       write_file(path, contents)
-      expect run_command(usual) == refusal(path, "it's damaged: {damage.message}")
+      expect run_command(usual) == refusal(path, "it's damaged: {damage.message()}")
       expect read_file(path) == contents
     }
   })

@@ -7,7 +7,6 @@ import ./levels { Level }
 import ./plan { Refusal }
 import ./playing { play, random_whistles }
 import ./reasons
-import ./save { Save }
 import ./save_file { Trouble }
 import ./scene { Scene }
 
@@ -1198,11 +1197,7 @@ fn expect_same_as_model(keys: [Text]) {
   for key in keys {
     if key == "n" { index = (index + 1) % hills.size }
     if key == "p" { index = (index + hills.size - 1) % hills.size }
-    if key == restart {
-      state = App.restore(Save.decode(state.saved().encode()))
-    } else {
-      session.send_keys(key)
-    }
+    if key == restart { state = App.load(state.saved().encode()) } else { session.send_keys(key) }
 
     screen = render(edit session, edit state)
     lines = screen.lines()

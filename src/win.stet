@@ -1,6 +1,6 @@
 // A gather that was won, as a hill remembers it.
 import ./plan { Beat, Plan, dusk }
-import ./save { Damage, SavedWin }
+import ./save { Flaw, SavedWin }
 import ./timeline { Timeline, same_plan_same_gather, same_whistles_same_gather }
 
 // The whistles that were heard, and then the beat of the win. The lesser of two is the better.
@@ -43,7 +43,7 @@ pub fn Win.restore(saved: SavedWin, timeline: Timeline) -> Win {
     }
   }
 
-  whistles = Plan.of(timeline.plan.allowance, saved.whistles) else fail Damage.whistles
+  whistles = Plan.of(timeline.plan.allowance, saved.whistles) else fail Flaw.whistles
   gather = timeline.with_plan(whistles)
   prove every kept: Win {
     if kept.saved() == saved and kept.gather.is_same_hill(timeline) {
@@ -53,8 +53,8 @@ pub fn Win.restore(saved: SavedWin, timeline: Timeline) -> Win {
     same_plan_same_gather(kept.gather, gather)
   }
 
-  if not gather.is_won_at(saved.beat) or gather.last_beat() != saved.beat { fail Damage.false_best }
-  if whistles.before(saved.beat) != whistles { fail Damage.false_best }
+  if not gather.is_won_at(saved.beat) or gather.last_beat() != saved.beat { fail Flaw.false_best }
+  if whistles.before(saved.beat) != whistles { fail Flaw.false_best }
   Win { gather: Frozen.of(gather), beat: saved.beat }
 }
 
