@@ -29,7 +29,7 @@
 - He leaps walls and water, which stop sheep. Crags and fences stop both, and he keeps out of the pen.
 - A step goes to any of the eight cells around, so it may cut the corner of a wall.
 - Sheep fear him within about 3.6 cells, even across a wall. When he lies down, only those beside him do.
-- A ewe is parted at five steps' walk from her lamb. She runs back two cells a beat, even past other sheep or a dog in a gateway, until she's beside it. If they leave her no nearer cell within two, she pushes on in that beat to the first that's free. She shoves nobody aside, so if her lamb is boxed in, she waits as near to it as she can get.
+- A ewe is parted at five steps' walk from her lamb. She runs back two cells a beat, even past other sheep or a dog in a gateway, until she's beside it. If they leave her no nearer cell within two, she pushes on in that beat to the first that's free. She shoves nobody aside, so if her lamb is boxed in, she waits as near to it as she can get, and two pairs may block each other until dusk.
 - A lamb rests for a beat after each step, or for two in heather. It flees toward its mother where it can, and follows her when the dog isn't close.
 - Sheep in the pen ignore the dog and move to the back, but a ewe still leaves it for a lamb that's too far behind.
 - A shift or a removal applies to the last whistle at or before the playhead. A shift moves just that whistle, and never past another. Shifts aren't rationed.

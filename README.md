@@ -68,7 +68,7 @@ A *gather* is one run of a hill, from beat 0 to a win or dusk. The *playhead* is
 
 **Messages**
 - After a step, End or a beat of play, you're told of a win exactly when every pair is in, and of dusk exactly when it's dusk with sheep still out, whatever hints you've had.
-- Only a refusal or asking for hints can cover that news. The hints cover it only until your next action. That a refusal goes as soon is only tested.
+- While you play, only a refusal or asking for hints can cover that news. The hints cover it only until your next action. That a refusal goes as soon is only tested. So is the question that `q` asks when it can't save, which covers any message until you answer.
 - Asking adds at most one hint, and the hints are then the message. If you've had some already, it adds one only while they're the message. Stepping, editing, taking hints, clearing and undoing leave your hints as they are.
 
 **Saving**
