@@ -2,8 +2,8 @@ import colors { ColorSupport }
 import random
 import extra/tui
 import ./levels
-import ./playing { random_whistles }
-import ./seeing { Sight, field_sights }
+import ./testing/playing { random_whistles }
+import ./testing/seeing { Sight, field_sights }
 
 fn sights_on(terminal: ColorSupport, attempt: Attempt) -> List<Sight> {
   var frame = Frame.new((width, grid.rows))

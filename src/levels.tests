@@ -2,7 +2,7 @@ import random
 import ./grid
 import ./hill { Ground }
 import ./plan { dusk }
-import ./playing { play, random_whistles }
+import ./testing/playing { play, random_whistles }
 import ./timeline { Timeline }
 
 test "every map is whole, and spelled with known symbols" {

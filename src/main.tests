@@ -3,7 +3,8 @@ import sockets { FakeSignals }
 import system { FakeDisk, FakeEnv, FakeLog, FakeStdin, FakeStdout }
 import unix { FakeTerminal }
 import ./grid { Cell }
-import ./seeing { field_sights }
+import ./testing/seeing { field_sights }
+import ./testing/keyboard { right }
 
 fn env_with_home() -> FakeEnv {
   var env = FakeEnv.new()
@@ -49,8 +50,6 @@ test "it says so if it has nowhere to save" {
   _ = Env.vars.swap_remove("HOME")
   expect main() == 1 and Log.lines.any(line => line.contains("HOME isn't set"))
 }
-
-const right = "\x1b[C"
 
 // The cells in which the mark of the dog's reach can be seen after these keys, as (column, row).
 fn marked_after(keys: Str, term: Str, has_color: Bool) -> List<(Int, Int)> {

@@ -2,7 +2,7 @@ import random
 import ./grid { Cell }
 import ./hill { Steps }
 import ./levels
-import ./playing { play, random_whistles }
+import ./testing/playing { play, random_whistles }
 import ./timeline { Timeline }
 
 const ewe = SheepId { pair: 0, is_lamb: false }

@@ -1,5 +1,6 @@
 import ./app { Action, App }
 import ./dog { Command }
+import ./testing/samples { untouched_hill }
 
 fn played(actions: [Action]) -> App {
   var game = App.new()
@@ -11,13 +12,11 @@ fn listed(whistles: [(Beat, Command)]) -> List<Whistle> {
   whistles.map(((beat, command)) => Whistle { beat, command })
 }
 
-const untouched = `{"whistles":[],"playhead":0,"seen":0,"hints":0,"has_hints_up":false}`
-
 // The first hill is won with a hint, and the second is open.
 const sample: Text = `{"open_hill":2,"hills":[`
   + `{"whistles":[{"beat":0,"command":"walk_up"}],"playhead":9,"seen":9,"hints":1,`
   + `"has_hints_up":true,"best":{"whistles":[{"beat":0,"command":"walk_up"}],"beat":9}}`
-  + ",{untouched}".repeat(7)
+  + ",{untouched_hill}".repeat(7)
   + "]}"
 
 test "a save is written and read as it always has been" {
@@ -35,7 +34,7 @@ test "a save of the wrong form is damaged" {
     (`"seen":9`, `"seen":9,"star":true`),
     (`"seen":9`, `"seen":9,"seen":9`),
     (`"open_hill":2`, `"open_hill":"2"`),
-    (untouched, "0"),
+    (untouched_hill, "0"),
     ("false}]}", "false}]}x"),
   )
   expect App.load(sample.replace(good, bad)) fails :malformed

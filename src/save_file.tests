@@ -9,10 +9,8 @@ import server/scenarios {
 }
 import ./app { Action }
 import ./main
-
-const right = "\x1b[C"
-const left = "\x1b[D"
-const end = "\x1b[F"
+import ./testing/keyboard { end, left, right }
+import ./testing/samples { choice, untouched_hill }
 
 const path = "saves/game"
 const usual = "--save {path}"
@@ -49,8 +47,6 @@ fn quit(game: HostProcess, keys: Str = "q") -> Int? {
   game.type_text(keys)
   game.wait_for_exit(5s)
 }
-
-const choice = "Press q to quit anyway, or any other key to play on."
 
 // The two message rows after a q that doesn't quit, as one line.
 fn question_after(game: HostProcess, keys: Str = "q") -> Text {
@@ -189,8 +185,6 @@ test "a damaged save is named, and left as it is" with scenarios {
   })
 }
 
-const blank = `{"whistles":[],"playhead":0,"seen":0,"hints":0,"has_hints_up":false}`
-
 // Puts this in place of the entry for a hill, as someone with an editor might.
 fn edit_hill(number: Int, entry: Str) {
   var entries = (read_file(path) else panic("nothing was saved")).replace(
@@ -208,14 +202,14 @@ test "the lowest damaged hill is named, and can be reset without the others" wit
   on_machine(() => {
     expect quit(start(), "w" + end + "nnq") == 0
     for number in [8, 3] {
-      edit_hill(number, blank.replace(`"hints":0`, `"hints":9`))
+      edit_hill(number, untouched_hill.replace(`"hints":0`, `"hints":9`))
       contents = read_file(path)
       expect run_command(usual)
         == refusal(path, "it's damaged: hill {number} has hints that play couldn't give")
       expect read_file(path) == contents
     }
 
-    for number in [8, 3] { edit_hill(number, blank) }
+    for number in [8, 3] { edit_hill(number, untouched_hill) }
     back = press(start(), "pp")
     expect back.contains("hills ★·······") and back.contains("best: 1 whistle, beat 9")
   })
@@ -226,7 +220,8 @@ const bad_playhead = "a playhead or gap bars that play couldn't give"
 const bad_hints = "hints that play couldn't give"
 const bad_best = "a best that doesn't win as it says"
 
-// Ways to damage a blank hill: what's replaced, by what, and what she should be told that it has.
+// Ways to damage an untouched hill: what's replaced, by what, and what she should be told that it
+// has.
 const spoilings: List<(Text, Text, Text)> = [
   ("[]", `[{"beat":60,"command":"walk_up"}]`, bad_whistles),
   ("[]", `[{"beat":61,"command":"walk_up"}]`, bad_whistles),
@@ -253,7 +248,11 @@ test "whatever the damage to its hills, a save names the lowest" (seed: u64) {
   open_hill = 1 + rng.below(8)
   picks = List.filled_by(8, _ => spoilings.get(rng.below(2 * spoilings.size)))
   var entries = picks.map(pick => {
-    if pick is some((good, bad, _)) { blank.replace(good, bad) } else { copy blank }
+    if pick is some((good, bad, _)) {
+      untouched_hill.replace(good, bad)
+    } else {
+      copy untouched_hill
+    }
   })
 
   for index, pick in picks {
@@ -262,9 +261,9 @@ test "whatever the damage to its hills, a save names the lowest" (seed: u64) {
     expect reason_to_refuse(whole) == "it's damaged: hill {index + 1} has {flaw}"
     expect reason_to_refuse(whole[..whole.size - 1])
       == "it's damaged: it's cut short, or isn't a save"
-    expect reason_to_refuse(whole.replace(`"hills":[`, `"hills":[` + "{blank},"))
+    expect reason_to_refuse(whole.replace(`"hills":[`, `"hills":[` + "{untouched_hill},"))
       == "it's damaged: it doesn't have this game's hills"
-    entries[index] = blank
+    entries[index] = untouched_hill
   }
 }
 

@@ -5,17 +5,14 @@ import ./grid { Cell }
 import ./hill { Hill }
 import ./levels { Level }
 import ./plan { Refusal }
-import ./playing { play, random_whistles }
+import ./testing/playing { play, random_whistles }
 import ./reasons
 import ./save_file { Trouble }
 import ./scene { Scene }
-
-const right = "\x1b[C"
-const left = "\x1b[D"
-const up = "\x1b[A"
-const down = "\x1b[B"
-const home = "\x1b[H"
-const end = "\x1b[F"
+import ./testing/keyboard {
+  down, end, home, keys_for, left, random_keys, right, solution_keys, unused_keys, up,
+}
+import ./testing/samples { choice, dusk_message }
 
 fn render(edit session: ui.Session, edit state: App) -> Text {
   session.render((edit provider) => with ui.View = edit provider { show(edit state) }).text()
@@ -205,21 +202,6 @@ test "the lighter ground is where sheep would fear the dog now" {
   // The ewe has just fled from those, but her lamb still hides one.
   (keys, cells) = each(("", 8), ("w" + right.repeat(2), 43))
   expect styled_after(keys, style => style.background == :numbered(28)).char_count() == 2 * cells
-}
-
-// The keys that place these whistles, from the start of a gather.
-fn keys_for(whistles: [(Int, Command)]) -> Text {
-  var keys = "", playhead = 0
-  for (beat, command) in whistles {
-    keys.add(right.repeat(beat - playhead) + "{command.key}")
-    playhead = beat
-  }
-
-  keys
-}
-
-fn solution_keys(index: Int) -> Text {
-  keys_for(levels.all[index].solution.map(((beat, command)) => (Int(beat), command)))
 }
 
 test "a pair isn't in while its lamb is still out" {
@@ -555,8 +537,6 @@ test "hints give away the shepherd's whistles one at a time" {
   expect not screen_after("nhn").contains("The old shepherd")
 }
 
-const dusk_message = "Dusk, and there are sheep still out. Rewind, and shift a whistle."
-
 // The two rows under the timeline, as one line.
 fn message_on(lines: [Str]) -> Text { copy lines[20..=21].join(" ").trim() }
 
@@ -823,8 +803,6 @@ fn asking_after(keys: Str, trouble: Trouble = :replaced) -> App {
   state
 }
 
-const choice = "Press q to quit anyway, or any other key to play on."
-
 test "the question takes the two message rows, and pauses the game" {
   keys = each("w ", "w" + end, "h", "u")
   var state = asking_after(keys), session = ui.Session.new((80, 24)), wanted = List<Text>()
@@ -960,9 +938,6 @@ data ModelHill {
   has_hints_up: Bool = false,
   message: ModelMessage = :brief,
 }
-
-// Some keys that the game has no use for: z, Enter, Shift-Tab and Ctrl-A.
-const unused_keys: List<Text> = ["z", "\r", "\x1b[Z", "\x01"]
 
 // In a list of keys, this stands for quitting and starting again from the save.
 const restart = "restart"
@@ -1119,12 +1094,6 @@ fn winning_beat(whistles: [(Int, Command)], level: Level, hill: Hill) -> Int? {
   }
 
   none
-}
-
-fn random_keys(letters: Str, count: Size, edit rng: random.Rng) -> List<Text> {
-  keys: List<Text> = [right, right, right, right, left, up, down, home, end]
-    + letters.char_list().map(key => "{key}")
-  List.filled_by(count, _ => keys[rng.below(keys.size)])
 }
 
 test "the keys do what a plain model does" (seed: u64) {

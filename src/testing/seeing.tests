@@ -1,6 +1,6 @@
 // Helpers for the tests of what a player can make out on a terminal.
 import extra/tui { Color }
-import ./grid { Cell }
+import ../grid { Cell }
 
 // One cell of the field. A glyph that's the color of its background can't be seen, and is a space.
 pub data Sight { glyphs: Text, background: Color }

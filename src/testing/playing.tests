@@ -1,9 +1,9 @@
 // Helpers for the tests that play whole gathers.
 import random
-import ./dog { Command }
-import ./levels { Level }
-import ./plan { Beat }
-import ./timeline { Timeline }
+import ../dog { Command }
+import ../levels { Level }
+import ../plan { Beat }
+import ../timeline { Timeline }
 
 // Fails if there are more whistles than the level allows.
 pub fn play(level: Level, whistles: [(Beat, Command)]) -> Timeline {
