@@ -11,6 +11,7 @@ import ./app { Action }
 import ./main
 import ./testing/keyboard { end, left, right }
 import ./testing/samples { choice, untouched_hill }
+import ./testing/screen { Screen }
 
 const path = "saves/game"
 const usual = "--save {path}"
@@ -23,24 +24,24 @@ fn on_machine(scene: fn()) {
   })
 }
 
-fn screen(game: HostProcess) -> Text {
+fn screen_of(game: HostProcess) -> Screen {
   var pane = tui.Pane.new(80, 24, 0)
   _ = pane.push(game.terminal_output().bytes)
-  pane.frame(0).text()
+  Screen { text: pane.frame(0).text() }
 }
 
 fn start(arguments: Str = usual) -> HostProcess {
   game = start_command(arguments, has_terminal: true)
   wait(100ms)
-  expect screen(game).contains("whistles left")
+  expect screen_of(game).contains("whistles left")
   game
 }
 
 // Returns the screen after these keys.
-fn press(game: HostProcess, keys: Str) -> Text {
+fn press(game: HostProcess, keys: Str) -> Screen {
   game.type_text(keys)
   wait(100ms)
-  screen(game)
+  screen_of(game)
 }
 
 fn quit(game: HostProcess, keys: Str = "q") -> Int? {
@@ -51,7 +52,7 @@ fn quit(game: HostProcess, keys: Str = "q") -> Int? {
 // The two message rows after a q that doesn't quit, as one line.
 fn question_after(game: HostProcess, keys: Str = "q") -> Text {
   expect quit(game, keys) is none
-  screen(game).lines()[20..=21].join(" ")
+  screen_of(game).message()
 }
 
 // Returns the exit code after these keys have brought up the question, and q has answered it.
@@ -67,14 +68,14 @@ test "a hill comes back as it was left, with nothing to undo" with scenarios {
     expect quit(first) == 0
 
     game = start()
-    lines = screen(game).lines()
-    expect lines == before.lines()
-    expect lines[0].starts_with("3. The Long Field") and lines[15].starts_with("beat 8 ")
-    expect lines[16].starts_with("whistles  w───────d╌") and lines[17].char_count() == 10 + 13
-    expect lines[20].contains("walk up at beat 0, then lie down at beat 8…")
+    shown = screen_of(game)
+    expect shown == before
+    expect shown.header().starts_with("3. The Long Field") and shown.beat() == 8
+    expect shown.whistle_row().starts_with("whistles  w───────d╌") and shown.gap_bars().size == 13
+    expect shown.message_row(0).contains("walk up at beat 0, then lie down at beat 8…")
     expect press(game, "u").contains("There's nothing to undo.")
     won = press(game, right.repeat(6) + "w" + end)
-    expect won.contains("Every pair is in") and won.lines()[15].starts_with("beat 25 ")
+    expect won.contains("Every pair is in") and won.beat() == 25
   })
 }
 
@@ -85,14 +86,14 @@ test "a best outlasts a clear and the sitting, and b brings it back" with scenar
     expect quit(first) == 0
 
     game = start()
-    expect screen(game).starts_with("3. ") and not screen(game).contains("best:")
-    expect screen(game).contains("hills ·★······")
+    expect screen_of(game).header().starts_with("3. ") and not screen_of(game).contains("best:")
+    expect screen_of(game).contains("hills ·★······")
     expect press(game, "p").contains("whistles left 3/3")
-    recalled = press(game, "b").lines()
-    expect recalled[15].starts_with("beat 17 ") and recalled[16] == "whistles  r─────w──────────★"
-    expect recalled[20].starts_with("Every pair is in")
+    recalled = press(game, "b")
+    expect recalled.beat() == 17 and recalled.whistle_row() == "whistles  r─────w──────────★"
+    expect recalled.message_row(0).starts_with("Every pair is in")
     undone = press(game, "u")
-    expect undone.contains("whistles left 3/3") and undone.lines()[15].starts_with("beat 0 ")
+    expect undone.contains("whistles left 3/3") and undone.beat() == 0
     expect undone.contains("best: 2 whistles, beat 17")
   })
 }
@@ -102,8 +103,8 @@ test "Ctrl-C saves the playhead, and coming back earns no win that's ahead" with
     expect quit(start(), "w" + right.repeat(8) + "\x03") == 130
 
     game = start()
-    expect screen(game).lines()[15].starts_with("beat 8 ")
-    expect screen(game).contains("hills ········") and not screen(game).contains("best:")
+    expect screen_of(game).beat() == 8
+    expect screen_of(game).contains("hills ········") and not screen_of(game).contains("best:")
     expect press(game, "b").contains("You haven't won this hill yet.")
     won = press(game, right)
     expect won.contains("hills ★·······") and won.contains("best: 1 whistle, beat 9")
@@ -117,7 +118,7 @@ test "the game is saved when its terminal is closed, or it's told to stop" with 
     before = press(first, "w" + right.repeat(4))
     first.signal(signal)
     expect first.wait_for_exit(5s) is not none
-    expect screen(start()) == before
+    expect screen_of(start()) == before
   })
 }
 
@@ -127,7 +128,7 @@ test "she comes back paused, with the help closed, ewe A asked and dusk told" wi
     expect quit(start(), keys + "\x03") == 130
     game = start()
     wait(2s)
-    expect screen(game) == press(start("--no-save"), plain)
+    expect screen_of(game) == press(start("--no-save"), plain)
   })
 }
 
@@ -135,7 +136,7 @@ test "a missing or empty file is a new game" with scenarios {
   is_there = each(false, true)
   on_machine(() => {
     if is_there { write_file(path, "") }
-    expect screen(start()) == screen(start("--no-save"))
+    expect screen_of(start()) == screen_of(start("--no-save"))
   })
 }
 
@@ -143,7 +144,7 @@ test "without --save, the game is kept under the home folder" with scenarios {
   on_machine(() => {
     expect quit(start(""), "nq") == 0
     expect read_file("/home/ann/.local/state/whistle/save.json") is not none
-    expect screen(start("")).starts_with("2. ")
+    expect screen_of(start("")).header().starts_with("2. ")
   })
 }
 
@@ -293,10 +294,10 @@ test "a second game is kept out by any name, until the first is killed" with sce
     first = start()
     expect run_command("--save {name}") == refusal(name, "another game is using it")
     expect read_file(path) == saved
-    expect screen(start("--save saves/other")).starts_with("1. ")
+    expect screen_of(start("--save saves/other")).header().starts_with("1. ")
 
     first.signal(:kill)
-    expect screen(start("--save {name}")).starts_with("2. ")
+    expect screen_of(start("--save {name}")).header().starts_with("2. ")
   })
 }
 
@@ -323,7 +324,7 @@ test "a game whose lock was removed leaves the save to the game that came after"
     remove_file("{path}.lock")
     second = start()
     expect quit_anyway(first, "nq") == 1 and read_file(path) is none
-    expect quit(second, "pq") == 0 and screen(start()).starts_with("8. ")
+    expect quit(second, "pq") == 0 and screen_of(start()).header().starts_with("8. ")
   })
 }
 
@@ -351,7 +352,7 @@ test "a save that can't be written can still be played, unless it's in use" with
     if not is_lock_writable { set_mode("saves/game.lock", 0o444) }
     expect run_command(usual) == refusal(path, "another game is using it")
     expect quit_anyway(first) == 1
-    expect screen(start()).starts_with("2. ")
+    expect screen_of(start()).header().starts_with("2. ")
   })
 }
 
@@ -360,7 +361,7 @@ test "a game that couldn't make its lock saves once it can" with scenarios {
     set_mode("saves", 0o555)
     game = start()
     set_mode("saves", 0o755)
-    expect quit(game, "nq") == 0 and screen(start()).starts_with("2. ")
+    expect quit(game, "nq") == 0 and screen_of(start()).header().starts_with("2. ")
   })
 }
 
@@ -371,11 +372,11 @@ test "a win outlasts a kill, and the game that comes after keeps a second out" w
     wait(1s)
     first.signal(:kill)
 
-    back = screen(start())
+    back = screen_of(start())
     expect back.contains("whistles  w") and back.contains("hills ★·······")
     expect back.contains("best: 1 whistle, beat 9")
     expect run_command(usual) == refusal(path, "another game is using it")
-    expect screen(start("--no-save")).contains("hills ········")
+    expect screen_of(start("--no-save")).contains("hills ········")
   })
 }
 
@@ -386,9 +387,9 @@ test "each change to whistles, hints or a best is on the disk within a second" w
     _ = press(first, "w" + right.repeat(8))
     first.type_text(keys)
     wait(1s)
-    before = screen(first)
+    before = screen_of(first)
     power_loss()
-    expect screen(start()) == before
+    expect screen_of(start()) == before
   })
 }
 
@@ -399,7 +400,7 @@ test "hints that were taken beyond the gap bars are there when she comes back" w
     expect before.contains("whistles  w───────d")
     wait(1s)
     power_loss()
-    expect screen(start()) == before
+    expect screen_of(start()) == before
   })
 }
 
@@ -413,7 +414,7 @@ test "changes are saved while keys keep coming" with scenarios {
     }
 
     game.signal(:kill)
-    expect screen(start()).contains("whistles  w")
+    expect screen_of(start()).contains("whistles  w")
   })
 }
 
@@ -425,7 +426,7 @@ test "a change is saved before Ctrl-Z suspends the game" with scenarios {
     // It leaves the alternate screen as it's suspended.
     while not game.terminal_output().contains("\x1b[?1049l") { wait(1ms) }
     game.signal(:kill)
-    expect screen(start()).contains("best: 1 whistle, beat 9")
+    expect screen_of(start()).contains("best: 1 whistle, beat 9")
   })
 }
 
@@ -434,12 +435,12 @@ fn start_failing() -> HostProcess {
   game = start()
   _ = press(game, "nn")
   wait(1s)
-  expect not screen(game).contains("not saved")
+  expect not screen_of(game).contains("not saved")
   set_mode("saves", 0o555)
-  lines = press(game, "w" + end).lines()
-  expect lines[0]
+  shown = press(game, "w" + end)
+  expect shown.header()
     == "3. The Long Field  not saved   whistles left 3/4   pairs in 0/1   hills ········"
-  expect lines[20].starts_with("Dusk, and there are sheep still out.")
+  expect shown.message_row(0).starts_with("Dusk, and there are sheep still out.")
   game
 }
 
@@ -462,7 +463,7 @@ test "a save that failed is tried again at the next change, and at the end" with
     set_mode("saves", 0o755)
     if is_changed { expect not press(game, "x").contains("not saved") }
     expect quit(game) == 0
-    expect screen(start())
+    expect screen_of(start())
       .contains(if is_changed { "whistles left 4/4" } else { "whistles left 3/4" })
   })
 }
@@ -476,9 +477,9 @@ test "saving works again after a disk that was full or failing" with scenarios {
     set_disk_fault(:ok)
     _ = press(game, end)
     wait(1s)
-    expect not screen(game).contains("not saved")
+    expect not screen_of(game).contains("not saved")
     power_loss()
-    expect screen(start()).contains("best: 1 whistle, beat 9")
+    expect screen_of(start()).contains("best: 1 whistle, beat 9")
   })
 }
 
@@ -502,7 +503,7 @@ test "q says why a win can't be saved, while there's still time to keep it" with
 
     remove_file(path)
     expect quit(game) == 0
-    next = screen(start())
+    next = screen_of(start())
     expect next.contains("hills ★·······") and next.contains("best: 1 whistle, beat 9")
   })
 }
@@ -584,18 +585,18 @@ test "q either saves the game or says why it can't, whenever the disk fails" wit
   on_machine(() => {
     game = start()
     set_disk_fault(:error_after(syncs), optional: true)
-    before = press(game, keys).replace("not saved", " ".repeat(9))
+    before = press(game, keys).without_warning()
     code = quit(game)
     set_disk_fault(:ok)
     if code is none {
       reason = "it can't be written: the system reported an error"
-      expect screen(game).contains("Couldn't save the game: {reason}.\n{choice}")
+      expect screen_of(game).contains("Couldn't save the game: {reason}.\n{choice}")
       expect quit(game) == 0
     } else {
       expect code == 0
     }
 
-    expect screen(start()) == before
+    expect screen_of(start()) == before
   })
 }
 
@@ -693,7 +694,7 @@ test "however the game stops, the save is one that it had" with scenarios {
 
       game.type_text("q")
       code = game.wait_for_exit(1m)
-      if code is none and screen(game).contains(choice) {
+      if code is none and screen_of(game).contains(choice) {
         game.type_text("q")
         code = game.wait_for_exit(1m)
       }

@@ -13,13 +13,15 @@ import ./testing/keyboard {
   down, end, home, keys_for, left, random_keys, right, solution_keys, unused_keys, up,
 }
 import ./testing/samples { choice, dusk_message }
+import ./testing/screen { Screen }
 
-fn render(edit session: ui.Session, edit state: App) -> Text {
-  session.render((edit provider) => with ui.View = edit provider { show(edit state) }).text()
+fn render(edit session: ui.Session, edit state: App) -> Screen {
+  frame = session.render((edit provider) => with ui.View = edit provider { show(edit state) })
+  Screen { text: frame.text() }
 }
 
-// Returns the text on the screen after these keys are typed.
-fn screen_after(keys: Str, size: (Int, Int) = (80, 24)) -> Text {
+// Returns the screen after these keys are typed.
+fn screen_after(keys: Str, size: (Int, Int) = (80, 24)) -> Screen {
   var state = App.new(), session = ui.Session.new(size)
   session.send_keys(keys)
   render(edit session, edit state)
@@ -31,9 +33,9 @@ test "the first screen has the hill, the animals and the brief" {
 }
 
 test "the field shows each kind of ground" {
-  expect screen_after("nnn").lines()[7].starts_with("~".repeat(20) + " ")
-  expect screen_after("nnn").lines()[14].starts_with("\"".repeat(10) + " ")
-  expect screen_after("").lines()[1].starts_with("/\\".repeat(5) + " ")
+  expect screen_after("nnn").field_row(6).starts_with("~".repeat(20) + " ")
+  expect screen_after("nnn").field_row(13).starts_with("\"".repeat(10) + " ")
+  expect screen_after("").field_row(0).starts_with("/\\".repeat(5) + " ")
 }
 
 test "the panel says which whistle the dog is obeying" {
@@ -42,15 +44,12 @@ test "the panel says which whistle the dog is obeying" {
   expect screen_after(key + right).contains("@  {doing}")
 }
 
-// What the panel says of the dog.
-fn dog_line_on(lines: [Str]) -> Text { copy part_of(lines[1], 53, 27).trim() }
-
 // Steps from the start to dusk after these keys, and returns each beat at which his line changes.
 fn dog_lines_after(keys: Str) -> List<(Int, Text)> {
   var state = App.new(), session = ui.Session.new((80, 24)), changes = List<(Int, Text)>()
   session.send_keys(keys + home)
   for beat in 0..=60 {
-    line = dog_line_on(render(edit session, edit state).lines())
+    line = render(edit session, edit state).dog_line()
     if changes.last()?.1 != line { changes.push((beat, line)) }
     session.send_keys(right)
   }
@@ -86,9 +85,9 @@ test "a whistle goes on the timeline, and stepping moves the animals" {
 }
 
 test "rewinding shows the same field as before" {
-  before = screen_after("w" + right.repeat(2)).lines()
-  after = screen_after("w" + right.repeat(7) + left.repeat(5)).lines()
-  expect before[..=grid.rows] == after[..=grid.rows]
+  before = screen_after("w" + right.repeat(2))
+  after = screen_after("w" + right.repeat(7) + left.repeat(5))
+  expect before.above_timeline() == after.above_timeline()
 }
 
 test "a whistle can be shifted and removed" {
@@ -119,7 +118,7 @@ test "each refusal says what's really in the way" {
     (right + "w" + left + "x", "There's no whistle here or earlier."),
     ("w" + right + "d[", "Another whistle is in the way."),
   )
-  expect screen_after(keys).lines()[20] == message
+  expect screen_after(keys).message_row(0) == message
 }
 
 test "the gather ends in a win or at dusk" {
@@ -175,7 +174,7 @@ test "Tab reaches every sheep of three pairs, and only the one that's asked is m
   screen = screen_after(keys)
   letter = name.last_bytes(1)
   expect screen.contains("{name} hasn't moved yet.")
-  expect screen.count("▸") == 1 and screen.contains("▸{letter}")
+  expect screen.text.count("▸") == 1 and screen.contains("▸{letter}")
   expect styled_after(keys, style => style.underline) == "{letter} "
 }
 
@@ -194,7 +193,7 @@ test "the highlighted whistle is the one that x removes" {
   expect styled_after(keys, style => style.reverse) == "d"
   expect styled_after(keys + left, style => style.reverse) == "w"
   expect styled_after(keys + home, style => style.reverse) == ""
-  expect screen_after(keys + left + "x").lines()[16].starts_with("whistles          d╌")
+  expect screen_after(keys + left + "x").whistle_row().starts_with("whistles          d╌")
 }
 
 test "the lighter ground is where sheep would fear the dog now" {
@@ -213,17 +212,10 @@ test "a pair isn't in while its lamb is still out" {
 
 test "a pair isn't in while its ewe is still out" {
   screen = screen_after("n" + keys_for([(0, :circle_right), (1, :walk_up)]) + right.repeat(22))
-  lines = screen.lines()
-  expect lines[11].contains("a") and not lines[11..=14].any(line => line.contains("A"))
+  expect screen.field_row(10).contains("a")
+  for y in 10..grid.rows { expect not screen.field_row(y).contains("A") }
   expect screen.contains("pairs in 0/1") and not screen.contains("Every pair is in")
 }
-
-// `size` characters of a line, from this column on.
-fn part_of(line: Str, column: Int, size: Int) -> Text {
-  line.pad_end(200).char_list()[column..column + size].map(char => "{char}").join("")
-}
-
-fn shown_at(lines: [Str], cell: Cell) -> Text { part_of(lines[1 + cell.y], 2 * cell.x, 2) }
 
 // The arrows for a move, by the signs of its two parts.
 const arrows: [[Str; 3]; 3] = [["↖", "↑", "↗"], ["←", " ", "→"], ["↙", "↓", "↘"]]
@@ -243,30 +235,28 @@ fn what_dog_did(state: App) -> Text {
 }
 
 // Compares the header, the field and the panel with the scene at the playhead.
-fn expect_true_screen(screen: Str, state: App) {
-  lines = screen.lines()
+fn expect_true_screen(screen: Screen, state: App) {
   now = state.attempt.scene()
   map = state.level().map.lines()
   pairs_in = now.pairs.count(pair => [pair.ewe.at, pair.lamb.at].all(at => map[at.y][at.x] == '_'))
-  expect lines[0].contains("pairs in {pairs_in}/{now.pairs.size}")
+  expect screen.header().contains("pairs in {pairs_in}/{now.pairs.size}")
   expect screen.contains("Every pair is in") == (pairs_in == now.pairs.size)
-  expect shown_at(lines, now.dog.at) == "@{now.dog.command.key}"
-  expect lines[1].ends_with("@  {what_dog_did(state)}")
+  expect screen.cell(now.dog.at) == "@{now.dog.command.key}"
+  expect screen.panel_row(0).ends_with("@  {what_dog_did(state)}")
 
   for index, sheep in now.pairs.flat_map(pair => [pair.ewe, pair.lamb]) {
     letter = "AaBbCc".char_list()[index]
     arrow = arrows[(sheep.at.y - sheep.came_from.y).sign() + 1][
       (sheep.at.x - sheep.came_from.x).sign() + 1
     ]
-    expect shown_at(lines, sheep.at) == "{letter}{arrow}"
-    expect lines[2 + index].ends_with("{letter}  {reasons.doing(sheep.reason, arrow != " ")}")
+    expect screen.cell(sheep.at) == "{letter}{arrow}"
+    expect screen.panel_row(1 + index)
+      .ends_with("{letter}  {reasons.doing(sheep.reason, arrow != " ")}")
   }
 
-  panel = lines[1..=grid.rows].map(line => copy part_of(line, 49, 31).trim()).join(" ")
   attempt = state.attempt
-  expect panel.contains(
-    reasons.last_move(attempt.timeline.scenes, attempt.playhead, attempt.chosen_sheep)
-  )
+  expect screen.panel()
+    .contains(reasons.last_move(attempt.timeline.scenes, attempt.playhead, attempt.chosen_sheep))
 }
 
 test "the screen shows the scene at every beat of a gather" {
@@ -288,34 +278,31 @@ test "the dog's line is true of the beat just played, whatever is whistled" (see
     .sorted_by(((beat, _)) => beat)
   session.send_keys("n".repeat(index) + keys_for(whistles) + home)
   for _ in 0..20 {
-    expect dog_line_on(render(edit session, edit state).lines()) == what_dog_did(state)
+    expect render(edit session, edit state).dog_line() == what_dog_did(state)
     session.send_keys(right.repeat(1 + rng.below(5)))
   }
 }
 
 test "the timeline shows each gap only as far as the player has stepped" {
   // The lamb is five steps behind at beat 10, and its mother runs back on the next two.
-  expect screen_after("nnw" + right.repeat(13) + home).lines()[17] == "gap A-a   ▁▁▁▁▃▃▅▅▇▇!!!▁"
-  expect screen_after("nnw" + right.repeat(13) + "c").lines()[17] == "gap A-a   ▁"
+  expect screen_after("nnw" + right.repeat(13) + home).gap_row(0) == "gap A-a   ▁▁▁▁▃▃▅▅▇▇!!!▁"
+  expect screen_after("nnw" + right.repeat(13) + "c").gap_row(0) == "gap A-a   ▁"
 }
 
-// The first pair's gap bars, of which there's one for each beat that's shown.
-fn gap_bars_on(lines: [Str]) -> List<Char> { lines[17].char_list().split_off(10) }
-
 test "undoing a clear brings back the gap bars" {
-  lines = screen_after("nnw" + end + home + "cu").lines()
-  bars = gap_bars_on(lines)
-  expect lines[15].starts_with("beat 0 ") and bars.size == 61
+  screen = screen_after("nnw" + end + home + "cu")
+  bars = screen.gap_bars()
+  expect screen.beat() == 0 and bars.size == 61
   expect bars[9..=13] == "▇!!!▁".char_list()
 }
 
 test "undoing a clear keeps the gap bars that were stepped to since" {
   keys = "nnw" + right.repeat(5) + home + "c" + right.repeat(20) + each("u", "cu")
-  expect gap_bars_on(screen_after(keys).lines()).size == 21
+  expect screen_after(keys).gap_bars().size == 21
 }
 
 test "each pair has its own row of gaps" {
-  lines = screen_after("pw" + right.repeat(14)).lines()
+  screen = screen_after("pw" + right.repeat(14))
   timeline = play(levels.all[7], [(0, :walk_up)])
   for index, label in ["gap A-a", "gap B-b", "gap C-c"] {
     bars = timeline.scenes[..=14].map(scene => {
@@ -324,20 +311,20 @@ test "each pair has its own row of gaps" {
       if gap >= 5 or pair.ewe.reason is :returning { "!" } else { ["▁", "▃", "▅", "▇"][gap - 1] }
     })
 
-    expect lines[17 + index] == "{label}   {bars.join("")}"
+    expect screen.gap_row(index) == "{label}   {bars.join("")}"
   }
 }
 
 test "the timeline gives away the win only once the player has stepped to it" {
   keys = "nn" + solution_keys(2)
   whistles = "whistles  w───────d╌╌╌╌╌w"
-  expect screen_after(keys).lines()[16] == whistles + "─".repeat(45)
-  expect screen_after(keys + end + home).lines()[16] == whistles + "─".repeat(10) + "★"
+  expect screen_after(keys).whistle_row() == whistles + "─".repeat(45)
+  expect screen_after(keys + end + home).whistle_row() == whistles + "─".repeat(10) + "★"
 }
 
 test "the field shows the dog's next six beats" {
-  expect screen_after("nnw").lines()[9].starts_with("@d• • • a A • ")
-  expect screen_after("nr" + right.repeat(each(0, 5))).count("•") == 6
+  expect screen_after("nnw").field_row(8).starts_with("@d• • • a A • ")
+  expect screen_after("nr" + right.repeat(each(0, 5))).text.count("•") == 6
 }
 
 test "a hill is kept as it was left" {
@@ -369,13 +356,13 @@ test "with as many whistles, the old shepherd does better if he's sooner" {
     ("nr" + right.repeat(8) + "w", 19, "2 whistles. The old shepherd does no better."),
     ("nr" + right.repeat(6) + "w", 17, "2 whistles. The old shepherd does no better."),
   )
-  lines = screen_after(keys + end).lines()
-  expect lines[15].starts_with("beat {beat} ") and lines[20] == "Every pair is in, with {news}"
+  screen = screen_after(keys + end)
+  expect screen.beat() == beat and screen.message_row(0) == "Every pair is in, with {news}"
 }
 
 // The whistles heard and the beat of the win, as the best gives them after one gather.
-fn score_on(lines: [Str]) -> (Int, Int)? {
-  numbers = best_on(lines).words().filter_map(word => word.to_int())
+fn score_on(screen: Screen) -> (Int, Int)? {
+  numbers = screen.best().words().filter_map(word => word.to_int())
   (try numbers.get(0), try numbers.get(1))
 }
 
@@ -384,9 +371,8 @@ test "what she's told of the old shepherd is true of his hints, on any hill" (se
   index = rng.below(levels.all.size)
   solution = levels.all[index].solution
   opening = "n".repeat(index)
-  (needed, his_beat) = score_on(
-    screen_after(opening + "h".repeat(solution.size) + "t" + end).lines()
-  ) else panic("his hints don't win")
+  (needed, his_beat) = score_on(screen_after(opening + "h".repeat(solution.size) + "t" + end))
+    else panic("his hints don't win")
 
   // She starts late and is a little off. Her spare whistle may be heard, or be left after the win.
   delay = rng.below(3)
@@ -396,17 +382,17 @@ test "what she's told of the old shepherd is true of his hints, on any hill" (se
   }
 
   placing = whistles.sorted_by(whistle => -whistle.0).map(whistle => home + keys_for([whistle]))
-  lines = screen_after(opening + placing.join("") + end + down).lines()
-  if not lines[20].starts_with("Every pair is in") { return }
+  screen = screen_after(opening + placing.join("") + end + down)
+  if not screen.message_row(0).starts_with("Every pair is in") { return }
 
-  (heard, her_beat) = score_on(lines) else panic("a win has no best")
+  (heard, her_beat) = score_on(screen) else panic("a win has no best")
   for (verdict, is_true) in [
     ("Even the old shepherd needs {needed}!", heard < needed),
     ("The old shepherd does it with {needed}.", heard > needed),
     ("The old shepherd does it by beat {his_beat}.", heard == needed and his_beat < her_beat),
     ("The old shepherd does no better.", heard == needed and her_beat <= his_beat),
   ] {
-    expect lines[20].ends_with(verdict) == is_true
+    expect screen.message_row(0).ends_with(verdict) == is_true
   }
 }
 
@@ -422,13 +408,13 @@ test "a whistle that's left after the win isn't counted" {
 // The first hill is won at beat 9, if the dog walks up at the start.
 test "a whistle that's shifted past the win stays the one that's shifted" {
   keys = keys_for([(0, :walk_up), (8, :lie_down)])
-  expect screen_after(keys + "]]]").lines()[16] == "whistles  w────────★ d"
-  expect screen_after(keys + "]][[").lines()[16] == "whistles  w───────d★"
+  expect screen_after(keys + "]]]").whistle_row() == "whistles  w────────★ d"
+  expect screen_after(keys + "]][[").whistle_row() == "whistles  w───────d★"
 }
 
 test "a whistle that's left after the win can be reached and removed" {
   keys = right.repeat(30) + "d" + home + "w"
-  expect screen_after(keys + down + "x").lines()[16] == "whistles  w────────★"
+  expect screen_after(keys + down + "x").whistle_row() == "whistles  w────────★"
 }
 
 test "a whistle on the winning beat can be seen" {
@@ -439,32 +425,29 @@ test "a whistle on the winning beat can be seen" {
 test "wherever a whistle is in a gather that's won, it's shown and can be chosen" {
   beat = each(1..60)
   keys = keys_for([(beat, :walk_up)]) + home + "w" + end + home + down
-  expect part_of(screen_after(keys).lines()[15], 10 + beat, 1) == "▼"
+  expect screen_after(keys).ruler(beat, 1) == "▼"
   expect styled_after(keys, style => style.reverse) == "w"
 }
 
 test "past the win, the screen still tells of the win, and Space plays it again" {
   keys = keys_for([(30, :lie_down)]) + home + "w"
-  at_win = screen_after(keys + end).lines()
-  past_win = screen_after(keys + down).lines()
-  expect at_win[15].starts_with("beat 9 ") and past_win[15].starts_with("beat 30 ")
-  expect past_win[..=grid.rows] == at_win[..=grid.rows]
+  at_win = screen_after(keys + end)
+  past_win = screen_after(keys + down)
+  expect at_win.beat() == 9 and past_win.beat() == 30
+  expect past_win.above_timeline() == at_win.above_timeline()
   expect playhead_after_waiting(keys + down + " ") == 3
   expect playhead_after_waiting(keys + end + left + " ") == 9
 }
 
-// What the foot of the panel says of the open hill's best.
-fn best_on(lines: [Str]) -> Text { copy part_of(lines[grid.rows], 49, 31).trim() }
-
-fn best_after(keys: Str) -> Text { best_on(screen_after(keys).lines()) }
+fn best_after(keys: Str) -> Text { screen_after(keys).best() }
 
 test "an earlier win is a better one, and a later one leaves the best alone" {
   won = "nr" + right.repeat(8) + "w" + end
   expect best_after(won) == "best: 2 whistles, beat 19"
   expect best_after(won + "[[") == "best: 2 whistles, beat 17"
-  later = screen_after(won + "[[]]" + end).lines()
-  expect later[15].starts_with("beat 19 ") and message_on(later).starts_with("Every pair is in")
-  expect best_on(later) == "best: 2 whistles, beat 17"
+  later = screen_after(won + "[[]]" + end)
+  expect later.beat() == 19 and later.message().starts_with("Every pair is in")
+  expect later.best() == "best: 2 whistles, beat 17"
 }
 
 test "fewer whistles are better than an earlier beat" {
@@ -485,20 +468,21 @@ test "a win counts only once it's reached, and only for its own hill" {
 
 test "b brings back the older of two wins that tie" {
   tied = "w" + right.repeat(5) + "l" + end + up + "d" + end
-  expect screen_after(tied).lines()[16] == "whistles  w────d╌╌╌★"
-  expect screen_after(tied + "b").lines()[16] == "whistles  w────l───★"
+  expect screen_after(tied).whistle_row() == "whistles  w────d╌╌╌★"
+  expect screen_after(tied + "b").whistle_row() == "whistles  w────l───★"
 }
 
 test "b is one step to undo, and none if the whistles are already the best's" {
   won = right.repeat(20) + "d" + home + "w" + end
-  lines = screen_after(won + "b").lines()
-  expect lines[16] == "whistles  w────────★" and lines[0].contains("whistles left 1/2")
-  expect screen_after(won + "b" + each("b", home + "b")).lines() == lines
-  expect screen_after(won + "bbu").lines()[16] == "whistles  w────────★          d"
+  screen = screen_after(won + "b")
+  expect screen.whistle_row() == "whistles  w────────★"
+    and screen.header().contains("whistles left 1/2")
+  expect screen_after(won + "b" + each("b", home + "b")) == screen
+  expect screen_after(won + "bbu").whistle_row() == "whistles  w────────★          d"
 }
 
 test "the help and the keys under the timeline name b" {
-  expect screen_after("").lines()[22..] == [
+  expect screen_after("").footer() == [
     "l circle left  r circle right  w walk up  d lie down  x remove  u undo  b best",
     "← → step  ↑ ↓ whistles  [ ] shift  Space play  n p hill  h hint  ? help  q quit",
   ]
@@ -509,7 +493,7 @@ test "the help and the keys under the timeline name b" {
 test "the best leaves room for the longest reason, on the hill with the most sheep" {
   var state = App.new(), session = ui.Session.new((80, 24))
   session.send_keys("p" + solution_keys(7) + end + "cw")
-  expect best_on(render(edit session, edit state).lines()) == "best: 4 whistles, beat 34"
+  expect render(edit session, edit state).best() == "best: 4 whistles, beat 34"
 
   // Seven rows of the panel are for the animals, two for a heading and one for the best.
   way = each(grid.Direction.all).word
@@ -537,10 +521,7 @@ test "hints give away the shepherd's whistles one at a time" {
   expect not screen_after("nhn").contains("The old shepherd")
 }
 
-// The two rows under the timeline, as one line.
-fn message_on(lines: [Str]) -> Text { copy lines[20..=21].join(" ").trim() }
-
-fn message_after(keys: Str) -> Text { message_on(screen_after(keys).lines()) }
+fn message_after(keys: Str) -> Text { screen_after(keys).message() }
 
 test "dusk is announced after a hint, which then covers it for only one key" {
   hints = "The old shepherd whistles walk up at beat 0. (h to hide, t to take)"
@@ -561,7 +542,7 @@ test "the hints can be put away, and brought back" {
 test "at a win, h gives away no hint without showing it" {
   won = "nr" + right.repeat(8) + "w" + end
   first = "The old shepherd whistles circle right at beat 0"
-  expect screen_after(won).lines()[15].starts_with("beat 19 ")
+  expect screen_after(won).beat() == 19
   expect message_after(won + "h") == "{first}… (h for more, t to take)"
   expect message_after(won + "h\t").starts_with("Every pair is in")
   expect message_after(won + "h\th") == "{first}… (h for more, t to take)"
@@ -595,7 +576,7 @@ test "the last hill's hints name the beats that win it at beat 34" {
   hinted = hinted_whistles(message_after("phhhh"))
   expect hinted == [(0, :circle_left), (17, :circle_right), (23, :walk_up), (31, :lie_down)]
   screen = screen_after("phhhh" + keys_for(hinted) + end)
-  expect screen.contains("Every pair is in") and screen.lines()[15].starts_with("beat 34 ")
+  expect screen.contains("Every pair is in") and screen.beat() == 34
 }
 
 test "a refusal covers the hints for one key, and h then adds none" {
@@ -622,42 +603,29 @@ test "a gather that plays to its end says how it ended, over the hints" {
   expect render(edit session, edit state).contains(news)
 }
 
-// The whistles on the timeline, read as a player would.
-fn whistles_on(lines: [Str]) -> List<(Int, Command)> {
-  var whistles = List<(Int, Command)>()
-  for beat in 0..60 {
-    letter = part_of(lines[16], 10 + beat, 1)
-    if Command.all.first_where(known => letter == "{known.key}") is some(command) {
-      whistles.push((beat, command))
-    }
-  }
-
-  whistles
-}
-
-fn whistles_after(keys: Str) -> List<(Int, Command)> { whistles_on(screen_after(keys).lines()) }
+fn whistles_after(keys: Str) -> List<(Int, Command)> { screen_after(keys).whistles() }
 
 fn expect_win_at(keys: Str, beat: Int) {
-  lines = screen_after(keys).lines()
-  expect lines[15].starts_with("beat {beat} ") and message_on(lines).starts_with("Every pair is in")
+  screen = screen_after(keys)
+  expect screen.beat() == beat and screen.message().starts_with("Every pair is in")
 }
 
 test "t takes a hint, and leaves the win to be watched" {
   expect message_after("th")
     == "The old shepherd whistles walk up at beat 0. (h to hide, t to take)"
-  lines = screen_after("tht").lines()
-  expect whistles_on(lines) == [(0, :walk_up)] and lines[0].contains("whistles left 1/2")
-  expect lines[15].starts_with("beat 0 ") and lines[0].ends_with("hills ········")
+  screen = screen_after("tht")
+  expect screen.whistles() == [(0, :walk_up)] and screen.header().contains("whistles left 1/2")
+  expect screen.beat() == 0 and screen.header().ends_with("hills ········")
   expect_win_at("tht" + end, 9)
 }
 
 test "t takes only the hints that she's had, and leaves them and the gap bars as they were" {
-  lines = screen_after("nnhht").lines()
-  expect whistles_on(lines) == [(0, :walk_up), (8, :lie_down)]
-  expect lines[0].contains("whistles left 2/4")
-  expect lines[15].starts_with("beat 0 ") and gap_bars_on(lines).size == 1
-  expect message_on(lines) == message_after("nnhh")
-  expect message_on(lines).ends_with("lie down at beat 8… (h for more, t to take)")
+  screen = screen_after("nnhht")
+  expect screen.whistles() == [(0, :walk_up), (8, :lie_down)]
+  expect screen.header().contains("whistles left 2/4")
+  expect screen.beat() == 0 and screen.gap_bars().size == 1
+  expect screen.message() == message_after("nnhh")
+  expect screen.message().ends_with("lie down at beat 8… (h for more, t to take)")
   expect whistles_after("nnhhtht") == [(0, :walk_up), (8, :lie_down), (14, :walk_up)]
   expect_win_at("nnhhtht" + end, 25)
 }
@@ -665,7 +633,7 @@ test "t takes only the hints that she's had, and leaves them and the gap bars as
 test "t keeps her own whistles, and the playhead" {
   keys = "n" + right.repeat(6) + "wht"
   expect whistles_after(keys) == [(0, :circle_right), (6, :walk_up)]
-  expect screen_after(keys).lines()[15].starts_with("beat 6 ")
+  expect screen_after(keys).beat() == 6
   expect best_after(keys + end) == "best: 2 whistles, beat 17"
 }
 
@@ -705,9 +673,10 @@ test "every hint, once it's taken, wins its hill" {
 test "t takes no hint unless there's a whistle for each" {
   own: List<(Int, Command)> = [(1, :lie_down), (2, :circle_left)]
   keys = "n" + keys_for(own) + "hh"
-  lines = screen_after(keys + "t").lines()
-  expect lines[..20] == screen_after(keys).lines()[..20] and lines[0].contains("whistles left 1/3")
-  expect message_on(lines) == Refusal.too_few_left.message
+  screen = screen_after(keys + "t")
+  expect screen.above_message() == screen_after(keys).above_message()
+    and screen.header().contains("whistles left 1/3")
+  expect screen.message() == Refusal.too_few_left.message
   expect whistles_after(keys + "tu") == own[..1]
   expect whistles_after(keys + "txt") == [(0, :circle_right), (1, :lie_down), (8, :walk_up)]
 }
@@ -747,10 +716,10 @@ test "every key but Ctrl-C and Ctrl-Z closes the help, and does nothing else" {
 }
 
 test "the help names t, and still has its last rule and its last row" {
-  lines = screen_after("?").lines()
-  expect lines.has("t             take the hints that you've had, each at its own beat")
-  expect lines.has("Sheep can't cross walls (▒▒) or water (~~), but the dog can.")
-  expect lines[23].ends_with("Press any key to go back.")
+  screen = screen_after("?")
+  expect screen.rows().has("t             take the hints that you've had, each at its own beat")
+  expect screen.rows().has("Sheep can't cross walls (▒▒) or water (~~), but the dog can.")
+  expect screen.footer()[1].ends_with("Press any key to go back.")
 }
 
 test "the help says that the game is saved" {
@@ -758,7 +727,7 @@ test "the help says that the game is saved" {
 }
 
 test "the help says how the dog's reach is marked" {
-  expect screen_after("?")
+  expect screen_after("?").text
     .replace("\n", " ")
     .contains("A colon marks the grass (:) and heather (:\")")
 }
@@ -774,14 +743,13 @@ test "the warning that it's not saved takes nothing's place, on any hill or page
   keys = "n".repeat(each(0..levels.all.size)) + each("", "?", "u", "hhhh", "w" + end)
   var state = App.new(), session = ui.Session.new((80, 24))
   session.send_keys(keys)
-  warned = session
-    .render((edit provider) => with ui.View = edit provider {
-      show(edit state, has_save_failed: true)
-    })
-    .text()
-  expect warned.lines()[0].contains("  not saved")
-  expect warned.replace("not saved", " ".repeat(9)).lines().map(line => copy line.trim_end())
-    == screen_after(keys).lines().map(line => copy line)
+  frame = session.render((edit provider) => with ui.View = edit provider {
+    show(edit state, has_save_failed: true)
+  })
+
+  warned = Screen { text: frame.text() }
+  expect warned.header().contains("  not saved")
+  expect warned.without_warning() == screen_after(keys)
 }
 
 test "in a small terminal, the warning that it's not saved comes after the notice" {
@@ -790,7 +758,7 @@ test "in a small terminal, the warning that it's not saved comes after the notic
     show(edit state, has_save_failed: true)
   })
 
-  expect frame.text().trim() == screen_after("", (70, 20)).trim() + "\nnot saved"
+  expect frame.text().trim() == screen_after("", (70, 20)).text.trim() + "\nnot saved"
 }
 
 // The game after these keys, once it has failed to save and is asking whether to quit.
@@ -805,12 +773,12 @@ fn asking_after(keys: Str, trouble: Trouble = :replaced) -> App {
 
 test "the question takes the two message rows, and pauses the game" {
   keys = each("w ", "w" + end, "h", "u")
-  var state = asking_after(keys), session = ui.Session.new((80, 24)), wanted = List<Text>()
-  for line in screen_after(keys).lines() { wanted.push(line) }
-  wanted[20] = "Couldn't save the game: something else has been put in its place."
-  wanted[21] = choice
+  var state = asking_after(keys), session = ui.Session.new((80, 24))
+  plain = screen_after(keys)
+  news = "Couldn't save the game: something else has been put in its place."
   for _ in 0..3 {
-    expect render(edit session, edit state) == wanted.join("\n")
+    expect render(edit session, edit state).rows()
+      == plain.above_message() + [news, choice] + plain.footer()
     session.advance(beat_time)
   }
 }
@@ -819,10 +787,11 @@ test "the question is shown whole, however long its reason is" {
   cause = each(FsError.all)
   trouble = each<Trouble>(:cannot_read(cause), :cannot_write(cause), :cannot_lock(cause))
   var state = asking_after("", trouble), session = ui.Session.new((80, 24))
-  lines = render(edit session, edit state).lines()
+  screen = render(edit session, edit state)
   wanted = "Couldn't save the game: {trouble.message()}. {choice}"
-  expect lines[20..=if wanted.size > 160 { 22 } else { 21 }].join(" ") == wanted
-  expect lines[..20] == screen_after("").lines()[..20]
+  expect wanted
+    == screen.message() + if wanted.size > 160 { " {screen.message_row(2)}" } else { "" }
+  expect screen.above_message() == screen_after("").above_message()
 }
 
 test "q answers the question, and any other key but Ctrl-C and Ctrl-Z only puts it away" {
@@ -855,12 +824,12 @@ test "the question waits while the terminal is too small to show it" {
 }
 
 test "the game is centered in a large terminal, and asks for more of a small one" {
-  expect screen_after("", (100, 30)).lines()[3].starts_with(" ".repeat(10) + "1. First Light")
+  expect screen_after("", (100, 30)).rows()[3].starts_with(" ".repeat(10) + "1. First Light")
   expect screen_after("", each((79, 24), (80, 23))).contains("at least 80 by 24")
 }
 
 // Types `before`, shrinks the terminal, types `unseen` and waits, and then makes it large again.
-fn screen_after_shrinking(before: Str, unseen: Str) -> Text {
+fn screen_after_shrinking(before: Str, unseen: Str) -> Screen {
   var state = App.new(), session = ui.Session.new((80, 24))
   session.send_keys(before)
   _ = render(edit session, edit state)
@@ -1169,7 +1138,6 @@ fn expect_same_as_model(keys: [Text]) {
     if key == restart { state = App.load(state.saved().encode()) } else { session.send_keys(key) }
 
     screen = render(edit session, edit state)
-    lines = screen.lines()
 
     level = levels.all[index]
     if key == restart {
@@ -1179,20 +1147,20 @@ fn expect_same_as_model(keys: [Text]) {
     }
 
     model = hills[index]
-    expect lines[0].starts_with("{index + 1}. {level.name} ")
-    expect lines[0].contains(
-      "whistles left {level.allowance - model.whistles.size}/{level.allowance}"
-    )
-    expect lines[0].ends_with(hills.map(hill => if hill.has_star { "★" } else { "·" }).join(""))
-    expect lines[15].starts_with("beat {model.playhead} ")
-    expect part_of(lines[15], 10 + model.playhead, 1) == "▼"
-    expect gap_bars_on(lines).size == min(model.bars_to, model.won_at else 60) + 1
-    model.expect_message(message_on(lines), level)
-    expect best_on(lines) == model.best_text()
+    expect screen.header().starts_with("{index + 1}. {level.name} ")
+    expect screen.header()
+      .contains("whistles left {level.allowance - model.whistles.size}/{level.allowance}")
+    expect screen.header()
+      .ends_with(hills.map(hill => if hill.has_star { "★" } else { "·" }).join(""))
+    expect screen.beat() == model.playhead
+    expect screen.ruler(model.playhead, 1) == "▼"
+    expect screen.gap_bars().size == min(model.bars_to, model.won_at else 60) + 1
+    model.expect_message(screen.message(), level)
+    expect screen.best() == model.best_text()
     expect state.attempt.timeline.plan.used() == model.whistles.size
     for (beat, command) in model.whistles {
       expect state.attempt.timeline.plan.whistles[beat] == command
-      expect part_of(lines[16], 10 + beat, 1) == "{command.key}"
+      expect screen.whistle_mark(beat) == "{command.key}"
     }
   }
 }

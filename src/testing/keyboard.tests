@@ -1,7 +1,7 @@
 // What a terminal sends for each key, and runs of keys that tests often type.
 import random
-import /src/dog { Command }
-import /src/levels
+import ../dog { Command }
+import ../levels
 
 pub const right = "\x1b[C"
 pub const left = "\x1b[D"
