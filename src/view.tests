@@ -1,4 +1,3 @@
-// A Session runs the view with no terminal.
 import random
 import system { FsError }
 import ./grid { Cell }
@@ -14,18 +13,7 @@ import ./testing/keyboard {
 }
 import ./testing/samples { choice, dusk_message }
 import ./testing/screen { Screen }
-
-fn render(edit session: ui.Session, edit state: App) -> Screen {
-  frame = session.render((edit provider) => with ui.View = edit provider { show(edit state) })
-  Screen { text: frame.text() }
-}
-
-// Returns the screen after these keys are typed.
-fn screen_after(keys: Str, size: (Int, Int) = (80, 24)) -> Screen {
-  var state = App.new(), session = ui.Session.new(size)
-  session.send_keys(keys)
-  render(edit session, edit state)
-}
+import ./testing/player { Player, playhead_after_waiting, screen_after, styled_after }
 
 test "the first screen has the hill, the animals and the brief" {
   screen = screen_after("")
@@ -46,12 +34,11 @@ test "the panel says which whistle the dog is obeying" {
 
 // Steps from the start to dusk after these keys, and returns each beat at which his line changes.
 fn dog_lines_after(keys: Str) -> List<(Int, Text)> {
-  var state = App.new(), session = ui.Session.new((80, 24)), changes = List<(Int, Text)>()
-  session.send_keys(keys + home)
+  var player = Player.new(keys + home), changes = List<(Int, Text)>()
   for beat in 0..=60 {
-    line = render(edit session, edit state).dog_line()
+    line = player.look().dog_line()
     if changes.last()?.1 != line { changes.push((beat, line)) }
-    session.send_keys(right)
+    player.press(right)
   }
 
   changes
@@ -129,27 +116,13 @@ test "the gather ends in a win or at dusk" {
 }
 
 test "Space plays the gather until it's over" {
-  var state = App.new(), session = ui.Session.new((80, 24))
-  session.send_keys("w ")
+  var player = Player.new("w ")
   for _ in 0..20 {
-    _ = render(edit session, edit state)
-    session.advance(beat_time)
+    _ = player.look()
+    player.wait_a_beat()
   }
 
-  expect state.attempt.is_won() and not state.is_playing
-}
-
-// The playhead after these keys, and then three beats' time.
-fn playhead_after_waiting(keys: Str) -> Int {
-  var state = App.new(), session = ui.Session.new((80, 24))
-  session.send_keys(keys)
-  _ = render(edit session, edit state)
-  for _ in 0..3 {
-    session.advance(beat_time)
-    _ = render(edit session, edit state)
-  }
-
-  state.attempt.playhead
+  expect player.app.attempt.is_won() and not player.app.is_playing
 }
 
 test "a gather plays a beat at a time, until a key pauses it" {
@@ -176,16 +149,6 @@ test "Tab reaches every sheep of three pairs, and only the one that's asked is m
   expect screen.contains("{name} hasn't moved yet.")
   expect screen.text.count("▸") == 1 and screen.contains("▸{letter}")
   expect styled_after(keys, style => style.underline) == "{letter} "
-}
-
-// All the text on the screen that has such a style, after these keys.
-fn styled_after(keys: Str, is_wanted: fn(Style) -> Bool) -> Text {
-  var state = App.new(), session = ui.Session.new((80, 24))
-  session.send_keys(keys)
-  frame = session.render((edit provider) => with ui.View = edit provider { show(edit state) })
-  frame.runs()
-    .flat_map(line => line.filter(run => is_wanted(run.style)).map(run => run.text))
-    .join("")
 }
 
 test "the highlighted whistle is the one that x removes" {
@@ -221,9 +184,9 @@ test "a pair isn't in while its ewe is still out" {
 const arrows: [[Str; 3]; 3] = [["↖", "↑", "↗"], ["←", " ", "→"], ["↙", "↓", "↘"]]
 
 // What the dog did in the last beat that was played, going by where the animals stood.
-fn what_dog_did(state: App) -> Text {
-  timeline = state.attempt.timeline
-  beat = min(state.attempt.playhead, timeline.last_beat())
+fn what_dog_did(app: App) -> Text {
+  timeline = app.attempt.timeline
+  beat = min(app.attempt.playhead, timeline.last_beat())
   if beat == 0 { return "lying down" }
   (before, dog) = (timeline.scenes[beat - 1], timeline.scenes[beat].dog)
   if dog.command is :lie_down or dog.at != before.dog.at { return dog.command.doing }
@@ -235,14 +198,14 @@ fn what_dog_did(state: App) -> Text {
 }
 
 // Compares the header, the field and the panel with the scene at the playhead.
-fn expect_true_screen(screen: Screen, state: App) {
-  now = state.attempt.scene()
-  map = state.level().map.lines()
+fn expect_true_screen(screen: Screen, app: App) {
+  now = app.attempt.scene()
+  map = app.level().map.lines()
   pairs_in = now.pairs.count(pair => [pair.ewe.at, pair.lamb.at].all(at => map[at.y][at.x] == '_'))
   expect screen.header().contains("pairs in {pairs_in}/{now.pairs.size}")
   expect screen.contains("Every pair is in") == (pairs_in == now.pairs.size)
   expect screen.cell(now.dog.at) == "@{now.dog.command.key}"
-  expect screen.panel_row(0).ends_with("@  {what_dog_did(state)}")
+  expect screen.panel_row(0).ends_with("@  {what_dog_did(app)}")
 
   for index, sheep in now.pairs.flat_map(pair => [pair.ewe, pair.lamb]) {
     letter = "AaBbCc".char_list()[index]
@@ -254,32 +217,31 @@ fn expect_true_screen(screen: Screen, state: App) {
       .ends_with("{letter}  {reasons.doing(sheep.reason, arrow != " ")}")
   }
 
-  attempt = state.attempt
+  attempt = app.attempt
   expect screen.panel()
     .contains(reasons.last_move(attempt.timeline.scenes, attempt.playhead, attempt.chosen_sheep))
 }
 
 test "the screen shows the scene at every beat of a gather" {
   index = each(0..levels.all.size)
-  var state = App.new(), session = ui.Session.new((80, 24))
-  session.send_keys("n".repeat(index) + each(solution_keys(index), "w") + home)
+  var player = Player.new("n".repeat(index) + each(solution_keys(index), "w") + home)
   loop {
-    expect_true_screen(render(edit session, edit state), state)
-    if state.attempt.is_over() { break }
-    session.send_keys(right + "\t")
+    expect_true_screen(player.look(), player.app)
+    if player.app.attempt.is_over() { break }
+    player.press(right + "\t")
   }
 }
 
 test "the dog's line is true of the beat just played, whatever is whistled" (seed: u64) {
-  var rng = random.new(seed), state = App.new(), session = ui.Session.new((80, 24))
+  var rng = random.new(seed), player = Player.new()
   index = rng.below(levels.all.size)
   whistles = random_whistles(levels.all[index], edit rng)
     .map(((beat, command)) => (Int(beat), command))
     .sorted_by(((beat, _)) => beat)
-  session.send_keys("n".repeat(index) + keys_for(whistles) + home)
+  player.press("n".repeat(index) + keys_for(whistles) + home)
   for _ in 0..20 {
-    expect render(edit session, edit state).dog_line() == what_dog_did(state)
-    session.send_keys(right.repeat(1 + rng.below(5)))
+    expect player.look().dog_line() == what_dog_did(player.app)
+    player.press(right.repeat(1 + rng.below(5)))
   }
 }
 
@@ -491,9 +453,8 @@ test "the help and the keys under the timeline name b" {
 }
 
 test "the best leaves room for the longest reason, on the hill with the most sheep" {
-  var state = App.new(), session = ui.Session.new((80, 24))
-  session.send_keys("p" + solution_keys(7) + end + "cw")
-  expect render(edit session, edit state).best() == "best: 4 whistles, beat 34"
+  var player = Player.new("p" + solution_keys(7) + end + "cw")
+  expect player.look().best() == "best: 4 whistles, beat 34"
 
   // Seven rows of the panel are for the animals, two for a heading and one for the best.
   way = each(grid.Direction.all).word
@@ -592,15 +553,14 @@ test "a key that the game has no use for brings back dusk, but doesn't pause a g
 
 test "a gather that plays to its end says how it ended, over the hints" {
   (keys, news) = each(("hw ", "Every pair is in"), ("h ", dusk_message))
-  var state = App.new(), session = ui.Session.new((80, 24))
-  session.send_keys(keys)
-  expect render(edit session, edit state).contains("(h to hide, t to take)")
-  while state.is_playing {
-    session.advance(beat_time)
-    _ = render(edit session, edit state)
+  var player = Player.new(keys)
+  expect player.look().contains("(h to hide, t to take)")
+  while player.app.is_playing {
+    player.wait_a_beat()
+    _ = player.look()
   }
 
-  expect render(edit session, edit state).contains(news)
+  expect player.look().contains(news)
 }
 
 fn whistles_after(keys: Str) -> List<(Int, Command)> { screen_after(keys).whistles() }
@@ -706,12 +666,11 @@ test "every key but Ctrl-C and Ctrl-Z closes the help, and does nothing else" {
   before = "w" + right.repeat(3)
   (game_screen, help_screen) = (screen_after(before), screen_after("?"))
   for key in many_keys() {
-    var state = App.new(), session = ui.Session.new((80, 24))
-    session.send_keys(before + "?")
-    session.send_event(:key(key, mods))
+    var player = Player.new(before + "?")
+    player.press_with(key, mods)
     is_left_alone = mods is :ctrl and key is :char('c') | :char('z')
-    expect render(edit session, edit state) == if is_left_alone { help_screen } else { game_screen }
-    expect is_left_alone or not session.has_quit()
+    expect player.look() == if is_left_alone { help_screen } else { game_screen }
+    expect is_left_alone or not player.session.has_quit()
   }
 }
 
@@ -741,53 +700,44 @@ test "nothing is cut short on any hill" {
 
 test "the warning that it's not saved takes nothing's place, on any hill or page" {
   keys = "n".repeat(each(0..levels.all.size)) + each("", "?", "u", "hhhh", "w" + end)
-  var state = App.new(), session = ui.Session.new((80, 24))
-  session.send_keys(keys)
-  frame = session.render((edit provider) => with ui.View = edit provider {
-    show(edit state, has_save_failed: true)
-  })
-
-  warned = Screen { text: frame.text() }
+  var player = Player.new(keys)
+  player.has_save_failed = true
+  warned = player.look()
   expect warned.header().contains("  not saved")
   expect warned.without_warning() == screen_after(keys)
 }
 
 test "in a small terminal, the warning that it's not saved comes after the notice" {
-  var state = App.new(), session = ui.Session.new((70, 20))
-  frame = session.render((edit provider) => with ui.View = edit provider {
-    show(edit state, has_save_failed: true)
-  })
-
-  expect frame.text().trim() == screen_after("", (70, 20)).text.trim() + "\nnot saved"
+  var player = Player.new(size: (70, 20))
+  player.has_save_failed = true
+  expect player.look().text.trim() == screen_after("", (70, 20)).text.trim() + "\nnot saved"
 }
 
 // The game after these keys, once it has failed to save and is asking whether to quit.
-fn asking_after(keys: Str, trouble: Trouble = :replaced) -> App {
-  var state = App.new(), session = ui.Session.new((80, 24))
-  session.send_keys(keys)
-  _ = render(edit session, edit state)
-  state.start_quitting()
-  state.ask_to_quit_anyway(trouble.message().unquoted())
-  state
+fn asking_after(keys: Str, trouble: Trouble = :replaced) -> Player {
+  var player = Player.new(keys)
+  _ = player.look()
+  player.app.start_quitting()
+  player.app.ask_to_quit_anyway(trouble.message().unquoted())
+  player
 }
 
 test "the question takes the two message rows, and pauses the game" {
   keys = each("w ", "w" + end, "h", "u")
-  var state = asking_after(keys), session = ui.Session.new((80, 24))
+  var player = asking_after(keys)
   plain = screen_after(keys)
   news = "Couldn't save the game: something else has been put in its place."
   for _ in 0..3 {
-    expect render(edit session, edit state).rows()
-      == plain.above_message() + [news, choice] + plain.footer()
-    session.advance(beat_time)
+    expect player.look().rows() == plain.above_message() + [news, choice] + plain.footer()
+    player.wait_a_beat()
   }
 }
 
 test "the question is shown whole, however long its reason is" {
   cause = each(FsError.all)
   trouble = each<Trouble>(:cannot_read(cause), :cannot_write(cause), :cannot_lock(cause))
-  var state = asking_after("", trouble), session = ui.Session.new((80, 24))
-  screen = render(edit session, edit state)
+  var player = asking_after("", trouble)
+  screen = player.look()
   wanted = "Couldn't save the game: {trouble.message()}. {choice}"
   expect wanted
     == screen.message() + if wanted.size > 160 { " {screen.message_row(2)}" } else { "" }
@@ -799,28 +749,29 @@ test "q answers the question, and any other key but Ctrl-C and Ctrl-Z only puts 
   before = "w" + right.repeat(3)
   (asking, game_screen) = (asking_after(before), screen_after(before))
   for key in many_keys() {
-    var state = copy asking, session = ui.Session.new((80, 24))
-    session.send_event(:key(key, mods))
-    screen = render(edit session, edit state)
-    expect session.has_quit() == ((key, mods) is (:char('q'), :plain) | (:char('c'), :ctrl))
-    is_left_alone = session.has_quit() or (mods is :ctrl and key is :char('c') | :char('z'))
+    var player = copy asking
+    player.press_with(key, mods)
+    screen = player.look()
+    expect player.session.has_quit() == ((key, mods) is (:char('q'), :plain) | (:char('c'), :ctrl))
+    is_left_alone = player.session.has_quit() or (mods is :ctrl and key is :char('c') | :char('z'))
     expect if is_left_alone { screen.contains(choice) } else { screen == game_screen }
   }
 }
 
 test "the q that asks is the one key for which hints cover the news, or are covered" {
   (keys, plain) = each((end + "h", end), ("hu", "h"))
-  var state = asking_after(keys), session = ui.Session.new((80, 24))
-  session.send_keys("z")
-  expect render(edit session, edit state) == screen_after(plain)
+  var player = asking_after(keys)
+  player.press("z")
+  expect player.look() == screen_after(plain)
 }
 
 test "the question waits while the terminal is too small to show it" {
-  var state = asking_after(""), session = ui.Session.new((70, 20))
-  session.send_keys("c")
-  _ = render(edit session, edit state)
-  session.resize((80, 24))
-  expect render(edit session, edit state).contains(choice)
+  var player = asking_after("")
+  player.session.resize((70, 20))
+  player.press("c")
+  _ = player.look()
+  player.session.resize((80, 24))
+  expect player.look().contains(choice)
 }
 
 test "the game is centered in a large terminal, and asks for more of a small one" {
@@ -830,19 +781,18 @@ test "the game is centered in a large terminal, and asks for more of a small one
 
 // Types `before`, shrinks the terminal, types `unseen` and waits, and then makes it large again.
 fn screen_after_shrinking(before: Str, unseen: Str) -> Screen {
-  var state = App.new(), session = ui.Session.new((80, 24))
-  session.send_keys(before)
-  _ = render(edit session, edit state)
+  var player = Player.new(before)
+  _ = player.look()
 
-  session.resize((70, 20))
-  session.send_keys(unseen)
+  player.session.resize((70, 20))
+  player.press(unseen)
   for _ in 0..12 {
-    _ = render(edit session, edit state)
-    session.advance(beat_time)
+    _ = player.look()
+    player.wait_a_beat()
   }
 
-  session.resize((80, 24))
-  render(edit session, edit state)
+  player.session.resize((80, 24))
+  player.look()
 }
 
 test "no star is won while the terminal is too small to show it" {
@@ -859,31 +809,30 @@ test "nothing happens to the game while the terminal is too small to show it" (s
 }
 
 test "q quits a terminal that's too small, as it says, even if the help was open" {
-  var state = App.new(), session = ui.Session.new((80, 24))
-  session.send_keys(each("", "?"))
-  _ = render(edit session, edit state)
-  session.resize((70, 20))
-  expect render(edit session, edit state).contains("press q to quit")
-  session.send_keys("q")
-  _ = render(edit session, edit state)
-  expect session.has_quit()
+  var player = Player.new(each("", "?"))
+  _ = player.look()
+  player.session.resize((70, 20))
+  expect player.look().contains("press q to quit")
+  player.press("q")
+  _ = player.look()
+  expect player.session.has_quit()
 }
 
 test "any keys leave a whole screen, and the gather that the whistles give afresh" (seed: u64) {
-  var rng = random.new(seed), state = App.new(), session = ui.Session.new((80, 24))
-  session.send_keys("n".repeat(rng.below(levels.all.size)))
+  var rng = random.new(seed), player = Player.new()
+  player.press("n".repeat(rng.below(levels.all.size)))
   keys: List<Text> = [right, right.repeat(4), right.repeat(7), left, up, down, end, home]
     + "wwwlrd[]xubcn\t ".char_list().map(key => "{key}")
   for _ in 0..40 {
-    session.send_keys(keys[rng.below(keys.size)])
-    session.advance(beat_time)
-    expect not render(edit session, edit state).contains("…")
-    expect state.attempt.playhead <= state.attempt.timeline.farthest_beat()
+    player.press(keys[rng.below(keys.size)])
+    player.wait_a_beat()
+    expect not player.look().contains("…")
+    expect player.app.attempt.playhead <= player.app.attempt.timeline.farthest_beat()
   }
 
-  timeline = state.attempt.timeline
-  expect timeline.scenes == state.level().open().with_plan(timeline.plan).scenes
-  expect timeline.plan.used() <= state.level().allowance
+  timeline = player.app.attempt.timeline
+  expect timeline.scenes == player.app.level().open().with_plan(timeline.plan).scenes
+  expect timeline.plan.used() <= player.app.level().allowance
 }
 
 // The whistles and the playhead before a change, and the farthest that the bars have reached, from
@@ -1130,20 +1079,24 @@ test "the keys do what a plain model does, with hints taken among her own whistl
 }
 
 fn expect_same_as_model(keys: [Text]) {
-  var state = App.new(), session = ui.Session.new((80, 24))
+  var player = Player.new()
   var hills = List.filled(levels.all.size, ModelHill {}), index = 0
   for key in keys {
     if key == "n" { index = (index + 1) % hills.size }
     if key == "p" { index = (index + hills.size - 1) % hills.size }
-    if key == restart { state = App.load(state.saved().encode()) } else { session.send_keys(key) }
+    if key == restart {
+      player.app = App.load(player.app.saved().encode())
+    } else {
+      player.press(key)
+    }
 
-    screen = render(edit session, edit state)
+    screen = player.look()
 
     level = levels.all[index]
     if key == restart {
       for edit left_hill in hills { left_hill.come_back() }
     } else {
-      hills[index].press(key, level, state.attempt.timeline.hill)
+      hills[index].press(key, level, player.app.attempt.timeline.hill)
     }
 
     model = hills[index]
@@ -1157,9 +1110,9 @@ fn expect_same_as_model(keys: [Text]) {
     expect screen.gap_bars().size == min(model.bars_to, model.won_at else 60) + 1
     model.expect_message(screen.message(), level)
     expect screen.best() == model.best_text()
-    expect state.attempt.timeline.plan.used() == model.whistles.size
+    expect player.app.attempt.timeline.plan.used() == model.whistles.size
     for (beat, command) in model.whistles {
-      expect state.attempt.timeline.plan.whistles[beat] == command
+      expect player.app.attempt.timeline.plan.whistles[beat] == command
       expect screen.whistle_mark(beat) == "{command.key}"
     }
   }
