@@ -1,19 +1,128 @@
 import random
 import system { FsError }
-import ./grid { Cell }
-import ./hill { Hill }
-import ./levels { Level }
+import ./levels
 import ./plan { Refusal }
-import ./testing/playing { play, random_whistles }
 import ./reasons
 import ./save_file { Trouble }
-import ./scene { Scene }
 import ./testing/keyboard {
   down, end, home, keys_for, left, random_keys, right, solution_keys, unused_keys, up,
 }
+import ./testing/player { Player, playhead_after_waiting, screen_after, styled_after }
+import ./testing/playing { play, random_whistles }
 import ./testing/samples { choice, dusk_message }
 import ./testing/screen { Screen }
-import ./testing/player { Player, playhead_after_waiting, screen_after, styled_after }
+
+// Steps from the start to dusk after these keys, and returns each beat at which his line changes.
+fn dog_lines_after(keys: Str) -> List<(Int, Text)> {
+  var player = Player.new(keys + home), changes = List<(Int, Text)>()
+  for beat in 0..=60 {
+    line = player.look().dog_line()
+    if changes.last()?.1 != line { changes.push((beat, line)) }
+    player.press(right)
+  }
+
+  changes
+}
+
+// The arrows for a move, by the signs of its two parts.
+const arrows: [[Str; 3]; 3] = [["↖", "↑", "↗"], ["←", " ", "→"], ["↙", "↓", "↘"]]
+
+// What the dog did in the last beat that was played, going by where the animals stood.
+fn what_dog_did(app: App) -> Text {
+  timeline = app.attempt.timeline
+  beat = min(app.attempt.playhead, timeline.last_beat())
+  if beat == 0 { return "lying down" }
+  (before, dog) = (timeline.scenes[beat - 1], timeline.scenes[beat].dog)
+  if dog.command is :lie_down or dog.at != before.dog.at { return dog.command.doing }
+  if dog.command is :walk_up and before.center(timeline.hill) == dog.at {
+    return "in the middle of the flock"
+  }
+
+  "blocked from {dog.command.doing}"
+}
+
+// Compares the header, the field and the panel with the scene at the playhead.
+fn expect_true_screen(screen: Screen, app: App) {
+  now = app.attempt.scene()
+  map = app.level().map.lines()
+  pairs_in = now.pairs.count(pair => [pair.ewe.at, pair.lamb.at].all(at => map[at.y][at.x] == '_'))
+  expect screen.header().contains("pairs in {pairs_in}/{now.pairs.size}")
+  expect screen.contains("Every pair is in") == (pairs_in == now.pairs.size)
+  expect screen.cell(now.dog.at) == "@{now.dog.command.key}"
+  expect screen.panel_row(0).ends_with("@  {what_dog_did(app)}")
+
+  for index, sheep in now.pairs.flat_map(pair => [pair.ewe, pair.lamb]) {
+    letter = "AaBbCc".char_list()[index]
+    arrow = arrows[(sheep.at.y - sheep.came_from.y).sign() + 1][
+      (sheep.at.x - sheep.came_from.x).sign() + 1
+    ]
+    expect screen.cell(sheep.at) == "{letter}{arrow}"
+    expect screen.panel_row(1 + index)
+      .ends_with("{letter}  {reasons.doing(sheep.reason, arrow != " ")}")
+  }
+
+  attempt = app.attempt
+  expect screen.panel()
+    .contains(reasons.last_move(attempt.timeline.scenes, attempt.playhead, attempt.chosen_sheep))
+}
+
+// The whistles heard and the beat of the win, as the best gives them after one gather.
+fn score_on(screen: Screen) -> (Int, Int)? {
+  numbers = screen.best().words().filter_map(word => word.to_int())
+  (try numbers.get(0), try numbers.get(1))
+}
+
+fn best_after(keys: Str) -> Text { screen_after(keys).best() }
+
+fn message_after(keys: Str) -> Text { screen_after(keys).message() }
+
+// The whistles that a message of hints names, read as a player would.
+fn hinted_whistles(message: Str) -> List<(Int, Command)> {
+  message.trim_prefix("The old shepherd whistles ").split_text(", then ").map(clause => {
+    (title, some(rest)) = clause.cut_text(" at beat ") else panic("a hint names no beat")
+    digits = rest[..rest.skip(0, ascii_set("0123456789"))]
+    command = Command.all.first_where(known => known.title == title) else panic("no such whistle")
+    (digits.to_int() else panic("a hint's beat isn't a number"), command)
+  })
+}
+
+fn whistles_after(keys: Str) -> List<(Int, Command)> { screen_after(keys).whistles() }
+
+fn expect_win_at(keys: Str, beat: Int) {
+  screen = screen_after(keys)
+  expect screen.beat() == beat and screen.message().starts_with("Every pair is in")
+}
+
+// All that the game has a use for, and some that it hasn't.
+fn many_keys() -> List<Key> {
+  keys: List<Key> = [:enter, :escape, :page_up, :page_down, :insert, :delete, :function(1)]
+  keys + bindings.map(binding => binding.0) + "lrwdqzCQZé".char_list().map(char => Key.char(char))
+}
+
+// The game after these keys, once it has failed to save and is asking whether to quit.
+fn asking_after(keys: Str, trouble: Trouble = :replaced) -> Player {
+  var player = Player.new(keys)
+  _ = player.look()
+  player.app.start_quitting()
+  player.app.ask_to_quit_anyway(trouble.message().unquoted())
+  player
+}
+
+// Types `before`, shrinks the terminal, types `unseen` and waits, and then makes it large again.
+fn screen_after_shrinking(before: Str, unseen: Str) -> Screen {
+  var player = Player.new(before)
+  _ = player.look()
+
+  player.session.resize((70, 20))
+  player.press(unseen)
+  for _ in 0..12 {
+    _ = player.look()
+    player.wait_a_beat()
+  }
+
+  player.session.resize((80, 24))
+  player.look()
+}
 
 test "the first screen has the hill, the animals and the brief" {
   screen = screen_after("")
@@ -30,18 +139,6 @@ test "the panel says which whistle the dog is obeying" {
   (key, doing) =
     each(("l", "circling left"), ("r", "circling right"), ("w", "walking up"), ("d", "lying down"))
   expect screen_after(key + right).contains("@  {doing}")
-}
-
-// Steps from the start to dusk after these keys, and returns each beat at which his line changes.
-fn dog_lines_after(keys: Str) -> List<(Int, Text)> {
-  var player = Player.new(keys + home), changes = List<(Int, Text)>()
-  for beat in 0..=60 {
-    line = player.look().dog_line()
-    if changes.last()?.1 != line { changes.push((beat, line)) }
-    player.press(right)
-  }
-
-  changes
 }
 
 test "the panel says when a circling dog is stuck behind the pen" {
@@ -180,48 +277,6 @@ test "a pair isn't in while its ewe is still out" {
   expect screen.contains("pairs in 0/1") and not screen.contains("Every pair is in")
 }
 
-// The arrows for a move, by the signs of its two parts.
-const arrows: [[Str; 3]; 3] = [["↖", "↑", "↗"], ["←", " ", "→"], ["↙", "↓", "↘"]]
-
-// What the dog did in the last beat that was played, going by where the animals stood.
-fn what_dog_did(app: App) -> Text {
-  timeline = app.attempt.timeline
-  beat = min(app.attempt.playhead, timeline.last_beat())
-  if beat == 0 { return "lying down" }
-  (before, dog) = (timeline.scenes[beat - 1], timeline.scenes[beat].dog)
-  if dog.command is :lie_down or dog.at != before.dog.at { return dog.command.doing }
-  if dog.command is :walk_up and before.center(timeline.hill) == dog.at {
-    return "in the middle of the flock"
-  }
-
-  "blocked from {dog.command.doing}"
-}
-
-// Compares the header, the field and the panel with the scene at the playhead.
-fn expect_true_screen(screen: Screen, app: App) {
-  now = app.attempt.scene()
-  map = app.level().map.lines()
-  pairs_in = now.pairs.count(pair => [pair.ewe.at, pair.lamb.at].all(at => map[at.y][at.x] == '_'))
-  expect screen.header().contains("pairs in {pairs_in}/{now.pairs.size}")
-  expect screen.contains("Every pair is in") == (pairs_in == now.pairs.size)
-  expect screen.cell(now.dog.at) == "@{now.dog.command.key}"
-  expect screen.panel_row(0).ends_with("@  {what_dog_did(app)}")
-
-  for index, sheep in now.pairs.flat_map(pair => [pair.ewe, pair.lamb]) {
-    letter = "AaBbCc".char_list()[index]
-    arrow = arrows[(sheep.at.y - sheep.came_from.y).sign() + 1][
-      (sheep.at.x - sheep.came_from.x).sign() + 1
-    ]
-    expect screen.cell(sheep.at) == "{letter}{arrow}"
-    expect screen.panel_row(1 + index)
-      .ends_with("{letter}  {reasons.doing(sheep.reason, arrow != " ")}")
-  }
-
-  attempt = app.attempt
-  expect screen.panel()
-    .contains(reasons.last_move(attempt.timeline.scenes, attempt.playhead, attempt.chosen_sheep))
-}
-
 test "the screen shows the scene at every beat of a gather" {
   index = each(0..levels.all.size)
   var player = Player.new("n".repeat(index) + each(solution_keys(index), "w") + home)
@@ -322,12 +377,6 @@ test "with as many whistles, the old shepherd does better if he's sooner" {
   expect screen.beat() == beat and screen.message_row(0) == "Every pair is in, with {news}"
 }
 
-// The whistles heard and the beat of the win, as the best gives them after one gather.
-fn score_on(screen: Screen) -> (Int, Int)? {
-  numbers = screen.best().words().filter_map(word => word.to_int())
-  (try numbers.get(0), try numbers.get(1))
-}
-
 test "what she's told of the old shepherd is true of his hints, on any hill" (seed: u64) {
   var rng = random.new(seed)
   index = rng.below(levels.all.size)
@@ -400,8 +449,6 @@ test "past the win, the screen still tells of the win, and Space plays it again"
   expect playhead_after_waiting(keys + down + " ") == 3
   expect playhead_after_waiting(keys + end + left + " ") == 9
 }
-
-fn best_after(keys: Str) -> Text { screen_after(keys).best() }
 
 test "an earlier win is a better one, and a later one leaves the best alone" {
   won = "nr" + right.repeat(8) + "w" + end
@@ -482,8 +529,6 @@ test "hints give away the shepherd's whistles one at a time" {
   expect not screen_after("nhn").contains("The old shepherd")
 }
 
-fn message_after(keys: Str) -> Text { screen_after(keys).message() }
-
 test "dusk is announced after a hint, which then covers it for only one key" {
   hints = "The old shepherd whistles walk up at beat 0. (h to hide, t to take)"
   expect message_after("h" + end) == dusk_message
@@ -508,16 +553,6 @@ test "at a win, h gives away no hint without showing it" {
   expect message_after(won + "h\t").starts_with("Every pair is in")
   expect message_after(won + "h\th") == "{first}… (h for more, t to take)"
   expect message_after(won + "h\thh") == "{first}, then walk up at beat 8. (h to hide, t to take)"
-}
-
-// The whistles that a message of hints names, read as a player would.
-fn hinted_whistles(message: Str) -> List<(Int, Command)> {
-  message.trim_prefix("The old shepherd whistles ").split_text(", then ").map(clause => {
-    (title, some(rest)) = clause.cut_text(" at beat ") else panic("a hint names no beat")
-    digits = rest[..rest.skip(0, ascii_set("0123456789"))]
-    command = Command.all.first_where(known => known.title == title) else panic("no such whistle")
-    (digits.to_int() else panic("a hint's beat isn't a number"), command)
-  })
 }
 
 test "the hints, followed just as they're shown, win every hill" {
@@ -561,13 +596,6 @@ test "a gather that plays to its end says how it ended, over the hints" {
   }
 
   expect player.look().contains(news)
-}
-
-fn whistles_after(keys: Str) -> List<(Int, Command)> { screen_after(keys).whistles() }
-
-fn expect_win_at(keys: Str, beat: Int) {
-  screen = screen_after(keys)
-  expect screen.beat() == beat and screen.message().starts_with("Every pair is in")
 }
 
 test "t takes a hint, and leaves the win to be watched" {
@@ -655,12 +683,6 @@ test "Shift-Tab, Ctrl-→, Alt-a and Ctrl-A close the help too, and do nothing e
   expect screen.contains("▸A") and screen.contains("beat 0 ") and screen == screen_after("")
 }
 
-// All that the game has a use for, and some that it hasn't.
-fn many_keys() -> List<Key> {
-  keys: List<Key> = [:enter, :escape, :page_up, :page_down, :insert, :delete, :function(1)]
-  keys + bindings.map(binding => binding.0) + "lrwdqzCQZé".char_list().map(char => Key.char(char))
-}
-
 test "every key but Ctrl-C and Ctrl-Z closes the help, and does nothing else" {
   mods = each(Mods.all)
   before = "w" + right.repeat(3)
@@ -711,15 +733,6 @@ test "in a small terminal, the warning that it's not saved comes after the notic
   var player = Player.new(size: (70, 20))
   player.has_save_failed = true
   expect player.look().text.trim() == screen_after("", (70, 20)).text.trim() + "\nnot saved"
-}
-
-// The game after these keys, once it has failed to save and is asking whether to quit.
-fn asking_after(keys: Str, trouble: Trouble = :replaced) -> Player {
-  var player = Player.new(keys)
-  _ = player.look()
-  player.app.start_quitting()
-  player.app.ask_to_quit_anyway(trouble.message().unquoted())
-  player
 }
 
 test "the question takes the two message rows, and pauses the game" {
@@ -779,22 +792,6 @@ test "the game is centered in a large terminal, and asks for more of a small one
   expect screen_after("", each((79, 24), (80, 23))).contains("at least 80 by 24")
 }
 
-// Types `before`, shrinks the terminal, types `unseen` and waits, and then makes it large again.
-fn screen_after_shrinking(before: Str, unseen: Str) -> Screen {
-  var player = Player.new(before)
-  _ = player.look()
-
-  player.session.resize((70, 20))
-  player.press(unseen)
-  for _ in 0..12 {
-    _ = player.look()
-    player.wait_a_beat()
-  }
-
-  player.session.resize((80, 24))
-  player.look()
-}
-
 test "no star is won while the terminal is too small to show it" {
   (before, unseen) = each(("w ", ""), ("w", end))
   expect screen_after_shrinking(before, unseen).contains("hills ········")
@@ -833,287 +830,4 @@ test "any keys leave a whole screen, and the gather that the whistles give afres
   timeline = player.app.attempt.timeline
   expect timeline.scenes == player.app.level().open().with_plan(timeline.plan).scenes
   expect timeline.plan.used() <= player.app.level().allowance
-}
-
-// The whistles and the playhead before a change, and the farthest that the bars have reached, from
-// just before it until now.
-data ModelChange { whistles: List<(Int, Command)>, playhead: Int, bars_to: Int }
-
-data ModelWin { whistles: List<(Int, Command)>, beat: Int }
-
-type ModelMessage = brief | refusal | hints | ending
-
-// A plain model of one hill in play, written from README.md and NOTES.md.
-data ModelHill {
-  whistles: List<(Int, Command)> = [],  // in order of their beats
-  playhead: Int = 0,
-  won_at: Int? = none,
-  has_star: Bool = false,
-  wins: List<ModelWin> = [],  // every one that was reached, oldest first
-  bars_to: Int = 0,
-  changes: List<ModelChange> = [],
-  hints_had: Int = 0,
-  has_hints_up: Bool = false,
-  message: ModelMessage = :brief,
-}
-
-// In a list of keys, this stands for quitting and starting again from the save.
-const restart = "restart"
-
-fn ModelHill.come_back(edit self) {
-  @changes.clear()
-  @message = if @has_hints_up { :hints } else { :brief }
-  if @playhead >= (@won_at else 60) { @message = :ending }
-}
-
-fn ModelHill.press(edit self, key: Str, level: Level, hill: Hill) {
-  if unused_keys.has(key) and not @has_hints_up { return }
-
-  before = copy self
-  var is_refused = false
-  chosen = @whistles.find_last_where(((beat, _)) => beat <= @playhead)
-  match key {
-    "l" => is_refused = not @whistle(:circle_left, level)
-    "r" => is_refused = not @whistle(:circle_right, level)
-    "w" => is_refused = not @whistle(:walk_up, level)
-    "d" => is_refused = not @whistle(:lie_down, level)
-    "[" => is_refused = not (chosen is some(at) and @shift(at, -1))
-    "]" => is_refused = not (chosen is some(at) and @shift(at, 1))
-    "x" | "\x7f" => if chosen is some(at) { _ = @whistles.remove(at) } else { is_refused = true }
-    "c" => {
-      @whistles.clear()
-      @playhead = 0
-      @bars_to = 0
-    }
-    "u" => if @changes.pop() is some(change) {
-      @whistles = change.whistles
-      @playhead = change.playhead
-      @bars_to = change.bars_to
-    } else {
-      is_refused = true
-    }
-    "b" => if @best() is some(best) {
-      @whistles = best.whistles
-      @playhead = best.beat
-    } else {
-      is_refused = true
-    }
-    "h" => @ask_for_hint(level)
-    "t" => is_refused = not @take_hints(level)
-    else => @playhead = @destination(key)
-  }
-
-  if key != "u" and @whistles != before.whistles {
-    @changes.push(ModelChange {
-      whistles: before.whistles,
-      playhead: before.playhead,
-      bars_to: before.bars_to,
-    })
-  }
-
-  if @whistles != before.whistles { @won_at = winning_beat(@whistles, level, hill) }
-  last_whistle = @whistles.map(((beat, _)) => beat).max() else 0
-  @playhead = @playhead.clamp(0, max(@won_at else 60, last_whistle))
-  if @won_at is some(beat) and @playhead >= beat {
-    @has_star = true
-    @wins.push(ModelWin { whistles: @whistles.filter(whistle => whistle.0 < beat), beat })
-  }
-
-  @bars_to = max(@bars_to, @playhead)
-  for edit change in @changes { change.bars_to = max(change.bars_to, @bars_to) }
-
-  @message = if @playhead >= (@won_at else 60) { :ending } else { :brief }
-  if @has_hints_up and (@message is :brief or key == "h") { @message = :hints }
-  if is_refused { @message = :refusal }
-}
-
-// The sort is stable, so the older of two that tie comes first.
-fn ModelHill.best(self) -> ModelWin? {
-  @wins.sorted_by(win => (win.whistles.size, win.beat)).first()
-}
-
-fn ModelHill.best_text(self) -> Text {
-  best = @best() else return ""
-  "best: {best.whistles.size} whistle{if best.whistles.size == 1 { "" } else { "s" }}, beat {best.beat}"
-}
-
-fn ModelHill.ask_for_hint(edit self, level: Level) {
-  if @message is :hints and @hints_had == level.solution.size {
-    @has_hints_up = false
-    return
-  }
-
-  if @message is :hints or @hints_had == 0 { @hints_had += 1 }
-  @has_hints_up = true
-}
-
-// Returns false if it's refused.
-fn ModelHill.take_hints(edit self, level: Level) -> Bool {
-  had = level.solution[..@hints_had].map(((beat, command)) => (Int(beat), command))
-  own = @whistles.filter(whistle => not had.any(hint => hint.0 == whistle.0))
-  if had.is_empty() or had.size + own.size > level.allowance { return false }
-  @whistles = (had + own).sorted_by(((beat, _)) => beat)
-  true
-}
-
-fn ModelHill.expect_message(self, shown: Str, level: Level) {
-  match @message {
-    :brief => expect shown == level.brief
-    :refusal => expect Refusal.all.any(refusal => shown == refusal.message)
-    :hints => {
-      expect shown.count(" at beat ") == @hints_had
-      is_full = @hints_had == level.solution.size
-      expect shown.ends_with(
-        if is_full { "(h to hide, t to take)" } else { "(h for more, t to take)" }
-      )
-    }
-    :ending => expect shown.starts_with(if @won_at is none { dusk_message } else { "Every pair" })
-  }
-}
-
-fn ModelHill.destination(self, key: Str) -> Int {
-  beats = @whistles.map(((beat, _)) => beat)
-  if key == right { return @playhead + 1 }
-  if key == left { return @playhead - 1 }
-  if key == home { return 0 }
-  if key == end { return @won_at else 60 }
-  if key == up { return beats.filter(beat => beat < @playhead).max() else 0 }
-  if key == down {
-    return beats.filter(beat => beat > @playhead).min() else @playhead
-  }
-
-  @playhead
-}
-
-// This and `shift` return false if the edit is refused.
-fn ModelHill.whistle(edit self, command: Command, level: Level) -> Bool {
-  others = @whistles.filter(((beat, _)) => beat != @playhead)
-  if others.size == level.allowance or @playhead >= (@won_at else 60) { return false }
-  @whistles = (others + [(@playhead, command)]).sorted_by(((beat, _)) => beat)
-  true
-}
-
-fn ModelHill.shift(edit self, at: Int, beats: Int) -> Bool {
-  from = @whistles[at].0
-  to = from + beats
-  if to < 0 or to >= 60 or @whistles.any(((beat, _)) => beat == to) { return false }
-  @whistles[at].0 = to
-  if @playhead == from { @playhead = to }
-  true
-}
-
-fn winning_beat(whistles: [(Int, Command)], level: Level, hill: Hill) -> Int? {
-  map = level.map.lines()
-  var scene = Scene.new(level.map)
-  for now in 0..60 {
-    scene =
-      scene.next(hill, whistles.first_where(((beat, _)) => beat == now).map(whistle => whistle.1))
-    if scene.sheep_cells().all(at => map[at.y][at.x] == '_') { return now + 1 }
-  }
-
-  none
-}
-
-test "the keys do what a plain model does" (seed: u64) {
-  var rng = random.new(seed)
-  expect_same_as_model(random_keys("wwwlrd[[]]x\x7fuubcnpht\t", 50, edit rng))
-}
-
-test "the keys do what a plain model does, with a whistle near the win" (seed: u64) {
-  var rng = random.new(seed)
-  var keys: List<Text> = List.filled(7 + rng.below(6), right)
-  keys += ["d", home, "w", down]
-  expect_same_as_model(keys + random_keys("wd[[[]]]xu", 20, edit rng))
-}
-
-test "the keys do what a plain model does, with hints at the end of a gather" (seed: u64) {
-  var rng = random.new(seed)
-
-  // The first hill starts out won, and the others lost.
-  var keys: List<Text> = ["w"]
-  for key in random_keys("hhhhhhhhzzzwxucnpt\t", 50, edit rng) {
-    keys.push(if key == "z" { unused_keys[rng.below(unused_keys.size)] } else { key })
-    if rng.below(6) == 0 { keys.push(end) }
-  }
-
-  expect_same_as_model(keys)
-}
-
-test "the keys do what a plain model does, with many clears and undos" (seed: u64) {
-  var rng = random.new(seed)
-  expect_same_as_model(random_keys("wwdxcccuuu", 50, edit rng))
-}
-
-test "the keys do what a plain model does, with many wins to choose from" (seed: u64) {
-  var rng = random.new(seed)
-  var keys: List<Text> = [right, right, right, "w", right, right, "l", end]
-  for key in random_keys("wwlrd[[]]xcubbht", 40, edit rng) {
-    keys.push(key)
-    if rng.below(3) == 0 { keys += [end, up] }
-  }
-
-  expect_same_as_model(keys)
-}
-
-test "the keys do what a plain model does, over many sittings" (seed: u64) {
-  var rng = random.new(seed)
-  var keys: List<Text> = ["w"]
-  for key in random_keys("wwwlrd[]]xuucbhhhtnp", 40, edit rng) {
-    keys.push(key)
-    if rng.below(8) == 0 { keys.push(end) }
-    if rng.below(6) == 0 { keys.push(restart) }
-  }
-
-  expect_same_as_model(keys)
-}
-
-test "the keys do what a plain model does, with hints taken among her own whistles" (seed: u64) {
-  var rng = random.new(seed)
-  var keys: List<Text> = List.filled(rng.below(levels.all.size), "n")
-  for key in random_keys("hhhttttwwlrd[]xuucb", 40, edit rng) {
-    keys.push(key)
-    if rng.below(10) == 0 { keys.push(restart) }
-  }
-
-  expect_same_as_model(keys)
-}
-
-fn expect_same_as_model(keys: [Text]) {
-  var player = Player.new()
-  var hills = List.filled(levels.all.size, ModelHill {}), index = 0
-  for key in keys {
-    if key == "n" { index = (index + 1) % hills.size }
-    if key == "p" { index = (index + hills.size - 1) % hills.size }
-    if key == restart {
-      player.app = App.load(player.app.saved().encode())
-    } else {
-      player.press(key)
-    }
-
-    screen = player.look()
-
-    level = levels.all[index]
-    if key == restart {
-      for edit left_hill in hills { left_hill.come_back() }
-    } else {
-      hills[index].press(key, level, player.app.attempt.timeline.hill)
-    }
-
-    model = hills[index]
-    expect screen.header().starts_with("{index + 1}. {level.name} ")
-    expect screen.header()
-      .contains("whistles left {level.allowance - model.whistles.size}/{level.allowance}")
-    expect screen.header()
-      .ends_with(hills.map(hill => if hill.has_star { "★" } else { "·" }).join(""))
-    expect screen.beat() == model.playhead
-    expect screen.ruler(model.playhead, 1) == "▼"
-    expect screen.gap_bars().size == min(model.bars_to, model.won_at else 60) + 1
-    model.expect_message(screen.message(), level)
-    expect screen.best() == model.best_text()
-    expect player.app.attempt.timeline.plan.used() == model.whistles.size
-    for (beat, command) in model.whistles {
-      expect player.app.attempt.timeline.plan.whistles[beat] == command
-      expect screen.whistle_mark(beat) == "{command.key}"
-    }
-  }
 }
