@@ -1,7 +1,8 @@
 import colors { ColorSupport }
 import random
-import extra/tui
 import ./levels
+import ./testing/keyboard { left, right }
+import ./testing/player { screen_after, styled_after }
 import ./testing/playing { random_whistles }
 import ./testing/seeing { Sight, field_sights }
 
@@ -85,4 +86,28 @@ test "with 256 colors, grass and heather are lighter exactly where sheep fear th
     is_feared = attempt.scene().dog.frightens(cell)
     expect sights[cell.index()].background == :numbered(if is_feared { light } else { dark })
   }
+}
+
+test "the field shows each kind of ground" {
+  expect screen_after("nnn").field_row(6).starts_with("~".repeat(20) + " ")
+  expect screen_after("nnn").field_row(13).starts_with("\"".repeat(10) + " ")
+  expect screen_after("").field_row(0).starts_with("/\\".repeat(5) + " ")
+}
+
+test "rewinding shows the same field as before" {
+  before = screen_after("w" + right.repeat(2))
+  after = screen_after("w" + right.repeat(7) + left.repeat(5))
+  expect before.above_timeline() == after.above_timeline()
+}
+
+test "the lighter ground is where sheep would fear the dog now" {
+  // Lying down, he frightens the eight cells around him. Two beats into his walk he frightens 44.
+  // The ewe has just fled from those, but her lamb still hides one.
+  (keys, cells) = each(("", 8), ("w" + right.repeat(2), 43))
+  expect styled_after(keys, style => style.background == :numbered(28)).char_count() == 2 * cells
+}
+
+test "the field shows the dog's next six beats" {
+  expect screen_after("nnw").field_row(8).starts_with("@d• • • a A • ")
+  expect screen_after("nr" + right.repeat(each(0, 5))).text.count("•") == 6
 }

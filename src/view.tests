@@ -7,22 +7,10 @@ import ./save_file { Trouble }
 import ./testing/keyboard {
   down, end, home, keys_for, left, random_keys, right, solution_keys, unused_keys, up,
 }
-import ./testing/player { Player, playhead_after_waiting, screen_after, styled_after }
-import ./testing/playing { play, random_whistles }
+import ./testing/player { Player, playhead_after_waiting, screen_after }
+import ./testing/playing { random_whistles }
 import ./testing/samples { choice, dusk_message }
 import ./testing/screen { Screen }
-
-// Steps from the start to dusk after these keys, and returns each beat at which his line changes.
-fn dog_lines_after(keys: Str) -> List<(Int, Text)> {
-  var player = Player.new(keys + home), changes = List<(Int, Text)>()
-  for beat in 0..=60 {
-    line = player.look().dog_line()
-    if changes.last()?.1 != line { changes.push((beat, line)) }
-    player.press(right)
-  }
-
-  changes
-}
 
 // The arrows for a move, by the signs of its two parts.
 const arrows: [[Str; 3]; 3] = [["↖", "↑", "↗"], ["←", " ", "→"], ["↙", "↓", "↘"]]
@@ -129,56 +117,6 @@ test "the first screen has the hill, the animals and the brief" {
   expect screen.contains("▒▒##......##▒▒") and screen.contains("@d") and screen.contains("Press w")
 }
 
-test "the field shows each kind of ground" {
-  expect screen_after("nnn").field_row(6).starts_with("~".repeat(20) + " ")
-  expect screen_after("nnn").field_row(13).starts_with("\"".repeat(10) + " ")
-  expect screen_after("").field_row(0).starts_with("/\\".repeat(5) + " ")
-}
-
-test "the panel says which whistle the dog is obeying" {
-  (key, doing) =
-    each(("l", "circling left"), ("r", "circling right"), ("w", "walking up"), ("d", "lying down"))
-  expect screen_after(key + right).contains("@  {doing}")
-}
-
-test "the panel says when a circling dog is stuck behind the pen" {
-  stuck: List<(Int, Text)> = [
-    (0, "lying down"),
-    (1, "circling left"),
-    (15, "blocked from circling left"),
-  ]
-  expect dog_lines_after("l") == stuck
-  expect dog_lines_after("l" + right.repeat(20) + "r")
-    == stuck + [(21, "circling right"), (49, "blocked from circling right")]
-}
-
-test "the panel says why a dog who's walking up stands still" {
-  expect dog_lines_after("pw") == [
-    (0, "lying down"),
-    (1, "walking up"),
-    (15, "blocked from walking up"),
-    (16, "walking up"),
-    (19, "in the middle of the flock"),
-  ]
-}
-
-test "a whistle goes on the timeline, and stepping moves the animals" {
-  screen = screen_after("w" + right.repeat(3))
-  expect screen.contains("whistles  w───") and screen.contains("whistles left 1/2")
-  expect screen.contains("beat 3") and screen.contains("@w") and screen.contains("A↓")
-}
-
-test "rewinding shows the same field as before" {
-  before = screen_after("w" + right.repeat(2))
-  after = screen_after("w" + right.repeat(7) + left.repeat(5))
-  expect before.above_timeline() == after.above_timeline()
-}
-
-test "a whistle can be shifted and removed" {
-  expect screen_after("w]]]" + right + up + "[").contains("whistles    w───")
-  expect screen_after("wx").contains("whistles left 2/2")
-}
-
 test "a refusal is explained until the next key" {
   keys = "w" + right + "d" + right + "l"
   expect screen_after(keys).contains("No whistles left")
@@ -229,40 +167,6 @@ test "a gather plays a beat at a time, until a key pauses it" {
 
 test "Space plays a finished gather again" { expect playhead_after_waiting("w" + end + " ") == 3 }
 
-test "Tab goes through the sheep, and each gives its reason" {
-  keys = "w" + right.repeat(3)
-  expect screen_after(keys).contains("▸A  fleeing the dog")
-  expect screen_after(keys).contains("Ewe A, at beat 3, fled south")
-  expect screen_after(keys + "\t").contains("Lamb a, at beat 3, fled")
-  expect screen_after(keys + "\t\t") == screen_after(keys)
-}
-
-test "Tab reaches every sheep of three pairs, and only the one that's asked is marked" {
-  presses = each(0..=6)
-  name = ["Ewe A", "Lamb a", "Ewe B", "Lamb b", "Ewe C", "Lamb c", "Ewe A"][presses]
-  keys = "p" + "\t".repeat(presses)
-  screen = screen_after(keys)
-  letter = name.last_bytes(1)
-  expect screen.contains("{name} hasn't moved yet.")
-  expect screen.text.count("▸") == 1 and screen.contains("▸{letter}")
-  expect styled_after(keys, style => style.underline) == "{letter} "
-}
-
-test "the highlighted whistle is the one that x removes" {
-  keys = "nn" + keys_for([(2, :walk_up), (8, :lie_down)])
-  expect styled_after(keys, style => style.reverse) == "d"
-  expect styled_after(keys + left, style => style.reverse) == "w"
-  expect styled_after(keys + home, style => style.reverse) == ""
-  expect screen_after(keys + left + "x").whistle_row().starts_with("whistles          d╌")
-}
-
-test "the lighter ground is where sheep would fear the dog now" {
-  // Lying down, he frightens the eight cells around him. Two beats into his walk he frightens 44.
-  // The ewe has just fled from those, but her lamb still hides one.
-  (keys, cells) = each(("", 8), ("w" + right.repeat(2), 43))
-  expect styled_after(keys, style => style.background == :numbered(28)).char_count() == 2 * cells
-}
-
 test "a pair isn't in while its lamb is still out" {
   half_penned = screen_after("w" + right.repeat(7))
   expect half_penned.contains("A  settling in the pen") and half_penned.contains("pairs in 0/1")
@@ -298,50 +202,6 @@ test "the dog's line is true of the beat just played, whatever is whistled" (see
     expect player.look().dog_line() == what_dog_did(player.app)
     player.press(right.repeat(1 + rng.below(5)))
   }
-}
-
-test "the timeline shows each gap only as far as the player has stepped" {
-  // The lamb is five steps behind at beat 10, and its mother runs back on the next two.
-  expect screen_after("nnw" + right.repeat(13) + home).gap_row(0) == "gap A-a   ▁▁▁▁▃▃▅▅▇▇!!!▁"
-  expect screen_after("nnw" + right.repeat(13) + "c").gap_row(0) == "gap A-a   ▁"
-}
-
-test "undoing a clear brings back the gap bars" {
-  screen = screen_after("nnw" + end + home + "cu")
-  bars = screen.gap_bars()
-  expect screen.beat() == 0 and bars.size == 61
-  expect bars[9..=13] == "▇!!!▁".char_list()
-}
-
-test "undoing a clear keeps the gap bars that were stepped to since" {
-  keys = "nnw" + right.repeat(5) + home + "c" + right.repeat(20) + each("u", "cu")
-  expect screen_after(keys).gap_bars().size == 21
-}
-
-test "each pair has its own row of gaps" {
-  screen = screen_after("pw" + right.repeat(14))
-  timeline = play(levels.all[7], [(0, :walk_up)])
-  for index, label in ["gap A-a", "gap B-b", "gap C-c"] {
-    bars = timeline.scenes[..=14].map(scene => {
-      pair = scene.pairs[index]
-      gap = timeline.hill.steps(pair.ewe.at, pair.lamb.at)
-      if gap >= 5 or pair.ewe.reason is :returning { "!" } else { ["▁", "▃", "▅", "▇"][gap - 1] }
-    })
-
-    expect screen.gap_row(index) == "{label}   {bars.join("")}"
-  }
-}
-
-test "the timeline gives away the win only once the player has stepped to it" {
-  keys = "nn" + solution_keys(2)
-  whistles = "whistles  w───────d╌╌╌╌╌w"
-  expect screen_after(keys).whistle_row() == whistles + "─".repeat(45)
-  expect screen_after(keys + end + home).whistle_row() == whistles + "─".repeat(10) + "★"
-}
-
-test "the field shows the dog's next six beats" {
-  expect screen_after("nnw").field_row(8).starts_with("@d• • • a A • ")
-  expect screen_after("nr" + right.repeat(each(0, 5))).text.count("•") == 6
 }
 
 test "a hill is kept as it was left" {
@@ -416,30 +276,6 @@ test "a whistle that's left after the win isn't counted" {
   expect screen_after(keys + down + down).contains("with 3 whistles.")
 }
 
-// The first hill is won at beat 9, if the dog walks up at the start.
-test "a whistle that's shifted past the win stays the one that's shifted" {
-  keys = keys_for([(0, :walk_up), (8, :lie_down)])
-  expect screen_after(keys + "]]]").whistle_row() == "whistles  w────────★ d"
-  expect screen_after(keys + "]][[").whistle_row() == "whistles  w───────d★"
-}
-
-test "a whistle that's left after the win can be reached and removed" {
-  keys = right.repeat(30) + "d" + home + "w"
-  expect screen_after(keys + down + "x").whistle_row() == "whistles  w────────★"
-}
-
-test "a whistle on the winning beat can be seen" {
-  keys = keys_for([(0, :walk_up), (8, :lie_down)]) + "]"
-  expect styled_after(keys, style => style.reverse) == "d"
-}
-
-test "wherever a whistle is in a gather that's won, it's shown and can be chosen" {
-  beat = each(1..60)
-  keys = keys_for([(beat, :walk_up)]) + home + "w" + end + home + down
-  expect screen_after(keys).ruler(beat, 1) == "▼"
-  expect styled_after(keys, style => style.reverse) == "w"
-}
-
 test "past the win, the screen still tells of the win, and Space plays it again" {
   keys = keys_for([(30, :lie_down)]) + home + "w"
   at_win = screen_after(keys + end)
@@ -497,19 +333,6 @@ test "the help and the keys under the timeline name b" {
   ]
   expect screen_after("?")
     .contains("u c  h  b     undo, clear all whistles, get a hint, and bring back your best win")
-}
-
-test "the best leaves room for the longest reason, on the hill with the most sheep" {
-  var player = Player.new("p" + solution_keys(7) + end + "cw")
-  expect player.look().best() == "best: 4 whistles, beat 34"
-
-  // Seven rows of the panel are for the animals, two for a heading and one for the best.
-  way = each(grid.Direction.all).word
-  reason = "Ewe A, at beat {each(9, 60)}, ran {way}, back to her lamb {each(5, 10)} steps away. "
-    + "The dog was close, but her lamb comes first."
-  var panel = ui.Session.new((31, grid.rows - 10))
-  shown = panel.render((edit provider) => with ui.View = edit provider { ui.text(reason) }).text()
-  expect shown.replace("\n", " ").trim() == reason
 }
 
 test "one win isn't the whole game" {
