@@ -1,15 +1,12 @@
 import random
 import system { FsError }
 import ./levels
-import ./plan { Refusal }
 import ./reasons
 import ./save_file { Trouble }
-import ./testing/keyboard {
-  down, end, home, keys_for, left, random_keys, right, solution_keys, unused_keys, up,
-}
+import ./testing/keyboard { down, end, home, keys_for, left, random_keys, right, solution_keys, up }
 import ./testing/player { Player, playhead_after_waiting, screen_after }
 import ./testing/playing { random_whistles }
-import ./testing/samples { choice, dusk_message }
+import ./testing/samples { choice }
 import ./testing/screen { Screen }
 
 // The arrows for a move, by the signs of its two parts.
@@ -58,27 +55,6 @@ fn expect_true_screen(screen: Screen, app: App) {
 fn score_on(screen: Screen) -> (Int, Int)? {
   numbers = screen.best().words().filter_map(word => word.to_int())
   (try numbers.get(0), try numbers.get(1))
-}
-
-fn best_after(keys: Str) -> Text { screen_after(keys).best() }
-
-fn message_after(keys: Str) -> Text { screen_after(keys).message() }
-
-// The whistles that a message of hints names, read as a player would.
-fn hinted_whistles(message: Str) -> List<(Int, Command)> {
-  message.trim_prefix("The old shepherd whistles ").split_text(", then ").map(clause => {
-    (title, some(rest)) = clause.cut_text(" at beat ") else panic("a hint names no beat")
-    digits = rest[..rest.skip(0, ascii_set("0123456789"))]
-    command = Command.all.first_where(known => known.title == title) else panic("no such whistle")
-    (digits.to_int() else panic("a hint's beat isn't a number"), command)
-  })
-}
-
-fn whistles_after(keys: Str) -> List<(Int, Command)> { screen_after(keys).whistles() }
-
-fn expect_win_at(keys: Str, beat: Int) {
-  screen = screen_after(keys)
-  expect screen.beat() == beat and screen.message().starts_with("Every pair is in")
 }
 
 // All that the game has a use for, and some that it hasn't.
@@ -211,11 +187,6 @@ test "a hill is kept as it was left" {
   expect screen_after("p").contains("8. The Whole Hill")
 }
 
-test "a hill earns its star only when the win is watched, and keeps it" {
-  expect screen_after("w").contains("hills ········")
-  expect screen_after("w" + end + "xn").contains("hills ★·······")
-}
-
 test "a win is compared with the old shepherd's" {
   expect screen_after("w" + end).contains("with 1 whistle. The old shepherd does no better.")
   expect screen_after("d" + right + "w" + end)
@@ -286,46 +257,6 @@ test "past the win, the screen still tells of the win, and Space plays it again"
   expect playhead_after_waiting(keys + end + left + " ") == 9
 }
 
-test "an earlier win is a better one, and a later one leaves the best alone" {
-  won = "nr" + right.repeat(8) + "w" + end
-  expect best_after(won) == "best: 2 whistles, beat 19"
-  expect best_after(won + "[[") == "best: 2 whistles, beat 17"
-  later = screen_after(won + "[[]]" + end)
-  expect later.beat() == 19 and later.message().starts_with("Every pair is in")
-  expect later.best() == "best: 2 whistles, beat 17"
-}
-
-test "fewer whistles are better than an earlier beat" {
-  won = "w" + right.repeat(5) + "l" + end
-  expect best_after(won) == "best: 2 whistles, beat 9"
-  expect best_after(won + "c" + right.repeat(3) + "w" + end) == "best: 1 whistle, beat 12"
-}
-
-test "a whistle on the winning beat or after it is no part of the best" {
-  expect best_after(right.repeat(each(9, 20)) + "d" + home + "w" + end) == "best: 1 whistle, beat 9"
-}
-
-test "a win counts only once it's reached, and only for its own hill" {
-  expect best_after("w" + right.repeat(8)) == ""
-  expect best_after("w" + right.repeat(9) + each("", "c", "u", "np")) == "best: 1 whistle, beat 9"
-  expect best_after("w" + end + "n") == ""
-}
-
-test "b brings back the older of two wins that tie" {
-  tied = "w" + right.repeat(5) + "l" + end + up + "d" + end
-  expect screen_after(tied).whistle_row() == "whistles  w────d╌╌╌★"
-  expect screen_after(tied + "b").whistle_row() == "whistles  w────l───★"
-}
-
-test "b is one step to undo, and none if the whistles are already the best's" {
-  won = right.repeat(20) + "d" + home + "w" + end
-  screen = screen_after(won + "b")
-  expect screen.whistle_row() == "whistles  w────────★"
-    and screen.header().contains("whistles left 1/2")
-  expect screen_after(won + "b" + each("b", home + "b")) == screen
-  expect screen_after(won + "bbu").whistle_row() == "whistles  w────────★          d"
-}
-
 test "the help and the keys under the timeline name b" {
   expect screen_after("").footer() == [
     "l circle left  r circle right  w walk up  d lie down  x remove  u undo  b best",
@@ -343,157 +274,6 @@ test "the whole game can be won from the keyboard" {
   keys = List.filled_by(levels.all.size, index => solution_keys(index) + end)
   screen = screen_after(keys.join("n"))
   expect screen.contains("hills ★★★★★★★★") and screen.contains("every hill")
-}
-
-test "hints give away the shepherd's whistles one at a time" {
-  expect screen_after("nh").contains("whistles circle right at beat 0… (h for more, t to take)")
-  expect screen_after("nhh").contains("whistles circle right at beat 0, then walk up at beat 8.")
-  expect screen_after("n" + end + "h").contains("circle right at beat 0")
-  expect not screen_after("nhn").contains("The old shepherd")
-}
-
-test "dusk is announced after a hint, which then covers it for only one key" {
-  hints = "The old shepherd whistles walk up at beat 0. (h to hide, t to take)"
-  expect message_after("h" + end) == dusk_message
-  expect message_after("h" + end + "h") == hints
-  expect message_after("h" + end + "h\t") == dusk_message
-  expect message_after("h" + end + "h\t" + left) == hints
-}
-
-test "the hints can be put away, and brought back" {
-  hints = "The old shepherd whistles walk up at beat 0, then lie down at beat 8, "
-    + "then walk up at beat 14. (h to hide, t to take)"
-  expect message_after("nnhhh") == hints
-  expect message_after("nnhhhh" + each("", right, right + "np")) == levels.all[2].brief
-  expect message_after("nnhhhh" + right + "nph" + each("", "w", "wc", "wcu")) == hints
-}
-
-test "at a win, h gives away no hint without showing it" {
-  won = "nr" + right.repeat(8) + "w" + end
-  first = "The old shepherd whistles circle right at beat 0"
-  expect screen_after(won).beat() == 19
-  expect message_after(won + "h") == "{first}… (h for more, t to take)"
-  expect message_after(won + "h\t").starts_with("Every pair is in")
-  expect message_after(won + "h\th") == "{first}… (h for more, t to take)"
-  expect message_after(won + "h\thh") == "{first}, then walk up at beat 8. (h to hide, t to take)"
-}
-
-test "the hints, followed just as they're shown, win every hill" {
-  index = each(0..levels.all.size)
-  var keys = "n".repeat(index), known = List<(Int, Command)>()
-  while not message_after(keys).ends_with("(h to hide, t to take)") {
-    keys.add("h")
-    hinted = hinted_whistles(message_after(keys))
-    expect hinted.size == known.size + 1 and hinted[..known.size] == known
-    known = hinted
-  }
-
-  expect message_after(keys + keys_for(known) + end).starts_with("Every pair is in")
-}
-
-test "the last hill's hints name the beats that win it at beat 34" {
-  hinted = hinted_whistles(message_after("phhhh"))
-  expect hinted == [(0, :circle_left), (17, :circle_right), (23, :walk_up), (31, :lie_down)]
-  screen = screen_after("phhhh" + keys_for(hinted) + end)
-  expect screen.contains("Every pair is in") and screen.beat() == 34
-}
-
-test "a refusal covers the hints for one key, and h then adds none" {
-  expect message_after("nhu") == "There's nothing to undo."
-  expect message_after("nhu" + each("h", right, "z")) == message_after("nh")
-}
-
-test "a key that the game has no use for brings back dusk, but doesn't pause a gather" {
-  key = unused_keys[each(0..unused_keys.size)]
-  expect message_after(end + "h" + key) == dusk_message
-  expect playhead_after_waiting("hw " + key) == 3
-}
-
-test "a gather that plays to its end says how it ended, over the hints" {
-  (keys, news) = each(("hw ", "Every pair is in"), ("h ", dusk_message))
-  var player = Player.new(keys)
-  expect player.look().contains("(h to hide, t to take)")
-  while player.app.is_playing {
-    player.wait_a_beat()
-    _ = player.look()
-  }
-
-  expect player.look().contains(news)
-}
-
-test "t takes a hint, and leaves the win to be watched" {
-  expect message_after("th")
-    == "The old shepherd whistles walk up at beat 0. (h to hide, t to take)"
-  screen = screen_after("tht")
-  expect screen.whistles() == [(0, :walk_up)] and screen.header().contains("whistles left 1/2")
-  expect screen.beat() == 0 and screen.header().ends_with("hills ········")
-  expect_win_at("tht" + end, 9)
-}
-
-test "t takes only the hints that she's had, and leaves them and the gap bars as they were" {
-  screen = screen_after("nnhht")
-  expect screen.whistles() == [(0, :walk_up), (8, :lie_down)]
-  expect screen.header().contains("whistles left 2/4")
-  expect screen.beat() == 0 and screen.gap_bars().size == 1
-  expect screen.message() == message_after("nnhh")
-  expect screen.message().ends_with("lie down at beat 8… (h for more, t to take)")
-  expect whistles_after("nnhhtht") == [(0, :walk_up), (8, :lie_down), (14, :walk_up)]
-  expect_win_at("nnhhtht" + end, 25)
-}
-
-test "t keeps her own whistles, and the playhead" {
-  keys = "n" + right.repeat(6) + "wht"
-  expect whistles_after(keys) == [(0, :circle_right), (6, :walk_up)]
-  expect screen_after(keys).beat() == 6
-  expect best_after(keys + end) == "best: 2 whistles, beat 17"
-}
-
-test "t replaces a whistle on a hint's beat, and is a step to undo only if it changes something" {
-  expect whistles_after("nlhht") == [(0, :circle_right), (8, :walk_up)]
-  expect screen_after("nlhhtt") == screen_after("nlhht")
-  expect whistles_after("nlhhttu") == [(0, :circle_left)]
-  expect message_after("nlhhttu") == message_after("nhh")
-}
-
-test "t takes hints that are put away, and leaves them there" {
-  expect whistles_after("phhhhht")
-    == [(0, :circle_left), (17, :circle_right), (23, :walk_up), (31, :lie_down)]
-  expect message_after("phhhhht") == levels.all[7].brief
-  expect_win_at("phhhhht" + end, 34)
-}
-
-test "t at dusk brings the playhead back to the win, which counts" {
-  expect_win_at(end + "ht", 9)
-  expect screen_after(end + "ht").contains("hills ★·······")
-  expect best_after(end + "ht") == "best: 1 whistle, beat 9"
-}
-
-test "t works at a win, where a whistle would be refused" {
-  won = right.repeat(3) + "w" + end
-  expect_win_at(won, 12)
-  expect whistles_after(won + "ht") == [(0, :walk_up), (3, :walk_up)]
-  expect_win_at(won + "ht", 9)
-}
-
-test "every hint, once it's taken, wins its hill" {
-  index = each(0..levels.all.size)
-  keys = "n".repeat(index) + "h".repeat(levels.all[index].solution.size) + "t" + end
-  expect message_after(keys).starts_with("Every pair is in")
-}
-
-test "t takes no hint unless there's a whistle for each" {
-  own: List<(Int, Command)> = [(1, :lie_down), (2, :circle_left)]
-  keys = "n" + keys_for(own) + "hh"
-  screen = screen_after(keys + "t")
-  expect screen.above_message() == screen_after(keys).above_message()
-    and screen.header().contains("whistles left 1/3")
-  expect screen.message() == Refusal.too_few_left.message
-  expect whistles_after(keys + "tu") == own[..1]
-  expect whistles_after(keys + "txt") == [(0, :circle_right), (1, :lie_down), (8, :walk_up)]
-}
-
-test "a hint that replaces a whistle needs none to spare" {
-  expect whistles_after("d" + right + "lht") == [(0, :walk_up), (1, :circle_left)]
 }
 
 test "the help fits, and the key that closes it does nothing else" {

@@ -53,3 +53,5 @@ pub fn playhead_after_waiting(keys: Str) -> Int {
 
   player.app.attempt.playhead
 }
+
+pub fn best_after(keys: Str) -> Text { screen_after(keys).best() }
