@@ -3,8 +3,8 @@ import system { FsError }
 import ./levels
 import ./reasons
 import ./save_file { Trouble }
-import ./testing/keyboard { down, end, home, keys_for, left, random_keys, right, solution_keys, up }
-import ./testing/player { Player, playhead_after_waiting, screen_after }
+import ./testing/keyboard { end, home, keys_for, right, solution_keys }
+import ./testing/player { Player, screen_after }
 import ./testing/playing { random_whistles }
 import ./testing/samples { choice }
 import ./testing/screen { Screen }
@@ -51,14 +51,8 @@ fn expect_true_screen(screen: Screen, app: App) {
     .contains(reasons.last_move(attempt.timeline.scenes, attempt.playhead, attempt.chosen_sheep))
 }
 
-// The whistles heard and the beat of the win, as the best gives them after one gather.
-fn score_on(screen: Screen) -> (Int, Int)? {
-  numbers = screen.best().words().filter_map(word => word.to_int())
-  (try numbers.get(0), try numbers.get(1))
-}
-
 // All that the game has a use for, and some that it hasn't.
-fn many_keys() -> List<Key> {
+pub fn many_keys() -> List<Key> {
   keys: List<Key> = [:enter, :escape, :page_up, :page_down, :insert, :delete, :function(1)]
   keys + bindings.map(binding => binding.0) + "lrwdqzCQZé".char_list().map(char => Key.char(char))
 }
@@ -72,76 +66,10 @@ fn asking_after(keys: Str, trouble: Trouble = :replaced) -> Player {
   player
 }
 
-// Types `before`, shrinks the terminal, types `unseen` and waits, and then makes it large again.
-fn screen_after_shrinking(before: Str, unseen: Str) -> Screen {
-  var player = Player.new(before)
-  _ = player.look()
-
-  player.session.resize((70, 20))
-  player.press(unseen)
-  for _ in 0..12 {
-    _ = player.look()
-    player.wait_a_beat()
-  }
-
-  player.session.resize((80, 24))
-  player.look()
-}
-
 test "the first screen has the hill, the animals and the brief" {
   screen = screen_after("")
   expect screen.contains("▒▒##......##▒▒") and screen.contains("@d") and screen.contains("Press w")
 }
-
-test "a refusal is explained until the next key" {
-  keys = "w" + right + "d" + right + "l"
-  expect screen_after(keys).contains("No whistles left")
-  expect not screen_after(keys + left).contains("No whistles left")
-}
-
-test "each refusal says what's really in the way" {
-  (keys, message) = each(
-    ("w" + right + "d" + right + "l", "No whistles left. Shift one, or remove one."),
-    (end + "w", "It's too dark to whistle at dusk. Rewind first."),
-    ("w[", "That whistle is already at the start."),
-    (end + left + "w]", "That whistle is already at the last beat before dusk."),
-    ("w" + end + "d", "The gate is shut. Rewind to change a whistle."),
-    ("u", "There's nothing to undo."),
-    ("w" + right.repeat(8) + "b", "You haven't won this hill yet."),
-    (each("t", "hnt"), "You haven't had a hint on this hill yet."),
-    (
-      right + "w" + right + "dht",
-      "There aren't enough whistles left for the hints. Remove some of your own.",
-    ),
-    (right + "w" + left + "x", "There's no whistle here or earlier."),
-    ("w" + right + "d[", "Another whistle is in the way."),
-  )
-  expect screen_after(keys).message_row(0) == message
-}
-
-test "the gather ends in a win or at dusk" {
-  expect screen_after("w" + end).contains("Every pair is in")
-    and screen_after("w" + end).contains("★")
-  expect not screen_after("w").contains("★")
-  expect screen_after(end).contains("sheep still out")
-}
-
-test "Space plays the gather until it's over" {
-  var player = Player.new("w ")
-  for _ in 0..20 {
-    _ = player.look()
-    player.wait_a_beat()
-  }
-
-  expect player.app.attempt.is_won() and not player.app.is_playing
-}
-
-test "a gather plays a beat at a time, until a key pauses it" {
-  expect playhead_after_waiting("w ") == 3
-  expect playhead_after_waiting("w " + each(" ", "\t", "?", "x")) == 0
-}
-
-test "Space plays a finished gather again" { expect playhead_after_waiting("w" + end + " ") == 3 }
 
 test "a pair isn't in while its lamb is still out" {
   half_penned = screen_after("w" + right.repeat(7))
@@ -178,142 +106,6 @@ test "the dog's line is true of the beat just played, whatever is whistled" (see
     expect player.look().dog_line() == what_dog_did(player.app)
     player.press(right.repeat(1 + rng.below(5)))
   }
-}
-
-test "a hill is kept as it was left" {
-  keys = "w" + right.repeat(3)
-  expect screen_after(keys + "n").contains("2. Away to Me")
-  expect screen_after(keys + "np") == screen_after(keys)
-  expect screen_after("p").contains("8. The Whole Hill")
-}
-
-test "a win is compared with the old shepherd's" {
-  expect screen_after("w" + end).contains("with 1 whistle. The old shepherd does no better.")
-  expect screen_after("d" + right + "w" + end)
-    .contains("with 2 whistles. The old shepherd does it with 1.")
-  short_cut = keys_for([(0, :circle_left), (23, :circle_right), (25, :walk_up)])
-  expect screen_after("nnn" + short_cut + end).contains("Even the old shepherd needs 4!")
-}
-
-test "with as many whistles, the old shepherd does better if he's sooner" {
-  (keys, beat, news) = each(
-    (right.repeat(40) + "w", 49, "1 whistle. The old shepherd does it by beat 9."),
-    (right + "w", 10, "1 whistle. The old shepherd does it by beat 9."),
-    ("w", 9, "1 whistle. The old shepherd does no better."),
-    ("nr" + right.repeat(9) + "w", 20, "2 whistles. The old shepherd does it by beat 19."),
-    ("nr" + right.repeat(8) + "w", 19, "2 whistles. The old shepherd does no better."),
-    ("nr" + right.repeat(6) + "w", 17, "2 whistles. The old shepherd does no better."),
-  )
-  screen = screen_after(keys + end)
-  expect screen.beat() == beat and screen.message_row(0) == "Every pair is in, with {news}"
-}
-
-test "what she's told of the old shepherd is true of his hints, on any hill" (seed: u64) {
-  var rng = random.new(seed)
-  index = rng.below(levels.all.size)
-  solution = levels.all[index].solution
-  opening = "n".repeat(index)
-  (needed, his_beat) = score_on(screen_after(opening + "h".repeat(solution.size) + "t" + end))
-    else panic("his hints don't win")
-
-  // She starts late and is a little off. Her spare whistle may be heard, or be left after the win.
-  delay = rng.below(3)
-  var whistles = solution.map(((beat, command)) => (beat + delay + rng.below(2), command))
-  if rng.below(2) == 0 {
-    whistles.push((rng.below(60), whistles[whistles.size - 1].1))
-  }
-
-  placing = whistles.sorted_by(whistle => -whistle.0).map(whistle => home + keys_for([whistle]))
-  screen = screen_after(opening + placing.join("") + end + down)
-  if not screen.message_row(0).starts_with("Every pair is in") { return }
-
-  (heard, her_beat) = score_on(screen) else panic("a win has no best")
-  for (verdict, is_true) in [
-    ("Even the old shepherd needs {needed}!", heard < needed),
-    ("The old shepherd does it with {needed}.", heard > needed),
-    ("The old shepherd does it by beat {his_beat}.", heard == needed and his_beat < her_beat),
-    ("The old shepherd does no better.", heard == needed and her_beat <= his_beat),
-  ] {
-    expect screen.message_row(0).ends_with(verdict) == is_true
-  }
-}
-
-test "a whistle that's left after the win isn't counted" {
-  expect screen_after(right.repeat(30) + "d" + home + "w" + end).contains("with 1 whistle.")
-  keys = "nnn"
-    + keys_for([(58, :lie_down), (59, :walk_up)])
-    + home
-    + keys_for([(0, :circle_left), (23, :circle_right), (25, :walk_up)])
-  expect screen_after(keys + down + down).contains("with 3 whistles.")
-}
-
-test "past the win, the screen still tells of the win, and Space plays it again" {
-  keys = keys_for([(30, :lie_down)]) + home + "w"
-  at_win = screen_after(keys + end)
-  past_win = screen_after(keys + down)
-  expect at_win.beat() == 9 and past_win.beat() == 30
-  expect past_win.above_timeline() == at_win.above_timeline()
-  expect playhead_after_waiting(keys + down + " ") == 3
-  expect playhead_after_waiting(keys + end + left + " ") == 9
-}
-
-test "the help and the keys under the timeline name b" {
-  expect screen_after("").footer() == [
-    "l circle left  r circle right  w walk up  d lie down  x remove  u undo  b best",
-    "← → step  ↑ ↓ whistles  [ ] shift  Space play  n p hill  h hint  ? help  q quit",
-  ]
-  expect screen_after("?")
-    .contains("u c  h  b     undo, clear all whistles, get a hint, and bring back your best win")
-}
-
-test "one win isn't the whole game" {
-  expect screen_after("w" + end).contains("Press n for the next hill.")
-}
-
-test "the whole game can be won from the keyboard" {
-  keys = List.filled_by(levels.all.size, index => solution_keys(index) + end)
-  screen = screen_after(keys.join("n"))
-  expect screen.contains("hills ★★★★★★★★") and screen.contains("every hill")
-}
-
-test "the help fits, and the key that closes it does nothing else" {
-  expect screen_after("?").contains("Press any key to go back.")
-  expect screen_after("?w") == screen_after("")
-}
-
-test "Shift-Tab, Ctrl-→, Alt-a and Ctrl-A close the help too, and do nothing else" {
-  screen = screen_after("?" + each("\x1b[Z", "\x1b[1;5C", "\x1ba", "\x01"))
-  expect screen.contains("▸A") and screen.contains("beat 0 ") and screen == screen_after("")
-}
-
-test "every key but Ctrl-C and Ctrl-Z closes the help, and does nothing else" {
-  mods = each(Mods.all)
-  before = "w" + right.repeat(3)
-  (game_screen, help_screen) = (screen_after(before), screen_after("?"))
-  for key in many_keys() {
-    var player = Player.new(before + "?")
-    player.press_with(key, mods)
-    is_left_alone = mods is :ctrl and key is :char('c') | :char('z')
-    expect player.look() == if is_left_alone { help_screen } else { game_screen }
-    expect is_left_alone or not player.session.has_quit()
-  }
-}
-
-test "the help names t, and still has its last rule and its last row" {
-  screen = screen_after("?")
-  expect screen.rows().has("t             take the hints that you've had, each at its own beat")
-  expect screen.rows().has("Sheep can't cross walls (▒▒) or water (~~), but the dog can.")
-  expect screen.footer()[1].ends_with("Press any key to go back.")
-}
-
-test "the help says that the game is saved" {
-  expect screen_after("?").contains("The game is saved")
-}
-
-test "the help says how the dog's reach is marked" {
-  expect screen_after("?").text
-    .replace("\n", " ")
-    .contains("A colon marks the grass (:) and heather (:\")")
 }
 
 test "nothing is cut short on any hill" {
@@ -395,19 +187,6 @@ test "the game is centered in a large terminal, and asks for more of a small one
   expect screen_after("", each((79, 24), (80, 23))).contains("at least 80 by 24")
 }
 
-test "no star is won while the terminal is too small to show it" {
-  (before, unseen) = each(("w ", ""), ("w", end))
-  expect screen_after_shrinking(before, unseen).contains("hills ········")
-}
-
-test "nothing happens to the game while the terminal is too small to show it" (seed: u64) {
-  var rng = random.new(seed)
-  letters = "wlrd[]x\x7fubcnpht\t ?"
-  before = random_keys(letters, 10, edit rng).join("")
-  unseen = random_keys(letters, rng.below(10), edit rng).join("")
-  expect screen_after_shrinking(before, unseen) == screen_after(before)
-}
-
 test "q quits a terminal that's too small, as it says, even if the help was open" {
   var player = Player.new(each("", "?"))
   _ = player.look()
@@ -416,21 +195,4 @@ test "q quits a terminal that's too small, as it says, even if the help was open
   player.press("q")
   _ = player.look()
   expect player.session.has_quit()
-}
-
-test "any keys leave a whole screen, and the gather that the whistles give afresh" (seed: u64) {
-  var rng = random.new(seed), player = Player.new()
-  player.press("n".repeat(rng.below(levels.all.size)))
-  keys: List<Text> = [right, right.repeat(4), right.repeat(7), left, up, down, end, home]
-    + "wwwlrd[]xubcn\t ".char_list().map(key => "{key}")
-  for _ in 0..40 {
-    player.press(keys[rng.below(keys.size)])
-    player.wait_a_beat()
-    expect not player.look().contains("…")
-    expect player.app.attempt.playhead <= player.app.attempt.timeline.farthest_beat()
-  }
-
-  timeline = player.app.attempt.timeline
-  expect timeline.scenes == player.app.level().open().with_plan(timeline.plan).scenes
-  expect timeline.plan.used() <= player.app.level().allowance
 }
