@@ -1,64 +1,107 @@
-// These tests run the real main on a simulated machine, where several games can share one disk.
+// Opening, locking and writing the save, by the real main on a simulated machine.
 import random
-import sim
 import unix
-import extra/tui
 import server/scenarios {
-  CommandResult, HostProcess, main_host, power_loss, set_disk_fault, read_file, remove_file,
-  run_command, start_command, wait, write_file,
+  CommandResult, HostProcess, main_host, power_loss, read_file, remove_file, run_command,
+  set_disk_fault, start_command, wait, write_file,
 }
 import ./app { Action }
-import ./main
 import ./testing/keyboard { end, left, right }
+import ./testing/machine {
+  on_machine, path, press, question_after, quit, quit_anyway, screen_of, set_mode, start, usual,
+}
 import ./testing/samples { choice, untouched_hill }
-import ./testing/screen { Screen }
 
-const path = "saves/game"
-const usual = "--save {path}"
-
-// Runs a scene on a machine that has a folder for the save, and nothing in it.
-fn on_machine(scene: fn()) {
-  scenarios.run(main.main, autostart: false, settings: ["HOME=/home/ann"], () => {
-    main_host().edit_disk(disk => disk.folders["saves"] = true)
-    scene()
-  })
+fn refusal(file: Str, trouble: Str) -> CommandResult {
+  CommandResult { exit_code: 1, stderr: "whistle: can't open {file}: {trouble}\n" }
 }
 
-fn screen_of(game: HostProcess) -> Screen {
-  var pane = tui.Pane.new(80, 24, 0)
-  _ = pane.push(game.terminal_output().bytes)
-  Screen { text: pane.frame(0).text() }
+// Puts this in place of the entry for a hill, as someone with an editor might.
+fn edit_hill(number: Int, entry: Str) {
+  var entries = (read_file(path) else panic("nothing was saved")).replace(
+    `,{"whistles"`,
+    "\n" + `{"whistles"`,
+  )
+    .trim_suffix("]}")
+    .lines()
+    .map(line => copy line)
+  entries[number - 1] = entry
+  write_file(path, entries.join(",") + "]}")
 }
 
-fn start(arguments: Str = usual) -> HostProcess {
-  game = start_command(arguments, has_terminal: true)
-  wait(100ms)
-  expect screen_of(game).contains("whistles left")
+const bad_whistles = "whistles that their hill doesn't allow"
+const bad_playhead = "a playhead or gap bars that play couldn't give"
+const bad_hints = "hints that play couldn't give"
+const bad_best = "a best that doesn't win as it says"
+
+// Ways to damage an untouched hill: what's replaced, by what, and what she should be told that it
+// has.
+const spoilings: List<(Text, Text, Text)> = [
+  ("[]", `[{"beat":60,"command":"walk_up"}]`, bad_whistles),
+  ("[]", `[{"beat":61,"command":"walk_up"}]`, bad_whistles),
+  ("[]", `[{"beat":0,"command":"sit"}]`, bad_whistles),
+  (`"playhead":0`, `"playhead":1`, bad_playhead),
+  (`"playhead":0`, `"playhead":61`, bad_playhead),
+  (`"seen":0`, `"seen":-1`, bad_playhead),
+  (`"hints":0`, `"hints":9`, bad_hints),
+  (`"hints":0`, `"hints":-1`, bad_hints),
+  ("false", "true", bad_hints),
+  ("false", "0", bad_hints),
+  ("false", `false,"best":{"whistles":[],"beat":9}`, bad_best),
+  ("false", `false,"best":{"whistles":[],"beat":99}`, bad_best),
+]
+
+// Returns "" if the save opens.
+fn reason_to_refuse(contents: Str) -> Text {
+  _ = game_in(contents) catch trouble { return trouble.message().unquoted() }
+  ""
+}
+
+// Opens the third hill, takes away the right to write, and then loses at dusk.
+fn start_failing() -> HostProcess {
+  game = start()
+  _ = press(game, "nn")
+  wait(1s)
+  expect not screen_of(game).contains("not saved")
+  set_mode("saves", 0o555)
+  shown = press(game, "w" + end)
+  expect shown.header()
+    == "3. The Long Field  not saved   whistles left 3/4   pairs in 0/1   hills ········"
+  expect shown.message_row(0).starts_with("Dusk, and there are sheep still out.")
   game
 }
 
-// Returns the screen after these keys.
-fn press(game: HostProcess, keys: Str) -> Screen {
-  game.type_text(keys)
-  wait(100ms)
-  screen_of(game)
+const lock_path = "{path}.lock"
+
+type LockState =
+  | missing
+  | sound
+  | read_only
+  | unreadable
+  | folder
+  | dead_link
+  | looped_link
+  | no_locks
+
+fn put_lock_in(state: LockState) {
+  remove_file(lock_path)
+  match state {
+    :missing => {}
+    :folder => main_host().edit_disk(disk => disk.folders[lock_path] = true)
+    :dead_link => link_lock_to("gone/lock")
+    :looped_link => link_lock_to("game.lock")
+    :sound | :read_only | :unreadable | :no_locks => write_file(lock_path, "")
+  }
+
+  if state is :read_only { set_mode("saves/game.lock", 0o444) }
+  if state is :unreadable { set_mode("saves/game.lock", 0) }
+  if state is :no_locks { main_host().edit_disk(disk => disk.has_flock = false) }
 }
 
-fn quit(game: HostProcess, keys: Str = "q") -> Int? {
-  game.type_text(keys)
-  game.wait_for_exit(5s)
-}
-
-// The two message rows after a q that doesn't quit, as one line.
-fn question_after(game: HostProcess, keys: Str = "q") -> Text {
-  expect quit(game, keys) is none
-  screen_of(game).message()
-}
-
-// Returns the exit code after these keys have brought up the question, and q has answered it.
-fn quit_anyway(game: HostProcess, keys: Str = "q") -> Int? {
-  expect question_after(game, keys).ends_with(choice)
-  quit(game)
+fn link_lock_to(target: Path) {
+  main_host().run_function(() => {
+    file_details.make_symlink(target, "saves/game.lock") catch e { panic("{e}") }
+  })
 }
 
 test "a hill comes back as it was left, with nothing to undo" with scenarios {
@@ -164,10 +207,6 @@ test "--save with --no-save is a usage error" with scenarios {
   })
 }
 
-fn refusal(file: Str, trouble: Str) -> CommandResult {
-  CommandResult { exit_code: 1, stderr: "whistle: can't open {file}: {trouble}\n" }
-}
-
 test "a damaged save is named, and left as it is" with scenarios {
   on_machine(() => {
     expect quit(start(), "w" + end + "nr" + right.repeat(8) + "w" + end + "[[]]" + end + "cnq") == 0
@@ -186,19 +225,6 @@ test "a damaged save is named, and left as it is" with scenarios {
   })
 }
 
-// Puts this in place of the entry for a hill, as someone with an editor might.
-fn edit_hill(number: Int, entry: Str) {
-  var entries = (read_file(path) else panic("nothing was saved")).replace(
-    `,{"whistles"`,
-    "\n" + `{"whistles"`,
-  )
-    .trim_suffix("]}")
-    .lines()
-    .map(line => copy line)
-  entries[number - 1] = entry
-  write_file(path, entries.join(",") + "]}")
-}
-
 test "the lowest damaged hill is named, and can be reset without the others" with scenarios {
   on_machine(() => {
     expect quit(start(), "w" + end + "nnq") == 0
@@ -214,34 +240,6 @@ test "the lowest damaged hill is named, and can be reset without the others" wit
     back = press(start(), "pp")
     expect back.contains("hills ★·······") and back.contains("best: 1 whistle, beat 9")
   })
-}
-
-const bad_whistles = "whistles that their hill doesn't allow"
-const bad_playhead = "a playhead or gap bars that play couldn't give"
-const bad_hints = "hints that play couldn't give"
-const bad_best = "a best that doesn't win as it says"
-
-// Ways to damage an untouched hill: what's replaced, by what, and what she should be told that it
-// has.
-const spoilings: List<(Text, Text, Text)> = [
-  ("[]", `[{"beat":60,"command":"walk_up"}]`, bad_whistles),
-  ("[]", `[{"beat":61,"command":"walk_up"}]`, bad_whistles),
-  ("[]", `[{"beat":0,"command":"sit"}]`, bad_whistles),
-  (`"playhead":0`, `"playhead":1`, bad_playhead),
-  (`"playhead":0`, `"playhead":61`, bad_playhead),
-  (`"seen":0`, `"seen":-1`, bad_playhead),
-  (`"hints":0`, `"hints":9`, bad_hints),
-  (`"hints":0`, `"hints":-1`, bad_hints),
-  ("false", "true", bad_hints),
-  ("false", "0", bad_hints),
-  ("false", `false,"best":{"whistles":[],"beat":9}`, bad_best),
-  ("false", `false,"best":{"whistles":[],"beat":99}`, bad_best),
-]
-
-// Returns "" if the save opens.
-fn reason_to_refuse(contents: Str) -> Text {
-  _ = game_in(contents) catch trouble { return trouble.message().unquoted() }
-  ""
 }
 
 test "whatever the damage to its hills, a save names the lowest" (seed: u64) {
@@ -339,10 +337,6 @@ test "a game keeps its lock while the save's folder is away" with scenarios {
   })
 }
 
-fn set_mode(name: Path, mode: Int) {
-  main_host().run_function(() => file_details.chmod(name, mode) catch e { panic("{e}") })
-}
-
 test "a save that can't be written can still be played, unless it's in use" with scenarios {
   is_lock_writable = each(true, false)
   on_machine(() => {
@@ -430,20 +424,6 @@ test "a change is saved before Ctrl-Z suspends the game" with scenarios {
   })
 }
 
-// Opens the third hill, takes away the right to write, and then loses at dusk.
-fn start_failing() -> HostProcess {
-  game = start()
-  _ = press(game, "nn")
-  wait(1s)
-  expect not screen_of(game).contains("not saved")
-  set_mode("saves", 0o555)
-  shown = press(game, "w" + end)
-  expect shown.header()
-    == "3. The Long Field  not saved   whistles left 3/4   pairs in 0/1   hills ········"
-  expect shown.message_row(0).starts_with("Dusk, and there are sheep still out.")
-  game
-}
-
 test "if the last save fails too, the game says so as it ends" with scenarios {
   (key, code) = each(("q", 1), ("\x03", 130))
   on_machine(() => {
@@ -483,125 +463,6 @@ test "saving works again after a disk that was full or failing" with scenarios {
   })
 }
 
-const replaced = "something else has been put in its place"
-const replaced_question = "Couldn't save the game: {replaced}. {choice}"
-
-// Starts a new game, and writes over its save from outside.
-fn start_replaced() -> HostProcess {
-  game = start()
-  write_file(path, "hello")
-  game
-}
-
-test "q says why a win can't be saved, while there's still time to keep it" with scenarios {
-  on_machine(() => {
-    game = start_replaced()
-    expect question_after(game, "w" + end + "q") == replaced_question
-    back = press(game, "c")
-    expect back.contains("Every pair is in") and back.contains("whistles  w")
-    expect question_after(game) == replaced_question
-
-    remove_file(path)
-    expect quit(game) == 0
-    next = screen_of(start())
-    expect next.contains("hills ★·······") and next.contains("best: 1 whistle, beat 9")
-  })
-}
-
-test "q asks even if nothing has changed, and a second q quits anyway" with scenarios {
-  on_machine(() => {
-    game = start_replaced()
-    expect quit_anyway(game) == 1 and read_file(path) == "hello"
-    expect game.terminal_output().contains("whistle: couldn't save {path}: {replaced}")
-  })
-}
-
-test "Ctrl-C and signals don't ask, and don't wait for an answer" with scenarios {
-  is_asking = each(false, true)
-  signal = each<unix.SignalKind?>(none, :hup, :term)
-  on_machine(() => {
-    game = start_replaced()
-    if is_asking { expect question_after(game) == replaced_question }
-    if signal is some(kind) { game.signal(kind) } else { game.type_text("\x03") }
-    code = game.wait_for_exit(100ms)
-    expect if signal is none { code == 130 } else { code is not none }
-    expect game.terminal_output().contains("whistle: couldn't save {path}: {replaced}")
-  })
-}
-
-test "q doesn't ask on a terminal that's too small" with scenarios {
-  on_machine(() => {
-    game = start_replaced()
-    game.resize(70, 20)
-    wait(1s)
-    expect quit(game) == 1
-  })
-}
-
-test "a q that's typed before the question appears doesn't answer it" with scenarios {
-  delay = each(5ms, 50ms, 2s)
-  (first, second) = each(("qq", ""), ("q", "q"), ("w", "qq"))
-  on_machine(() => {
-    game = start_replaced()
-    set_disk_fault(:stalled(path))
-    game.type_text(first)
-    wait(delay)
-    game.type_text(second)
-    set_disk_fault(:ok)
-    expect question_after(game, "") == replaced_question
-  })
-}
-
-test "Ctrl-C right behind q still quits" with scenarios {
-  on_machine(() => expect quit(start_replaced(), "q\x03") == 130)
-}
-
-test "q waits for as long as a slow disk takes to fail" with scenarios {
-  on_machine(() => {
-    game = start_replaced()
-    set_disk_fault(:stalled(path))
-    game.type_text("w" + end + "q")
-    expect game.wait_for_exit(1m) is none
-    set_disk_fault(:ok)
-    expect question_after(game, "") == replaced_question
-  })
-}
-
-test "q doesn't wait for the rest between saves" with scenarios {
-  sim.set_max_delay(0ms)
-  on_machine(() => {
-    game = start()
-    game.type_text("w")
-    wait(10ms)
-    game.type_text("q")
-    expect game.wait_for_exit(30ms) == 0
-  })
-}
-
-// The disk begins to fail before q's save, partway through it or just after it.
-test "q either saves the game or says why it can't, whenever the disk fails" with scenarios {
-  syncs = each(0..8)
-  keys = each("", "w" + end, "w ")
-  on_machine(() => {
-    game = start()
-    set_disk_fault(:error_after(syncs), optional: true)
-    before = press(game, keys).without_warning()
-    code = quit(game)
-    set_disk_fault(:ok)
-    if code is none {
-      reason = "it can't be written: the system reported an error"
-      expect screen_of(game).contains("Couldn't save the game: {reason}.\n{choice}")
-      expect quit(game) == 0
-    } else {
-      expect code == 0
-    }
-
-    expect screen_of(start()) == before
-  })
-}
-
-const lock_path = "{path}.lock"
-
 test "a lock file that can't be used is named as the reason" with scenarios {
   (is_folder, cause) = each((true, "it's a folder"), (false, "access is denied"))
   reason = "its .lock file can't be used: {cause}"
@@ -617,37 +478,6 @@ test "a lock file that can't be used is named as the reason" with scenarios {
     expect question_after(game, "wq") == "Couldn't save the game: {reason}. {choice}"
     expect quit(game) == 1
     expect game.terminal_output().contains("whistle: couldn't save {path}: {reason}")
-  })
-}
-
-type LockState =
-  | missing
-  | sound
-  | read_only
-  | unreadable
-  | folder
-  | dead_link
-  | looped_link
-  | no_locks
-
-fn put_lock_in(state: LockState) {
-  remove_file(lock_path)
-  match state {
-    :missing => {}
-    :folder => main_host().edit_disk(disk => disk.folders[lock_path] = true)
-    :dead_link => link_lock_to("gone/lock")
-    :looped_link => link_lock_to("game.lock")
-    :sound | :read_only | :unreadable | :no_locks => write_file(lock_path, "")
-  }
-
-  if state is :read_only { set_mode("saves/game.lock", 0o444) }
-  if state is :unreadable { set_mode("saves/game.lock", 0) }
-  if state is :no_locks { main_host().edit_disk(disk => disk.has_flock = false) }
-}
-
-fn link_lock_to(target: Path) {
-  main_host().run_function(() => {
-    file_details.make_symlink(target, "saves/game.lock") catch e { panic("{e}") }
   })
 }
 

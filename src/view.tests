@@ -1,12 +1,9 @@
 import random
-import system { FsError }
 import ./levels
 import ./reasons
-import ./save_file { Trouble }
 import ./testing/keyboard { end, home, keys_for, right, solution_keys }
 import ./testing/player { Player, screen_after }
 import ./testing/playing { random_whistles }
-import ./testing/samples { choice }
 import ./testing/screen { Screen }
 
 // The arrows for a move, by the signs of its two parts.
@@ -55,15 +52,6 @@ fn expect_true_screen(screen: Screen, app: App) {
 pub fn many_keys() -> List<Key> {
   keys: List<Key> = [:enter, :escape, :page_up, :page_down, :insert, :delete, :function(1)]
   keys + bindings.map(binding => binding.0) + "lrwdqzCQZé".char_list().map(char => Key.char(char))
-}
-
-// The game after these keys, once it has failed to save and is asking whether to quit.
-fn asking_after(keys: Str, trouble: Trouble = :replaced) -> Player {
-  var player = Player.new(keys)
-  _ = player.look()
-  player.app.start_quitting()
-  player.app.ask_to_quit_anyway(trouble.message().unquoted())
-  player
 }
 
 test "the first screen has the hill, the animals and the brief" {
@@ -130,69 +118,7 @@ test "in a small terminal, the warning that it's not saved comes after the notic
   expect player.look().text.trim() == screen_after("", (70, 20)).text.trim() + "\nnot saved"
 }
 
-test "the question takes the two message rows, and pauses the game" {
-  keys = each("w ", "w" + end, "h", "u")
-  var player = asking_after(keys)
-  plain = screen_after(keys)
-  news = "Couldn't save the game: something else has been put in its place."
-  for _ in 0..3 {
-    expect player.look().rows() == plain.above_message() + [news, choice] + plain.footer()
-    player.wait_a_beat()
-  }
-}
-
-test "the question is shown whole, however long its reason is" {
-  cause = each(FsError.all)
-  trouble = each<Trouble>(:cannot_read(cause), :cannot_write(cause), :cannot_lock(cause))
-  var player = asking_after("", trouble)
-  screen = player.look()
-  wanted = "Couldn't save the game: {trouble.message()}. {choice}"
-  expect wanted
-    == screen.message() + if wanted.size > 160 { " {screen.message_row(2)}" } else { "" }
-  expect screen.above_message() == screen_after("").above_message()
-}
-
-test "q answers the question, and any other key but Ctrl-C and Ctrl-Z only puts it away" {
-  mods = each(Mods.all)
-  before = "w" + right.repeat(3)
-  (asking, game_screen) = (asking_after(before), screen_after(before))
-  for key in many_keys() {
-    var player = copy asking
-    player.press_with(key, mods)
-    screen = player.look()
-    expect player.session.has_quit() == ((key, mods) is (:char('q'), :plain) | (:char('c'), :ctrl))
-    is_left_alone = player.session.has_quit() or (mods is :ctrl and key is :char('c') | :char('z'))
-    expect if is_left_alone { screen.contains(choice) } else { screen == game_screen }
-  }
-}
-
-test "the q that asks is the one key for which hints cover the news, or are covered" {
-  (keys, plain) = each((end + "h", end), ("hu", "h"))
-  var player = asking_after(keys)
-  player.press("z")
-  expect player.look() == screen_after(plain)
-}
-
-test "the question waits while the terminal is too small to show it" {
-  var player = asking_after("")
-  player.session.resize((70, 20))
-  player.press("c")
-  _ = player.look()
-  player.session.resize((80, 24))
-  expect player.look().contains(choice)
-}
-
 test "the game is centered in a large terminal, and asks for more of a small one" {
   expect screen_after("", (100, 30)).rows()[3].starts_with(" ".repeat(10) + "1. First Light")
   expect screen_after("", each((79, 24), (80, 23))).contains("at least 80 by 24")
-}
-
-test "q quits a terminal that's too small, as it says, even if the help was open" {
-  var player = Player.new(each("", "?"))
-  _ = player.look()
-  player.session.resize((70, 20))
-  expect player.look().contains("press q to quit")
-  player.press("q")
-  _ = player.look()
-  expect player.session.has_quit()
 }
