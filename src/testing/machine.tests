@@ -1,7 +1,7 @@
 // Runs the real main on a simulated machine, where several games can share one disk.
 import file_details
 import extra/tui
-import server/scenarios { HostProcess, main_host, start_command, wait }
+import server/scenarios { CommandResult, HostProcess, main_host, start_command, wait }
 import ../main
 import ./samples { choice }
 import ./screen { Screen }
@@ -56,4 +56,9 @@ pub fn quit_anyway(game: HostProcess, keys: Str = "q") -> Int? {
 
 pub fn set_mode(name: Path, mode: Int) {
   main_host().run_function(() => file_details.chmod(name, mode) catch e { panic("{e}") })
+}
+
+// How a game ends that can't open this save.
+pub fn refusal(file: Str, trouble: Str) -> CommandResult {
+  CommandResult { exit_code: 1, stderr: "whistle: can't open {file}: {trouble}\n" }
 }
