@@ -5,6 +5,17 @@ import ./plan { dusk }
 import ./testing/playing { play, random_whistles }
 import ./timeline { Timeline }
 
+// She runs two cells a beat, so even a long way around a wall takes only a few beats.
+fn expect_ewes_to_get_back(timeline: Timeline) {
+  for index in 0..timeline.scenes[0].pairs.size {
+    var beats_running = 0
+    for now in timeline.scenes[..=timeline.last_beat()] {
+      beats_running = if now.pairs[index].ewe.reason is :returning { beats_running + 1 } else { 0 }
+      expect beats_running <= 8
+    }
+  }
+}
+
 test "every map is whole, and spelled with known symbols" {
   level = all[each(0..all.size)]
   expect level.map.lines().size == grid.rows
@@ -54,17 +65,6 @@ test "every animal starts on its own cell of grass" {
   timeline = all[each(0..all.size)].open()
   cells = timeline.scenes[0].sheep_cells() + [timeline.scenes[0].dog.at]
   expect Set.of(cells).size == cells.size and cells.all(cell => timeline.hill.at(cell) is :grass)
-}
-
-// She runs two cells a beat, so even a long way around a wall takes only a few beats.
-fn expect_ewes_to_get_back(timeline: Timeline) {
-  for index in 0..timeline.scenes[0].pairs.size {
-    var beats_running = 0
-    for now in timeline.scenes[..=timeline.last_beat()] {
-      beats_running = if now.pairs[index].ewe.reason is :returning { beats_running + 1 } else { 0 }
-      expect beats_running <= 8
-    }
-  }
 }
 
 test "whatever is whistled, a ewe who turns back reaches her lamb" (seed: u64) {

@@ -20,6 +20,26 @@ with Env = env_with_home(),
   Stdout, Console = FakeStdout.new(),
   Terminal = FakeTerminal.new()
 
+// The cells in which the mark of the dog's reach can be seen after these keys, as (column, row).
+fn marked_after(keys: Str, term: Str, has_color: Bool) -> List<(Int, Int)> {
+  run_as_written()
+  Env.vars["TERM"] = term
+  if not has_color { Env.vars["NO_COLOR"] = "1" }
+  Stdin.after(1s, keys)
+  Stdin.after(2s, "q")
+  expect main() == 0
+
+  // The game is gone once it has left the alternate screen.
+  sights = field_sights(Stdout.out.cut_bytes("\x1b[?1049l").0, 1)
+  grid.all_cells()
+    .filter(cell => sights[cell.index()].glyphs.has(':'))
+    .map(cell => (Int(cell.x), Int(cell.y)))
+}
+
+fn columns_in_row(cells: [(Int, Int)], row: Int) -> List<Int> {
+  cells.filter(cell => cell.1 == row).map(cell => cell.0)
+}
+
 test "q quits, and the terminal is put back" {
   // If the q were lost, the program would rightly keep running.
   run_as_written()
@@ -49,26 +69,6 @@ test "it says so if there's no terminal" {
 test "it says so if it has nowhere to save" {
   _ = Env.vars.swap_remove("HOME")
   expect main() == 1 and Log.lines.any(line => line.contains("HOME isn't set"))
-}
-
-// The cells in which the mark of the dog's reach can be seen after these keys, as (column, row).
-fn marked_after(keys: Str, term: Str, has_color: Bool) -> List<(Int, Int)> {
-  run_as_written()
-  Env.vars["TERM"] = term
-  if not has_color { Env.vars["NO_COLOR"] = "1" }
-  Stdin.after(1s, keys)
-  Stdin.after(2s, "q")
-  expect main() == 0
-
-  // The game is gone once it has left the alternate screen.
-  sights = field_sights(Stdout.out.cut_bytes("\x1b[?1049l").0, 1)
-  grid.all_cells()
-    .filter(cell => sights[cell.index()].glyphs.has(':'))
-    .map(cell => (Int(cell.x), Int(cell.y)))
-}
-
-fn columns_in_row(cells: [(Int, Int)], row: Int) -> List<Int> {
-  cells.filter(cell => cell.1 == row).map(cell => cell.0)
 }
 
 test "on any terminal, the cells around a dog who's lying down are marked" {

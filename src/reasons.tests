@@ -11,37 +11,6 @@ const lamb = SheepId { pair: 0, is_lamb: true }
 // The long field, with a dog who walks up and never stops.
 fn hard_drive() -> List<Scene> { play(levels.all[2], [(0, :walk_up)]).scenes }
 
-test "a sheep that has only grazed has no move to explain" {
-  expect last_move(hard_drive(), 1, ewe) == "Ewe A hasn't moved yet."
-}
-
-test "a resting lamb still explains its last step" {
-  expect hard_drive()[4].sheep(lamb).reason == :resting
-  expect last_move(hard_drive(), 4, lamb)
-    == "Lamb a, at beat 3, fled north-east, because the dog was close."
-}
-
-test "a ewe says that her lamb outranks the dog" {
-  expect last_move(hard_drive(), 10, ewe)
-    == "Ewe A, at beat 10, fled east, because the dog was close."
-  expect last_move(hard_drive(), 11, ewe)
-    == "Ewe A, at beat 11, ran north-west, back to her lamb 5 steps away. "
-      + "The dog was close, but her lamb comes first."
-}
-
-test doing {
-  :returning, true  => "running back to her lamb"
-  :returning, false => "cut off from her lamb"
-  :settling, true   => "settling in the pen"
-  :settling, false  => "in the pen"
-  :fleeing, true    => "fleeing the dog"
-  :fleeing, false   => "cornered by the dog"
-  :following, true  => "following its mother"
-  :following, false => "blocked from its mother"
-  :resting, false   => "catching its breath"
-  :grazing, false   => "grazing"
-}
-
 fn went_east(reason: Reason, gap: Steps, was_frightened: Bool) -> Text {
   explain(Sheep {
     at: Cell { x: 1, y: 0 },
@@ -50,16 +19,6 @@ fn went_east(reason: Reason, gap: Steps, was_frightened: Bool) -> Text {
     gap,
     was_frightened,
   })
-}
-
-test went_east {
-  :returning, 7, false  => "ran east, back to her lamb 7 steps away."
-  :returning, 12, true  => "ran east, back to her lamb 12 steps away. The dog was close, but her lamb comes first."
-  :following, 2, false  => "went east, after its mother 2 steps away."
-  :following, 12, false => "went east, after its mother 12 steps away."
-  :fleeing, 3, true     => "fled east, because the dog was close."
-  :settling, 3, false   => "went east, to the back of the pen."
-  :settling, 3, true    => "went east, to the back of the pen."
 }
 
 fn compass(from: Cell, to: Cell) -> Text {
@@ -109,6 +68,47 @@ fn expect_true_stories(timeline: Timeline) {
   for id in timeline.scenes[0].sheep_ids() {
     for beat, words in story(timeline, id) { expect last_move(timeline.scenes, beat, id) == words }
   }
+}
+
+test "a sheep that has only grazed has no move to explain" {
+  expect last_move(hard_drive(), 1, ewe) == "Ewe A hasn't moved yet."
+}
+
+test "a resting lamb still explains its last step" {
+  expect hard_drive()[4].sheep(lamb).reason == :resting
+  expect last_move(hard_drive(), 4, lamb)
+    == "Lamb a, at beat 3, fled north-east, because the dog was close."
+}
+
+test "a ewe says that her lamb outranks the dog" {
+  expect last_move(hard_drive(), 10, ewe)
+    == "Ewe A, at beat 10, fled east, because the dog was close."
+  expect last_move(hard_drive(), 11, ewe)
+    == "Ewe A, at beat 11, ran north-west, back to her lamb 5 steps away. "
+      + "The dog was close, but her lamb comes first."
+}
+
+test doing {
+  :returning, true  => "running back to her lamb"
+  :returning, false => "cut off from her lamb"
+  :settling, true   => "settling in the pen"
+  :settling, false  => "in the pen"
+  :fleeing, true    => "fleeing the dog"
+  :fleeing, false   => "cornered by the dog"
+  :following, true  => "following its mother"
+  :following, false => "blocked from its mother"
+  :resting, false   => "catching its breath"
+  :grazing, false   => "grazing"
+}
+
+test went_east {
+  :returning, 7, false  => "ran east, back to her lamb 7 steps away."
+  :returning, 12, true  => "ran east, back to her lamb 12 steps away. The dog was close, but her lamb comes first."
+  :following, 2, false  => "went east, after its mother 2 steps away."
+  :following, 12, false => "went east, after its mother 12 steps away."
+  :fleeing, 3, true     => "fled east, because the dog was close."
+  :settling, 3, false   => "went east, to the back of the pen."
+  :settling, 3, true    => "went east, to the back of the pen."
 }
 
 test "every sheep tells what really happened, in a good gather and a hard drive" {

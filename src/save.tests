@@ -19,6 +19,26 @@ const sample: Text = `{"open_hill":2,"hills":[`
   + ",{untouched_hill}".repeat(7)
   + "]}"
 
+// Restores a game with this as its first hill, both when that's open and when it isn't.
+fn restore_first(first: SavedHill) -> App {
+  var saved = Save { ..App.new().saved(), open_hill: each(1, 2) }
+  saved.hills[0] = first
+  App.restore(saved)
+}
+
+// Restores a game whose third hill has these whistles and two hints, and was never stepped.
+fn restore_unstepped(whistles: [(Beat, Command)]) -> App {
+  var saved = Save { ..App.new().saved(), open_hill: each(1, 3) }
+  saved.hills[2] = SavedHill {
+    ..SavedHill.untouched(),
+    whistles: listed(whistles),
+    hints: 2,
+    has_hints_up: true,
+  }
+
+  App.restore(saved)
+}
+
 test "a save is written and read as it always has been" {
   expect played([:hint, :whistle(:walk_up), :go_to_end, :next_level]).saved().encode() == sample
   expect App.load(sample).saved().encode() == sample
@@ -60,13 +80,6 @@ test "a save has every hill, and one of them is open" {
   expect App.restore(Save { ..saved, hills }) fails :hills
 }
 
-// Restores a game with this as its first hill, both when that's open and when it isn't.
-fn restore_first(first: SavedHill) -> App {
-  var saved = Save { ..App.new().saved(), open_hill: each(1, 2) }
-  saved.hills[0] = first
-  App.restore(saved)
-}
-
 test "whistles that a hill doesn't allow are damage, in the best too" {
   whistles = listed(
     each<List<(Beat, Command)>>(
@@ -94,19 +107,6 @@ test "a playhead past the win or the gap bars is damage, and so is a whistle pas
       SavedHill { ..won, whistles: listed([(0, :walk_up), (10, :lie_down)]) },
     )
   ) fails :in_hill(1, :playhead)
-}
-
-// Restores a game whose third hill has these whistles and two hints, and was never stepped.
-fn restore_unstepped(whistles: [(Beat, Command)]) -> App {
-  var saved = Save { ..App.new().saved(), open_hill: each(1, 3) }
-  saved.hills[2] = SavedHill {
-    ..SavedHill.untouched(),
-    whistles: listed(whistles),
-    hints: 2,
-    has_hints_up: true,
-  }
-
-  App.restore(saved)
 }
 
 test "a whistle past the gap bars is damage unless it's a hint that she's had" {
