@@ -1,5 +1,5 @@
 import ./grid
-import ./testing/keyboard { end, home, right, solution_keys }
+import ./testing/keyboard { end, home, keys_for, right, solution_keys }
 import ./testing/player { Player, screen_after, styled_after }
 
 // Steps from the start to dusk after these keys, and returns each beat at which his line changes.
@@ -39,6 +39,21 @@ test "the panel says why a dog who's walking up stands still" {
     (16, "walking up"),
     (19, "in the middle of the flock"),
   ]
+}
+
+test "the panel says when two pairs block each other until dusk" {
+  keys = "pp" + keys_for([
+    (0, :circle_right),
+    (27, :walk_up),
+    (40, :circle_right),
+    (43, :walk_up),
+    (48, :circle_right),
+  ])
+  (onward, beat) = each((right.repeat(4), 52), (end, 60))
+  screen = screen_after(keys + onward)
+  expect screen.beat() == beat and screen.field_row(grid.rows - 1).contains("B a b A ")
+  expect screen.panel().contains("B  cut off from her lamb")
+  expect screen.panel().contains("b  blocked from its mother")
 }
 
 test "Tab goes through the sheep, and each gives its reason" {

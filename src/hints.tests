@@ -2,7 +2,7 @@
 import ./dog { Command }
 import ./levels
 import ./plan { Refusal }
-import ./testing/keyboard { end, keys_for, left, right, unused_keys }
+import ./testing/keyboard { end, home, keys_for, left, right, unused_keys }
 import ./testing/player { Player, best_after, playhead_after_waiting, screen_after }
 import ./testing/samples { dusk_message }
 
@@ -153,6 +153,18 @@ test "t works at a win, where a whistle would be refused" {
   expect_win_at(won, 12)
   expect whistles_after(won + "ht") == [(0, :walk_up), (3, :walk_up)]
   expect_win_at(won + "ht", 9)
+}
+
+test "t can undo a win and lengthen the gap bars, and u brings both back" {
+  keys = "n" + end + home + "l" + right.repeat(20) + "w" + end
+  for won in [keys, keys + "htu"] {
+    expect_win_at(won, 31)
+    expect screen_after(won).gap_bars().size == 32
+  }
+
+  taken = screen_after(keys + "ht")
+  expect taken.whistles() == [(0, :circle_right), (20, :walk_up)] and taken.beat() == 31
+  expect taken.header().contains("pairs in 0/1") and taken.gap_bars().size == 61
 }
 
 test "every hint, once it's taken, wins its hill" {

@@ -50,6 +50,25 @@ test "no star is won while the terminal is too small to show it" {
   expect screen_after_shrinking(before, unseen).contains("hills ········")
 }
 
+test "a gather that's playing waits for a terminal that's too small, and then plays on" {
+  var player = Player.new("w ")
+  _ = player.look()
+  player.session.resize((70, 20))
+  for _ in 0..30 {
+    _ = player.look()
+    player.session.advance(100ms)
+  }
+
+  player.session.resize((80, 24))
+  for beat in 0..9 {
+    expect player.look().beat() == beat
+    player.wait_a_beat()
+  }
+
+  won = player.look()
+  expect won.beat() == 9 and won.message().starts_with("Every pair is in")
+}
+
 test "nothing happens to the game while the terminal is too small to show it" (seed: u64) {
   var rng = random.new(seed)
   letters = "wlrd[]x\x7fubcnpht\t ?"

@@ -4,6 +4,7 @@ import system { FsError }
 import unix
 import extra/tui { Mods }
 import server/scenarios { HostProcess, read_file, remove_file, set_disk_fault, wait, write_file }
+import ./levels
 import ./save_file { Trouble }
 import ./view { many_keys }
 import ./testing/keyboard { end, right }
@@ -114,6 +115,28 @@ test "q asks even if nothing has changed, and a second q quits anyway" with scen
     game = start_replaced()
     expect quit_anyway(game) == 1 and read_file(path) == "hello"
     expect game.terminal_output().contains("whistle: couldn't save {path}: {replaced}")
+  })
+}
+
+test "q writes a save again that was emptied, though the game hasn't changed" with scenarios {
+  on_machine(() => {
+    game = start()
+    game.type_text("w" + end)
+    wait(1s)
+    write_file(path, "")
+    expect quit(game) == 0
+    next = screen_of(start())
+    expect next.contains("hills ★·······") and next.best() == "best: 1 whistle, beat 9"
+  })
+}
+
+test "with no hint had, a refusal outlasts a key with no use, but not q" with scenarios {
+  on_machine(() => {
+    game = start_replaced()
+    expect press(game, "u").message() == "There's nothing to undo."
+    expect press(game, "z").message() == "There's nothing to undo."
+    expect question_after(game) == replaced_question
+    expect press(game, "z").message() == levels.all[0].brief
   })
 }
 

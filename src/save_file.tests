@@ -1,8 +1,8 @@
 // Opening, locking and writing the save, by the real main on a simulated machine.
 import random
 import server/scenarios {
-  HostProcess, main_host, power_loss, read_file, remove_file, run_command, start_command, wait,
-  write_file,
+  CommandResult, HostProcess, main_host, power_loss, read_file, remove_file, run_command,
+  start_command, wait, write_file,
 }
 import ./app { Action }
 import ./testing/keyboard { end, left, right }
@@ -165,6 +165,21 @@ test "--save with --no-save is a usage error" with scenarios {
   })
 }
 
+test "--help names both options" with scenarios {
+  on_machine(() => {
+    result = run_command("--help")
+    expect result.exit_code == 0
+    expect result.stdout.contains("--save FILE") and result.stdout.contains("--no-save")
+  })
+}
+
+test "an unknown option is a usage error" with scenarios {
+  on_machine(() => {
+    expect run_command("--nope")
+      == CommandResult { exit_code: 2, stderr: "whistle: unknown option --nope (see --help)\n" }
+  })
+}
+
 test "a damaged save is named, and left as it is" with scenarios {
   on_machine(() => {
     expect quit(start(), "w" + end + "nr" + right.repeat(8) + "w" + end + "[[]]" + end + "cnq") == 0
@@ -197,6 +212,15 @@ test "the lowest damaged hill is named, and can be reset without the others" wit
     for number in [8, 3] { edit_hill(number, untouched_hill) }
     back = press(start(), "pp")
     expect back.contains("hills ★·······") and back.contains("best: 1 whistle, beat 9")
+  })
+}
+
+test "a missing field outranks a lower hill that play couldn't give" with scenarios {
+  on_machine(() => {
+    expect quit(start()) == 0
+    edit_hill(2, untouched_hill.replace(`"hints":0`, `"hints":9`))
+    edit_hill(5, untouched_hill.replace(`"seen":0,`, ""))
+    expect run_command(usual) == refusal(path, "it's damaged: it's cut short, or isn't a save")
   })
 }
 

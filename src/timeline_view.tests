@@ -9,6 +9,16 @@ test "a whistle goes on the timeline, and stepping moves the animals" {
   expect screen.contains("beat 3") and screen.contains("@w") and screen.contains("A↓")
 }
 
+test "the ruler leaves out a number that the playhead would cover in part" {
+  (beat, ruler) = each(
+    (9, "0········▼10···"),
+    (10, "0·········▼···"),
+    (11, "0··········▼···"),
+    (12, "0·········10▼···"),
+  )
+  expect screen_after(right.repeat(beat)).ruler(0, ruler.char_count()) == ruler
+}
+
 test "a whistle can be shifted and removed" {
   expect screen_after("w]]]" + right + up + "[").contains("whistles    w───")
   expect screen_after("wx").contains("whistles left 2/2")
