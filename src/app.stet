@@ -4,9 +4,10 @@ import json
 import ./attempt { Attempt, Shift }
 import ./dog { Command }
 import ./levels { Level }
-import ./plan { Refusal, dusk }
+import ./plan { dusk }
 import ./save { Damage, Save, SavedHill }
 import ./win { Score }
+import ./refusal { Refusal }
 
 pub type Action =
   | step

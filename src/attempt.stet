@@ -1,11 +1,12 @@
 // One level in play: its timeline, the playhead, and what the player can do to them.
 import ./dog { Command }
 import ./levels { Level, Solution }
-import ./plan { Beat, Plan, Refusal, Whistle, dusk }
+import ./plan { Beat, Plan, Whistle, dusk }
 import ./save { Flaw, SavedHill }
 import ./scene { Scene, SheepId }
 import ./timeline { Timeline, same_plan_same_gather }
 import ./win { Score, Win, score_of }
+import ./refusal { Refusal }
 
 // One step to undo: the plan and the playhead before a change.
 data Change {

@@ -1,10 +1,10 @@
 // Asking for hints with h, and taking them with t.
 import ./dog { Command }
 import ./levels
-import ./plan { Refusal }
 import ./testing/keyboard { end, home, keys_for, left, right, unused_keys }
 import ./testing/player { Player, best_after, playhead_after_waiting, screen_after }
 import ./testing/samples { dusk_message }
+import ./refusal { Refusal }
 
 fn message_after(keys: Str) -> Text { screen_after(keys).message() }
 

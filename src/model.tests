@@ -5,11 +5,11 @@ import ./app { App }
 import ./dog { Command }
 import ./hill { Hill }
 import ./levels { Level }
-import ./plan { Refusal }
 import ./scene { Scene }
 import ./testing/keyboard { down, end, home, left, random_keys, right, unused_keys, up }
 import ./testing/player { Player }
 import ./testing/samples { dusk_message }
+import ./refusal { Refusal }
 
 // The whistles and the playhead before a change, and the farthest that the bars have reached, from
 // just before it until now.
