@@ -7,9 +7,9 @@ import ./field_view
 import ./flock_view
 import ./grid
 import ./help_view
+import ./messages
 import ./palette
 import ./timeline_view
-import ./win { score_of }
 
 const width = 80
 const height = 24
@@ -80,7 +80,7 @@ fn game(app: App) {
   })
 
   // The longest reasons for not saving need a third row, which they take from the footer.
-  (message, style) = status(app)
+  (message, style) = messages.status(app, width)
   ui.column(height: if app.message() is :question(_) { :fit } else { :fixed(2) }, () => {
     ui.text(message, style: style)
   })
@@ -151,55 +151,4 @@ fn header(app: App, has_save_failed: Bool) {
 // A mark for each hill, which is a star once it's won.
 fn progress(app: App) -> Text {
   app.hills_won().map(is_won => if is_won { "★" } else { "·" }).join("")
-}
-
-fn victory(app: App) -> Text {
-  (heard, her_beat) = score_of(app.attempt.timeline)
-  (needed, his_beat) = app.attempt.shepherds_score()
-  verdict = if heard < needed {
-    "Even the old shepherd needs {needed}!"
-  } else if heard > needed {
-    "The old shepherd does it with {needed}."
-  } else if her_beat > his_beat {
-    "The old shepherd does it by beat {his_beat}."
-  } else {
-    "The old shepherd does no better."
-  }
-
-  onward = if app.hills_won().all(is_won => is_won) {
-    "That's every hill gathered. That'll do!"
-  } else {
-    "Press n for the next hill."
-  }
-
-  "Every pair is in, with {heard.with_noun("whistle", "whistles")}. {verdict}\n{onward}"
-}
-
-fn question(reason: Str) -> Text {
-  news = "Couldn't save the game: {reason}."
-  separator = if news.char_count() <= width { "\n" } else { " " }
-  "{news}{separator}Press q to quit anyway, or any other key to play on."
-}
-
-fn status(app: App) -> (Text, Style) {
-  match app.message() {
-    :question(reason) => (question(reason), palette.bad)
-    :refusal(refusal) => (refusal.message, palette.bad)
-    :hints => (hint(app), Style {})
-    :win => (victory(app), palette.good)
-    :dusk => ("Dusk, and there are sheep still out. Rewind, and shift a whistle.", palette.bad)
-    :brief => (app.level().brief, Style {})
-  }
-}
-
-fn hint(app: App) -> Text {
-  solution = app.level().solution
-  known = app.attempt.hints_had().map(((beat, command)) => "{command.title} at beat {beat}")
-  ending = if known.size < solution.size {
-    "… (h for more, t to take)"
-  } else {
-    ". (h to hide, t to take)"
-  }
-
-  "The old shepherd whistles {known.join(", then ")}{ending}"
 }

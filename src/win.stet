@@ -67,3 +67,18 @@ pub fn score_of(won: Timeline) -> Score {
   beat = won.last_beat()
   (won.plan.before(beat).used(), beat)
 }
+
+// How the old shepherd's win compares with hers. The numbers are his.
+pub type Verdict =
+  | he_needs_more(whistles: Int)
+  | he_needs_fewer(whistles: Int)
+  | he_is_sooner(beat: Int)
+  | he_is_no_better
+
+pub fn verdict(hers: Score, his: Score) -> Verdict {
+  (heard, her_beat) = hers
+  (needed, his_beat) = his
+  if needed > heard { return :he_needs_more(needed) }
+  if needed < heard { return :he_needs_fewer(needed) }
+  if his_beat < her_beat { :he_is_sooner(his_beat) } else { :he_is_no_better }
+}
