@@ -1,5 +1,5 @@
 import extra/tui { Mods }
-import ./view { many_keys }
+import ./keys { many_keys }
 import ./testing/keyboard { right }
 import ./testing/player { Player, screen_after }
 

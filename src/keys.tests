@@ -21,6 +21,12 @@ fn screen_after_shrinking(before: Str, unseen: Str) -> Screen {
   player.look()
 }
 
+// All that the game has a use for, and some that it hasn't.
+pub fn many_keys() -> List<Key> {
+  keys: List<Key> = [:enter, :escape, :page_up, :page_down, :insert, :delete, :function(1)]
+  keys + bindings.map(binding => binding.0) + "lrwdqzCQZé".char_list().map(char => Key.char(char))
+}
+
 test "Space plays the gather until it's over" {
   var player = Player.new("w ")
   for _ in 0..20 {

@@ -6,7 +6,7 @@ import extra/tui { Mods }
 import server/scenarios { HostProcess, read_file, remove_file, set_disk_fault, wait, write_file }
 import ./levels
 import ./save_file { Trouble }
-import ./view { many_keys }
+import ./keys { many_keys }
 import ./testing/keyboard { end, right }
 import ./testing/machine {
   on_machine, path, press, question_after, quit, quit_anyway, screen_of, start,

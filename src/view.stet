@@ -1,42 +1,17 @@
-// What the screen shows, and what each key does.
+// Lays out the screen.
 import extra/term_ui as ui
-import extra/tui { Key, Mods, Style }
-import ./app { Action, App }
-import ./dog { Command }
+import ./app { App }
 import ./field_view
 import ./flock_view
 import ./grid
 import ./help_view
+import ./keys
 import ./messages
 import ./palette
 import ./timeline_view
 
 const width = 80
 const height = 24
-const beat_time = 220ms
-
-const bindings: List<(Key, Action)> = [
-  (:right, :step),
-  (:left, :rewind),
-  (:home, :go_to_start),
-  (:end, :go_to_end),
-  (:up, :previous_whistle),
-  (:down, :next_whistle),
-  (:char(' '), :play_or_pause),
-  (:char('['), :shift(:earlier)),
-  (:char(']'), :shift(:later)),
-  (:char('x'), :remove_whistle),
-  (:backspace, :remove_whistle),
-  (:char('c'), :clear),
-  (:char('u'), :undo),
-  (:char('b'), :recall_best),
-  (:char('h'), :hint),
-  (:char('t'), :take_hints),
-  (:tab, :next_sheep),
-  (:char('n'), :next_level),
-  (:char('p'), :previous_level),
-  (:char('?'), :toggle_help),
-]
 
 // This runs again after every key or timer, so it changes the state only inside a handler. It
 // leaves a q that has to save first to its caller.
@@ -62,7 +37,7 @@ pub fn show(edit app: App, has_save_failed: Bool = false) {
     })
 
     // The game takes keys and plays on only while it can be seen.
-    handle_keys(edit app)
+    keys.handle(edit app)
   })
 }
 
@@ -86,45 +61,6 @@ fn game(app: App) {
   })
 
   ui.column(height: :fill, help_view.footer)
-}
-
-// Keeps every key from the game. Ctrl-C and Ctrl-Z still have to get through.
-fn take_any_key(handle: fn(Key, Mods)) {
-  ui.intercept_keys(event => {
-    :key(key, mods) = event else return false
-    if mods is :ctrl and key is :char('c') | :char('z') { return false }
-    handle(key, mods)
-    true
-  })
-}
-
-fn handle_keys(edit app: App) {
-  if app.shows_help { take_any_key((_, _) => app.act(:toggle_help)) }
-  if app.quitting is :saving {
-    take_any_key((_, _) => {})
-  }
-
-  if app.quitting is :asking(_) {
-    take_any_key((key, mods) => {
-      if key is :char('q') and mods is :plain { ui.quit() } else { app.play_on() }
-    })
-  }
-
-  for (key, action) in bindings {
-    if ui.is_pressed(key) { app.act(action) }
-  }
-
-  for command in Command.all {
-    if ui.is_pressed(:char(command.key)) { app.act(:whistle(command)) }
-  }
-
-  // This gets only the keys that nothing above took, and passes them on.
-  ui.on_event(event => {
-    if event is :key(_, _) { app.press_unused_key() }
-    false
-  })
-
-  if app.is_playing and ui.every("beat", beat_time) { app.tick() }
 }
 
 // The longest name of a hill leaves just enough room for the warning.

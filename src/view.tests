@@ -48,12 +48,6 @@ fn expect_true_screen(screen: Screen, app: App) {
     .contains(reasons.last_move(attempt.timeline.scenes, attempt.playhead, attempt.chosen_sheep))
 }
 
-// All that the game has a use for, and some that it hasn't.
-pub fn many_keys() -> List<Key> {
-  keys: List<Key> = [:enter, :escape, :page_up, :page_down, :insert, :delete, :function(1)]
-  keys + bindings.map(binding => binding.0) + "lrwdqzCQZé".char_list().map(char => Key.char(char))
-}
-
 test "the first screen has the hill, the animals and the brief" {
   screen = screen_after("")
   expect screen.contains("▒▒##......##▒▒") and screen.contains("@d") and screen.contains("Press w")

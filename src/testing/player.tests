@@ -2,6 +2,7 @@
 import extra/term_ui as ui
 import extra/tui { Key, Mods, Style }
 import ../app { App }
+import ../keys { beat_time }
 import ../view
 import ./screen { Screen }
 
@@ -18,7 +19,7 @@ pub fn Player.press(edit self, keys: Str) { @session.send_keys(keys) }
 
 pub fn Player.press_with(edit self, key: Key, mods: Mods) { @session.send_event(:key(key, mods)) }
 
-pub fn Player.wait_a_beat(edit self) { @session.advance(220ms) }
+pub fn Player.wait_a_beat(edit self) { @session.advance(beat_time) }
 
 pub fn Player.look(edit self) -> Screen { Screen { text: @frame().text() } }
 
