@@ -5,18 +5,19 @@ import ./dog { Command }
 import ./palette
 import ./sheep { max_gap }
 
-const paragraphs: List<Text> = [
-  "Bring every ewe (A) and her lamb (a) into the pen before dusk, with the few whistles "
-    + "that you have. The same whistles always give the same gather.",
-  "The dog (@) keeps to a command until the next. Dots show his path. He circles the ewes "
-    + "clockwise for left, and the other way for right. Sheep move away from him within his "
-    + "reach, which shrinks when he lies down. A colon marks the grass (:) and heather (:\") "
-    + "within it. With 256 colors they're lighter too.",
-  "A lamb rests for a beat after each step, and for two in heather (\"\"). A ewe who's more "
-    + "than {max_gap} steps from her lamb runs back to it, dog or no dog. The gap bars under "
-    + "the timeline show that coming, and ! is where it happened.\n"
-    + "Sheep can't cross walls (▒▒) or water (~~), but the dog can.",
-]
+const about_the_aim: Text = "Bring every ewe (A) and her lamb (a) into the pen before dusk, with "
+  + "the few whistles that you have. The same whistles always give the same gather."
+
+const about_the_dog: Text = "The dog (@) keeps to a command until the next. Dots show his path. He "
+  + "circles the ewes clockwise for left, and the other way for right. Sheep move away from him "
+  + "within his reach, which shrinks when he lies down. A colon marks the grass (:) and heather "
+  + "(:\") within it. With 256 colors they're lighter too."
+
+const about_lambs: Text = "A lamb rests for a beat after each step, and for two in heather (\"\"). "
+  + "A ewe who's more than {max_gap} steps from her lamb runs back to it, dog or no dog. The gap "
+  + "bars under the timeline show that coming, and ! is where it happened."
+
+const about_walls = "Sheep can't cross walls (▒▒) or water (~~), but the dog can."
 
 const keys: List<(Text, Text)> = [
   ("l r w d", "whistle at this beat: circle left, circle right, walk up, lie down"),
@@ -32,7 +33,15 @@ const keys: List<(Text, Text)> = [
 pub fn page() {
   ui.label("")
   ui.column(gap: 1, () => {
-    for paragraph in paragraphs { ui.text(paragraph) }
+    ui.text(about_the_aim)
+    ui.text(about_the_dog)
+
+    // The page fills all 24 rows, so there's no blank one to spare between these two.
+    ui.column(() => {
+      ui.text(about_lambs)
+      ui.text(about_walls)
+    })
+
     ui.column(() => {
       for (names, meaning) in keys {
         ui.styled_text([
