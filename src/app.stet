@@ -36,6 +36,9 @@ pub type Message = question(reason: Text) | refusal(Refusal) | hints | win | dus
 // Quitting saves the game first, and if that fails, it tells her why and asks again.
 pub type Quitting = no | saving | asking(reason: Text)
 
+// What her last key brought up. It lasts until her next, and covers the news of dusk or a win.
+type Reply = nothing | refusal(Refusal) | hints
+
 pub type App {
   pub readonly level_index: Size = 0,
   pub readonly attempt: Attempt,
@@ -43,10 +46,7 @@ pub type App {
   set_aside: Map<Int, Attempt> = Map(),
   pub readonly is_playing: Bool = false,
   pub readonly shows_help: Bool = false,
-  // Why the last action did nothing, if it was refused.
-  refusal: Refusal? = none,
-  // Whether the last key asked for hints. Only then do they cover the news of dusk or a win.
-  has_just_asked: Bool = false,
+  reply: Reply = :nothing,
   pub readonly quitting: Quitting = :no,
 }
   // Moving between hills never mixes them up.
@@ -179,16 +179,15 @@ pub fn App.hills_won(self) -> List<Bool> {
 
 pub fn App.message(self) -> Message {
   if @quitting is :asking(reason) { return :question(reason) }
-  if @refusal is some(refusal) { return :refusal(refusal) }
-  if @attempt.has_hints_up and (@has_just_asked or not @attempt.is_over()) { return :hints }
+  if @reply is :refusal(refusal) { return :refusal(refusal) }
+  if @attempt.has_hints_up and (@reply is :hints or not @attempt.is_over()) { return :hints }
   if @attempt.is_won() { return :win }
   if @attempt.is_over() { :dusk } else { :brief }
 }
 
-// Any action pauses a gather that's playing.
 pub fn App.act(edit self, action: Action) {
   // Only a refusal or asking for hints can hide how a gather ended, and no step is refused.
-  claim if action is not :hint and @refusal is none { @tells_outcome() }
+  claim if action is not :hint and @reply is not :refusal(_) { @tells_outcome() }
   claim if action is :step | :go_to_end | :next_whistle { @tells_outcome() }
 
   // No hint is given away unseen, or while she can't see the ones before it.
@@ -212,10 +211,10 @@ pub fn App.act(edit self, action: Action) {
   }
 
   could_see_hints = @message() is :hints
-  was_playing = replace(edit @is_playing, false)
+  was_playing = @is_playing
+  @interrupt()
   @quitting = :no
-  @refusal = none
-  @has_just_asked = action is :hint
+  if action is :hint { @reply = :hints }
   {
     match action {
       :step => @attempt.go_to(@attempt.playhead + 1)
@@ -239,23 +238,24 @@ pub fn App.act(edit self, action: Action) {
       :toggle_help => @shows_help = not @shows_help
     }
   } catch refusal {
-    @refusal = refusal
+    @reply = :refusal(refusal)
   }
 }
 
 // A key with no action still counts as the one key for which hints cover a message, or are covered.
 pub fn App.press_unused_key(edit self) {
-  if not @attempt.has_hints_up { return }
-  @refusal = none
-  @has_just_asked = false
+  if @attempt.has_hints_up { @reply = :nothing }
 }
 
-// Like an action, this pauses the game and ends a refusal.
-pub fn App.start_quitting(edit self) {
-  @quitting = :saving
+// Pauses a gather that's playing, and ends the reply to her last key.
+pub fn App.interrupt(edit self) {
   @is_playing = false
-  @refusal = none
-  @has_just_asked = false
+  @reply = :nothing
+}
+
+pub fn App.start_quitting(edit self) {
+  @interrupt()
+  @quitting = :saving
 }
 
 pub fn App.ask_to_quit_anyway(edit self, take reason: Text) { @quitting = :asking(reason) }
