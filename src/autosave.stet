@@ -15,26 +15,18 @@ const game_changed = tasks.Notify.new()
 pub const news = tasks.Notify.new()
 
 // How the screen and the saving task talk to each other.
-pub shared port Autosave = Progress {
-  offer,
-  request_final,
-  trouble,
-  is_behind,
-  is_urgent,
-  has_saved_final,
-  begin_save,
-  end_save,
-}
+pub shared port Autosave = Progress { offer, save_now, stage, trouble, begin_save, end_save }
+
+// How far the latest game has got toward the disk. One that's `due` waits for the rest to end, and
+// one that's `urgent` doesn't. Once it has been `tried`, `trouble` says whether that failed.
+pub type Stage = due | urgent | writing | tried
 
 pub type Progress {
   // This is none for a game that isn't saved.
   latest: Save?,
-  has_change: Bool = false,
-  is_saving: Bool = false,
+  latest_stage: Stage = :tried,
   // Why the last try failed, if it did.
   last_trouble: Trouble? = none,
-  // Whether she has asked to quit with `latest` as it is.
-  is_final: Bool = false,
 }
 
 // `opened` is the game as it starts, which needs no saving.
@@ -46,37 +38,31 @@ pub fn Progress.off() -> Progress { Progress { latest: none } }
 fn Progress.offer(edit self, take current: Save) {
   if @latest is none or @latest == current { return }
   @latest = current
-  @is_final = false
-  @has_change = true
+  @latest_stage = :due
   game_changed.wake_all()
 }
 
 // Has the game saved even if it hasn't changed, since something may have happened to the file.
-fn Progress.request_final(edit self) {
+fn Progress.save_now(edit self) {
   if @latest is none { return }
-  @is_final = true
-  @has_change = true
+  @latest_stage = :urgent
   game_changed.wake_all()
 }
 
+fn Progress.stage(self) -> Stage { @latest_stage }
+
 fn Progress.trouble(self) -> Trouble? { @last_trouble }
 
-fn Progress.is_behind(self) -> Bool { @has_change or @is_saving }
-
-fn Progress.is_urgent(self) -> Bool { @is_final and @has_change }
-
-fn Progress.has_saved_final(self) -> Bool {
-  @is_final and not @is_behind() and @last_trouble is none
-}
-
-// Returns the game if it has changed since the last try.
+// Returns the game if it's waiting to be saved.
 fn Progress.begin_save(edit self) -> Save? {
-  @is_saving = replace(edit @has_change, false)
-  if @is_saving { @latest } else { none }
+  if @latest_stage is not :due | :urgent { return none }
+  @latest_stage = :writing
+  @latest
 }
 
 fn Progress.end_save(edit self, trouble: Trouble?) {
-  @is_saving = false
+  // A change that came during the write is still waiting.
+  if @latest_stage is :writing { @latest_stage = :tried }
   @last_trouble = trouble
   news.wake_all()
 }
@@ -87,11 +73,11 @@ pub fn run(edit file: SaveFile) {
     var trouble: Trouble? = none
     file.write(saved) catch e { trouble = e }
     Autosave.end_save(trouble)
-    _ = game_changed.wait_until(rest, () => Autosave.is_urgent())
+    _ = game_changed.wait_until(rest, () => Autosave.stage() is :urgent)
   }
 }
 
 // Waits until every change so far has been tried.
 pub fn catch_up() {
-  _ = news.wait_until(patience, () => not Autosave.is_behind())
+  _ = news.wait_until(patience, () => Autosave.stage() is :tried)
 }

@@ -33,10 +33,10 @@ fn show_and_offer(edit app: App) {
   Autosave.offer(app.saved())
   if ui.is_pressed(:char('q')) {
     app.start_quitting()
-    Autosave.request_final()
+    Autosave.save_now()
   }
 
-  if app.quitting is :saving and not Autosave.is_behind() { quit_or_ask(edit app) }
+  if app.quitting is :saving and Autosave.stage() is :tried { quit_or_ask(edit app) }
 
   // Ctrl-Z stops the saving too, and a suspended game may never be resumed.
   ui.intercept_keys(event => {
@@ -100,7 +100,9 @@ fn play_saved(take file: SaveFile) -> u8 {
     }
 
     // If q has saved the game, another try could only fail when it's too late to ask.
-    if Autosave.has_saved_final() { code } else { save_at_end(app, edit file, code) }
+    has_saved =
+      app.quitting is :saving and Autosave.stage() is :tried and Autosave.trouble() is none
+    if has_saved { code } else { save_at_end(app, edit file, code) }
   }
 }
 
