@@ -31,10 +31,7 @@ pub type Action =
   | toggle_help
 
 // What the player is told, under the timeline.
-pub type Message = question(reason: Text) | refusal(Refusal) | hints | win | dusk | brief
-
-// Quitting saves the game first, and if that fails, it tells her why and asks again.
-pub type Quitting = no | saving | asking(reason: Text)
+pub type Message = refusal(Refusal) | hints | win | dusk | brief
 
 // What her last key brought up. It lasts until her next, and covers the news of dusk or a win.
 type Reply = nothing | refusal(Refusal) | hints
@@ -47,7 +44,6 @@ pub type App {
   pub readonly is_playing: Bool = false,
   pub readonly shows_help: Bool = false,
   reply: Reply = :nothing,
-  pub readonly quitting: Quitting = :no,
 }
   // Moving between hills never mixes them up.
   claim is_attempt_at(@attempt, @level_index)
@@ -178,7 +174,6 @@ pub fn App.hills_won(self) -> List<Bool> {
 }
 
 pub fn App.message(self) -> Message {
-  if @quitting is :asking(reason) { return :question(reason) }
   if @reply is :refusal(refusal) { return :refusal(refusal) }
   if @attempt.has_hints_up and (@reply is :hints or not @attempt.is_over()) { return :hints }
   if @attempt.is_won() { return :win }
@@ -213,7 +208,6 @@ pub fn App.act(edit self, action: Action) {
   could_see_hints = @message() is :hints
   was_playing = @is_playing
   @interrupt()
-  @quitting = :no
   if action is :hint { @reply = :hints }
   {
     match action {
@@ -252,15 +246,6 @@ pub fn App.interrupt(edit self) {
   @is_playing = false
   @reply = :nothing
 }
-
-pub fn App.start_quitting(edit self) {
-  @interrupt()
-  @quitting = :saving
-}
-
-pub fn App.ask_to_quit_anyway(edit self, take reason: Text) { @quitting = :asking(reason) }
-
-pub fn App.play_on(edit self) { @quitting = :no }
 
 // The last level is followed by the first.
 fn App.change_level(edit self, offset: Int) {

@@ -93,7 +93,7 @@ test "a gather that plays to its end says how it ended, over the hints" {
   (keys, news) = each(("hw ", "Every pair is in"), ("h ", dusk_message))
   var player = Player.new(keys)
   expect player.look().contains("(h to hide, t to take)")
-  while player.app.is_playing {
+  while player.sitting.app.is_playing {
     player.wait_a_beat()
     _ = player.look()
   }

@@ -2,7 +2,9 @@
 import extra/term_ui as ui
 import extra/tui { Key, Mods }
 import ./app { Action, App }
+import ./autosave
 import ./dog { Command }
+import ./quitting { Quitting }
 
 // How long each beat lasts after Space.
 pub const beat_time = 220ms
@@ -30,17 +32,15 @@ const bindings: List<(Key, Action)> = [
   (:char('?'), :toggle_help),
 ]
 
-pub fn handle(edit app: App) {
-  if app.shows_help { take_any_key((_, _) => app.act(:toggle_help)) }
-  if app.quitting is :saving {
-    take_any_key((_, _) => {})
-  }
+// `is_visible` is false while the terminal is too small to show the game.
+pub fn handle(edit app: App, edit quitting: Quitting, is_visible: Bool) {
+  ui.intercept_keys(event => {
+    :key(key, mods) = event else return false
+    intercept(key, mods, edit app, edit quitting, is_visible)
+  })
 
-  if app.quitting is :asking(_) {
-    take_any_key((key, mods) => {
-      if key is :char('q') and mods is :plain { ui.quit() } else { app.play_on() }
-    })
-  }
+  // The game takes its own keys and plays on only while it can be seen.
+  if not is_visible { return }
 
   for (key, action) in bindings {
     if ui.is_pressed(key) { app.act(action) }
@@ -59,12 +59,25 @@ pub fn handle(edit app: App) {
   if app.is_playing and ui.every("beat", beat_time) { app.tick() }
 }
 
-// Keeps every key from the game. Ctrl-C and Ctrl-Z still have to get through.
-fn take_any_key(handle: fn(Key, Mods)) {
-  ui.intercept_keys(event => {
-    :key(key, mods) = event else return false
-    if mods is :ctrl and key is :char('c') | :char('z') { return false }
-    handle(key, mods)
-    true
-  })
+// Sees each key before the game does, and returns true to keep it from the game.
+fn intercept(
+  key: Key,
+  mods: Mods,
+  edit app: App,
+  edit quitting: Quitting,
+  is_visible: Bool,
+) -> Bool {
+  // Ctrl-C and Ctrl-Z always get through, to quit and to suspend.
+  if mods is :ctrl and key is :char('c') | :char('z') {
+    // Ctrl-Z stops the saving too, and a suspended game may never be resumed.
+    if key is :char('z') { autosave.catch_up() }
+    return false
+  }
+
+  if is_visible and app.shows_help {
+    app.act(:toggle_help)
+    return true
+  }
+
+  quitting.take_key(key, mods, edit app, is_visible)
 }

@@ -34,7 +34,7 @@ test "Space plays the gather until it's over" {
     player.wait_a_beat()
   }
 
-  expect player.app.attempt.is_won() and not player.app.is_playing
+  expect player.sitting.app.attempt.is_won() and not player.sitting.app.is_playing
 }
 
 test "a gather plays a beat at a time, until a key pauses it" {
@@ -92,10 +92,11 @@ test "any keys leave a whole screen, and the gather that the whistles give afres
     player.press(keys[rng.below(keys.size)])
     player.wait_a_beat()
     expect not player.look().contains("…")
-    expect player.app.attempt.playhead <= player.app.attempt.timeline.farthest_beat()
+    expect player.sitting.app.attempt.playhead
+      <= player.sitting.app.attempt.timeline.farthest_beat()
   }
 
-  timeline = player.app.attempt.timeline
-  expect timeline.scenes == player.app.level().open().with_plan(timeline.plan).scenes
-  expect timeline.plan.used() <= player.app.level().allowance
+  timeline = player.sitting.app.attempt.timeline
+  expect timeline.scenes == player.sitting.app.level().open().with_plan(timeline.plan).scenes
+  expect timeline.plan.used() <= player.sitting.app.level().allowance
 }

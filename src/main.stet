@@ -11,7 +11,7 @@ import extra/term_ui as ui
 import ./app { App }
 import ./autosave { Autosave, Progress }
 import ./save_file { SaveFile }
-import ./view
+import ./sitting { Sitting }
 
 // Whistle Them Down the Hill: a puzzle of timing a sheepdog's commands.
 data Options {
@@ -24,39 +24,13 @@ Options is cli.Cli { save as "--save FILE" }
 // How long the program has to finish after a signal such as SIGTERM.
 const time_to_stop = 5s
 
-// Time to read and drop the keys that she typed while a slow save held up the whole program.
-// Without it, an impatient second q would answer a question that she hadn't seen.
-const question_delay = 20ms
-
-fn show_and_offer(edit app: App) {
-  view.show(edit app, Autosave.trouble() is not none)
-  Autosave.offer(app.saved())
-  if ui.is_pressed(:char('q')) {
-    app.start_quitting()
-    Autosave.save_now()
-  }
-
-  if app.quitting is :saving and Autosave.stage() is :tried { quit_or_ask(edit app) }
-
-  // Ctrl-Z stops the saving too, and a suspended game may never be resumed.
-  ui.intercept_keys(event => {
-    if event is :key(:char('z'), :ctrl) { autosave.catch_up() }
-    false
-  })
-}
-
-fn quit_or_ask(edit app: App) {
-  trouble = Autosave.trouble() else return ui.quit()
-  if ui.after("question", question_delay) { app.ask_to_quit_anyway(trouble.message().unquoted()) }
-}
-
 // Takes over the terminal, runs the view until it ends, and then puts the terminal back.
-fn run_on_screen(edit app: App) -> ui.Ending {
+fn run_on_screen(edit sitting: Sitting) -> ui.Ending {
   (ending, received) = terminal.full_screen(time_to_stop, screen => with ScreenIo = screen.io() {
     ui.run(
-      edit app,
+      edit sitting,
       ui.Options { uses_mouse: false, redraw_on: autosave.news },
-      (edit draft, edit provider) => with ui.View = edit provider { show_and_offer(edit draft) },
+      (edit draft, edit provider) => with ui.View = edit provider { draft.update() },
     )
   })
 
@@ -73,25 +47,30 @@ fn exit_code(ending: ui.Ending) -> u8 {
 }
 
 fn play_unsaved() -> u8 {
-  var app = App.new()
+  var sitting = Sitting { app: App.new() }
   with Autosave = Progress.off() {
-    exit_code(run_on_screen(edit app)) catch e {
+    exit_code(run_on_screen(edit sitting)) catch e {
       io.report(1, "whistle: can't use the terminal: {e}")
     }
   }
 }
 
-fn run_and_save(edit app: App, edit file: SaveFile) -> ui.Ending {
-  tasks.cancel_when_with(edit file, () => run_on_screen(edit app), lent => autosave.run(edit lent))
+fn run_and_save(edit sitting: Sitting, edit file: SaveFile) -> ui.Ending {
+  tasks.cancel_when_with(
+    edit file,
+    () => run_on_screen(edit sitting),
+    lent => autosave.run(edit lent),
+  )
 }
 
 fn play_saved(take file: SaveFile) -> u8 {
-  var app = file.open() catch trouble {
+  app = file.open() catch trouble {
     return io.report(1, "whistle: can't open {file.path}: {trouble.message()}")
   }
 
-  with Autosave = Progress.new(app.saved()) {
-    code = exit_code(run_and_save(edit app, edit file)) catch e {
+  var sitting = Sitting { app }
+  with Autosave = Progress.new(sitting.app.saved()) {
+    code = exit_code(run_and_save(edit sitting, edit file)) catch e {
       failed = io.report(1, "whistle: can't use the terminal: {e}")
 
       // A terminal that was there may have failed after she had played.
@@ -100,9 +79,7 @@ fn play_saved(take file: SaveFile) -> u8 {
     }
 
     // If q has saved the game, another try could only fail when it's too late to ask.
-    has_saved =
-      app.quitting is :saving and Autosave.stage() is :tried and Autosave.trouble() is none
-    if has_saved { code } else { save_at_end(app, edit file, code) }
+    if sitting.quitting.has_saved() { code } else { save_at_end(sitting.app, edit file, code) }
   }
 }
 

@@ -2,12 +2,14 @@
 import extra/tui { Style }
 import ./app { App }
 import ./palette
+import ./quitting { Quitting }
+import ./save_file { Trouble }
 import ./win { score_of }
 
 // `width` is how many characters fit in a row.
-pub fn status(app: App, width: Int) -> (Text, Style) {
+pub fn status(app: App, quitting: Quitting, width: Int) -> (Text, Style) {
+  if quitting is :asking(trouble) { return (question(trouble, width), palette.bad) }
   match app.message() {
-    :question(reason) => (question(reason, width), palette.bad)
     :refusal(refusal) => (refusal.message, palette.bad)
     :hints => (hints(app), Style {})
     :win => (victory(app), palette.good)
@@ -16,8 +18,8 @@ pub fn status(app: App, width: Int) -> (Text, Style) {
   }
 }
 
-fn question(reason: Str, width: Int) -> Text {
-  news = "Couldn't save the game: {reason}."
+fn question(trouble: Trouble, width: Int) -> Text {
+  news = "Couldn't save the game: {trouble.message()}."
   separator = if news.char_count() <= width { "\n" } else { " " }
   "{news}{separator}Press q to quit anyway, or any other key to play on."
 }

@@ -197,7 +197,7 @@ fn expect_same_as_model(keys: [Text]) {
     if key == "n" { index = (index + 1) % hills.size }
     if key == "p" { index = (index + hills.size - 1) % hills.size }
     if key == restart {
-      player.app = App.load(player.app.saved().encode())
+      player.sitting.app = App.load(player.sitting.app.saved().encode())
     } else {
       player.press(key)
     }
@@ -208,7 +208,7 @@ fn expect_same_as_model(keys: [Text]) {
     if key == restart {
       for edit left_hill in hills { left_hill.come_back() }
     } else {
-      hills[index].press(key, level, player.app.attempt.timeline.hill)
+      hills[index].press(key, level, player.sitting.app.attempt.timeline.hill)
     }
 
     model = hills[index]
@@ -222,9 +222,9 @@ fn expect_same_as_model(keys: [Text]) {
     expect screen.gap_bars().size == min(model.bars_to, model.won_at else 60) + 1
     model.expect_message(screen.message(), level)
     expect screen.best() == model.best_text()
-    expect player.app.attempt.timeline.plan.used() == model.whistles.size
+    expect player.sitting.app.attempt.timeline.plan.used() == model.whistles.size
     for (beat, command) in model.whistles {
-      expect player.app.attempt.timeline.plan.whistles[beat] == command
+      expect player.sitting.app.attempt.timeline.plan.whistles[beat] == command
       expect screen.whistle_mark(beat) == "{command.key}"
     }
   }

@@ -2,11 +2,9 @@
 import sim
 import system { FsError }
 import unix
-import extra/tui { Mods }
 import server/scenarios { HostProcess, read_file, remove_file, set_disk_fault, wait, write_file }
-import ./levels
-import ./save_file { Trouble }
 import ./keys { many_keys }
+import ./levels
 import ./testing/keyboard { end, right }
 import ./testing/machine {
   on_machine, path, press, question_after, quit, quit_anyway, screen_of, start,
@@ -14,12 +12,16 @@ import ./testing/machine {
 import ./testing/player { Player, screen_after }
 import ./testing/samples { choice }
 
-// The game after these keys, once it has failed to save and is asking whether to quit.
+// A player who has typed these keys and then q, and is being asked whether to quit anyway.
 fn asking_after(keys: Str, trouble: Trouble = :replaced) -> Player {
-  var player = Player.new(keys)
+  var player = Player.new(keys + "q")
+  player.trouble = trouble
   _ = player.look()
-  player.app.start_quitting()
-  player.app.ask_to_quit_anyway(trouble.message().unquoted())
+  player.session.advance(question_delay)
+  _ = player.look()
+
+  // The question stays without the trouble, and the screen can then be compared with a plain one.
+  player.trouble = none
   player
 }
 

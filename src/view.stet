@@ -5,43 +5,37 @@ import ./field_view
 import ./flock_view
 import ./grid
 import ./help_view
-import ./keys
 import ./messages
 import ./palette
+import ./quitting { Quitting }
 import ./timeline_view
 
 const width = 80
 const height = 24
 
-// This runs again after every key or timer, so it changes the state only inside a handler. It
-// leaves a q that has to save first to its caller.
-pub fn show(edit app: App, has_save_failed: Bool = false) {
-  ui.with_size((columns, rows) => {
-    if columns < width or rows < height {
-      ui.text("Make the terminal at least {width} by {height}, or press q to quit.")
-      if has_save_failed { save_warning() }
-      if ui.is_pressed(:char('q')) { ui.quit() }
-      return
-    }
+pub fn fits(columns: Int, rows: Int) -> Bool { columns >= width and rows >= height }
 
-    ui.row(padding: ((columns - width) / 2, (rows - height) / 2), () => {
-      ui.column(width: :fixed(width), height: :fixed(height), () => {
-        if app.shows_help {
-          title("Whistle Them Down the Hill", has_save_failed)
-          help_view.page()
-        } else {
-          header(app, has_save_failed)
-          game(app)
-        }
-      })
+pub fn show(app: App, quitting: Quitting, has_save_failed: Bool, columns: Size, rows: Size) {
+  if not fits(columns, rows) {
+    ui.text("Make the terminal at least {width} by {height}, or press q to quit.")
+    if has_save_failed { save_warning() }
+    return
+  }
+
+  ui.row(padding: ((columns - width) / 2, (rows - height) / 2), () => {
+    ui.column(width: :fixed(width), height: :fixed(height), () => {
+      if app.shows_help {
+        title("Whistle Them Down the Hill", has_save_failed)
+        help_view.page()
+      } else {
+        header(app, has_save_failed)
+        game(app, quitting)
+      }
     })
-
-    // The game takes keys and plays on only while it can be seen.
-    keys.handle(edit app)
   })
 }
 
-fn game(app: App) {
+fn game(app: App, quitting: Quitting) {
   ui.row(height: :fixed(grid.rows), gap: 1, () => {
     ui.canvas(
       width: :fixed(field_view.width),
@@ -55,8 +49,8 @@ fn game(app: App) {
   })
 
   // The longest reasons for not saving need a third row, which they take from the footer.
-  (message, style) = messages.status(app, width)
-  ui.column(height: if app.message() is :question(_) { :fit } else { :fixed(2) }, () => {
+  (message, style) = messages.status(app, quitting, width)
+  ui.column(height: if quitting is :asking(_) { :fit } else { :fixed(2) }, () => {
     ui.text(message, style: style)
   })
 

@@ -71,8 +71,8 @@ test "the screen shows the scene at every beat of a gather" {
   index = each(0..levels.all.size)
   var player = Player.new("n".repeat(index) + each(solution_keys(index), "w") + home)
   loop {
-    expect_true_screen(player.look(), player.app)
-    if player.app.attempt.is_over() { break }
+    expect_true_screen(player.look(), player.sitting.app)
+    if player.sitting.app.attempt.is_over() { break }
     player.press(right + "\t")
   }
 }
@@ -85,7 +85,7 @@ test "the dog's line is true of the beat just played, whatever is whistled" (see
     .sorted_by(((beat, _)) => beat)
   player.press("n".repeat(index) + keys_for(whistles) + home)
   for _ in 0..20 {
-    expect player.look().dog_line() == what_dog_did(player.app)
+    expect player.look().dog_line() == what_dog_did(player.sitting.app)
     player.press(right.repeat(1 + rng.below(5)))
   }
 }
@@ -100,7 +100,7 @@ test "nothing is cut short on any hill" {
 test "the warning that it's not saved takes nothing's place, on any hill or page" {
   keys = "n".repeat(each(0..levels.all.size)) + each("", "?", "u", "hhhh", "w" + end)
   var player = Player.new(keys)
-  player.has_save_failed = true
+  player.trouble = :replaced
   warned = player.look()
   expect warned.header().contains("  not saved")
   expect warned.without_warning() == screen_after(keys)
@@ -108,7 +108,7 @@ test "the warning that it's not saved takes nothing's place, on any hill or page
 
 test "in a small terminal, the warning that it's not saved comes after the notice" {
   var player = Player.new(size: (70, 20))
-  player.has_save_failed = true
+  player.trouble = :replaced
   expect player.look().text.trim() == screen_after("", (70, 20)).text.trim() + "\nnot saved"
 }
 

@@ -2,15 +2,18 @@
 import extra/term_ui as ui
 import extra/tui { Key, Mods, Style }
 import ../app { App }
+import ../autosave { Autosave, Progress }
 import ../keys { beat_time }
-import ../view
+import ../save_file { Trouble }
+import ../sitting { Sitting }
 import ./screen { Screen }
 
-// Keys and time take effect when she next looks at the screen.
-pub data Player { app: App, session: ui.Session, has_save_failed: Bool = false }
+// Keys and time take effect when she next looks at the screen. With `trouble`, saving is failing
+// for that reason.
+pub data Player { sitting: Sitting, session: ui.Session, trouble: Trouble? = none }
 
 pub fn Player.new(keys: Str = "", size: (Int, Int) = (80, 24)) -> Player {
-  var player = Player { app: App.new(), session: ui.Session.new(size) }
+  var player = Player { sitting: Sitting { app: App.new() }, session: ui.Session.new(size) }
   player.press(keys)
   player
 }
@@ -24,9 +27,10 @@ pub fn Player.wait_a_beat(edit self) { @session.advance(beat_time) }
 pub fn Player.look(edit self) -> Screen { Screen { text: @frame().text() } }
 
 fn Player.frame(edit self) -> tui.Frame {
-  @session.render((edit provider) => with ui.View = edit provider {
-    view.show(edit @app, @has_save_failed)
-  })
+  with Autosave = Progress.off() {
+    Autosave.end_save(@trouble)
+    @session.render((edit provider) => with ui.View = edit provider { @sitting.update() })
+  }
 }
 
 pub fn screen_after(keys: Str, size: (Int, Int) = (80, 24)) -> Screen {
@@ -52,7 +56,7 @@ pub fn playhead_after_waiting(keys: Str) -> Int {
     _ = player.look()
   }
 
-  player.app.attempt.playhead
+  player.sitting.app.attempt.playhead
 }
 
 pub fn best_after(keys: Str) -> Text { screen_after(keys).best() }
