@@ -5,7 +5,7 @@
 import /src/dog { Command, Dog }
 import /src/hill { Hill }
 import /src/levels { Level }
-import /src/plan { dusk }
+import /src/plan { Whistle, dusk }
 import /src/scene { Scene }
 
 const max_beats_running = 8
@@ -51,7 +51,7 @@ fn Gather.next(self, hill: Hill, command: Command) -> Gather {
 }
 
 type Search {
-  whistles: List<(Int, Command)> = [],
+  whistles: List<Whistle> = [],
   // For each count of whistles up to five, the first beat at which that many reached a position.
   earliest: Map<Position, [u8; 6]> = Map(),
 }
@@ -65,7 +65,7 @@ fn Search.visit(edit self, gather: Gather, level: Level, hill: Hill) {
   @visit(gather.next(hill, gather.scene.dog.command), level, hill)
   if @whistles.size == level.allowance { return }
   for command in Command.all.filter(command => command != gather.scene.dog.command) {
-    @whistles.push((gather.beat, command))
+    @whistles.push(Whistle(gather.beat, command))
     @visit(gather.next(hill, command), level, hill)
     _ = @whistles.pop()
   }

@@ -200,7 +200,7 @@ pub fn App.act(edit self, action: Action) {
   claim if action is :take_hints {
     every beat, slot in @attempt.timeline.plan.whistles {
       slot == (old @attempt.timeline.plan).whistles[beat] or any at in 0..old @attempt.hints {
-        @level().solution[at].0 == beat and slot == @level().solution[at].1
+        @level().solution[at].beat == beat and slot == @level().solution[at].command
       }
     }
   }

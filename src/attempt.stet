@@ -120,7 +120,9 @@ spec fn Attempt.has_only_hints_after(self, whistles: Plan, beat: Int) -> Bool {
 }
 
 spec fn Attempt.has_had_hint(self, beat: Int, command: Command) -> Bool {
-  any at, hint in @solution { at < @hints and hint.0 == beat and hint.1 == command }
+  any at, hint in @solution {
+    at < @hints and hint.beat == beat and hint.command == command
+  }
 }
 
 pub fn Attempt.new(level: Level) -> Attempt {
@@ -267,12 +269,11 @@ pub fn Attempt.choose_next_sheep(edit self) {
 
 // This plays his gather, so it can't be out of date.
 pub fn Attempt.shepherds_score(self) -> Score {
-  listed = @solution.map(((beat, command)) => Whistle { beat, command })
-  whistles = Plan.of(@timeline.plan.allowance, listed) else panic("his whistles aren't allowed")
+  whistles = Plan.of(@timeline.plan.allowance, @solution) else panic("his whistles aren't allowed")
   score_of(@timeline.with_plan(whistles))
 }
 
-pub fn Attempt.hints_had(self) -> [(Beat, Command)] { @solution[..@hints] }
+pub fn Attempt.hints_had(self) -> [Whistle] { @solution[..@hints] }
 
 pub fn Attempt.show_hints(edit self) {
   @hints = max(@hints, 1)
@@ -393,15 +394,15 @@ pub fn Attempt.recall_best(edit self) {
 pub fn Attempt.take_hints(edit self) {
   spec before = old @timeline.plan
   spec had = old @hints_had()
-  spec needed = had.count(hint => before.whistles[hint.0] is none)
+  spec needed = had.count(hint => before.whistles[hint.beat] is none)
   claim fails == (@hints == 0 or before.used() + needed > before.allowance)
   claim if fails { identical(self, old self) }
   claim if succeeds {
-    every hint in had { @timeline.plan.whistles[hint.0] == hint.1 }
+    every hint in had { @timeline.plan.whistles[hint.beat] == hint.command }
   }
 
   claim every beat in 0..=dusk {
-    if not had.any(hint => hint.0 == beat) {
+    if not had.any(hint => hint.beat == beat) {
       @timeline.plan.whistles[beat] == before.whistles[beat]
     }
   }
@@ -411,19 +412,19 @@ pub fn Attempt.take_hints(edit self) {
 
   if @hints == 0 { fail Refusal.no_hint_yet }
   var changed = copy @timeline.plan
-  for at, (beat, command) in @hints_had() {
+  for at, next in @hints_had() {
     invariant changed.allowance == before.allowance
     invariant changed.used()
-      == before.used() + had[..at].count(hint => before.whistles[hint.0] is none)
-    invariant every done in 0..at { changed.whistles[had[done].0] == had[done].1 }
+      == before.used() + had[..at].count(hint => before.whistles[hint.beat] is none)
+    invariant every done in 0..at { changed.whistles[had[done].beat] == had[done].command }
     invariant every other in 0..=dusk {
       changed.whistles[other] == before.whistles[other]
-        or any done in 0..at { had[done].0 == other }
+        or any done in 0..at { had[done].beat == other }
     }
 
-    prove changed.whistles[beat] == before.whistles[beat]
-    prove had[..at + 1].count(hint => before.whistles[hint.0] is none) <= needed
-    changed.place(beat, command) catch :none_left { fail Refusal.too_few_left }
+    prove changed.whistles[next.beat] == before.whistles[next.beat]
+    prove had[..at + 1].count(hint => before.whistles[hint.beat] is none) <= needed
+    changed.place(next.beat, next.command) catch :none_left { fail Refusal.too_few_left }
   }
 
   @adopt(changed, @playhead)

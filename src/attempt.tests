@@ -1,11 +1,11 @@
 // The third hill, with a whistle at each of these beats.
-fn long_field(whistles: [(Beat, Command)]) -> Attempt { whistled(levels.all[2], whistles) }
+fn long_field(whistles: [Whistle]) -> Attempt { whistled(levels.all[2], whistles) }
 
-fn whistled(level: Level, whistles: [(Beat, Command)]) -> Attempt {
+fn whistled(level: Level, whistles: [Whistle]) -> Attempt {
   var attempt = Attempt.new(level)
-  for (beat, command) in whistles {
-    attempt.go_to(beat)
-    attempt.whistle(command)
+  for whistle in whistles {
+    attempt.go_to(whistle.beat)
+    attempt.whistle(whistle.command)
   }
 
   attempt
@@ -32,7 +32,7 @@ test "the playhead stops at the start, at dusk and at a win" {
 }
 
 test "the playhead jumps between whistles" {
-  var attempt = long_field([(3, :walk_up), (9, :lie_down)])
+  var attempt = long_field([Whistle(3, :walk_up), Whistle(9, :lie_down)])
   for beat in [3, 0, 0] {
     attempt.go_to_previous_whistle()
     expect attempt.playhead == beat
@@ -45,7 +45,7 @@ test "the playhead jumps between whistles" {
 }
 
 test "shifting one whistle turns a lost gather into a won one" {
-  var attempt = long_field([(0, :walk_up), (11, :lie_down), (14, :walk_up)])
+  var attempt = long_field([Whistle(0, :walk_up), Whistle(11, :lie_down), Whistle(14, :walk_up)])
   expect not attempt.timeline.is_won_at(dusk)
   attempt.go_to_previous_whistle()
   for _ in 0..3 { attempt.shift_whistle(:earlier) }
@@ -54,7 +54,7 @@ test "shifting one whistle turns a lost gather into a won one" {
 }
 
 test "a playhead that's past the whistle stays, unless the gather now ends sooner" {
-  var attempt = long_field([(0, :walk_up), (8, :lie_down), (15, :walk_up)])
+  var attempt = long_field([Whistle(0, :walk_up), Whistle(8, :lie_down), Whistle(15, :walk_up)])
   attempt.go_to(20)
   attempt.shift_whistle(:later)
   expect attempt.playhead == 20 and whistled_beats(attempt) == [0, 8, 16]
@@ -66,11 +66,11 @@ test "a playhead that's past the whistle stays, unless the gather now ends soone
 
 test "a shift earns no star for a win that's still ahead of the playhead" {
   var attempt = whistled(levels.all[4], [
-    (0, :circle_right),
-    (4, :walk_up),
-    (13, :lie_down),
-    (18, :walk_up),
-    (23, :lie_down),
+    Whistle(0, :circle_right),
+    Whistle(4, :walk_up),
+    Whistle(13, :lie_down),
+    Whistle(18, :walk_up),
+    Whistle(23, :lie_down),
   ])
   attempt.shift_whistle(:earlier)
   expect attempt.playhead == 22 and not attempt.is_won()
@@ -80,7 +80,7 @@ test "a shift earns no star for a win that's still ahead of the playhead" {
 }
 
 test "a removal takes the whistle that the dog is obeying" {
-  var attempt = long_field([(2, :walk_up), (8, :lie_down)])
+  var attempt = long_field([Whistle(2, :walk_up), Whistle(8, :lie_down)])
   attempt.go_to(7)
   attempt.remove_whistle()
   expect whistled_beats(attempt) == [8]
@@ -88,7 +88,7 @@ test "a removal takes the whistle that the dog is obeying" {
 }
 
 test "undo takes back one change at a time, even a clearing" {
-  var attempt = long_field([(2, :walk_up), (8, :lie_down)])
+  var attempt = long_field([Whistle(2, :walk_up), Whistle(8, :lie_down)])
   attempt.whistle(:lie_down)  // This changes nothing, so it isn't a step to undo.
   attempt.shift_whistle(:later)
   attempt.clear()

@@ -29,9 +29,9 @@ fn random_moments(seed: u64) -> List<Attempt> {
   var rng = random.new(seed), moments = List<Attempt>()
   level = levels.all[rng.below(levels.all.size)]
   var attempt = Attempt.new(level)
-  for (beat, command) in random_whistles(level, edit rng) {
-    attempt.go_to(beat)
-    if not attempt.is_won() { attempt.whistle(command) }
+  for whistle in random_whistles(level, edit rng) {
+    attempt.go_to(whistle.beat)
+    if not attempt.is_won() { attempt.whistle(whistle.command) }
     moments.push(attempt)
   }
 

@@ -1,4 +1,5 @@
 import ./grid
+import ./plan { Whistle }
 import ./testing/keyboard { end, home, keys_for, right, solution_keys }
 import ./testing/player { Player, screen_after, styled_after }
 
@@ -43,11 +44,11 @@ test "the panel says why a dog who's walking up stands still" {
 
 test "the panel says when two pairs block each other until dusk" {
   keys = "pp" + keys_for([
-    (0, :circle_right),
-    (27, :walk_up),
-    (40, :circle_right),
-    (43, :walk_up),
-    (48, :circle_right),
+    Whistle(0, :circle_right),
+    Whistle(27, :walk_up),
+    Whistle(40, :circle_right),
+    Whistle(43, :walk_up),
+    Whistle(48, :circle_right),
   ])
   (onward, beat) = each((right.repeat(4), 52), (end, 60))
   screen = screen_after(keys + onward)

@@ -1,24 +1,25 @@
 // Asking for hints with h, and taking them with t.
 import ./dog { Command }
 import ./levels
+import ./plan { Whistle }
+import ./refusal { Refusal }
 import ./testing/keyboard { end, home, keys_for, left, right, unused_keys }
 import ./testing/player { Player, best_after, playhead_after_waiting, screen_after }
 import ./testing/samples { dusk_message }
-import ./refusal { Refusal }
 
 fn message_after(keys: Str) -> Text { screen_after(keys).message() }
 
 // The whistles that a message of hints names, read as a player would.
-fn hinted_whistles(message: Str) -> List<(Int, Command)> {
+fn hinted_whistles(message: Str) -> List<Whistle> {
   message.trim_prefix("The old shepherd whistles ").split_text(", then ").map(clause => {
     (title, some(rest)) = clause.cut_text(" at beat ") else panic("a hint names no beat")
     digits = rest[..rest.skip(0, ascii_set("0123456789"))]
     command = Command.all.first_where(known => known.title == title) else panic("no such whistle")
-    (digits.to_int() else panic("a hint's beat isn't a number"), command)
+    Whistle(digits.to_int() else panic("a hint's beat isn't a number"), command)
   })
 }
 
-fn whistles_after(keys: Str) -> List<(Int, Command)> { screen_after(keys).whistles() }
+fn whistles_after(keys: Str) -> List<Whistle> { screen_after(keys).whistles() }
 
 fn expect_win_at(keys: Str, beat: Int) {
   screen = screen_after(keys)
@@ -60,7 +61,7 @@ test "at a win, h gives away no hint without showing it" {
 
 test "the hints, followed just as they're shown, win every hill" {
   index = each(0..levels.all.size)
-  var keys = "n".repeat(index), known = List<(Int, Command)>()
+  var keys = "n".repeat(index), known = List<Whistle>()
   while not message_after(keys).ends_with("(h to hide, t to take)") {
     keys.add("h")
     hinted = hinted_whistles(message_after(keys))
@@ -73,7 +74,12 @@ test "the hints, followed just as they're shown, win every hill" {
 
 test "the last hill's hints name the beats that win it at beat 34" {
   hinted = hinted_whistles(message_after("phhhh"))
-  expect hinted == [(0, :circle_left), (17, :circle_right), (23, :walk_up), (31, :lie_down)]
+  expect hinted == [
+    Whistle(0, :circle_left),
+    Whistle(17, :circle_right),
+    Whistle(23, :walk_up),
+    Whistle(31, :lie_down),
+  ]
   screen = screen_after("phhhh" + keys_for(hinted) + end)
   expect screen.contains("Every pair is in") and screen.beat() == 34
 }
@@ -105,39 +111,45 @@ test "t takes a hint, and leaves the win to be watched" {
   expect message_after("th")
     == "The old shepherd whistles walk up at beat 0. (h to hide, t to take)"
   screen = screen_after("tht")
-  expect screen.whistles() == [(0, :walk_up)] and screen.header().contains("whistles left 1/2")
+  expect screen.whistles() == [Whistle(0, :walk_up)]
+    and screen.header().contains("whistles left 1/2")
   expect screen.beat() == 0 and screen.header().ends_with("hills ········")
   expect_win_at("tht" + end, 9)
 }
 
 test "t takes only the hints that she's had, and leaves them and the gap bars as they were" {
   screen = screen_after("nnhht")
-  expect screen.whistles() == [(0, :walk_up), (8, :lie_down)]
+  expect screen.whistles() == [Whistle(0, :walk_up), Whistle(8, :lie_down)]
   expect screen.header().contains("whistles left 2/4")
   expect screen.beat() == 0 and screen.gap_bars().size == 1
   expect screen.message() == message_after("nnhh")
   expect screen.message().ends_with("lie down at beat 8… (h for more, t to take)")
-  expect whistles_after("nnhhtht") == [(0, :walk_up), (8, :lie_down), (14, :walk_up)]
+  expect whistles_after("nnhhtht")
+    == [Whistle(0, :walk_up), Whistle(8, :lie_down), Whistle(14, :walk_up)]
   expect_win_at("nnhhtht" + end, 25)
 }
 
 test "t keeps her own whistles, and the playhead" {
   keys = "n" + right.repeat(6) + "wht"
-  expect whistles_after(keys) == [(0, :circle_right), (6, :walk_up)]
+  expect whistles_after(keys) == [Whistle(0, :circle_right), Whistle(6, :walk_up)]
   expect screen_after(keys).beat() == 6
   expect best_after(keys + end) == "best: 2 whistles, beat 17"
 }
 
 test "t replaces a whistle on a hint's beat, and is a step to undo only if it changes something" {
-  expect whistles_after("nlhht") == [(0, :circle_right), (8, :walk_up)]
+  expect whistles_after("nlhht") == [Whistle(0, :circle_right), Whistle(8, :walk_up)]
   expect screen_after("nlhhtt") == screen_after("nlhht")
-  expect whistles_after("nlhhttu") == [(0, :circle_left)]
+  expect whistles_after("nlhhttu") == [Whistle(0, :circle_left)]
   expect message_after("nlhhttu") == message_after("nhh")
 }
 
 test "t takes hints that are put away, and leaves them there" {
-  expect whistles_after("phhhhht")
-    == [(0, :circle_left), (17, :circle_right), (23, :walk_up), (31, :lie_down)]
+  expect whistles_after("phhhhht") == [
+    Whistle(0, :circle_left),
+    Whistle(17, :circle_right),
+    Whistle(23, :walk_up),
+    Whistle(31, :lie_down),
+  ]
   expect message_after("phhhhht") == levels.all[7].brief
   expect_win_at("phhhhht" + end, 34)
 }
@@ -151,7 +163,7 @@ test "t at dusk brings the playhead back to the win, which counts" {
 test "t works at a win, where a whistle would be refused" {
   won = right.repeat(3) + "w" + end
   expect_win_at(won, 12)
-  expect whistles_after(won + "ht") == [(0, :walk_up), (3, :walk_up)]
+  expect whistles_after(won + "ht") == [Whistle(0, :walk_up), Whistle(3, :walk_up)]
   expect_win_at(won + "ht", 9)
 }
 
@@ -163,7 +175,8 @@ test "t can undo a win and lengthen the gap bars, and u brings both back" {
   }
 
   taken = screen_after(keys + "ht")
-  expect taken.whistles() == [(0, :circle_right), (20, :walk_up)] and taken.beat() == 31
+  expect taken.whistles() == [Whistle(0, :circle_right), Whistle(20, :walk_up)]
+    and taken.beat() == 31
   expect taken.header().contains("pairs in 0/1") and taken.gap_bars().size == 61
 }
 
@@ -174,16 +187,17 @@ test "every hint, once it's taken, wins its hill" {
 }
 
 test "t takes no hint unless there's a whistle for each" {
-  own: List<(Int, Command)> = [(1, :lie_down), (2, :circle_left)]
+  own: List<Whistle> = [Whistle(1, :lie_down), Whistle(2, :circle_left)]
   keys = "n" + keys_for(own) + "hh"
   screen = screen_after(keys + "t")
   expect screen.above_message() == screen_after(keys).above_message()
     and screen.header().contains("whistles left 1/3")
   expect screen.message() == Refusal.too_few_left.message
   expect whistles_after(keys + "tu") == own[..1]
-  expect whistles_after(keys + "txt") == [(0, :circle_right), (1, :lie_down), (8, :walk_up)]
+  expect whistles_after(keys + "txt")
+    == [Whistle(0, :circle_right), Whistle(1, :lie_down), Whistle(8, :walk_up)]
 }
 
 test "a hint that replaces a whistle needs none to spare" {
-  expect whistles_after("d" + right + "lht") == [(0, :walk_up), (1, :circle_left)]
+  expect whistles_after("d" + right + "lht") == [Whistle(0, :walk_up), Whistle(1, :circle_left)]
 }

@@ -1,20 +1,21 @@
 // The hills, in the order that teaches them best.
-import ./dog { Command }
 import ./hill { Hill }
-import ./plan { Beat, Plan, dusk }
+import ./plan { Plan, Whistle, dusk }
 import ./scene { Scene }
 import ./timeline { Timeline }
 
 // How the old shepherd wins. Each of his whistles is one hint, and has a beat of its own.
-pub type Solution = List<(Beat, Command)> where has_own_beats(it)
+pub type Solution = List<Whistle> where has_own_beats(it)
 
-fn has_own_beats(whistles: [(Beat, Command)]) -> Bool {
+fn has_own_beats(whistles: [Whistle]) -> Bool {
   claim result == every at, whistle in whistles {
-    whistle.0 < dusk and every earlier in 0..at { whistles[earlier].0 != whistle.0 }
+    whistle.beat < dusk and every earlier in 0..at { whistles[earlier].beat != whistle.beat }
   }
 
   for at, whistle in whistles {
-    if whistle.0 == dusk or whistles[..at].any(earlier => earlier.0 == whistle.0) { return false }
+    if whistle.beat == dusk or whistles[..at].any(earlier => earlier.beat == whistle.beat) {
+      return false
+    }
   }
 
   true
@@ -49,7 +50,7 @@ pub const all: List<Level> = [
     brief: "Sheep move away from the dog. Press w to walk him up, then → to step through the "
       + "gather. Bring ewe A and her lamb a into the pen.",
     allowance: 2,
-    solution: [(0, :walk_up)],
+    solution: [Whistle(0, :walk_up)],
     map: """
       ^^^^^.............^^^^^^
       ^^.........@.........^^^
@@ -72,7 +73,7 @@ pub const all: List<Level> = [
     brief: "He's on the wrong side. Circle him with l or r until the sheep are between him and "
       + "the pen, and then walk him up.",
     allowance: 3,
-    solution: [(0, :circle_right), (8, :walk_up)],
+    solution: [Whistle(0, :circle_right), Whistle(8, :walk_up)],
     map: """
       ^^^^...............^^^^^
       ^^...................^^^
@@ -95,7 +96,7 @@ pub const all: List<Level> = [
     brief: "A lamb has half its mother's pace, and at five steps apart she turns back. Lie the "
       + "dog down with d in time for the lamb to catch up.",
     allowance: 4,
-    solution: [(0, :walk_up), (8, :lie_down), (14, :walk_up)],
+    solution: [Whistle(0, :walk_up), Whistle(8, :lie_down), Whistle(14, :walk_up)],
     map: """
       ^^^^^^^^^^.......^^^^^^^
       ^^^^^^...............^^^
@@ -118,7 +119,12 @@ pub const all: List<Level> = [
     brief: "Sheep won't swim, though the dog will. Aim them across the ford so that they come "
       + "out facing the pen.",
     allowance: 5,
-    solution: [(0, :circle_right), (11, :walk_up), (16, :lie_down), (22, :walk_up)],
+    solution: [
+      Whistle(0, :circle_right),
+      Whistle(11, :walk_up),
+      Whistle(16, :lie_down),
+      Whistle(22, :walk_up),
+    ],
     map: """
       ^^^..................^^^
       ^...............@......^
@@ -141,7 +147,12 @@ pub const all: List<Level> = [
     brief: "Two pairs now, and the dog works the middle of the ewes. Take them around the end "
       + "of the wall without leaving a lamb behind.",
     allowance: 5,
-    solution: [(0, :circle_right), (4, :walk_up), (13, :lie_down), (19, :walk_up)],
+    solution: [
+      Whistle(0, :circle_right),
+      Whistle(4, :walk_up),
+      Whistle(13, :lie_down),
+      Whistle(19, :walk_up),
+    ],
     map: """
       ^^^.........#........^^^
       ^...........#..........^
@@ -164,7 +175,12 @@ pub const all: List<Level> = [
     brief: "Walk up between them and they'll scatter. A circling dog nudges strays in toward "
       + "the middle, so gather them before you drive.",
     allowance: 5,
-    solution: [(0, :circle_right), (16, :walk_up), (19, :circle_left), (27, :walk_up)],
+    solution: [
+      Whistle(0, :circle_right),
+      Whistle(16, :walk_up),
+      Whistle(19, :circle_left),
+      Whistle(27, :walk_up),
+    ],
     map: """
       ^^^.......^^^.........^^
       ^......................^
@@ -187,7 +203,12 @@ pub const all: List<Level> = [
     brief: "Heather holds a lamb to a third of its mother's pace. Give the lambs more time, or "
       + "find a way around.",
     allowance: 5,
-    solution: [(0, :walk_up), (8, :circle_right), (13, :circle_left), (20, :walk_up)],
+    solution: [
+      Whistle(0, :walk_up),
+      Whistle(8, :circle_right),
+      Whistle(13, :circle_left),
+      Whistle(20, :walk_up),
+    ],
     map: """
       ^^^^^^..............^^^^
       ^^....................^^
@@ -209,7 +230,12 @@ pub const all: List<Level> = [
     name: "The Whole Hill",
     brief: "Three pairs, five whistles, and the light is going. Bring them all home.",
     allowance: 5,
-    solution: [(0, :circle_left), (17, :circle_right), (23, :walk_up), (31, :lie_down)],
+    solution: [
+      Whistle(0, :circle_left),
+      Whistle(17, :circle_right),
+      Whistle(23, :walk_up),
+      Whistle(31, :lie_down),
+    ],
     map: """
       ^^^..........^^^......^^
       ^......................^

@@ -4,6 +4,7 @@ import ./hill { Ground }
 import ./plan { dusk }
 import ./testing/playing { play, random_whistles }
 import ./timeline { Timeline }
+import ./dog { Command }
 
 // She runs two cells a beat, so even a long way around a wall takes only a few beats.
 fn expect_ewes_to_get_back(timeline: Timeline) {
@@ -51,12 +52,12 @@ test "the shepherd wins every hill, and needs each of his whistles" {
 
 test "only the first hill gives in to a single whistle" {
   index = each(0..all.size)
-  expect Command.all.any(command => play(all[index], [(0, command)]).is_won_at(dusk))
+  expect Command.all.any(command => play(all[index], [Whistle(0, command)]).is_won_at(dusk))
     == (index == 0)
 }
 
 test "the long field is lost to a ewe who turns back, if the dog lies down too late" {
-  timeline = play(all[2], [(0, :walk_up), (11, :lie_down), (17, :walk_up)])
+  timeline = play(all[2], [Whistle(0, :walk_up), Whistle(11, :lie_down), Whistle(17, :walk_up)])
   expect timeline.scenes[11].pairs[0].ewe.reason == :returning and not timeline.is_won_at(dusk)
 }
 
@@ -75,20 +76,20 @@ test "whatever is whistled, a ewe who turns back reaches her lamb" (seed: u64) {
 
 test "a ewe gets back past a pair that's grazing along the dyke" {
   expect_ewes_to_get_back(play(all[4], [
-    (0, :circle_right),
-    (2, :walk_up),
-    (10, :circle_right),
-    (33, :walk_up),
-    (41, :lie_down),
+    Whistle(0, :circle_right),
+    Whistle(2, :walk_up),
+    Whistle(10, :circle_right),
+    Whistle(33, :walk_up),
+    Whistle(41, :lie_down),
   ]))
 }
 
 test "a ewe gets back past the dog and another ewe, in the lane behind the pen" {
   expect_ewes_to_get_back(play(all[6], [
-    (0, :circle_left),
-    (6, :walk_up),
-    (9, :circle_right),
-    (13, :circle_left),
-    (15, :walk_up),
+    Whistle(0, :circle_left),
+    Whistle(6, :walk_up),
+    Whistle(9, :circle_right),
+    Whistle(13, :circle_left),
+    Whistle(15, :walk_up),
   ]))
 }

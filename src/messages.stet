@@ -26,7 +26,7 @@ fn question(trouble: Trouble, width: Int) -> Text {
 
 fn hints(app: App) -> Text {
   solution = app.level().solution
-  known = app.attempt.hints_had().map(((beat, command)) => "{command.title} at beat {beat}")
+  known = app.attempt.hints_had().map(hint => "{hint.command.title} at beat {hint.beat}")
   ending = if known.size < solution.size {
     "… (h for more, t to take)"
   } else {

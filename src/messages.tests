@@ -1,6 +1,7 @@
 // What she's told under the timeline. hints.tests and quitting.tests have the rest.
 import random
 import ./levels
+import ./plan { Whistle }
 import ./testing/keyboard { down, end, home, keys_for, left, right, solution_keys }
 import ./testing/player { playhead_after_waiting, screen_after }
 import ./testing/screen { Screen }
@@ -48,7 +49,8 @@ test "a win is compared with the old shepherd's" {
   expect screen_after("w" + end).contains("with 1 whistle. The old shepherd does no better.")
   expect screen_after("d" + right + "w" + end)
     .contains("with 2 whistles. The old shepherd does it with 1.")
-  short_cut = keys_for([(0, :circle_left), (23, :circle_right), (25, :walk_up)])
+  short_cut =
+    keys_for([Whistle(0, :circle_left), Whistle(23, :circle_right), Whistle(25, :walk_up)])
   expect screen_after("nnn" + short_cut + end).contains("Even the old shepherd needs 4!")
 }
 
@@ -75,12 +77,12 @@ test "what she's told of the old shepherd is true of his hints, on any hill" (se
 
   // She starts late and is a little off. Her spare whistle may be heard, or be left after the win.
   delay = rng.below(3)
-  var whistles = solution.map(((beat, command)) => (beat + delay + rng.below(2), command))
+  var whistles = solution.map(his => Whistle(his.beat + delay + rng.below(2), his.command))
   if rng.below(2) == 0 {
-    whistles.push((rng.below(60), whistles[whistles.size - 1].1))
+    whistles.push(Whistle(rng.below(60), whistles[whistles.size - 1].command))
   }
 
-  placing = whistles.sorted_by(whistle => -whistle.0).map(whistle => home + keys_for([whistle]))
+  placing = whistles.sorted_by(whistle => -whistle.beat).map(whistle => home + keys_for([whistle]))
   screen = screen_after(opening + placing.join("") + end + down)
   if not screen.message_row(0).starts_with("Every pair is in") { return }
 
@@ -98,14 +100,14 @@ test "what she's told of the old shepherd is true of his hints, on any hill" (se
 test "a whistle that's left after the win isn't counted" {
   expect screen_after(right.repeat(30) + "d" + home + "w" + end).contains("with 1 whistle.")
   keys = "nnn"
-    + keys_for([(58, :lie_down), (59, :walk_up)])
+    + keys_for([Whistle(58, :lie_down), Whistle(59, :walk_up)])
     + home
-    + keys_for([(0, :circle_left), (23, :circle_right), (25, :walk_up)])
+    + keys_for([Whistle(0, :circle_left), Whistle(23, :circle_right), Whistle(25, :walk_up)])
   expect screen_after(keys + down + down).contains("with 3 whistles.")
 }
 
 test "past the win, the screen still tells of the win, and Space plays it again" {
-  keys = keys_for([(30, :lie_down)]) + home + "w"
+  keys = keys_for([Whistle(30, :lie_down)]) + home + "w"
   at_win = screen_after(keys + end)
   past_win = screen_after(keys + down)
   expect at_win.beat() == 9 and past_win.beat() == 30

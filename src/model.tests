@@ -5,23 +5,24 @@ import ./app { App }
 import ./dog { Command }
 import ./hill { Hill }
 import ./levels { Level }
+import ./plan { Whistle }
+import ./refusal { Refusal }
 import ./scene { Scene }
 import ./testing/keyboard { down, end, home, left, random_keys, right, unused_keys, up }
 import ./testing/player { Player }
 import ./testing/samples { dusk_message }
-import ./refusal { Refusal }
 
 // The whistles and the playhead before a change, and the farthest that the bars have reached, from
 // just before it until now.
-data ModelChange { whistles: List<(Int, Command)>, playhead: Int, bars_to: Int }
+data ModelChange { whistles: List<Whistle>, playhead: Int, bars_to: Int }
 
-data ModelWin { whistles: List<(Int, Command)>, beat: Int }
+data ModelWin { whistles: List<Whistle>, beat: Int }
 
 type ModelMessage = brief | refusal | hints | ending
 
 // A plain model of one hill in play, written from README.md and NOTES.md.
 data ModelHill {
-  whistles: List<(Int, Command)> = [],  // in order of their beats
+  whistles: List<Whistle> = [],  // in order of their beats
   playhead: Int = 0,
   won_at: Int? = none,
   has_star: Bool = false,
@@ -47,7 +48,7 @@ fn ModelHill.press(edit self, key: Str, level: Level, hill: Hill) {
 
   before = copy self
   var is_refused = false
-  chosen = @whistles.find_last_where(((beat, _)) => beat <= @playhead)
+  chosen = @whistles.find_last_where(whistle => whistle.beat <= @playhead)
   match key {
     "l" => is_refused = not @whistle(:circle_left, level)
     "r" => is_refused = not @whistle(:circle_right, level)
@@ -88,11 +89,11 @@ fn ModelHill.press(edit self, key: Str, level: Level, hill: Hill) {
   }
 
   if @whistles != before.whistles { @won_at = winning_beat(@whistles, level, hill) }
-  last_whistle = @whistles.map(((beat, _)) => beat).max() else 0
+  last_whistle = @whistles.map(whistle => whistle.beat).max() else 0
   @playhead = @playhead.clamp(0, max(@won_at else 60, last_whistle))
   if @won_at is some(beat) and @playhead >= beat {
     @has_star = true
-    @wins.push(ModelWin { whistles: @whistles.filter(whistle => whistle.0 < beat), beat })
+    @wins.push(ModelWin { whistles: @whistles.filter(whistle => whistle.beat < beat), beat })
   }
 
   @bars_to = max(@bars_to, @playhead)
@@ -125,10 +126,10 @@ fn ModelHill.ask_for_hint(edit self, level: Level) {
 
 // Returns false if it's refused.
 fn ModelHill.take_hints(edit self, level: Level) -> Bool {
-  had = level.solution[..@hints_had].map(((beat, command)) => (Int(beat), command))
-  own = @whistles.filter(whistle => not had.any(hint => hint.0 == whistle.0))
+  had = level.solution[..@hints_had]
+  own = @whistles.filter(whistle => not had.any(hint => hint.beat == whistle.beat))
   if had.is_empty() or had.size + own.size > level.allowance { return false }
-  @whistles = (had + own).sorted_by(((beat, _)) => beat)
+  @whistles = (had + own).sorted_by(whistle => whistle.beat)
   true
 }
 
@@ -148,7 +149,7 @@ fn ModelHill.expect_message(self, shown: Str, level: Level) {
 }
 
 fn ModelHill.destination(self, key: Str) -> Int {
-  beats = @whistles.map(((beat, _)) => beat)
+  beats = @whistles.map(whistle => whistle.beat)
   if key == right { return @playhead + 1 }
   if key == left { return @playhead - 1 }
   if key == home { return 0 }
@@ -163,27 +164,26 @@ fn ModelHill.destination(self, key: Str) -> Int {
 
 // This and `shift` return false if the edit is refused.
 fn ModelHill.whistle(edit self, command: Command, level: Level) -> Bool {
-  others = @whistles.filter(((beat, _)) => beat != @playhead)
+  others = @whistles.filter(whistle => whistle.beat != @playhead)
   if others.size == level.allowance or @playhead >= (@won_at else 60) { return false }
-  @whistles = (others + [(@playhead, command)]).sorted_by(((beat, _)) => beat)
+  @whistles = (others + [Whistle(@playhead, command)]).sorted_by(whistle => whistle.beat)
   true
 }
 
 fn ModelHill.shift(edit self, at: Int, beats: Int) -> Bool {
-  from = @whistles[at].0
+  from = @whistles[at].beat
   to = from + beats
-  if to < 0 or to >= 60 or @whistles.any(((beat, _)) => beat == to) { return false }
-  @whistles[at].0 = to
+  if to < 0 or to >= 60 or @whistles.any(whistle => whistle.beat == to) { return false }
+  @whistles[at].beat = to
   if @playhead == from { @playhead = to }
   true
 }
 
-fn winning_beat(whistles: [(Int, Command)], level: Level, hill: Hill) -> Int? {
+fn winning_beat(whistles: [Whistle], level: Level, hill: Hill) -> Int? {
   map = level.map.lines()
   var scene = Scene.new(level.map)
   for now in 0..60 {
-    scene =
-      scene.next(hill, whistles.first_where(((beat, _)) => beat == now).map(whistle => whistle.1))
+    scene = scene.next(hill, whistles.first_where(whistle => whistle.beat == now)?.command)
     if scene.sheep_cells().all(at => map[at.y][at.x] == '_') { return now + 1 }
   }
 
@@ -223,9 +223,9 @@ fn expect_same_as_model(keys: [Text]) {
     model.expect_message(screen.message(), level)
     expect screen.best() == model.best_text()
     expect player.sitting.app.attempt.timeline.plan.used() == model.whistles.size
-    for (beat, command) in model.whistles {
-      expect player.sitting.app.attempt.timeline.plan.whistles[beat] == command
-      expect screen.whistle_mark(beat) == "{command.key}"
+    for whistle in model.whistles {
+      expect player.sitting.app.attempt.timeline.plan.whistles[whistle.beat] == whistle.command
+      expect screen.whistle_mark(whistle.beat) == "{whistle.command.key}"
     }
   }
 }

@@ -9,6 +9,8 @@ pub type Beat = Int where 0 <= it <= dusk
 
 pub data Whistle { beat: Beat, command: Command }
 
+pub fn Whistle.new(beat: Beat, command: Command) -> Whistle { Whistle { beat, command } }
+
 // `whistles` has a slot for each beat.
 pub type Plan { pub readonly allowance: Size, pub readonly whistles: List<Command?> }
   claim @whistles.size == dusk + 1 and @whistles[dusk] is none
@@ -84,12 +86,12 @@ pub fn Plan.last_whistle(self) -> Beat {
 }
 
 // Whether each whistle that's later than this beat is one of these.
-pub fn Plan.has_only_after(self, beat: Beat, allowed: [(Beat, Command)]) -> Bool {
+pub fn Plan.has_only_after(self, beat: Beat, allowed: [Whistle]) -> Bool {
   claim result == every later in beat + 1..=dusk {
-    if @whistles[later] is some(command) { allowed.has((later, command)) }
+    if @whistles[later] is some(command) { allowed.has(Whistle { beat: later, command }) }
   }
 
-  @listed().all(whistle => whistle.beat <= beat or allowed.has((whistle.beat, whistle.command)))
+  @listed().all(whistle => whistle.beat <= beat or allowed.has(whistle))
 }
 
 // The same plan, without the whistles at this beat and later.

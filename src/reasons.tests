@@ -2,6 +2,7 @@ import random
 import ./grid { Cell }
 import ./hill { Steps }
 import ./levels
+import ./plan { Whistle }
 import ./testing/playing { play, random_whistles }
 import ./timeline { Timeline }
 
@@ -9,7 +10,7 @@ const ewe = SheepId { pair: 0, is_lamb: false }
 const lamb = SheepId { pair: 0, is_lamb: true }
 
 // The long field, with a dog who walks up and never stops.
-fn hard_drive() -> List<Scene> { play(levels.all[2], [(0, :walk_up)]).scenes }
+fn hard_drive() -> List<Scene> { play(levels.all[2], [Whistle(0, :walk_up)]).scenes }
 
 fn went_east(reason: Reason, gap: Steps, was_frightened: Bool) -> Text {
   explain(Sheep {
@@ -114,7 +115,7 @@ test went_east {
 test "every sheep tells what really happened, in a good gather and a hard drive" {
   level = levels.all[each(0..levels.all.size)]
   expect_true_stories(play(level, level.solution))
-  expect_true_stories(play(level, [(0, :walk_up)]))
+  expect_true_stories(play(level, [Whistle(0, :walk_up)]))
 }
 
 test "every sheep tells what really happened, whatever is whistled" (seed: u64) {

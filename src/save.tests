@@ -1,15 +1,10 @@
 import ./app { Action, App }
-import ./dog { Command }
 import ./testing/samples { untouched_hill }
 
 fn played(actions: [Action]) -> App {
   var game = App.new()
   for action in actions { game.act(action) }
   game
-}
-
-fn listed(whistles: [(Beat, Command)]) -> List<Whistle> {
-  whistles.map(((beat, command)) => Whistle { beat, command })
 }
 
 // The first hill is won with a hint, and the second is open.
@@ -27,14 +22,9 @@ fn restore_first(first: SavedHill) -> App {
 }
 
 // Restores a game whose third hill has these whistles and two hints, and was never stepped.
-fn restore_unstepped(whistles: [(Beat, Command)]) -> App {
+fn restore_unstepped(whistles: [Whistle]) -> App {
   var saved = Save { ..App.new().saved(), open_hill: each(1, 3) }
-  saved.hills[2] = SavedHill {
-    ..SavedHill.untouched(),
-    whistles: listed(whistles),
-    hints: 2,
-    has_hints_up: true,
-  }
+  saved.hills[2] = SavedHill { ..SavedHill.untouched(), whistles, hints: 2, has_hints_up: true }
 
   App.restore(saved)
 }
@@ -81,14 +71,12 @@ test "a save has every hill, and one of them is open" {
 }
 
 test "whistles that a hill doesn't allow are damage, in the best too" {
-  whistles = listed(
-    each<List<(Beat, Command)>>(
-      [(0, :walk_up), (1, :walk_up), (2, :walk_up)],
-      [(0, :walk_up), (0, :walk_up)],
-      [(0, :walk_up), (0, :lie_down)],
-      [(1, :walk_up), (0, :walk_up)],
-      [(0, :walk_up), (60, :walk_up)],
-    )
+  whistles = each<List<Whistle>>(
+    [Whistle(0, :walk_up), Whistle(1, :walk_up), Whistle(2, :walk_up)],
+    [Whistle(0, :walk_up), Whistle(0, :walk_up)],
+    [Whistle(0, :walk_up), Whistle(0, :lie_down)],
+    [Whistle(1, :walk_up), Whistle(0, :walk_up)],
+    [Whistle(0, :walk_up), Whistle(60, :walk_up)],
   )
   blank = SavedHill { ..SavedHill.untouched(), seen: 60 }
   expect restore_first(SavedHill { ..blank, whistles }) fails :in_hill(1, :whistles)
@@ -104,19 +92,25 @@ test "a playhead past the win or the gap bars is damage, and so is a whistle pas
     each(
       SavedHill { ..won, playhead: 10, seen: 10 },
       SavedHill { ..won, seen: 8 },
-      SavedHill { ..won, whistles: listed([(0, :walk_up), (10, :lie_down)]) },
+      SavedHill { ..won, whistles: [Whistle(0, :walk_up), Whistle(10, :lie_down)] },
     )
   ) fails :in_hill(1, :playhead)
 }
 
 test "a whistle past the gap bars is damage unless it's a hint that she's had" {
-  taken: List<(Beat, Command)> = [(0, :circle_left), (8, :lie_down)]
-  expect restore_unstepped(taken).saved().hills[2].whistles == listed(taken)
+  taken: List<Whistle> = [Whistle(0, :circle_left), Whistle(8, :lie_down)]
+  expect restore_unstepped(taken).saved().hills[2].whistles == taken
 
   // These have the wrong command, the wrong beat, and the hint that she has yet to have.
-  expect restore_unstepped([(0, :walk_up), (8, :walk_up)]) fails :in_hill(3, :playhead)
-  expect restore_unstepped([(0, :walk_up), (each(1, 7, 9), :lie_down)]) fails :in_hill(3, :playhead)
-  expect restore_unstepped(taken + [(14, :walk_up)]) fails :in_hill(3, :playhead)
+  expect restore_unstepped([Whistle(0, :walk_up), Whistle(8, :walk_up)]) fails :in_hill(
+    3,
+    :playhead,
+  )
+  expect restore_unstepped([
+    Whistle(0, :walk_up),
+    Whistle(each(1, 7, 9), :lie_down),
+  ]) fails :in_hill(3, :playhead)
+  expect restore_unstepped(taken + [Whistle(14, :walk_up)]) fails :in_hill(3, :playhead)
 }
 
 test "hints that h couldn't give are damage" {
@@ -127,21 +121,21 @@ test "hints that h couldn't give are damage" {
 }
 
 test "a best that doesn't win as it says is damage" {
-  (whistles, beat) = each<(List<(Beat, Command)>, Beat)>(
-    ([(0, :lie_down)], 9),
-    ([(0, :lie_down)], 60),
+  (whistles, beat) = each<(List<Whistle>, Beat)>(
+    ([Whistle(0, :lie_down)], 9),
+    ([Whistle(0, :lie_down)], 60),
     ([], 0),
-    ([(0, :walk_up)], 8),
-    ([(0, :walk_up)], 10),
-    ([(0, :walk_up), (9, :lie_down)], 9),
+    ([Whistle(0, :walk_up)], 8),
+    ([Whistle(0, :walk_up)], 10),
+    ([Whistle(0, :walk_up), Whistle(9, :lie_down)], 9),
   )
-  best = SavedWin { whistles: listed(whistles), beat }
+  best = SavedWin { whistles, beat }
   expect restore_first(SavedHill { ..SavedHill.untouched(), best }) fails :in_hill(1, :false_best)
 }
 
 test "a win at the playhead that would have been the best is damage, but not one ahead of it" {
   won = Save.decode(sample).hills[0]
-  best = each<SavedWin?>(none, SavedWin { whistles: listed([(3, :walk_up)]), beat: 12 })
+  best = each<SavedWin?>(none, SavedWin { whistles: [Whistle(3, :walk_up)], beat: 12 })
   expect restore_first(SavedHill { ..won, best }) fails :in_hill(1, :missed_best)
   ahead = SavedHill { ..won, best, playhead: 8 }
   expect restore_first(ahead).saved().hills[0] == ahead

@@ -1,4 +1,5 @@
 import ./levels
+import ./plan { Whistle }
 import ./testing/keyboard { down, end, home, keys_for, left, right, solution_keys, up }
 import ./testing/player { screen_after, styled_after }
 import ./testing/playing { play }
@@ -25,7 +26,7 @@ test "a whistle can be shifted and removed" {
 }
 
 test "the highlighted whistle is the one that x removes" {
-  keys = "nn" + keys_for([(2, :walk_up), (8, :lie_down)])
+  keys = "nn" + keys_for([Whistle(2, :walk_up), Whistle(8, :lie_down)])
   expect styled_after(keys, style => style.reverse) == "d"
   expect styled_after(keys + left, style => style.reverse) == "w"
   expect styled_after(keys + home, style => style.reverse) == ""
@@ -52,7 +53,7 @@ test "undoing a clear keeps the gap bars that were stepped to since" {
 
 test "each pair has its own row of gaps" {
   screen = screen_after("pw" + right.repeat(14))
-  timeline = play(levels.all[7], [(0, :walk_up)])
+  timeline = play(levels.all[7], [Whistle(0, :walk_up)])
   for index, label in ["gap A-a", "gap B-b", "gap C-c"] {
     bars = timeline.scenes[..=14].map(scene => {
       pair = scene.pairs[index]
@@ -73,7 +74,7 @@ test "the timeline gives away the win only once the player has stepped to it" {
 
 // The first hill is won at beat 9, if the dog walks up at the start.
 test "a whistle that's shifted past the win stays the one that's shifted" {
-  keys = keys_for([(0, :walk_up), (8, :lie_down)])
+  keys = keys_for([Whistle(0, :walk_up), Whistle(8, :lie_down)])
   expect screen_after(keys + "]]]").whistle_row() == "whistles  w────────★ d"
   expect screen_after(keys + "]][[").whistle_row() == "whistles  w───────d★"
 }
@@ -84,13 +85,13 @@ test "a whistle that's left after the win can be reached and removed" {
 }
 
 test "a whistle on the winning beat can be seen" {
-  keys = keys_for([(0, :walk_up), (8, :lie_down)]) + "]"
+  keys = keys_for([Whistle(0, :walk_up), Whistle(8, :lie_down)]) + "]"
   expect styled_after(keys, style => style.reverse) == "d"
 }
 
 test "wherever a whistle is in a gather that's won, it's shown and can be chosen" {
   beat = each(1..60)
-  keys = keys_for([(beat, :walk_up)]) + home + "w" + end + home + down
+  keys = keys_for([Whistle(beat, :walk_up)]) + home + "w" + end + home + down
   expect screen_after(keys).ruler(beat, 1) == "▼"
   expect styled_after(keys, style => style.reverse) == "w"
 }

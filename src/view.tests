@@ -1,5 +1,6 @@
 import random
 import ./levels
+import ./plan { Whistle }
 import ./reasons
 import ./testing/keyboard { end, home, keys_for, right, solution_keys }
 import ./testing/player { Player, screen_after }
@@ -61,7 +62,9 @@ test "a pair isn't in while its lamb is still out" {
 }
 
 test "a pair isn't in while its ewe is still out" {
-  screen = screen_after("n" + keys_for([(0, :circle_right), (1, :walk_up)]) + right.repeat(22))
+  screen = screen_after(
+    "n" + keys_for([Whistle(0, :circle_right), Whistle(1, :walk_up)]) + right.repeat(22)
+  )
   expect screen.field_row(10).contains("a")
   for y in 10..grid.rows { expect not screen.field_row(y).contains("A") }
   expect screen.contains("pairs in 0/1") and not screen.contains("Every pair is in")
@@ -80,9 +83,7 @@ test "the screen shows the scene at every beat of a gather" {
 test "the dog's line is true of the beat just played, whatever is whistled" (seed: u64) {
   var rng = random.new(seed), player = Player.new()
   index = rng.below(levels.all.size)
-  whistles = random_whistles(levels.all[index], edit rng)
-    .map(((beat, command)) => (Int(beat), command))
-    .sorted_by(((beat, _)) => beat)
+  whistles = random_whistles(levels.all[index], edit rng).sorted_by(whistle => whistle.beat)
   player.press("n".repeat(index) + keys_for(whistles) + home)
   for _ in 0..20 {
     expect player.look().dog_line() == what_dog_did(player.sitting.app)

@@ -1,7 +1,7 @@
 // What a terminal sends for each key, and runs of keys that tests often type.
 import random
-import ../dog { Command }
 import ../levels
+import ../plan { Whistle }
 
 pub const right = "\x1b[C"
 pub const left = "\x1b[D"
@@ -14,19 +14,17 @@ pub const end = "\x1b[F"
 pub const unused_keys: List<Text> = ["z", "\r", "\x1b[Z", "\x01"]
 
 // The keys that place these whistles, from the start of a gather.
-pub fn keys_for(whistles: [(Int, Command)]) -> Text {
+pub fn keys_for(whistles: [Whistle]) -> Text {
   var keys = "", playhead = 0
-  for (beat, command) in whistles {
-    keys.add(right.repeat(beat - playhead) + "{command.key}")
-    playhead = beat
+  for whistle in whistles {
+    keys.add(right.repeat(whistle.beat - playhead) + "{whistle.command.key}")
+    playhead = whistle.beat
   }
 
   keys
 }
 
-pub fn solution_keys(index: Int) -> Text {
-  keys_for(levels.all[index].solution.map(((beat, command)) => (Int(beat), command)))
-}
+pub fn solution_keys(index: Int) -> Text { keys_for(levels.all[index].solution) }
 
 // Each is one of these letters, or a key that moves the playhead.
 pub fn random_keys(letters: Str, count: Size, edit rng: random.Rng) -> List<Text> {

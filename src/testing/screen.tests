@@ -1,6 +1,7 @@
 // Reads the parts of a screen of 80 by 24 by name. No other test knows which row is which.
 import ../dog { Command }
 import ../grid { Cell }
+import ../plan { Whistle }
 
 pub data Screen { text: Text }
 
@@ -73,12 +74,12 @@ pub fn Screen.whistle_mark(self, beat: Int) -> Text {
 }
 
 // The whistles on the timeline, read as a player would.
-pub fn Screen.whistles(self) -> List<(Int, Command)> {
-  var whistles = List<(Int, Command)>()
+pub fn Screen.whistles(self) -> List<Whistle> {
+  var whistles = List<Whistle>()
   for beat in 0..60 {
     letter = @whistle_mark(beat)
     if Command.all.first_where(known => letter == "{known.key}") is some(command) {
-      whistles.push((beat, command))
+      whistles.push(Whistle { beat, command })
     }
   }
 
