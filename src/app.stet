@@ -3,7 +3,7 @@
 import json
 import ./attempt { Attempt, Shift }
 import ./dog { Command }
-import ./levels { Level }
+import ./levels
 import ./plan { dusk }
 import ./save { Damage, Save, SavedHill }
 import ./win { Score }
@@ -37,7 +37,6 @@ pub type Message = refusal(Refusal) | hints | win | dusk | brief
 type Reply = nothing | refusal(Refusal) | hints
 
 pub type App {
-  pub readonly level_index: Size = 0,
   pub readonly attempt: Attempt,
   // The other levels that have been opened, as the player left them.
   set_aside: Map<Int, Attempt> = Map(),
@@ -46,13 +45,13 @@ pub type App {
   reply: Reply = :nothing,
 }
   // Moving between hills never mixes them up.
-  claim is_attempt_at(@attempt, @level_index)
-  claim every index, attempt in @set_aside { is_attempt_at(attempt, index) }
+  claim @attempt.is_on(@attempt.level_index)
+  claim every index, attempt in @set_aside { attempt.is_on(index) }
   // A hill gets its star only while it's open and won at the playhead, and never loses it.
   claim every method {
     every index in 0..levels.all.size {
       @has_star(index) == (old self).has_star(index)
-        or (@has_star(index) and index == @level_index and @attempt.is_won())
+        or (@has_star(index) and index == @attempt.level_index and @attempt.is_won())
     }
   }
   // No hill's best is lost or gets worse, whichever hill is open.
@@ -64,12 +63,8 @@ pub type App {
     }
   }
 
-spec fn is_attempt_at(attempt: Attempt, index: Int) -> Bool {
-  0 <= index < levels.all.size and attempt.is_on(levels.all[index])
-}
-
 spec fn App.has_star(self, index: Int) -> Bool {
-  if index == @level_index {
+  if index == @attempt.level_index {
     @attempt.has_been_won()
   } else {
     @set_aside.get(index) is some(attempt) and attempt.has_been_won()
@@ -77,7 +72,7 @@ spec fn App.has_star(self, index: Int) -> Bool {
 }
 
 spec fn App.best_score(self, index: Int) -> Score? {
-  if index == @level_index { return @attempt.best.map(best => best.score()) }
+  if index == @attempt.level_index { return @attempt.best.map(best => best.score()) }
   if @set_aside.get(index) is some(attempt) { attempt.best.map(best => best.score()) } else { none }
 }
 
@@ -90,19 +85,19 @@ spec fn App.tells_outcome(self) -> Bool {
 pub fn App.new() -> App {
   claim every index in 0..levels.all.size { not result.has_star(index) }
 
-  App { attempt: Attempt.new(levels.all[0]) }
+  App { attempt: Attempt.new(0) }
 }
 
 pub fn App.saved(self) -> Save {
-  claim result.open_hill == @level_index + 1 and result.hills.size == levels.all.size
+  claim result.open_hill == @attempt.level_index + 1 and result.hills.size == levels.all.size
   claim every index, kept in result.hills { kept == @saved_hill(index) }
 
   hills = List.filled_by(levels.all.size, index => @saved_hill(index))
-  Save { open_hill: @level_index + 1, hills }
+  Save { open_hill: @attempt.level_index + 1, hills }
 }
 
 fn App.saved_hill(self, index: Int) -> SavedHill {
-  if index == @level_index { return @attempt.saved() }
+  if index == @attempt.level_index { return @attempt.saved() }
   if @set_aside.get(index) is some(attempt) { attempt.saved() } else { SavedHill.untouched() }
 }
 
@@ -127,7 +122,7 @@ pub fn App.restore(saved: Save) -> App {
   var set_aside = Map<Int, Attempt>()
   for index, kept in saved.hills {
     invariant every at, attempt in set_aside {
-      at < index and is_attempt_at(attempt, at) and attempt.saved() == saved.hills[at]
+      at < index and attempt.is_on(at) and attempt.saved() == saved.hills[at]
     }
 
     invariant every at in 0..index {
@@ -135,14 +130,14 @@ pub fn App.restore(saved: Save) -> App {
     }
 
     if kept != SavedHill.untouched() {
-      set_aside[index] = Attempt.restore(kept, levels.all[index]) catch flaw {
+      set_aside[index] = Attempt.restore(kept, index) catch flaw {
         fail Damage.in_hill(index + 1, flaw)
       }
     }
   }
 
-  attempt = set_aside.swap_remove(level_index) else Attempt.new(levels.all[level_index])
-  App { level_index, attempt, set_aside }
+  attempt = set_aside.swap_remove(level_index) else Attempt.new(level_index)
+  App { attempt, set_aside }
 }
 
 // Fails if these bytes aren't a save that play could have given.
@@ -160,15 +155,13 @@ pub fn App.load(contents: [u8]) -> App {
   App.restore(saved)
 }
 
-pub fn App.level(self) -> read Level { levels.all[@level_index] }
-
 // For each level, whether the player has won it.
 pub fn App.hills_won(self) -> List<Bool> {
   claim result.size == levels.all.size
     and every index, is_won in result { is_won == @has_star(index) }
 
   List.filled_by(levels.all.size, index => {
-    if index == @level_index { return @attempt.has_been_won() }
+    if index == @attempt.level_index { return @attempt.has_been_won() }
     @set_aside.get(index)?.best is not none
   })
 }
@@ -200,7 +193,7 @@ pub fn App.act(edit self, action: Action) {
   claim if action is :take_hints {
     every beat, slot in @attempt.timeline.plan.whistles {
       slot == (old @attempt.timeline.plan).whistles[beat] or any at in 0..old @attempt.hints {
-        @level().solution[at].beat == beat and slot == @level().solution[at].command
+        @attempt.level().solution[at].beat == beat and slot == @attempt.level().solution[at].command
       }
     }
   }
@@ -251,11 +244,11 @@ pub fn App.interrupt(edit self) {
 fn App.change_level(edit self, offset: Int) {
   proved require offset == 1 or offset == -1
 
-  index = (@level_index + offset).floor_mod(levels.all.size)
-  prove index != @level_index
-  opened = @set_aside.swap_remove(index) else Attempt.new(levels.all[index])
-  @set_aside[@level_index] = replace(edit @attempt, opened)
-  @level_index = index
+  index = (@attempt.level_index + offset).floor_mod(levels.all.size)
+  prove index != @attempt.level_index
+  opened = @set_aside.swap_remove(index) else Attempt.new(index)
+  left = replace(edit @attempt, opened)
+  @set_aside[left.level_index] = left
 }
 
 fn App.play(edit self) {

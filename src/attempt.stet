@@ -1,6 +1,6 @@
 // One level in play: its timeline, the playhead, and what the player can do to them.
 import ./dog { Command }
-import ./levels { Level, Solution }
+import ./levels { Level, LevelIndex }
 import ./plan { Beat, Plan, Whistle, dusk }
 import ./save { Flaw, SavedHill }
 import ./scene { Scene, SheepId }
@@ -17,6 +17,7 @@ data Change {
 }
 
 pub type Attempt {
+  pub readonly level_index: LevelIndex,
   pub readonly timeline: Timeline,
   pub readonly playhead: Beat = 0,
   // The farthest that the playhead has been since a clear. The timeline gives away nothing later.
@@ -24,19 +25,18 @@ pub type Attempt {
   pub readonly chosen_sheep: SheepId = SheepId {},
   // The best of the wins that the player has stepped to, with these whistles or others.
   pub readonly best: Win? = none,
-  solution: Solution,
-  // How many of the solution's whistles the player has asked to see.
+  // How many of the old shepherd's whistles the player has asked to see.
   pub readonly hints: Size = 0,
   // Whether she has asked for hints, and hasn't put them away. Another message may cover them.
   pub readonly has_hints_up: Bool = false,
   // Oldest first.
   history: List<Change> = [],
 }
-  // No edit changes the hill, its solution, the animals' starting places or how many whistles are
+  // No edit changes the level, its hill, the animals' starting places or how many whistles are
   // allowed.
   claim every method {
-    identical(@timeline.hill, old @timeline.hill)
-      and @solution == old @solution
+    @level_index == old @level_index
+      and identical(@timeline.hill, old @timeline.hill)
       and @timeline.scenes[0] == old @timeline.scenes[0]
       and @timeline.plan.allowance == old @timeline.plan.allowance
   }
@@ -88,10 +88,10 @@ spec fn Attempt.undo_steps(self) -> [(Plan, Beat)] {
 }
 
 // What play on this level always leaves true. `restore` refuses a save only if it's false.
-pub spec fn Attempt.is_on(self, level: Level) -> Bool {
-  level.is_played_in(@timeline)
-    and @solution == level.solution
-    and level.allows_hints(@hints, @has_hints_up)
+pub spec fn Attempt.is_on(self, level_index: Int) -> Bool {
+  @level_index == level_index
+    and @level().is_played_in(@timeline)
+    and @level().allows_hints(@hints, @has_hints_up)
     and @is_sound()
 }
 
@@ -120,18 +120,18 @@ spec fn Attempt.has_only_hints_after(self, whistles: Plan, beat: Int) -> Bool {
 }
 
 spec fn Attempt.has_had_hint(self, beat: Int, command: Command) -> Bool {
-  any at, hint in @solution {
+  any at, hint in @level().solution {
     at < @hints and hint.beat == beat and hint.command == command
   }
 }
 
-pub fn Attempt.new(level: Level) -> Attempt {
-  claim result.is_on(level) and not result.has_been_won()
+pub fn Attempt.new(level_index: LevelIndex) -> Attempt {
+  claim result.is_on(level_index) and not result.has_been_won()
   claim result.saved() == SavedHill.untouched()
 
-  timeline = level.open()
+  timeline = levels.all[level_index].open()
   if timeline.is_won_at(0) { panic("a hill starts with every sheep in the pen") }
-  Attempt { timeline, solution: level.solution }
+  Attempt { level_index, timeline }
 }
 
 pub fn Attempt.saved(self) -> SavedHill {
@@ -146,21 +146,22 @@ pub fn Attempt.saved(self) -> SavedHill {
 }
 
 // Fails if play couldn't have left the level like this.
-pub fn Attempt.restore(saved: SavedHill, level: Level) -> Attempt {
-  claim if succeeds { result.saved() == saved and result.is_on(level) }
+pub fn Attempt.restore(saved: SavedHill, level_index: LevelIndex) -> Attempt {
+  claim if succeeds { result.saved() == saved and result.is_on(level_index) }
 
   claim if succeeds {
     result.history.is_empty() and result.chosen_sheep == SheepId {}
   }
 
   claim every left: Attempt {
-    if left.is_on(level) and left.saved() == saved { succeeds }
+    if left.is_on(level_index) and left.saved() == saved { succeeds }
   }
 
+  level = levels.all[level_index]
   whistles = Plan.of(level.allowance, saved.whistles) else fail Flaw.whistles
   timeline = level.open().with_plan(whistles)
   prove every left: Attempt {
-    if left.is_on(level) and left.saved() == saved {
+    if left.is_on(level_index) and left.saved() == saved {
       left.timeline.plan == whistles
         and left.timeline.scenes == timeline.scenes
         and left.timeline.last_beat() == timeline.last_beat()
@@ -180,11 +181,11 @@ pub fn Attempt.restore(saved: SavedHill, level: Level) -> Attempt {
   if timeline.is_won_at(saved.playhead) and is_new_best(timeline, best) { fail Flaw.missed_best }
 
   Attempt {
+    level_index,
     timeline,
     playhead: saved.playhead,
     seen: saved.seen,
     best,
-    solution: level.solution,
     hints: saved.hints,
     has_hints_up: saved.has_hints_up,
   }
@@ -211,6 +212,8 @@ pub proof fn same_save_same_hill(a: Attempt, b: Attempt) {
 fn is_new_best(won: Timeline, best: Win?) -> Bool {
   if best is some(known) { score_of(won) < known.score() } else { true }
 }
+
+pub fn Attempt.level(self) -> read Level { levels.all[@level_index] }
 
 pub fn Attempt.scene(self) -> read Scene { @timeline.scenes[@playhead] }
 
@@ -269,11 +272,14 @@ pub fn Attempt.choose_next_sheep(edit self) {
 
 // This plays his gather, so it can't be out of date.
 pub fn Attempt.shepherds_score(self) -> Score {
-  whistles = Plan.of(@timeline.plan.allowance, @solution) else panic("his whistles aren't allowed")
+  whistles =
+    Plan.of(@timeline.plan.allowance, @level().solution) else panic("his whistles aren't allowed")
   score_of(@timeline.with_plan(whistles))
 }
 
-pub fn Attempt.hints_had(self) -> [Whistle] { @solution[..@hints] }
+pub fn Attempt.hints_had(self) -> [Whistle] { @level().solution[..@hints] }
+
+pub fn Attempt.has_had_every_hint(self) -> Bool { @hints >= @level().solution.size }
 
 pub fn Attempt.show_hints(edit self) {
   @hints = max(@hints, 1)
@@ -281,7 +287,7 @@ pub fn Attempt.show_hints(edit self) {
 }
 
 pub fn Attempt.add_hint_or_hide(edit self) {
-  if @hints < @solution.size { @hints += 1 } else { @has_hints_up = false }
+  if @has_had_every_hint() { @has_hints_up = false } else { @hints += 1 }
 }
 
 pub fn Attempt.whistle(edit self, command: Command) {

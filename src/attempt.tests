@@ -1,8 +1,8 @@
 // The third hill, with a whistle at each of these beats.
-fn long_field(whistles: [Whistle]) -> Attempt { whistled(levels.all[2], whistles) }
+fn long_field(whistles: [Whistle]) -> Attempt { whistled(2, whistles) }
 
-fn whistled(level: Level, whistles: [Whistle]) -> Attempt {
-  var attempt = Attempt.new(level)
+fn whistled(level_index: LevelIndex, whistles: [Whistle]) -> Attempt {
+  var attempt = Attempt.new(level_index)
   for whistle in whistles {
     attempt.go_to(whistle.beat)
     attempt.whistle(whistle.command)
@@ -65,7 +65,7 @@ test "a playhead that's past the whistle stays, unless the gather now ends soone
 }
 
 test "a shift earns no star for a win that's still ahead of the playhead" {
-  var attempt = whistled(levels.all[4], [
+  var attempt = whistled(4, [
     Whistle(0, :circle_right),
     Whistle(4, :walk_up),
     Whistle(13, :lie_down),

@@ -27,9 +27,8 @@ fn sign_for(cell: Cell, attempt: Attempt) -> Sign {
 // A random hill, at each of its random whistles and at the end.
 fn random_moments(seed: u64) -> List<Attempt> {
   var rng = random.new(seed), moments = List<Attempt>()
-  level = levels.all[rng.below(levels.all.size)]
-  var attempt = Attempt.new(level)
-  for whistle in random_whistles(level, edit rng) {
+  var attempt = Attempt.new(rng.below(levels.all.size))
+  for whistle in random_whistles(attempt.level(), edit rng) {
     attempt.go_to(whistle.beat)
     if not attempt.is_won() { attempt.whistle(whistle.command) }
     moments.push(attempt)
@@ -69,7 +68,7 @@ test "on any terminal, just the empty grass and heather that sheep fear is marke
 
 test "with 256 colors, grass and heather are lighter exactly where sheep fear the dog" {
   // On the seventh hill he walks from the grass into the heather, and then lies down.
-  var attempt = Attempt.new(levels.all[6])
+  var attempt = Attempt.new(6)
   attempt.whistle(:walk_up)
   attempt.go_to(8)
   attempt.whistle(:lie_down)

@@ -97,6 +97,7 @@ test "any keys leave a whole screen, and the gather that the whistles give afres
   }
 
   timeline = player.sitting.app.attempt.timeline
-  expect timeline.scenes == player.sitting.app.level().open().with_plan(timeline.plan).scenes
-  expect timeline.plan.used() <= player.sitting.app.level().allowance
+  expect timeline.scenes
+    == player.sitting.app.attempt.level().open().with_plan(timeline.plan).scenes
+  expect timeline.plan.used() <= player.sitting.app.attempt.level().allowance
 }

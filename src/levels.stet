@@ -44,6 +44,8 @@ pub fn Level.allows_hints(self, hints: Size, are_up: Bool) -> Bool {
   if are_up { 1 <= hints <= @solution.size } else { hints == 0 or hints == @solution.size }
 }
 
+pub type LevelIndex = Int where 0 <= it < all.size
+
 pub const all: List<Level> = [
   Level {
     name: "First Light",

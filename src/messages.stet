@@ -1,6 +1,7 @@
 // The words and the style of the message under the timeline.
 import extra/tui { Style }
 import ./app { App }
+import ./attempt { Attempt }
 import ./palette
 import ./quitting { Quitting }
 import ./save_file { Trouble }
@@ -11,10 +12,10 @@ pub fn status(app: App, quitting: Quitting, width: Int) -> (Text, Style) {
   if quitting is :asking(trouble) { return (question(trouble, width), palette.bad) }
   match app.message() {
     :refusal(refusal) => (refusal.message, palette.bad)
-    :hints => (hints(app), Style {})
+    :hints => (hints(app.attempt), Style {})
     :win => (victory(app), palette.good)
     :dusk => ("Dusk, and there are sheep still out. Rewind, and shift a whistle.", palette.bad)
-    :brief => (app.level().brief, Style {})
+    :brief => (app.attempt.level().brief, Style {})
   }
 }
 
@@ -24,13 +25,12 @@ fn question(trouble: Trouble, width: Int) -> Text {
   "{news}{separator}Press q to quit anyway, or any other key to play on."
 }
 
-fn hints(app: App) -> Text {
-  solution = app.level().solution
-  known = app.attempt.hints_had().map(hint => "{hint.command.title} at beat {hint.beat}")
-  ending = if known.size < solution.size {
-    "… (h for more, t to take)"
-  } else {
+fn hints(attempt: Attempt) -> Text {
+  known = attempt.hints_had().map(hint => "{hint.command.title} at beat {hint.beat}")
+  ending = if attempt.has_had_every_hint() {
     ". (h to hide, t to take)"
+  } else {
+    "… (h for more, t to take)"
   }
 
   "The old shepherd whistles {known.join(", then ")}{ending}"

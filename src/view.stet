@@ -71,7 +71,7 @@ fn header(app: App, has_save_failed: Bool) {
   whistles = app.attempt.timeline.plan
   now = app.attempt.scene()
   ui.row(gap: 3, () => {
-    title("{app.level_index + 1}. {app.level().name}", has_save_failed)
+    title("{app.attempt.level_index + 1}. {app.attempt.level().name}", has_save_failed)
     ui.label("whistles left {whistles.allowance - whistles.used()}/{whistles.allowance}")
     ui.label("pairs in {now.pairs_penned(app.attempt.timeline.hill)}/{now.pairs.size}")
     ui.label("hills {progress(app)}")

@@ -27,7 +27,7 @@ fn what_dog_did(app: App) -> Text {
 // Compares the header, the field and the panel with the scene at the playhead.
 fn expect_true_screen(screen: Screen, app: App) {
   now = app.attempt.scene()
-  map = app.level().map.lines()
+  map = app.attempt.level().map.lines()
   pairs_in = now.pairs.count(pair => [pair.ewe.at, pair.lamb.at].all(at => map[at.y][at.x] == '_'))
   expect screen.header().contains("pairs in {pairs_in}/{now.pairs.size}")
   expect screen.contains("Every pair is in") == (pairs_in == now.pairs.size)
