@@ -97,8 +97,12 @@ pub fn App.saved(self) -> Save {
 }
 
 fn App.saved_hill(self, index: Int) -> SavedHill {
-  if index == @attempt.level_index { return @attempt.saved() }
-  if @set_aside.get(index) is some(attempt) { attempt.saved() } else { SavedHill.untouched() }
+  @attempt_at(index)?.saved() else SavedHill.untouched()
+}
+
+// It's none for a level that hasn't been opened.
+fn App.attempt_at(self, index: Int) -> read Attempt? {
+  if index == @attempt.level_index { @attempt } else { @set_aside.get(index) }
 }
 
 // Fails if play couldn't have given this save.
@@ -160,10 +164,10 @@ pub fn App.hills_won(self) -> List<Bool> {
   claim result.size == levels.all.size
     and every index, is_won in result { is_won == @has_star(index) }
 
-  List.filled_by(levels.all.size, index => {
-    if index == @attempt.level_index { return @attempt.has_been_won() }
-    @set_aside.get(index)?.best is not none
-  })
+  List.filled_by(
+    levels.all.size,
+    index => @attempt_at(index) is some(attempt) and attempt.has_been_won(),
+  )
 }
 
 pub fn App.message(self) -> Message {
