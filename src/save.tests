@@ -63,6 +63,30 @@ test "a value that its field can't hold is damage to that hill" {
   expect App.load(sample.replace(good, bad)) fails wanted
 }
 
+// Each row has the numbers of the first two hills, with two things wrong among them.
+test "a save that can't be decoded is judged by the first thing in it that can't" {
+  (first, second, wanted) = each<(Str, Str, Damage)>(
+    (
+      `"playhead":61,"seen":0,"hints":-1`,
+      `"playhead":0,"seen":0,"hints":0`,
+      :in_hill(1, :playhead),
+    ),
+    (`"hints":-1,"playhead":61,"seen":0`, `"playhead":0,"seen":0,"hints":0`, :in_hill(1, :hints)),
+    (`"playhead":0,"hints":-1`, `"playhead":0,"seen":0,"hints":0`, :in_hill(1, :hints)),
+    (`"playhead":0,"seen":0,"hints":-1`, `"playhead":0,"hints":0`, :in_hill(1, :hints)),
+    (`"playhead":0,"hints":0`, `"playhead":0,"seen":0,"hints":-1`, :malformed),
+    (
+      `"playhead":0,"seen":0,"hints":0,"star":1`,
+      `"playhead":0,"seen":0,"hints":-1`,
+      :in_hill(2, :hints),
+    ),
+  )
+  entries =
+    [first, second].map(fields => untouched_hill.replace(`"playhead":0,"seen":0,"hints":0`, fields))
+  contents = `{"open_hill":1,"hills":[` + entries.join(",") + ",{untouched_hill}".repeat(6) + "]}"
+  expect App.load(contents) fails wanted
+}
+
 test "a save has every hill, and one of them is open" {
   saved = Save.decode(sample)
   expect App.restore(Save { ..saved, open_hill: each(0, 9, Int.min_value()) }) fails :hills
