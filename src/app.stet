@@ -2,6 +2,7 @@
 // the screen.
 import json
 import ./attempt { Attempt, Shift }
+import ./diagnosis
 import ./dog { Command }
 import ./levels
 import ./plan { dusk }
@@ -117,9 +118,7 @@ pub fn App.restore(saved: Save) -> App {
     not result.is_playing and not result.shows_help and result.tells_outcome()
   }
 
-  if saved.hills.size != levels.all.size or not 1 <= saved.open_hill <= levels.all.size {
-    fail Damage.hills
-  }
+  if not save.has_games_hills(saved.hills.size, saved.open_hill) { fail Damage.hills }
 
   // The hills are restored in order, so that the lowest damaged one is named.
   level_index = saved.open_hill - 1
@@ -150,13 +149,7 @@ pub fn App.load(contents: [u8]) -> App {
     if json.spells(contents, left.saved()) { succeeds and result.saved() == left.saved() }
   }
 
-  saved = Save.decode(contents) catch _ {
-    (lower, damage) = save.find_bad_value(contents) else fail Damage.malformed
-    _ = App.restore(lower)  // Any damage that this finds comes first.
-    fail damage
-  }
-
-  App.restore(saved)
+  App.restore(Save.decode(contents) else fail diagnosis.damage_in(contents))
 }
 
 // For each level, whether the player has won it.

@@ -1,6 +1,7 @@
 // What's kept of a game between sittings, and how it's written. A star isn't kept, since it follows
 // from the best.
 import json { Json }
+import ./levels
 import ./plan { Beat, Whistle }
 
 pub data Save { open_hill: Int, hills: List<SavedHill> }  // The first hill is number 1.
@@ -16,12 +17,17 @@ pub data SavedHill {
   best: SavedWin?,
 }
 
-SavedHill is Json
+pub SavedHill is Json
 
 pub data SavedWin { whistles: List<Whistle>, beat: Beat }
 
 pub fn SavedHill.untouched() -> SavedHill {
   SavedHill { whistles: [], playhead: 0, seen: 0, hints: 0, has_hints_up: false, best: none }
+}
+
+// Whether a save with this many hills has all of this game's, with one of them open.
+pub fn has_games_hills(count: Int, open_hill: Int) -> Bool {
+  count == levels.all.size and 1 <= open_hill <= count
 }
 
 // Why some bytes aren't a game that play could have given.
@@ -51,46 +57,10 @@ pub fn Save.encode(self) -> Text {
 }
 
 // This checks only the form. `App.restore` checks what it holds.
-pub fn Save.decode(contents: [u8]) -> Save {
+pub fn Save.decode(contents: [u8]) -> Save? {
   claim every saved: Save {
-    if json.spells(contents, saved) { succeeds and result == saved }
+    if json.spells(contents, saved) { result == saved }
   }
 
-  json.decode_saved<Save>(contents) catch _ { fail Damage.malformed }
-}
-
-// Finds the first hill with a value that `decode` refuses, such as a playhead of 61. Returns that
-// damage, after the save with that hill and the later ones reset. It's none if there's no such
-// hill.
-pub fn find_bad_value(contents: [u8]) -> (Save, Damage)? {
-  {
-    document = json.parse(contents)
-    entries = document.at("hills").items().list()
-    var lower = Save {
-      open_hill: document.at("open_hill").int(),
-      hills: List.filled(entries.size, SavedHill.untouched()),
-    }
-
-    for index, entry in entries {
-      lower.hills[index] = entry.decode<SavedHill>() catch e {
-        if e.cause is :missing { return none }
-
-        // The path is like hills[2].whistles[0].beat.
-        field = (try e.path.split('.').get(1)).cut('[').0
-        return (lower, :in_hill(index + 1, try flaw_in(field)))
-      }
-    }
-
-    none
-  } catch _ {
-    none
-  }
-}
-
-table flaw_in(field: Str) -> Flaw? {
-  "whistles"                => :whistles
-  "playhead" or "seen"      => :playhead
-  "hints" or "has_hints_up" => :hints
-  "best"                    => :false_best
-  else                      => none
+  json.decode_saved<Save>(contents) catch _ { none }
 }

@@ -14,6 +14,8 @@ const sample: Text = `{"open_hill":2,"hills":[`
   + ",{untouched_hill}".repeat(7)
   + "]}"
 
+fn decoded_sample() -> Save { Save.decode(sample) else panic("the sample is sound") }
+
 // Restores a game with this as its first hill, both when that's open and when it isn't.
 fn restore_first(first: SavedHill) -> App {
   var saved = Save { ..App.new().saved(), open_hill: each(1, 2) }
@@ -88,7 +90,7 @@ test "a save that can't be decoded is judged by the first thing in it that can't
 }
 
 test "a save has every hill, and one of them is open" {
-  saved = Save.decode(sample)
+  saved = decoded_sample()
   expect App.restore(Save { ..saved, open_hill: each(0, 9, Int.min_value()) }) fails :hills
   hills = each(copy saved.hills[..7], saved.hills + [SavedHill.untouched()])
   expect App.restore(Save { ..saved, hills }) fails :hills
@@ -111,7 +113,7 @@ test "whistles that a hill doesn't allow are damage, in the best too" {
 }
 
 test "a playhead past the win or the gap bars is damage, and so is a whistle past the bars" {
-  won = Save.decode(sample).hills[0]
+  won = decoded_sample().hills[0]
   expect restore_first(
     each(
       SavedHill { ..won, playhead: 10, seen: 10 },
@@ -158,7 +160,7 @@ test "a best that doesn't win as it says is damage" {
 }
 
 test "a win at the playhead that would have been the best is damage, but not one ahead of it" {
-  won = Save.decode(sample).hills[0]
+  won = decoded_sample().hills[0]
   best = each<SavedWin?>(none, SavedWin { whistles: [Whistle(3, :walk_up)], beat: 12 })
   expect restore_first(SavedHill { ..won, best }) fails :in_hill(1, :missed_best)
   ahead = SavedHill { ..won, best, playhead: 8 }
