@@ -87,38 +87,51 @@ pub fn SaveFile.write(edit self, saved: Save) {
 // The save itself can't be locked, since each write puts a new file in its place. The system
 // releases the lock when the game ends, however that happens, and the lock file stays.
 fn SaveFile.take_lock(edit self) {
-  {
-    // Every name for one save has to lead to one lock.
-    lock_path: Path = "{file_details.resolve_link(@path)}.lock"
-    @lock_at(lock_path) catch io.Error(e) {
-      if e.reason is not :busy and io.exists(lock_path) { fail Trouble.cannot_lock(e.reason) }
-      fail e
-    }
-  } catch io.Error(e) {
-    if e.reason is :busy { fail Trouble.in_use }
-    if e.reason is :missing and @own_folder is none { fail Trouble.no_folder }
-    fail Trouble.cannot_write(e.reason)
-  }
-}
+  // Every name for one save has to lead to one lock.
+  real_path = file_details.resolve_link(@path) catch e { fail @blame_save(e.reason) }
+  lock_path: Path = "{real_path}.lock"
 
-fn SaveFile.lock_at(edit self, lock_path: Path) {
-  // A lock on a file that has since been removed keeps nobody out.
-  if @lock is some(held) and io.stat(lock_path) is some(named) and named.is_same_file(held.stat()) {
-    return
-  }
+  is_held = @holds_lock(lock_path) catch e { fail @blame(lock_path, e.reason) }
+  if is_held { return }
 
   if @own_folder is some(folder) {
     io.make_folders(folder) catch e { fail Trouble.cannot_write(e.reason) }
   }
 
   lock = io.open_to_write(lock_path, durable: false) catch e {
-    // Without the right to write it, a shared lock can still tell whether another game has it.
-    if io.exists(lock_path) { io.open(lock_path).lock(lock_wait, shared: true) }
-    fail e
+    fail @blame(lock_path, shared_lock_error(lock_path) else e.reason)
   }
 
-  lock.lock(lock_wait)
+  lock.lock(lock_wait) catch e { fail @blame(lock_path, e.reason) }
   @lock = lock
+}
+
+// A lock on a file that has since been removed keeps nobody out.
+fn SaveFile.holds_lock(self, lock_path: Path) -> Bool {
+  @lock is some(held) and io.stat(lock_path) is some(named) and named.is_same_file(held.stat())
+}
+
+// Without the right to write a lock file, a shared lock can still tell whether another game has it.
+fn shared_lock_error(lock_path: Path) -> FsError? {
+  {
+    if io.exists(lock_path) { io.open(lock_path).lock(lock_wait, shared: true) }
+  } catch e {
+    return e.reason
+  }
+
+  none
+}
+
+// The lock file is blamed only if it's there, and no other game has it.
+fn SaveFile.blame(self, lock_path: Path, reason: FsError) -> Trouble {
+  if reason is :busy { return :in_use }
+  is_there = io.exists(lock_path) catch e { return @blame_save(e.reason) }
+  if is_there { :cannot_lock(reason) } else { @blame_save(reason) }
+}
+
+fn SaveFile.blame_save(self, reason: FsError) -> Trouble {
+  if reason is :busy { return :in_use }
+  if reason is :missing and @own_folder is none { :no_folder } else { :cannot_write(reason) }
 }
 
 // A missing file reads as an empty one.
