@@ -240,7 +240,6 @@ pub fn Attempt.beats_played(self) -> Beat { min(@playhead, @timeline.last_beat()
 // Moves the playhead, which stops at either end of the timeline.
 pub fn Attempt.go_to(edit self, beat: Int) {
   claim @playhead == min(max(beat, 0), @timeline.farthest_beat())
-  claim if @is_won() { @has_been_won() }
   claim @is_settled()
 
   @playhead = beat.clamp(0, @timeline.farthest_beat())

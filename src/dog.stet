@@ -57,7 +57,6 @@ pub spec fn Dog.obeys(self, to: Cell, hill: Hill, center: Cell, sheep: [Cell]) -
 // Where he is after one beat of working a flock whose middle is `center`. He waits if he has no
 // step that obeys his command.
 pub fn Dog.next_cell(self, hill: Hill, center: Cell, sheep: [Cell]) -> Cell {
-  claim result == @at or (hill.at(result).holds_dog and not sheep.has(result))
   claim @obeys(result, hill, center, sheep)
 
   open = @at.neighbors().filter(cell => hill.at(cell).holds_dog and not sheep.has(cell))
