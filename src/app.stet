@@ -187,10 +187,11 @@ pub fn App.act(edit self, action: Action) {
   }
 
   // Nor does taking them give one away: a whistle that it changes is one that she's been told.
+  spec solution = levels.all[old @attempt.level_index].solution
   claim if action is :take_hints {
     every beat, slot in @attempt.timeline.plan.whistles {
       slot == (old @attempt.timeline.plan).whistles[beat] or any at in 0..old @attempt.hints {
-        @attempt.level().solution[at].beat == beat and slot == @attempt.level().solution[at].command
+        solution[at].beat == beat and slot == solution[at].command
       }
     }
   }
