@@ -1,4 +1,4 @@
-// Ending the game. The tests of a Player look at the question, and those on a machine at all of q.
+// Ending the game: first the question on the screen, and then the real main on a simulated machine.
 import sim
 import system { FsError }
 import unix
