@@ -20,7 +20,7 @@
 
 ### The gather
 - In each beat the dog moves first, and then each ewe followed by her lamb, from A to C. A gather ends before dusk when the last sheep is in, and a pair counts as in only when both are.
-- An animal takes at most one step a beat, to any of the eight cells around, so it may cut the corner of a wall. A tie between steps goes downhill. Steps between sheep are counted along the shortest walk.
+- Apart from a parted ewe, an animal takes at most one step a beat, to any of the eight cells around, so it may cut the corner of a wall. A tie between steps goes downhill. Steps between sheep are counted along the shortest walk.
 - The dog starts lying down, and keeps to a command until the next. He works the middle of the ewes outside the pen, or of the lambs outside it once the ewes are in. He walks up toward that point, or circles five cells out from it, clockwise for left.
 - He leaps walls and water, which stop sheep. Crags and fences stop both, and he keeps out of the pen.
 - Sheep outside the pen flee him within about 3.6 cells, even across a wall. When he lies down, only those beside him do.
@@ -41,7 +41,7 @@
 - A beat holds one whistle, and a new one there replaces it. Placing one is refused at a win, at dusk or with none to spare.
 - A shift or a removal applies to the last whistle at or before the playhead, and a shifted whistle stays the highlighted one. A shift is refused if it would meet another whistle, pass the start or reach dusk. Shifts aren't rationed.
 - An edit leaves the playhead where it is, unless the timeline now ends sooner or it was on the whistle that's shifted. A clear takes it to the start, and `b` to the best's win.
-- A key is a step to undo exactly when it changes her whistles, other than `u` itself. Each hill keeps its own whistles, playhead, gap bars, hints and undo steps while she visits another.
+- Each change to her whistles is one step to undo, and nothing else is, not even a `c`, `b` or `t` that leaves them as they were. Each hill keeps its own whistles, playhead, gap bars, hints and undo steps while she visits another.
 - A whistle on the winning beat or later is never heard and is no part of a best, but it uses one of the hill's allowance. The playhead can go on past the win as far as that whistle, and ↓ reaches it. End and Space stop at the win.
 - A win counts, for the star and the best, once the playhead is on it or past it, whether she stepped there or an edit brought the win to it. A tie keeps the older best. `b` is refused on a hill that she hasn't won.
 - A win is compared with the old shepherd's as two bests are. If the whistles differ, she's told how many he needs. With as many, she's told his beat if it's earlier than hers, and otherwise that he does no better.
@@ -58,4 +58,4 @@
 - A game that can't write the lock file starts without the lock, and keeps nobody out until it has it. The reason names the lock file if that's there but can't be written or locked, unless another game has it. A link that leads nowhere counts as there.
 - The game also refuses to start if the folder of a `--save` file is missing, or if it needs HOME and that isn't set. Whenever it refuses a save, it says why in one line, and exits with 1.
 - A save is damaged if it's cut short, isn't a save, as no file over 1 MiB is, or holds what play couldn't give. That includes a playhead beyond the gap bars, a whistle beyond them that isn't a hint that she's had, hints that were put away before the last, and a playhead on a win that the best doesn't match or beat.
-- The lowest damaged hill is named, also when one of its values is out of range or of the wrong type. A file with a field that's missing, repeated or unknown isn't a save, and no hill is named for that. But such a value outranks an unknown field, and a field that's missing later in the file.
+- The lowest damaged hill is named, also when one of its values is out of range or of the wrong type. A file with a field that's missing, repeated or unknown isn't a save, and no hill is named for that. But a hill with a value that's out of range or of the wrong type is named in spite of an unknown field, or of one that's missing later in the file.
